@@ -1,0 +1,104 @@
+// How a temperature is laid out on the wire: one word, with the data in its high bits and the
+// check bits below them.
+
+pub const max_word_bits = 32
+
+// Each check bit doubles the work of weighing a noisy reading.
+pub const max_check_bits = 8
+
+pub type DataBits = Int where 1 <= it < max_word_bits
+pub type CheckBits = Int where 1 <= it <= max_check_bits
+
+// A bit for each check, which is set if the check fails.
+pub type Syndrome = u8
+
+// One check bit. Together with the data bits in `covers`, it has an even or an odd number of ones.
+pub data Check { covers: u32, is_odd: Bool = false }
+
+pub type FormatError = wrong_check_count(Int) | word_too_wide(Int) | check_outside_data(Int)
+
+pub FormatError is Shown {
+  fn text(self) -> Text {
+    match self {
+      :wrong_check_count(n) => "a format needs 1 to {max_check_bits} check bits, not {n}"
+      :word_too_wide(n) => "a word holds at most {max_word_bits} bits, not {n}"
+      :check_outside_data(i) => "check {i} covers a bit that the data doesn't have"
+    }
+  }
+}
+
+pub type Format {
+  pub readonly data_bits: DataBits,
+  pub readonly check_bits: CheckBits,
+  // Whether the data is in two's complement.
+  pub readonly is_signed: Bool,
+  // Check i is bit i of the word.
+  pub readonly checks: List<Check>,
+} where data_bits + check_bits <= max_word_bits and checks.size == check_bits
+
+// A format with any parity checks, such as those of a Hamming code.
+pub fn Format.new(data_bits: DataBits, checks: [Check], is_signed: Bool = false) -> Format
+    fails FormatError {
+  check_bits = CheckBits.of(checks.size) else fail :wrong_check_count(checks.size)
+  if data_bits + check_bits > max_word_bits { fail :word_too_wide(data_bits + check_bits) }
+  if checks.find_where(check => check.covers >> data_bits != 0) is some(i) {
+    fail :check_outside_data(i)
+  }
+
+  Format { data_bits, check_bits, is_signed, checks }
+}
+
+// A format with one even parity bit over all the data.
+pub fn Format.even_parity(data_bits: DataBits, is_signed: Bool = false) -> Format {
+  checks: List<Check> = [Check { covers: u32((1 << data_bits) - 1) }]
+  Format { data_bits, check_bits: 1, is_signed, checks }
+}
+
+// A format whose check bits are a CRC that starts at zero and isn't reflected. The polynomial
+// includes its top term, so x^4 + x + 1 is 0b10011.
+pub fn Format.crc(data_bits: DataBits, polynomial: u32, is_signed: Bool = false) -> Format
+    fails FormatError {
+  degree = Int((polynomial >> 1).bit_width())
+  var checks = List.filled(degree, Check { covers: 0 })
+  var remainder = u32(1) << degree
+  for bit in 0..data_bits {
+    if remainder >> degree != 0 { remainder ^= polynomial }
+    for i, edit check in checks { check.covers |= ((remainder >> i) & 1) << bit }
+    remainder <<= 1
+  }
+
+  Format.new(data_bits, checks, is_signed)
+}
+
+pub fn Format.word_bits(self) -> Int { @data_bits + @check_bits }
+
+pub fn Format.min_value(self) -> Int {
+  if @is_signed { -(1 << (@data_bits - 1)) } else { 0 }
+}
+
+pub fn Format.max_value(self) -> Int { @min_value() + (1 << @data_bits) - 1 }
+
+// The word that a sender puts on the wire, or none if the value doesn't fit the data bits.
+pub fn Format.encode(self, value: Int) -> u32? {
+  if value < @min_value() or value > @max_value() { return none }
+  unchecked = u32(value.floor_mod(1 << @data_bits) << @check_bits)
+  unchecked | @syndrome(unchecked)
+}
+
+// The value that a word's data bits spell, whether or not it passes parity.
+pub fn Format.value_of(self, word: u32) -> i32 {
+  field = Int(word >> @check_bits) & ((1 << @data_bits) - 1)
+  i32(if field > @max_value() { field - (1 << @data_bits) } else { field })
+}
+
+pub fn Format.passes_parity(self, word: u32) -> Bool { @syndrome(word) == 0 }
+
+pub fn Format.syndrome(self, word: u32) -> Syndrome {
+  var failed: Syndrome = 0
+  for i, check in @checks {
+    ones = ((word >> @check_bits) & check.covers).count_ones() + Int((word >> i) & 1)
+    failed |= u8((ones & 1) ^ Int(check.is_odd)) << i
+  }
+
+  failed
+}
