@@ -1,0 +1,74 @@
+// One word as it arrived, with the receiver's confidence in each bit.
+
+import ./format { max_word_bits }
+
+// The odds that a bit is right, in decibels: 0 is a coin toss, 10 is ten to one, and 30 is a
+// thousand to one.
+pub type Confidence = u8
+
+pub type WordBits = Int where 1 <= it <= max_word_bits
+
+pub type ReadingError = wrong_bit_count(Int) | bits_outside_word | not_a_number(Int)
+
+pub ReadingError is Shown {
+  fn text(self) -> Text {
+    match self {
+      :wrong_bit_count(n) => "a reading has 1 to {max_word_bits} bits, not {n}"
+      :bits_outside_word => "a bit is set beyond the end of the word"
+      :not_a_number(bit) => "the log-likelihood ratio of bit {bit} isn't a number"
+    }
+  }
+}
+
+pub type Reading {
+  pub readonly bits: u32,
+  pub readonly size: WordBits,
+  confidences: [Confidence; max_word_bits],
+}
+
+// `confidence[i]` goes with bit i, where bit 0 is the least significant.
+pub fn Reading.new(bits: u32, confidence: [Confidence]) -> Reading {
+  size = WordBits.of(confidence.size) else fail ReadingError.wrong_bit_count(confidence.size)
+  var reading = Reading.uniform(bits, size, 0)
+  reading.confidences[..size].copy_from(confidence)
+  reading
+}
+
+// For a receiver that has only one figure of quality for the whole word.
+pub fn Reading.uniform(bits: u32, size: WordBits, confidence: Confidence) -> Reading {
+  if Int(bits) >> size != 0 { fail ReadingError.bits_outside_word }
+  var reading = Reading { ..Reading.lost(size), bits }
+  reading.confidences[..size].fill(confidence)
+  reading
+}
+
+// Stands in for a word that never arrived, so that the others keep their places in time.
+pub fn Reading.lost(size: WordBits) -> Reading {
+  Reading { bits: 0, size, confidences: [0; max_word_bits] }
+}
+
+const decibels_per_nat = 10.0 / F64(10).ln()
+
+// From a demodulator's log-likelihood ratios, ln(P(0) / P(1)), least significant bit first.
+pub fn Reading.from_llrs(llrs: [F64]) -> Reading {
+  size = WordBits.of(llrs.size) else fail ReadingError.wrong_bit_count(llrs.size)
+  var reading = Reading.lost(size)
+  for bit, llr in llrs {
+    if llr.is_nan() { fail ReadingError.not_a_number(bit) }
+    reading.bits |= u32(llr < 0.0) << bit
+
+    // Odds beyond 255 dB, even infinite ones, are as good as certain.
+    reading.confidences[bit] = u8((llr.abs() * decibels_per_nat).round().to_int_clamped(0, 255))
+  }
+
+  reading
+}
+
+pub fn Reading.confidence(self) -> [Confidence] { @confidences[..@size] }
+
+// Whether every bit has at least this confidence.
+pub fn Reading.is_confident(self, at_least: Confidence) -> Bool {
+  claim result == every bit in 0..@size { @confidence()[bit] >= at_least }
+
+  @confidence().all(confidence => confidence >= at_least)
+}
