@@ -1,0 +1,87 @@
+// The last word on each reading. The search only proposes a value, so the promises about what is
+// changed and how it's marked hold whatever the search does.
+
+import ./format { Format }
+import ./reading { Confidence, Reading }
+
+pub type Mark =
+  // The bits passed parity, and the value is the one that they spell.
+  | received
+  // The word was damaged, and the decoder is sure enough of the value. If only check bits were
+  // hit, that's still the value that the data bits spell.
+  | repaired
+  // The value is a best guess, which may or may not be what the bits spell.
+  | doubtful
+
+pub data Decoded {
+  // The temperature, in the sensor's own counts.
+  value: i32,
+  mark: Mark,
+  // The decoder's estimate of the chance that the value is right.
+  certainty: F64,
+  original: Reading,
+}
+
+// What the search thinks was sent.
+pub data Estimate { value: i32, certainty: F64 }
+
+pub type Chance = F64 where 0.0 <= it <= 1.0
+
+// A bit with no confidence says nothing, so it can't count as confident.
+pub type ConfidentLevel = Confidence where it >= 1
+
+pub data Thresholds {
+  // A reading is confidently received if every bit has at least this confidence.
+  confident: ConfidentLevel = 30,
+  // Any other reading is doubtful if the certainty of its value is less than this.
+  certain: Chance = 0.99,
+}
+
+// Whether a reading has to be believed, however surprising its temperature.
+pub fn is_trusted(format: Format, thresholds: Thresholds, reading: Reading) -> Bool {
+  reading.is_confident(thresholds.confident) and format.passes_parity(reading.bits)
+}
+
+pub spec fn keeps_promises(format: Format, thresholds: Thresholds, decoded: Decoded) -> Bool {
+  arrived = decoded.original
+  is_unchanged = decoded.value == format.value_of(arrived.bits)
+  passes = format.passes_parity(arrived.bits)
+  is_confident = every bit in 0..arrived.size { arrived.confidence()[bit] >= thresholds.confident }
+
+  (if is_confident and passes { is_unchanged and decoded.mark is :received })
+    and (if not is_unchanged { decoded.mark is :repaired | :doubtful })
+    and (if decoded.mark is :received { passes })
+}
+
+pub fn judge(
+  format: Format,
+  thresholds: Thresholds,
+  original: Reading,
+  estimate: Estimate,
+) -> Decoded {
+  claim result.original == original
+  claim keeps_promises(format, thresholds, result)
+
+  // Nobody takes a guess for a measurement.
+  claim if result.mark is not :doubtful { result.certainty >= thresholds.certain }
+  claim if result.mark is :received {
+    every bit in 0..original.size { original.confidence()[bit] > 0 }
+  }
+
+  spelled = format.value_of(original.bits)
+  if is_trusted(format, thresholds, original) {
+    return Decoded { value: spelled, mark: :received, certainty: 1.0, original }
+  }
+
+  mark: Mark = if not (estimate.certainty >= thresholds.certain) {
+    :doubtful
+  } else if estimate.value == spelled
+      and format.passes_parity(original.bits)
+      and original.is_confident(1) {
+    :received
+  } else {
+    :repaired
+  }
+
+  Decoded { value: estimate.value, mark, certainty: estimate.certainty, original }
+}
