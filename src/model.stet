@@ -1,0 +1,183 @@
+// How readings usually change: the chance of each step, given what the step before it was like.
+//
+// What a log shows is blended with some common sense, since a log of a healthy cell has none of the
+// events that matter most. Any jump can happen, and a fast change may well go on or spring back.
+
+import ./steps { Bucket, Step, bucket_count, bucket_of, sizes_in, still }
+
+// What the last step was like. A trend's `pace` is 0 for next to no change, 1 for a usual step, 2
+// for up to `fast_range` times that, and 3 for anything more.
+pub table Trend | direction: Int | pace: Int {
+  plunging      | -1             | 3
+  falling_fast  | -1             | 2
+  falling       | -1             | 1
+  steady        | 0              | 0
+  rising        | 1              | 1
+  rising_fast   | 1              | 2
+  leaping       | 1              | 3
+  unknown       | 0              | 0
+}
+
+pub const trend_count = 8
+
+// A number for each trend, which the trellis works on as one vector.
+pub type ByTrend = [F64; trend_count]
+
+// The chance of each bucket. They add up to 1.
+type Shares = List<F64>
+
+const fast_range = 8
+
+// This share of a log's steps counts as usual.
+const usual_share = 0.95
+
+// The chance of a jump that follows no pattern. It's spread evenly over the buckets.
+const jump_chance = 0.001
+
+// After a fast step, the chances that the next one goes on the same way, or springs back.
+const go_on_chance = 0.4
+const spring_back_chance = 0.15
+
+// Common sense counts for as much as this many steps in a log.
+const prior_steps = 8.0
+
+pub type Model {
+  // The chance of one particular step in the bucket, after each trend.
+  chances: [ByTrend; bucket_count],
+  // The greatest such chance in this bucket or further out. For `still`, that's in any bucket.
+  peaks: [ByTrend; bucket_count],
+  trends: [Trend; bucket_count],
+  // Most steps are no larger than this, which is at least 1.
+  pub readonly usual_step: Int,
+}
+
+pub data NothingToLearn {}
+
+pub NothingToLearn is Shown {
+  fn text(self) -> Text { "learning needs a run of at least two readings" }
+}
+
+// Learns from runs of consecutive good readings, such as one for each cell of a reference log. They
+// need the same counts per degree, and the same sample rate, as the readings to be decoded. Start a
+// new run wherever a log has a gap.
+pub fn Model.learn(runs: [List<i32>]) -> Frozen<Model> {
+  var counts = no_counts()
+  for run in runs {
+    for at in 1..run.size { counts[bucket_at(run, at)] += 1.0 }
+  }
+
+  if counts.sum() == 0.0 { fail NothingToLearn {} }
+  usual_step = usual_step_of(counts)
+  trends = trends_of_buckets(usual_step)
+  var counts_after = List.filled(trend_count, no_counts())
+  for run in runs {
+    for at in 2..run.size {
+      counts_after[Int(trends[bucket_at(run, at - 1)])][bucket_at(run, at)] += 1.0
+    }
+  }
+
+  build(usual_step, counts, counts_after)
+}
+
+// Common sense alone, for when there's no log yet. Most steps should be within `usual_step` counts.
+pub fn Model.untrained(usual_step: u32) -> Frozen<Model> {
+  build(max(Int(usual_step), 1), no_counts(), List.filled(trend_count, no_counts()))
+}
+
+pub inline fn Model.chances_of(self, bucket: Bucket) -> read ByTrend { @chances[bucket] }
+
+pub inline fn Model.trend_of(self, bucket: Bucket) -> Trend { @trends[bucket] }
+
+// No step from `low` to `high` has a greater chance than this.
+pub inline fn Model.peak(self, after: Trend, low: Step, high: Step) -> F64 {
+  nearest = min(max(low, 0), high)
+  @peaks[bucket_of(nearest)][Int(after)]
+}
+
+fn no_counts() -> List<F64> { List.filled(bucket_count, 0.0) }
+
+fn bucket_at(run: [i32], at: Int) -> Bucket { bucket_of(Int(run[at]) - run[at - 1]) }
+
+fn usual_step_of(counts: [F64]) -> Int {
+  needed = usual_share * counts.sum()
+  var rank = 1
+  while counts[still - rank..still + rank + 1].sum() < needed { rank += 1 }
+  sizes_in(still + rank).1 - 1
+}
+
+fn trends_of_buckets(usual_step: Int) -> [Trend; bucket_count] {
+  var trends = [Trend.steady; bucket_count]
+  for bucket, edit trend in trends {
+    size = sizes_in(bucket).0
+    pace = [usual_step / 4, usual_step, fast_range * usual_step].count(limit => size > limit)
+    trend = Trend.all[Int(Trend.steady) + (bucket - still).sign() * pace]
+  }
+
+  trends
+}
+
+fn build(usual_step: Int, counts: [F64], counts_after: [List<F64>]) -> Frozen<Model> {
+  overall = blend(counts, heavy_tailed(F64(usual_step)))
+  var chances = [[0.0; trend_count]; bucket_count]
+  for trend in Trend.all {
+    shares = blend(counts_after[Int(trend)], expected_after(trend, overall, usual_step))
+    for bucket, share in shares {
+      (low, high) = sizes_in(bucket)
+      with_jumps = (1.0 - jump_chance) * share + jump_chance / F64(bucket_count)
+      chances[bucket][Int(trend)] = with_jumps / F64(high - low)
+    }
+  }
+
+  Frozen.of(Model {
+    chances,
+    peaks: peaks_of(chances),
+    trends: trends_of_buckets(usual_step),
+    usual_step,
+  })
+}
+
+// What common sense expects after a trend, before any examples of it.
+fn expected_after(trend: Trend, overall: Shares, usual_step: Int) -> Shares {
+  if trend.pace < 2 { return overall }
+  fast = heavy_tailed(F64(usual_step * fast_range.pow(trend.pace - 1)))
+  fast_chance = go_on_chance + spring_back_chance
+  List.filled_by(bucket_count, bucket => {
+    lean = F64((bucket - still).sign() * trend.direction) * (go_on_chance - spring_back_chance)
+    (1.0 - fast_chance) * overall[bucket] + (fast_chance + lean) * fast[bucket]
+  })
+}
+
+// Steps in either direction, of which seven in eight are within `scale`.
+fn heavy_tailed(scale: F64) -> Shares {
+  List.filled_by(bucket_count, bucket => {
+    (low, high) = sizes_in(bucket)
+    both_ways = tail(low, scale) - tail(high, scale)
+    if bucket == still { both_ways } else { both_ways / 2.0 }
+  })
+}
+
+// The chance of a step of at least this size.
+fn tail(size: Int, scale: F64) -> F64 {
+  if size == 0 { return 1.0 }
+  if Step.of(size) is none { return 0.0 }
+  (scale / (scale + F64(size) - 0.5)).powi(3)
+}
+
+fn blend(counts: [F64], prior: Shares) -> Shares {
+  total = counts.sum() + prior_steps
+  List.filled_by(bucket_count, bucket => (counts[bucket] + prior_steps * prior[bucket]) / total)
+}
+
+fn peaks_of(chances: [ByTrend; bucket_count]) -> [ByTrend; bucket_count] {
+  var peaks = chances
+  for rank in reverse 0..still {
+    for direction in [-1, 1] {
+      bucket = still + direction * rank
+      for t in 0..trend_count {
+        peaks[bucket][t] = max(peaks[bucket][t], peaks[bucket + direction][t])
+      }
+    }
+  }
+
+  peaks
+}

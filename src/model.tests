@@ -1,0 +1,51 @@
+fn Model.chance(self, after: Trend, step: Step) -> F64 { @chances[bucket_of(step)][Int(after)] }
+
+fn repeating(pattern: [i32]) -> List<i32> { List.filled_by(3000, i => pattern[i % pattern.size]) }
+
+test "it learns which step follows which" {
+  model = Model.learn([repeating([400, 400, 401])])
+  expect model.usual_step == 1
+  expect model.chance(:steady, 1) > 0.99
+  expect model.chance(:rising, -1) > 0.99
+  expect model.chance(:falling, 0) > 0.99
+  expect model.chance(:unknown, 0).is_near(1.0 / 3.0, 0.01)
+}
+
+test "the gap between two runs isn't a step" {
+  expect Model.learn([[1, 1], [900, 900]]) == Model.learn([[1, 1], [], [1, 1], [7]])
+}
+
+test "a log of a steady cell still lets a fast rise go on" {
+  model = Model.learn([repeating([400])])
+  expect model.chance(:rising_fast, 6) > 100.0 * model.chance(:steady, 6)
+  expect model.chance(:rising_fast, 6) > 2.0 * model.chance(:rising_fast, -6)
+}
+
+test "whatever the log, every step is possible, and the chances add up to 1" (run: List<i32>) {
+  model = Model.learn([run, each([0, 0], [i32.min_value(), i32.max_value()])])
+  for t in 0..trend_count {
+    var total = 0.0
+    for bucket, chances in model.chances {
+      (low, high) = sizes_in(bucket)
+      expect chances[t] > 1.0e-15
+      total += chances[t] * F64(high - low)
+    }
+
+    expect total.is_near(1.0, 1.0e-9)
+  }
+}
+
+test "a peak bounds every step in its range" (low: i8, width: u8) {
+  model = Model.learn([repeating([0, 5, 10, -30])])
+  high = Int(low) + width
+  for trend in Trend.all {
+    for step in Int(low)..=high {
+      expect model.chance(trend, step) <= model.peak(trend, low, high)
+    }
+  }
+}
+
+expect Model.learn([]) fails NothingToLearn {}
+expect Model.learn([[], [5]]) fails NothingToLearn {}
+expect Model.untrained(0).usual_step == 1
+expect Model.untrained(u32.max_value()).chance(:leaping, 0) > 0.0

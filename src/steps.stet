@@ -1,0 +1,30 @@
+// A step is the change from one reading to the next. Steps are sorted into buckets, so that one
+// small table covers sensors of any resolution: each size below 16 has a bucket for each direction,
+// and each doubling after that has four.
+
+// Buckets are numbered from the largest fall to the largest rise.
+pub type Bucket = Int where 0 <= it < bucket_count
+
+pub type Step = Int where -(1 << 32) < it < 1 << 32
+
+pub const bucket_count = 255
+
+// The bucket of a step of 0.
+pub const still = 127
+
+pub inline fn bucket_of(step: Step) -> Bucket {
+  size = u32(step.abs())
+  shift = (size | 16).bit_width() - 3
+  rank = if size < 16 { Int(size) } else { 4 * shift + 4 + Int(size >> shift) }
+  if step < 0 { still - rank } else { still + rank }
+}
+
+// The bucket's steps have sizes from the first number up to, but not including, the second.
+pub fn sizes_in(bucket: Bucket) -> (Int, Int) {
+  rank = (bucket - still).abs()
+  (smallest_of_rank(rank), smallest_of_rank(rank + 1))
+}
+
+fn smallest_of_rank(rank: Int) -> Int {
+  if rank < 16 { rank } else { (4 + rank % 4) << (rank / 4 - 2) }
+}
