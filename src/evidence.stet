@@ -1,0 +1,114 @@
+// What the wire alone says about one reading: the chance of each value, given the bits, their
+// confidences and the parity checks.
+//
+// There can be billions of values, so they're weighed in blocks that share their high bits. One
+// pass over the code's syndromes (a Wolf trellis) makes any block's exact chance a single lookup.
+
+import ./format { Format, Syndrome }
+import ./reading { Reading }
+
+// The odds that a bit is wrong, for each confidence. They're F64s because the best explanation of a
+// word may flip eight bits of 255 dB, which has odds of 1e-204.
+const error_odds: List<F64> = List.filled_by(256, decibels => F64(10).pow(-F64(decibels) / 10.0))
+
+type Level = u8 where it < 32
+
+// The 2^level values from `low` on.
+pub data Block {
+  low: i32 = 0,
+  level: Level = 0,
+  // The checks that still fail once the high bits are taken to be this block's.
+  syndrome: Syndrome = 0,
+  // The odds of the errors in those high bits, over the total odds of all values.
+  weight: F64 = 0.0,
+  // The chance that the value is in this block.
+  chance: F64 = 0.0,
+}
+
+pub inline fn Block.high(self) -> Int { Int(@low) + (1 << @level) - 1 }
+
+pub type Evidence {
+  format: Format,
+  // The checks that cover each data bit.
+  checks_of_bit: List<Syndrome>,
+  // A row for each level. Its item s is the total odds of all errors, in the check bits and that
+  // many low data bits, whose syndrome is s.
+  odds: List<F64>,
+  // The odds that each data bit is wrong.
+  flip_odds: [F64; 32] = [0.0; 32],
+  // The received value less the format's lowest, so that its bits sort like values even if signed.
+  offset: Int = 0,
+}
+
+pub fn Evidence.new(format: Format) -> Evidence {
+  checks_of_bit = List.filled_by(format.data_bits, bit => {
+    format.syndrome(u32(1) << (format.check_bits + bit)) ^ format.syndrome(0)
+  })
+
+  Evidence {
+    format,
+    checks_of_bit,
+    odds: List.filled((format.data_bits + 1) << format.check_bits, 0.0),
+  }
+}
+
+// Takes in a reading, in place of the last one, and returns the block of all values.
+pub fn Evidence.weigh(edit self, reading: Reading) -> Block {
+  confidence = reading.confidence()
+  check_bits = @format.check_bits
+  @odds[0] = 1.0
+  for bit in 0..check_bits {
+    flip = error_odds[confidence[bit]]
+    for syndrome in 0..(1 << bit) { @odds[(1 << bit) + syndrome] = flip * @odds[syndrome] }
+  }
+
+  width = 1 << check_bits
+  for bit in 0..@format.data_bits {
+    flip = error_odds[confidence[check_bits + bit]]
+    @flip_odds[bit] = flip
+    start = (bit + 1) * width
+    add_bit(
+      edit @odds[start..start + width],
+      @odds[start - width..start],
+      @checks_of_bit[bit],
+      flip,
+    )
+  }
+
+  @offset = @format.value_of(reading.bits) - @format.min_value()
+  level = Level(@format.data_bits)
+  syndrome = @format.syndrome(reading.bits)
+  weight = 1.0 / @odds_below(level, syndrome)
+  Block { low: i32(@format.min_value()), level, syndrome, weight, chance: 1.0 }
+}
+
+inline fn add_bit(edit row: [F64], below: [F64], checks: Syndrome, flip: F64) {
+  for syndrome, edit odds in row {
+    odds = below[syndrome] + flip * below[syndrome ^ Int(checks)]
+  }
+}
+
+// Halves a block. The first half agrees with the next received bit, and the second flips it.
+pub inline fn Evidence.split(self, block: Block) -> (Block, Block) {
+  require block.level > 0
+
+  level = Level(block.level - 1)
+  kept_offset = @offset & (1 << level)
+  kept = @block(block.low + kept_offset, level, block.syndrome, block.weight)
+  flipped = @block(
+    block.low + (kept_offset ^ (1 << level)),
+    level,
+    block.syndrome ^ @checks_of_bit[level],
+    block.weight * @flip_odds[level],
+  )
+
+  (kept, flipped)
+}
+
+inline fn Evidence.block(self, low: Int, level: Level, syndrome: Syndrome, weight: F64) -> Block {
+  Block { low: i32(low), level, syndrome, weight, chance: weight * @odds_below(level, syndrome) }
+}
+
+inline fn Evidence.odds_below(self, level: Level, syndrome: Syndrome) -> F64 {
+  @odds[(Int(level) << @format.check_bits) + syndrome]
+}
