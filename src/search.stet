@@ -1,0 +1,165 @@
+// Chooses the few values of one reading that are worth a place in the trellis.
+//
+// Some places always go to the values that the wire itself favors, so that a real jump is among the
+// candidates. The others go to values that fit both the wire and a neighboring reading. The search
+// also says how much it left out, so that a short list doesn't pass for a sure answer.
+
+import ./evidence { Block, Evidence }
+import ./format { Format }
+import ./model { Model, Trend }
+import ./reading { Reading }
+
+// The wire and up to three anchors each need a place.
+pub type CandidateLimit = u8 where it >= 4
+
+// A block isn't opened if it scores less than this, relative to the best candidate.
+const negligible = 1.0e-4
+
+// A value isn't listed on the wire's word alone if its chance is less than this.
+const least_wire_chance = 1.0e-3
+
+// The search around an anchor gives up after this many descents that find nothing, and a search by
+// the wire alone after one.
+const misses_per_anchor = 4
+const max_misses = 3 * misses_per_anchor + 2
+
+pub data Candidate { value: i32 = 0, wire_chance: F64 = 0.0 }
+
+// A likely value of a neighboring reading, to search around.
+pub data Anchor { value: i32, trend: Trend }
+
+// The values that weren't listed.
+pub data Unlisted {
+  // Their chance on the wire's word alone.
+  wire_chance: F64,
+  // Upper bounds on their total score for an anchor, split by whether they're close to it.
+  near: F64,
+  far: F64,
+}
+
+pub type Search {
+  evidence: Evidence,
+  // Between them, the candidates and the blocks in use hold every value once.
+  candidates: List<Candidate>,
+  candidate_count: Size = 0,
+  blocks: List<Block>,
+  block_count: Size = 0,
+}
+
+pub fn Search.new(format: Format, limit: CandidateLimit) -> Search {
+  Search {
+    evidence: Evidence.new(format),
+    candidates: List.filled(limit, Candidate {}),
+    blocks: List.filled(1 + (Int(limit) + max_misses) * format.data_bits, Block {}),
+  }
+}
+
+pub inline fn Search.found(self) -> [Candidate] { @candidates[..@candidate_count] }
+
+// Lists from one candidate up to the limit. `leader` is the main anchor, and gets the places that
+// the wire and the `others` leave.
+pub fn Search.run(
+  edit self,
+  model: Model,
+  reading: Reading,
+  leader: Anchor?,
+  others: [Anchor?; 2],
+) {
+  limit = @candidates.size
+  @blocks[0] = @evidence.weigh(reading)
+  @block_count = 1
+  @candidate_count = 0
+
+  _ = @descend(0.0, block => block.chance)
+  @add_by_wire(limit / 4)
+  for other in others {
+    if other is some(anchor) { @add_near(model, anchor, @candidate_count + limit / 4) }
+  }
+
+  if leader is some(anchor) { @add_near(model, anchor, limit) }
+  @add_by_wire(limit)
+}
+
+// A block is near the anchor if a step into it may have a chance of `near_chance` or more.
+pub fn Search.unlisted(self, model: Model, anchor: Anchor, near_chance: F64) -> Unlisted {
+  var unlisted = Unlisted { wire_chance: 0.0, near: 0.0, far: 0.0 }
+  for block in @blocks[..@block_count] {
+    peak = anchor.peak(model, block.low, block.high())
+    unlisted.wire_chance += block.chance
+    if peak >= near_chance {
+      unlisted.near += block.chance * peak
+    } else {
+      unlisted.far += block.chance * peak
+    }
+  }
+
+  unlisted
+}
+
+inline fn Anchor.peak(self, model: Model, low: Int, high: Int) -> F64 {
+  model.peak(@trend, low - @value, high - @value)
+}
+
+fn Search.add_by_wire(edit self, until: Int) {
+  while @candidate_count < until {
+    if @descend(least_wire_chance, block => block.chance) is not :added(_) { return }
+  }
+}
+
+fn Search.add_near(edit self, model: Model, anchor: Anchor, until: Int) {
+  var best = 0.0, misses = 0
+  for found in @found() {
+    best = max(best, found.wire_chance * anchor.peak(model, found.value, found.value))
+  }
+
+  while @candidate_count < until and misses < misses_per_anchor {
+    outcome = @descend(
+      best * negligible,
+      block => block.chance * anchor.peak(model, block.low, block.high()),
+    )
+    match outcome {
+      :added(score) => best = max(best, score)
+      :missed => misses += 1
+      :exhausted => return
+    }
+  }
+}
+
+type Descent = added(F64) | missed | exhausted
+
+// Opens the block with the best score, and then its better half at each level, down to one value.
+// That becomes a candidate, unless the score falls below `floor` on the way.
+inline fn Search.descend(edit self, floor: F64, score_of: fn(Block) -> F64) -> Descent {
+  var best = 0, score = -1.0
+  for at, block in @blocks[..@block_count] {
+    block_score = score_of(block)
+    if block_score > score { (best, score) = (at, block_score) }
+  }
+
+  if score < floor { return :exhausted }
+  var block = @blocks[best]
+  while block.level > 0 and score >= floor {
+    (kept, flipped) = @evidence.split(block)
+    (kept_score, flipped_score) = (score_of(kept), score_of(flipped))
+    if kept_score >= flipped_score {
+      (block, score) = (kept, kept_score)
+      @blocks[@block_count] = flipped
+    } else {
+      (block, score) = (flipped, flipped_score)
+      @blocks[@block_count] = kept
+    }
+
+    @block_count += 1
+  }
+
+  if score < floor {
+    @blocks[best] = block
+    return :missed
+  }
+
+  @block_count -= 1
+  @blocks[best] = @blocks[@block_count]
+  @candidates[@candidate_count] = Candidate { value: block.low, wire_chance: block.chance }
+  @candidate_count += 1
+  :added(score)
+}

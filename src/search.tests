@@ -1,0 +1,47 @@
+fn steady_at(value: i32) -> Anchor { Anchor { value, trend: :steady } }
+
+fn Search.values(self) -> List<i32> { @found().map(candidate => candidate.value) }
+
+test "the wire's favorite is listed, however far it is from the anchors" {
+  format = Format.even_parity(12)
+  var search = Search.new(format, 4)
+  reading = Reading.uniform(format.encode(3000) else panic("it fits"), 13, 12)
+  search.run(Model.untrained(2), reading, steady_at(400), [steady_at(100), steady_at(900)])
+  expect search.values()[0] == 3000
+}
+
+test "a clear reading that fits its anchor needs one candidate" {
+  format = Format.crc(12, 0b1011)
+  var search = Search.new(format, 8)
+  reading = Reading.uniform(format.encode(400) else panic("it fits"), 15, 25)
+  search.run(Model.untrained(2), reading, steady_at(400), [none, none])
+  expect search.values() == [400]
+}
+
+test "a lost reading gets values around each anchor" {
+  var search = Search.new(Format.even_parity(31, is_signed: true), 8)
+  search.run(Model.untrained(2), Reading.lost(32), steady_at(0), [steady_at(-70_000), none])
+  for value in [i32(-1), 0, 1, -70_000] { expect search.values().has(value) }
+}
+
+test "candidates are few and distinct, and nothing goes uncounted" (
+  bits: u16,
+  confidence: [u8; 16],
+  limit: CandidateLimit,
+  anchors: [i8?; 3],
+) {
+  model = Model.untrained(2)
+  var search = Search.new(Format.crc(14, 0b111, is_signed: true), limit)
+  others = [anchors[1].map(value => steady_at(value)), anchors[2].map(value => steady_at(value))]
+  search.run(
+    model,
+    Reading.new(bits, confidence),
+    anchors[0].map(value => steady_at(value)),
+    others,
+  )
+  expect 1 <= search.values().size <= limit
+  expect Set.of(search.values()).size == search.values().size
+
+  listed = search.found().sum(candidate => candidate.wire_chance)
+  expect (listed + search.unlisted(model, steady_at(0), 0.0).wire_chance).is_near(1.0, 1.0e-9)
+}
