@@ -1,0 +1,170 @@
+// One reading's place in the trellis, and the forward and backward steps between two of them.
+//
+// A state is a candidate value together with the trend that led to it. One more state, "elsewhere",
+// stands for all the far-off values that the search left out. Through it, the trellis can admit
+// that it has lost track, as at the start or after a long gap, and pick up again from the wire.
+
+import ./model { ByTrend, Model, Trend, trend_count }
+import ./search { Anchor, Candidate, CandidateLimit, Unlisted }
+import ./steps { bucket_of }
+import ./verdict { Estimate }
+
+const no_weight: ByTrend = [0.0; trend_count]
+
+// A rival is dropped if it's this much less likely than a fresh jump to its value, since no later
+// reading could then make it matter.
+const hopeless = 1.0e-3
+
+// A number for each state of a column.
+pub type Weights { listed: List<ByTrend>, elsewhere: F64 }
+
+pub fn Weights.new(limit: CandidateLimit) -> Weights {
+  Weights { listed: List.filled(limit, no_weight), elsewhere: 1.0 }
+}
+
+pub type Column {
+  candidates: List<Candidate>,
+  pub readonly size: Size = 0,
+  // The chance of each state, given this reading and the earlier ones.
+  forward: Weights,
+  // The weights of the steps into "elsewhere", from any candidate and from "elsewhere".
+  stray: F64 = 0.0,
+  stay_astray: F64 = 0.0,
+  // What the forward weights were multiplied by to add up to 1. Going back, it prevents underflow.
+  scale: F64 = 1.0,
+  // The states' share of the chance. The rest is on close values that the list had no room for.
+  coverage: F64 = 1.0,
+}
+
+// A column that knows nothing, as before the first reading.
+pub fn Column.new(limit: CandidateLimit) -> Column {
+  Column { candidates: List.filled(limit, Candidate {}), forward: Weights.new(limit) }
+}
+
+// Makes this the column that follows `previous`. `any_value` is the chance of each value after
+// "elsewhere".
+pub fn Column.step_forward(
+  edit self,
+  model: Model,
+  any_value: F64,
+  previous: Column,
+  found: [Candidate],
+  unlisted: Unlisted,
+) {
+  @size = found.size
+  @candidates[..found.size].copy_from(found)
+  var was_listed = 0.0
+  for weights in previous.forward.listed[..previous.size] { was_listed += total_of(weights) }
+
+  @stray = unlisted.far
+  @stay_astray = unlisted.wire_chance * any_value
+  @forward.elsewhere = was_listed * @stray + previous.forward.elsewhere * @stay_astray
+  var total = @forward.elsewhere
+  for j, to in found {
+    var weights = no_weight
+    weights[Int(Trend.unknown)] = previous.forward.elsewhere * any_value
+    for i, from in previous.listed() {
+      bucket = bucket_of(Int(to.value) - from.value)
+      weights[Int(model.trend_of(bucket))] += dot(
+        previous.forward.listed[i],
+        model.chances_of(bucket),
+      )
+    }
+
+    @forward.listed[j] = weights
+    total += total_of(weights) * to.wire_chance
+  }
+
+  @scale = 1.0 / total
+  @coverage = total / (total + was_listed * unlisted.near)
+  @forward.elsewhere *= @scale
+  for j, to in found {
+    factor = to.wire_chance * @scale
+    for edit weight in @forward.listed[j] { weight *= factor }
+  }
+}
+
+// Sets the backward weights for a column with no later readings to go by.
+pub fn Column.start_backward(self, edit backward: Weights) {
+  backward.listed[..@size].fill([1.0; trend_count])
+  backward.elsewhere = 1.0
+}
+
+// Works out how well each state explains the later readings, from the same for the next column.
+pub fn Column.step_backward(
+  self,
+  model: Model,
+  any_value: F64,
+  next: Column,
+  later: Weights,
+  edit backward: Weights,
+) {
+  backward.listed[..@size].fill([later.elsewhere * next.stray * next.scale; trend_count])
+  backward.elsewhere = later.elsewhere * next.stay_astray * next.scale
+  for j, to in next.listed() {
+    factor = to.wire_chance * next.scale
+    backward.elsewhere += any_value * factor * later.listed[j][Int(Trend.unknown)]
+    for i, from in @listed() {
+      bucket = bucket_of(Int(to.value) - from.value)
+      onward = factor * later.listed[j][Int(model.trend_of(bucket))]
+      chances = model.chances_of(bucket)
+      for t, edit weight in backward.listed[i] { weight += onward * chances[t] }
+    }
+  }
+}
+
+// The likeliest candidate, given the readings on both sides.
+pub fn Column.estimate(self, backward: Weights) -> Estimate {
+  var best = 0, best_weight = 0.0, total = @forward.elsewhere * backward.elsewhere
+  for i in 0..@size {
+    weight = dot(@forward.listed[i], backward.listed[i])
+    total += weight
+    if weight > best_weight { (best, best_weight) = (i, weight) }
+  }
+
+  Estimate { value: @candidates[best].value, certainty: @coverage * best_weight / total }
+}
+
+// Where the next reading should be looked for: around the likeliest candidate so far, and around
+// its best rival at another level, which is what follows a jump that isn't yet believed.
+pub fn Column.anchors(self, model: Model) -> (Anchor?, Anchor?) {
+  leader = @likeliest((_, _) => true) else return (none, none)
+  rival = @likeliest((value, chance) => {
+    step = Int(value) - leader.value
+    step.abs() > 2 * model.usual_step and chance > hopeless * model.peak(leader.trend, step, step)
+  })
+
+  (leader, rival)
+}
+
+inline fn Column.likeliest(self, is_eligible: fn(i32, F64) -> Bool) -> Anchor? {
+  var best: Int? = none, best_chance = 0.0
+  for i, candidate in @listed() {
+    chance = total_of(@forward.listed[i])
+    if chance > best_chance and is_eligible(candidate.value, chance) {
+      (best, best_chance) = (i, chance)
+    }
+  }
+
+  at = try best
+  weights = @forward.listed[at]
+  var trend = 0
+  for t in 1..trend_count {
+    if weights[t] > weights[trend] { trend = t }
+  }
+
+  Anchor { value: @candidates[at].value, trend: Trend.all[trend] }
+}
+
+inline fn Column.listed(self) -> [Candidate] { @candidates[..@size] }
+
+// This adds in pairs, so that the additions don't wait for each other.
+inline fn total_of(w: ByTrend) -> F64 {
+  ((w[0] + w[4]) + (w[2] + w[6])) + ((w[1] + w[5]) + (w[3] + w[7]))
+}
+
+inline fn dot(a: ByTrend, b: ByTrend) -> F64 {
+  var products = no_weight
+  for t in 0..trend_count { products[t] = a[t] * b[t] }
+  total_of(products)
+}

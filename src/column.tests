@@ -1,0 +1,46 @@
+const any_value = 1.0 / 4096.0
+const nothing_unlisted = Unlisted { wire_chance: 0.0, near: 0.0, far: 0.0 }
+
+// The column after this one, for a reading whose wire evidence is split evenly between the values.
+fn Column.then(self, values: [i32], unlisted: Unlisted = nothing_unlisted) -> Column {
+  wire_chance = (1.0 - unlisted.wire_chance) / F64(values.size)
+  found = values.map(value => Candidate { value, wire_chance })
+  var next = Column.new(4)
+  next.step_forward(Model.untrained(2), any_value, self, found, unlisted)
+  next
+}
+
+fn Column.estimate_so_far(self) -> Estimate {
+  var backward = Weights.new(4)
+  @start_backward(edit backward)
+  @estimate(backward)
+}
+
+test "the reading before breaks a tie" {
+  estimate = Column.new(4).then([400]).then([912, 400]).estimate_so_far()
+  expect estimate.value == 400 and estimate.certainty > 0.999
+}
+
+test "the reading after breaks a tie" {
+  tied = Column.new(4).then([912, 400])
+  expect tied.estimate_so_far().certainty == 0.5
+
+  next = tied.then([401])
+  var later = Weights.new(4), backward = Weights.new(4)
+  next.start_backward(edit later)
+  tied.step_backward(Model.untrained(2), any_value, next, later, edit backward)
+  expect tied.estimate(backward).value == 400 and tied.estimate(backward).certainty > 0.999
+}
+
+test "a lone candidate isn't certain if the search left others out" {
+  unlisted = Unlisted { ..nothing_unlisted, wire_chance: 0.75 }
+  expect Column.new(4).then([400], unlisted).estimate_so_far().certainty == 0.25
+}
+
+test "a possible jump stays as a rival anchor" {
+  model = Model.untrained(2)
+  expect Column.new(4).anchors(model) is (none, none)
+  (leader, rival) = Column.new(4).then([400]).then([912, 401, 400]).anchors(model)
+  expect leader == Anchor { value: 400, trend: :steady }
+  expect rival == Anchor { value: 912, trend: :leaping }
+}
