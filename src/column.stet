@@ -15,6 +15,8 @@ const no_weight: ByTrend = [0.0; trend_count]
 // reading could then make it matter.
 const hopeless = 1.0e-3
 
+const settled_chance = 0.999
+
 // A number for each state of a column.
 pub type Weights { listed: List<ByTrend>, elsewhere: F64 }
 
@@ -123,6 +125,11 @@ pub fn Column.estimate(self, backward: Weights) -> Estimate {
   }
 
   Estimate { value: @candidates[best].value, certainty: @coverage * best_weight / total }
+}
+
+// Whether the wire and the earlier readings agree so well that later ones needn't be asked.
+pub inline fn Column.is_settled(self) -> Bool {
+  @size == 1 and @candidates[0].wire_chance * @coverage - @forward.elsewhere >= settled_chance
 }
 
 // Where the next reading should be looked for: around the likeliest candidate so far, and around

@@ -1,8 +1,7 @@
 const any_value = 1.0 / 4096.0
-const nothing_unlisted = Unlisted { wire_chance: 0.0, near: 0.0, far: 0.0 }
 
 // The column after this one, for a reading whose wire evidence is split evenly between the values.
-fn Column.then(self, values: [i32], unlisted: Unlisted = nothing_unlisted) -> Column {
+fn Column.then(self, values: [i32], unlisted: Unlisted = Unlisted {}) -> Column {
   wire_chance = (1.0 - unlisted.wire_chance) / F64(values.size)
   found = values.map(value => Candidate { value, wire_chance })
   var next = Column.new(4)
@@ -33,7 +32,7 @@ test "the reading after breaks a tie" {
 }
 
 test "a lone candidate isn't certain if the search left others out" {
-  unlisted = Unlisted { ..nothing_unlisted, wire_chance: 0.75 }
+  unlisted = Unlisted { wire_chance: 0.75 }
   expect Column.new(4).then([400], unlisted).estimate_so_far().certainty == 0.25
 }
 

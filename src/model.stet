@@ -26,6 +26,9 @@ pub type ByTrend = [F64; trend_count]
 // The chance of each bucket. They add up to 1.
 type Shares = List<F64>
 
+// Item [k][b] is the greatest chance in the 2^k buckets from b on.
+type Peaks = [[F64; bucket_count]; 8]
+
 const fast_range = 8
 
 // This share of a log's steps counts as usual.
@@ -44,8 +47,8 @@ const prior_steps = 8.0
 pub type Model {
   // The chance of one particular step in the bucket, after each trend.
   chances: [ByTrend; bucket_count],
-  // The greatest such chance in this bucket or further out. For `still`, that's in any bucket.
-  peaks: [ByTrend; bucket_count],
+  // For each trend, a sparse table of those chances.
+  peaks: List<Peaks>,
   trends: [Trend; bucket_count],
   // Most steps are no larger than this, which is at least 1.
   pub readonly usual_step: Int,
@@ -88,10 +91,12 @@ pub inline fn Model.chances_of(self, bucket: Bucket) -> read ByTrend { @chances[
 
 pub inline fn Model.trend_of(self, bucket: Bucket) -> Trend { @trends[bucket] }
 
-// No step from `low` to `high` has a greater chance than this.
+// The chance of the likeliest step from `low` to `high`.
 pub inline fn Model.peak(self, after: Trend, low: Step, high: Step) -> F64 {
-  nearest = min(max(low, 0), high)
-  @peaks[bucket_of(nearest)][Int(after)]
+  (first, last) = (bucket_of(low), bucket_of(high))
+  k = u8(last - first + 1).bit_width() - 1
+  peaks = @peaks[Int(after)][k]
+  max(peaks[first], peaks[last + 1 - (1 << k)])
 }
 
 fn no_counts() -> List<F64> { List.filled(bucket_count, 0.0) }
@@ -130,7 +135,7 @@ fn build(usual_step: Int, counts: [F64], counts_after: [List<F64>]) -> Frozen<Mo
 
   Frozen.of(Model {
     chances,
-    peaks: peaks_of(chances),
+    peaks: Trend.all.map(trend => peaks_after(trend, chances)),
     trends: trends_of_buckets(usual_step),
     usual_step,
   })
@@ -168,14 +173,12 @@ fn blend(counts: [F64], prior: Shares) -> Shares {
   List.filled_by(bucket_count, bucket => (counts[bucket] + prior_steps * prior[bucket]) / total)
 }
 
-fn peaks_of(chances: [ByTrend; bucket_count]) -> [ByTrend; bucket_count] {
-  var peaks = chances
-  for rank in reverse 0..still {
-    for direction in [-1, 1] {
-      bucket = still + direction * rank
-      for t in 0..trend_count {
-        peaks[bucket][t] = max(peaks[bucket][t], peaks[bucket + direction][t])
-      }
+fn peaks_after(trend: Trend, chances: [ByTrend]) -> Peaks {
+  var peaks = [[0.0; bucket_count]; 8]
+  for bucket, by_trend in chances { peaks[0][bucket] = by_trend[Int(trend)] }
+  for k in 1..peaks.size {
+    for bucket in 0..=bucket_count - (1 << k) {
+      peaks[k][bucket] = max(peaks[k - 1][bucket], peaks[k - 1][bucket + (1 << (k - 1))])
     }
   }
 

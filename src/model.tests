@@ -35,13 +35,11 @@ test "whatever the log, every step is possible, and the chances add up to 1" (ru
   }
 }
 
-test "a peak bounds every step in its range" (low: i8, width: u8) {
+test "a peak is the greatest chance in its range" (low: i8, width: u8) {
   model = Model.learn([repeating([0, 5, 10, -30])])
-  high = Int(low) + width
   for trend in Trend.all {
-    for step in Int(low)..=high {
-      expect model.chance(trend, step) <= model.peak(trend, low, high)
-    }
+    chances = List.filled_by(Int(width) + 1, i => model.chance(trend, low + i))
+    expect chances.max() == model.peak(trend, low, Int(low) + width)
   }
 }
 

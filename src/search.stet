@@ -31,10 +31,10 @@ pub data Anchor { value: i32, trend: Trend }
 // The values that weren't listed.
 pub data Unlisted {
   // Their chance on the wire's word alone.
-  wire_chance: F64,
-  // Upper bounds on their total score for an anchor, split by whether they're close to it.
-  near: F64,
-  far: F64,
+  wire_chance: F64 = 0.0,
+  // Upper bounds on their total score for the leader, split by whether they're close to it.
+  near: F64 = 0.0,
+  far: F64 = 0.0,
 }
 
 pub type Search {
@@ -80,12 +80,13 @@ pub fn Search.run(
   @add_by_wire(limit)
 }
 
-// A block is near the anchor if a step into it may have a chance of `near_chance` or more.
-pub fn Search.unlisted(self, model: Model, anchor: Anchor, near_chance: F64) -> Unlisted {
-  var unlisted = Unlisted { wire_chance: 0.0, near: 0.0, far: 0.0 }
+// A block is near the leader if a step into it may have a chance of `near_chance` or more.
+pub fn Search.unlisted(self, model: Model, leader: Anchor?, near_chance: F64) -> Unlisted {
+  var unlisted = Unlisted {}
   for block in @blocks[..@block_count] {
-    peak = anchor.peak(model, block.low, block.high())
     unlisted.wire_chance += block.chance
+    anchor = leader else continue
+    peak = anchor.peak(model, block.low, block.high())
     if peak >= near_chance {
       unlisted.near += block.chance * peak
     } else {

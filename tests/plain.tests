@@ -1,7 +1,9 @@
 // Slow and obvious versions of what the package does quickly.
 
 import /src/format { Format }
+import /src/model { Model, Trend, trend_count }
 import /src/reading { Reading }
+import /src/steps { bucket_of }
 
 // The chance of each value, from the lowest up, given only this reading.
 pub fn wire_chances(format: Format, reading: Reading) -> List<F64> {
@@ -17,6 +19,48 @@ pub fn wire_chances(format: Format, reading: Reading) -> List<F64> {
   }
 
   normalized(odds)
+}
+
+// The chance of each value of `readings[at]`, given all the readings. It's the textbook
+// forward-backward algorithm, with a state for every value and trend, and nothing pruned.
+pub fn smoothed_chances(format: Format, model: Model, readings: [Reading], at: Size) -> List<F64> {
+  wire = readings.map(reading => wire_chances(format, reading))
+  values = 1 << format.data_bits
+  var forward = List.filled(values, [0.0; trend_count])
+  for value in 0..values { forward[value][Int(Trend.unknown)] = wire[0][value] }
+  for time in 1..=at {
+    var next = List.filled(values, [0.0; trend_count])
+    each_transition(model, values, (from, before, to, after, chance) => {
+      next[to][after] += forward[from][before] * chance * wire[time][to]
+    })
+
+    forward = next
+  }
+
+  var backward = List.filled(values, [1.0; trend_count])
+  for time in reverse at + 1..readings.size {
+    var earlier = List.filled(values, [0.0; trend_count])
+    each_transition(model, values, (from, before, to, after, chance) => {
+      earlier[from][before] += chance * wire[time][to] * backward[to][after]
+    })
+
+    backward = earlier
+  }
+
+  normalized(List.filled_by(values, value => {
+    Trend.all.sum(trend => forward[value][Int(trend)] * backward[value][Int(trend)])
+  }))
+}
+
+fn each_transition(model: Model, values: Int, visit: fn(Int, Int, Int, Int, F64)) {
+  for from in 0..values {
+    for to in 0..values {
+      bucket = bucket_of(to - from)
+      for before, chance in model.chances_of(bucket) {
+        visit(from, before, to, Int(model.trend_of(bucket)), chance)
+      }
+    }
+  }
 }
 
 fn normalized(weights: [F64]) -> List<F64> {

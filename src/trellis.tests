@@ -1,0 +1,53 @@
+import random
+
+import /tests/plain
+
+// A wandering value with the odd jump, received through heavy Gaussian noise.
+fn noisy_walk(format: Format, count: Size, seed: Int) -> List<Reading> {
+  var rng = random.new(seed), value = 0, readings = List<Reading>()
+  for _ in 0..count {
+    step = if rng.chance(0.05) { rng.between(-20, 20) } else { rng.between(-1, 1) }
+    value = (value + step).clamp(format.min_value(), format.max_value())
+    word = format.encode(value) else panic("the value is in range")
+    noise = 0.3 + 0.5 * rng.float()
+    readings.push(Reading.from_llrs(List.filled_by(format.word_bits(), bit => {
+      voltage = 1.0 - 2.0 * F64((word >> bit) & 1) + noise * rng.normal()
+      2.0 * voltage / (noise * noise)
+    })))
+  }
+
+  readings
+}
+
+test "a few candidates give nearly the answers of the full search" {
+  format = Format.crc(5, each(0b11, 0b111), is_signed: true)
+  model = Model.untrained(1)
+  delay = each(0, 3)
+  var total_error = 0.0, count = 0
+  for seed in 0..12 {
+    readings = noisy_walk(format, 14, seed)
+    var trellis = Trellis.new(format, model, u8(delay), 8)
+    for newest, reading in readings {
+      trellis.add_noisy(reading)
+      if newest < delay { continue }
+      estimate = trellis.estimate(delay)
+      exact = plain.smoothed_chances(format, model, readings[..newest + 1], newest - delay)
+      chance = exact[estimate.value - format.min_value()]
+      expect exact.all(other => other < chance + 0.05)
+      if estimate.certainty >= 0.99 { expect chance >= 0.98 }
+      total_error += (estimate.certainty - chance).abs()
+      count += 1
+    }
+  }
+
+  expect total_error / F64(count) < 0.01
+}
+
+test "known values on both sides fill in a lost reading" {
+  model = Model.learn([List.filled_by(1000, i => i32(3 * i))])
+  var trellis = Trellis.new(Format.even_parity(12), model, 1, 4)
+  trellis.add_known(500)
+  trellis.add_noisy(Reading.lost(13))
+  trellis.add_known(506)
+  expect trellis.estimate(1).value == 503
+}
