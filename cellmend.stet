@@ -1,13 +1,164 @@
-// Mends battery temperature readings that came over a noisy wire.
+// Mends battery temperature readings that came over a noisy wire, and keeps real jumps visible.
+//
+// Describe the wire with a Format, learn a Model from a reference log, and make a Decoder for each
+// cell. Push that cell's Readings in order, and take each Decoded result as it comes out.
 
 pub module
 
-import ./src/format
+import ./src/format as formats
+import ./src/model as models
+import ./src/queue { Queue }
+import ./src/reading as readings
+import ./src/search
+import ./src/trellis { Trellis }
+import ./src/verdict { is_trusted, judge, keeps_promises }
 
-pub type CheckBits = format.CheckBits
+pub type Check = formats.Check
+pub type CheckBits = formats.CheckBits
+pub type DataBits = formats.DataBits
+pub type Format = formats.Format
+pub type FormatError = formats.FormatError
 
-pub type DataBits = format.DataBits
+pub type Reading = readings.Reading
+pub type ReadingError = readings.ReadingError
+pub type WordBits = readings.WordBits
 
-pub type Check = format.Check
-pub type Format = format.Format
-pub type FormatError = format.FormatError
+pub type Model = models.Model
+pub type NothingToLearn = models.NothingToLearn
+
+pub type CandidateLimit = search.CandidateLimit
+pub type Chance = verdict.Chance
+pub type ConfidentLevel = verdict.ConfidentLevel
+pub type Decoded = verdict.Decoded
+pub type Mark = verdict.Mark
+pub type Thresholds = verdict.Thresholds
+
+pub data Options {
+  // How many later readings each result waits for. They're what tells a real jump from noise.
+  delay: u8 = 4,
+  // The most values that are considered for one reading.
+  candidates: CandidateLimit = 12,
+  thresholds: Thresholds = Thresholds {},
+}
+
+// A reading was made for some other format.
+pub data WrongWordSize { expected: Int, found: Int }
+
+pub WrongWordSize is Shown {
+  fn text(self) -> Text {
+    "the format's words have {@expected} bits, but the reading has {@found}"
+  }
+}
+
+// Decodes one cell's readings.
+pub type Decoder {
+  pub readonly format: Format,
+  pub readonly options: Options,
+  queue: Queue,
+  trellis: Trellis,
+}
+  // No reading waits longer than the delay.
+  claim @queue.size <= @options.delay < @queue.capacity()
+
+// The readings that have gone in and have no result yet, oldest first.
+pub spec fn Decoder.waiting(self) -> [Reading] { @queue.items() }
+
+// Takes all the memory that the decoder will ever need. The model is shared, and not copied.
+pub fn Decoder.new(format: Format, model: Frozen<Model>, options: Options = Options {}) -> Decoder {
+  claim result.waiting() == []
+  claim identical((result.format, result.options), (format, options))
+
+  trellis = Trellis.new(format, model, options.delay, options.candidates)
+  Decoder { format, options, queue: Queue.new(Int(options.delay) + 1), trellis }
+}
+
+// Takes the next reading, and returns the result for the one that came `delay` readings before it,
+// if there's such a reading waiting.
+pub fn Decoder.push(edit self, reading: Reading) -> Decoded? fails WrongWordSize {
+  claim never allocates
+  claim fails == (reading.size != @format.word_bits())
+  claim if fails { identical(self, old self) }
+  claim identical((@format, @options), old (@format, @options))
+  claim if succeeds {
+    (result is none) == ((old self).waiting().size < @options.delay)
+  }
+
+  claim if succeeds {
+    (old self).waiting() + [reading] == original_of(result) + @waiting()
+  }
+
+  claim if succeeds and result is some(decoded) {
+    keeps_promises(@format, @options.thresholds, decoded)
+  }
+
+  if reading.size != @format.word_bits() {
+    fail WrongWordSize { expected: @format.word_bits(), found: reading.size }
+  }
+
+  if is_trusted(@format, @options.thresholds, reading) {
+    @trellis.add_known(@format.value_of(reading.bits))
+  } else {
+    @trellis.add_noisy(reading)
+  }
+
+  @queue.push(reading)
+  if @queue.size <= @options.delay { return none }
+  release(@format, @options.thresholds, edit @queue, edit @trellis)
+}
+
+// Returns the oldest waiting reading's result now, from the readings so far. Call it until it
+// returns none when the wire stops or pauses. Pushing may then go on.
+pub fn Decoder.drain(edit self) -> Decoded? {
+  claim never allocates
+  claim identical((@format, @options), old (@format, @options))
+  claim (result is none) == ((old self).waiting().size == 0)
+  claim (old self).waiting() == original_of(result) + @waiting()
+  claim if result is some(decoded) { keeps_promises(@format, @options.thresholds, decoded) }
+
+  release(@format, @options.thresholds, edit @queue, edit @trellis)
+}
+
+// Decodes a whole recording of one cell, with the results that a Decoder would have given live.
+pub fn decode(
+  format: Format,
+  model: Frozen<Model>,
+  recording: [Reading],
+  options: Options = Options {},
+) -> List<Decoded> fails WrongWordSize {
+  claim fails == any reading in recording { reading.size != format.word_bits() }
+  claim if succeeds { result.map(decoded => decoded.original) == recording }
+  claim if succeeds {
+    every decoded in result { keeps_promises(format, options.thresholds, decoded) }
+  }
+
+  var decoder = Decoder.new(format, model, options), results = List<Decoded>()
+  results.reserve(recording.size)
+  for at, reading in recording {
+    invariant results.map(decoded => decoded.original) + decoder.waiting() == recording[..at]
+    invariant every i in 0..at { recording[i].size == format.word_bits() }
+
+    if decoder.push(reading) is some(decoded) { results.push(decoded) }
+  }
+
+  while decoder.drain() is some(last) {
+    invariant results.map(decoded => decoded.original) + decoder.waiting() == recording
+
+    results.push(last)
+  }
+
+  results
+}
+
+fn release(
+  format: Format,
+  thresholds: Thresholds,
+  edit queue: Queue,
+  edit trellis: Trellis,
+) -> Decoded? {
+  original = try queue.pop()
+  judge(format, thresholds, original, trellis.estimate(queue.size))
+}
+
+spec fn original_of(outcome: Decoded?) -> [Reading] {
+  if outcome is some(decoded) { [decoded.original] } else { [] }
+}

@@ -1,5 +1,5 @@
 import ./format { Check }
-import /tests/plain
+import ./plain
 
 test "every block's chance is the sum of its values' chances" (
   covers: [u8; 8],

@@ -93,7 +93,7 @@ pub fn Format.value_of(self, word: u32) -> i32 {
 
 pub fn Format.passes_parity(self, word: u32) -> Bool { @syndrome(word) == 0 }
 
-pub fn Format.syndrome(self, word: u32) -> Syndrome {
+internal fn Format.syndrome(self, word: u32) -> Syndrome {
   var failed: Syndrome = 0
   for i, check in @checks {
     ones = ((word >> @check_bits) & check.covers).count_ones() + Int((word >> i) & 1)

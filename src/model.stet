@@ -63,7 +63,7 @@ pub NothingToLearn is Shown {
 // Learns from runs of consecutive good readings, such as one for each cell of a reference log. They
 // need the same counts per degree, and the same sample rate, as the readings to be decoded. Start a
 // new run wherever a log has a gap.
-pub fn Model.learn(runs: [List<i32>]) -> Frozen<Model> {
+pub fn Model.learn(runs: [List<i32>]) -> Frozen<Model> fails NothingToLearn {
   var counts = no_counts()
   for run in runs {
     for at in 1..run.size { counts[bucket_at(run, at)] += 1.0 }
@@ -87,12 +87,12 @@ pub fn Model.untrained(usual_step: u32) -> Frozen<Model> {
   build(max(Int(usual_step), 1), no_counts(), List.filled(trend_count, no_counts()))
 }
 
-pub inline fn Model.chances_of(self, bucket: Bucket) -> read ByTrend { @chances[bucket] }
+internal inline fn Model.chances_of(self, bucket: Bucket) -> read ByTrend { @chances[bucket] }
 
-pub inline fn Model.trend_of(self, bucket: Bucket) -> Trend { @trends[bucket] }
+internal inline fn Model.trend_of(self, bucket: Bucket) -> Trend { @trends[bucket] }
 
 // The chance of the likeliest step from `low` to `high`.
-pub inline fn Model.peak(self, after: Trend, low: Step, high: Step) -> F64 {
+internal inline fn Model.peak(self, after: Trend, low: Step, high: Step) -> F64 {
   (first, last) = (bucket_of(low), bucket_of(high))
   k = u8(last - first + 1).bit_width() - 1
   peaks = @peaks[Int(after)][k]

@@ -27,16 +27,17 @@ pub type Reading {
 }
 
 // `confidence[i]` goes with bit i, where bit 0 is the least significant.
-pub fn Reading.new(bits: u32, confidence: [Confidence]) -> Reading {
-  size = WordBits.of(confidence.size) else fail ReadingError.wrong_bit_count(confidence.size)
+pub fn Reading.new(bits: u32, confidence: [Confidence]) -> Reading fails ReadingError {
+  size = WordBits.of(confidence.size) else fail :wrong_bit_count(confidence.size)
   var reading = Reading.uniform(bits, size, 0)
   reading.confidences[..size].copy_from(confidence)
   reading
 }
 
 // For a receiver that has only one figure of quality for the whole word.
-pub fn Reading.uniform(bits: u32, size: WordBits, confidence: Confidence) -> Reading {
-  if Int(bits) >> size != 0 { fail ReadingError.bits_outside_word }
+pub fn Reading.uniform(bits: u32, size: WordBits, confidence: Confidence) -> Reading
+    fails ReadingError {
+  if Int(bits) >> size != 0 { fail :bits_outside_word }
   var reading = Reading { ..Reading.lost(size), bits }
   reading.confidences[..size].fill(confidence)
   reading
@@ -50,11 +51,11 @@ pub fn Reading.lost(size: WordBits) -> Reading {
 const decibels_per_nat = 10.0 / F64(10).ln()
 
 // From a demodulator's log-likelihood ratios, ln(P(0) / P(1)), least significant bit first.
-pub fn Reading.from_llrs(llrs: [F64]) -> Reading {
-  size = WordBits.of(llrs.size) else fail ReadingError.wrong_bit_count(llrs.size)
+pub fn Reading.from_llrs(llrs: [F64]) -> Reading fails ReadingError {
+  size = WordBits.of(llrs.size) else fail :wrong_bit_count(llrs.size)
   var reading = Reading.lost(size)
   for bit, llr in llrs {
-    if llr.is_nan() { fail ReadingError.not_a_number(bit) }
+    if llr.is_nan() { fail :not_a_number(bit) }
     reading.bits |= u32(llr < 0.0) << bit
 
     // Odds beyond 255 dB, even infinite ones, are as good as certain.

@@ -1,6 +1,6 @@
 import random
 
-import /tests/plain
+import ./plain
 
 // A wandering value with the odd jump, received through heavy Gaussian noise.
 fn noisy_walk(format: Format, count: Size, seed: Int) -> List<Reading> {

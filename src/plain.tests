@@ -1,9 +1,9 @@
 // Slow and obvious versions of what the package does quickly.
 
-import /src/format { Format }
-import /src/model { Model, Trend, trend_count }
-import /src/reading { Reading }
-import /src/steps { bucket_of }
+import ./format { Format }
+import ./model { Model, Trend, trend_count }
+import ./reading { Reading }
+import ./steps { bucket_of }
 
 // The chance of each value, from the lowest up, given only this reading.
 pub fn wire_chances(format: Format, reading: Reading) -> List<F64> {

@@ -1,0 +1,64 @@
+const twelve_bits = Format.even_parity(12)
+
+// A value as it arrives with the `flipped` bits wrong. The `weak` bits have little confidence.
+fn sent(value: Int, flipped: u32 = 0, weak: u32 = 0) -> Reading {
+  word = twelve_bits.encode(value) else panic("the value is in range")
+  Reading.new(word ^ flipped, List.filled_by(13, bit => if (weak >> bit) & 1 == 1 {
+    u8(5)
+  } else {
+    40
+  }))
+}
+
+fn calm_model() -> Frozen<Model> {
+  wobble: [i32; 9] = [0, 0, 1, 1, 0, 1, 2, 1, 0]
+  Model.learn([List.filled_by(900, i => 400 + wobble[i % 9])])
+}
+
+fn decoded(recording: [Reading], delay: u8 = 4) -> List<(i32, Mark)> {
+  decode(twelve_bits, calm_model(), recording, Options { delay }).map(one => (one.value, one.mark))
+}
+
+test "a confident spike is never changed" {
+  expect decoded([sent(400), sent(4095), sent(400)])[1] == (4095, :received)
+}
+
+test "one parity bit is enough to repair a wild value" {
+  damaged = sent(400, flipped: 1 << 11, weak: each(0, 1 << 11))
+  expect decoded([sent(400), damaged, sent(400)])[1] == (400, :repaired)
+}
+
+test "two weak errors that slip past parity are repaired" {
+  damaged = sent(400, flipped: 0xc00, weak: 0xc00)
+  expect decoded([sent(400), damaged, sent(401)])[1] == (400, :repaired)
+}
+
+test "later readings show that a weakly received jump is real" {
+  jump = [sent(400), sent(912, weak: (1 << 10) | 1), sent(912), sent(912)]
+  expect decoded(jump)[1].0 == 912
+  expect decoded(jump, delay: 0)[1] == (400, :repaired)
+}
+
+test "a reading that was lost during a jump is doubtful" {
+  expect decoded([sent(400), Reading.lost(13), sent(912), sent(912)])[1].1 == :doubtful
+}
+
+test "a dead wire gives only doubtful results, and the decoder recovers after it" {
+  results = decoded([sent(400)] + List.filled(600, Reading.lost(13)) + [sent(2000, weak: 2)])
+  expect results[1..601].all(one => one.1 is :doubtful)
+  expect results[601] == (2000, :received)
+}
+
+test "each result comes out exactly the delay after its reading" {
+  delay = each(0, 1, 4, 255)
+  var decoder = Decoder.new(twelve_bits, calm_model(), Options { delay: u8(delay) })
+  for at in 0..300 {
+    expect decoder.push(sent(at))?.value == if at < delay { none } else { some(i32(at - delay)) }
+  }
+
+  for at in 300 - delay..300 { expect decoder.drain()?.original == sent(at) }
+  expect decoder.drain() is none
+}
+
+expect decoded([]) == []
+expect decoded([Reading.lost(12)]) fails WrongWordSize { expected: 13, found: 12 }

@@ -1,0 +1,45 @@
+// The readings that await their results, oldest first, in a ring that never grows.
+
+import ./reading { Reading }
+
+pub type Queue { slots: List<Reading>, oldest: Size, pub readonly size: Size }
+  claim @oldest < @slots.size and @size <= @slots.size
+
+pub spec fn Queue.capacity(self) -> Int { @slots.size }
+
+pub spec fn Queue.items(self) -> [Reading] {
+  claim result.size == @size
+
+  (@slots + @slots)[@oldest..@oldest + @size]
+}
+
+pub fn Queue.new(capacity: Size) -> Queue {
+  require capacity > 0
+  claim result.size == 0 and result.capacity() == capacity
+
+  Queue { slots: List.filled(capacity, Reading.lost(1)), oldest: 0, size: 0 }
+}
+
+pub fn Queue.push(edit self, reading: Reading) {
+  proved require @size < @capacity()
+  claim @items() == (old self).items() + [reading]
+  claim @capacity() == (old self).capacity()
+
+  @slots[@position(@size)] = reading
+  @size += 1
+}
+
+pub fn Queue.pop(edit self) -> Reading? {
+  claim (old self).items() == if result is some(reading) { [reading] + @items() } else { [] }
+  claim @size == max(old @size - 1, 0) and @capacity() == (old self).capacity()
+
+  if @size == 0 { return none }
+  reading = @slots[@oldest]
+  @oldest = @position(1)
+  @size -= 1
+  reading
+}
+
+fn Queue.position(self, index: Size) -> Size {
+  if @oldest + index < @slots.size { @oldest + index } else { @oldest + index - @slots.size }
+}
