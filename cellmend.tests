@@ -43,6 +43,11 @@ test "a reading that was lost during a jump is doubtful" {
   expect decoded([sent(400), Reading.lost(13), sent(912), sent(912)])[1].1 == :doubtful
 }
 
+test "a lost first reading is guessed from the ones after it" {
+  (value, mark) = decoded([Reading.lost(13), sent(912), sent(912)])[0]
+  expect 911 <= value <= 913 and mark is :doubtful
+}
+
 test "a dead wire gives only doubtful results, and the decoder recovers after it" {
   results = decoded([sent(400)] + List.filled(600, Reading.lost(13)) + [sent(2000, weak: 2)])
   expect results[1..601].all(one => one.1 is :doubtful)

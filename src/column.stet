@@ -15,6 +15,9 @@ const no_weight: ByTrend = [0.0; trend_count]
 // reading could then make it matter.
 const hopeless = 1.0e-3
 
+// A new level is worth a second look at the earlier readings once it has this chance.
+const plausible = 1.0e-3
+
 const settled_chance = 0.999
 
 // A number for each state of a column.
@@ -132,16 +135,27 @@ pub inline fn Column.is_settled(self) -> Bool {
   @size == 1 and @candidates[0].wire_chance * @coverage - @forward.elsewhere >= settled_chance
 }
 
-// Where the next reading should be looked for: around the likeliest candidate so far, and around
-// its best rival at another level, which is what follows a jump that isn't yet believed.
+// The likeliest candidate so far.
+fn Column.leader(self) -> Anchor? { @likeliest((_, _) => true) }
+
+// Where the next reading should be looked for: around the leader, and around its best rival at
+// another level, which is what follows a jump that isn't yet believed.
 pub fn Column.anchors(self, model: Model) -> (Anchor?, Anchor?) {
-  leader = @likeliest((_, _) => true) else return (none, none)
+  leader = @leader() else return (none, none)
   rival = @likeliest((value, chance) => {
     step = Int(value) - leader.value
-    step.abs() > 2 * model.usual_step and chance > hopeless * model.peak(leader.trend, step, step)
+    model.is_jump(step) and chance > hopeless * model.peak(leader.trend, step, step)
   })
 
   (leader, rival)
+}
+
+// A value that has become plausible, though it's a jump away from the previous column's leader.
+pub fn Column.new_level(self, model: Model, previous: Column) -> i32? {
+  before = try previous.leader()
+  @likeliest(
+    (value, chance) => chance > plausible and model.is_jump(Int(value) - before.value)
+  )?.value
 }
 
 inline fn Column.likeliest(self, is_eligible: fn(i32, F64) -> Bool) -> Anchor? {

@@ -91,6 +91,9 @@ internal inline fn Model.chances_of(self, bucket: Bucket) -> read ByTrend { @cha
 
 internal inline fn Model.trend_of(self, bucket: Bucket) -> Trend { @trends[bucket] }
 
+// Whether a step leads to another level, which a search around the first would miss.
+internal inline fn Model.is_jump(self, step: Step) -> Bool { step.abs() > 2 * @usual_step }
+
 // The chance of the likeliest step from `low` to `high`.
 internal inline fn Model.peak(self, after: Trend, low: Step, high: Step) -> F64 {
   (first, last) = (bucket_of(low), bucket_of(high))

@@ -1,20 +1,24 @@
 // The forward-and-backward search over the last few readings, also known as fixed-lag smoothing.
-// Each reading is stepped forward once, and each estimate steps back from the newest reading.
+// Each reading is stepped forward as it comes, and each estimate steps back from the newest one.
 
 import ./column { Column, Weights }
 import ./format { Format }
 import ./model { Model }
 import ./reading { Reading }
-import ./search { Candidate, CandidateLimit, Search, Unlisted }
+import ./search { Anchor, Candidate, CandidateLimit, Search, Unlisted }
 import ./verdict { Estimate }
+
+// What a column was made from.
+type Source = before_start | known(i32) | noisy(Reading)
 
 pub type Trellis {
   model: Frozen<Model>,
   // The chance of each value, when nothing is known.
   any_value: F64,
   search: Search,
-  // A ring that has the readings within the delay, and the one before them.
+  // Two rings that have the readings within the delay, and the one before them.
   columns: List<Column>,
+  sources: List<Source>,
   newest: Size = 0,
   // The backward weights of the column that a pass has reached, and of the one after it.
   backward: Weights,
@@ -32,28 +36,57 @@ pub fn Trellis.new(
     any_value: 1.0 / F64(1 << format.data_bits),
     search: Search.new(format, limit),
     columns: List.filled(Int(delay) + 2, Column.new(limit)),
+    sources: List.filled(Int(delay) + 2, Source.before_start),
     backward: Weights.new(limit),
     later: Weights.new(limit),
   }
 }
 
 // Adds a reading whose value is beyond question.
-pub fn Trellis.add_known(edit self, value: i32) {
-  @newest = @position(@columns.size - 1)
-  @columns.edit_two(@position(0), @position(1), (edit column, edit previous) => {
-    found = [Candidate { value, wire_chance: 1.0 }]
-    column.step_forward(@model, @any_value, previous, found, Unlisted {})
-  })
-}
+pub fn Trellis.add_known(edit self, value: i32) { @add(:known(value)) }
 
 // Adds a reading that may be damaged.
-pub fn Trellis.add_noisy(edit self, reading: Reading) {
+pub fn Trellis.add_noisy(edit self, reading: Reading) { @add(:noisy(reading)) }
+
+fn Trellis.add(edit self, source: Source) {
   @newest = @position(@columns.size - 1)
-  @columns.edit_two(@position(0), @position(1), (edit column, edit previous) => {
-    (leader, rival) = previous.anchors(@model)
-    @search.run(@model, reading, leader, [rival, none])
-    unlisted = @search.unlisted(@model, leader, @any_value)
-    column.step_forward(@model, @any_value, previous, @search.found(), unlisted)
+  @sources[@newest] = source
+  @fill_column(0, none)
+  if @is_open(1) { @look_back_after_jump() }
+}
+
+// If a jump happens during a burst of noise, the new level may only show some readings later. The
+// readings in between are then searched again around it, or they'd all keep to the old level.
+fn Trellis.look_back_after_jump(edit self) {
+  level = @column(0).new_level(@model, @column(1)) else return
+  var oldest = 1
+  while @is_open(oldest + 1) { oldest += 1 }
+  for age in reverse 0..=oldest { @fill_column(age, Anchor { value: level, trend: :unknown }) }
+}
+
+// Whether there's a reading of this age that is within the delay and still in question.
+inline fn Trellis.is_open(self, age: Size) -> Bool {
+  age < @columns.size - 1
+    and @sources[@position(age)] is :noisy(_)
+    and not @column(age).is_settled()
+}
+
+fn Trellis.fill_column(edit self, age: Size, later_level: Anchor?) {
+  at = @position(age)
+  @columns.edit_two(at, @position(age + 1), (edit column, edit previous) => {
+    match @sources[at] {
+      :before_start => panic("only a reading's column is filled")
+      :known(value) => {
+        found = [Candidate { value, wire_chance: 1.0 }]
+        column.step_forward(@model, @any_value, previous, found, Unlisted {})
+      }
+      :noisy(reading) => {
+        (leader, rival) = previous.anchors(@model)
+        @search.run(@model, reading, leader, [later_level, rival])
+        unlisted = @search.unlisted(@model, leader, @any_value)
+        column.step_forward(@model, @any_value, previous, @search.found(), unlisted)
+      }
+    }
   })
 }
 

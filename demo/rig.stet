@@ -1,0 +1,41 @@
+// A simulated test rig for the demo, the benchmark and the tests: a cell that warms and cools under
+// load, a sensor, and a wire that runs past an inverter.
+
+import random { Rng }
+
+import ../cellmend { Format, Reading }
+
+pub const counts_per_degree = 16.0
+
+// A healthy cell's temperatures, in sensor counts.
+pub fn healthy_cell(edit rng: Rng, count: Size) -> List<i32> {
+  var celsius = 25.0, target = 25.0
+  List.filled_by(count, at => {
+    if at % 600 == 0 { target = 20.0 + 25.0 * rng.float() }
+    celsius += (target - celsius) / 400.0
+    measured = (celsius + 0.03 * rng.normal()) * counts_per_degree
+    i32(measured.round().to_int() else panic("a temperature is finite"))
+  })
+}
+
+// Each bit is sent as +1 or -1 volt, and the noise is Gaussian, in RMS volts. A burst begins at one
+// word in fifty, and lasts for three on average.
+pub data Wire { noise: F64, burst_noise: F64 }
+
+// What a receiver that measures the noise makes of these values.
+pub fn Wire.carry(self, edit rng: Rng, format: Format, values: [i32]) -> List<Reading> {
+  var readings = List<Reading>(), is_in_burst = false
+  for value in values {
+    word = format.encode(value) else panic("the rig's temperatures fit the format")
+    is_in_burst = rng.chance(if is_in_burst { 2.0 / 3.0 } else { 0.02 })
+    noise = if is_in_burst { @burst_noise } else { @noise }
+    llrs = List.filled_by(format.word_bits(), bit => {
+      volts = 1.0 - 2.0 * F64((word >> bit) & 1) + noise * rng.normal()
+      2.0 * volts / (noise * noise)
+    })
+
+    readings.push(Reading.from_llrs(llrs))
+  }
+
+  readings
+}
