@@ -53,7 +53,7 @@ pub fn Evidence.new(format: Format) -> Evidence {
 }
 
 // Takes in a reading, in place of the last one, and returns the block of all values.
-pub fn Evidence.weigh(edit self, reading: Reading) -> Block {
+pub simd fn Evidence.weigh(edit self, reading: Reading) -> Block {
   confidence = reading.confidence()
   check_bits = @format.check_bits
   @odds[0] = 1.0
@@ -82,9 +82,35 @@ pub fn Evidence.weigh(edit self, reading: Reading) -> Block {
   Block { low: i32(@format.min_value()), level, syndrome, weight, chance: 1.0 }
 }
 
+// Sets `row[s]` to `below[s] + flip * below[s ^ checks]`.
 inline fn add_bit(edit row: [F64], below: [F64], checks: Syndrome, flip: F64) {
-  for syndrome, edit odds in row {
-    odds = below[syndrome] + flip * below[syndrome ^ Int(checks)]
+  if row.size == 2 {
+    for s in 0..2 { row[s] = below[s] + flip * below[s ^ Int(checks)] }
+    return
+  }
+
+  // The low two bits of `checks` reorder a vector's lanes, which is quick only for a constant.
+  match checks & 3 {
+    0 => add_bit_by_fours(edit row, below, checks, 0, flip)
+    1 => add_bit_by_fours(edit row, below, checks, 1, flip)
+    2 => add_bit_by_fours(edit row, below, checks, 2, flip)
+    else => add_bit_by_fours(edit row, below, checks, 3, flip)
+  }
+}
+
+inline fn add_bit_by_fours(
+  edit row: [F64],
+  below: [F64],
+  checks: Syndrome,
+  low_checks: Int,
+  flip: F64,
+) {
+  for at in 0..row.size by 4 {
+    other = at ^ Int(checks & 0xfc)
+    (kept, flipped) = (below[at..at + 4], below[other..other + 4])
+    var sums = [0.0; 4]
+    for k in 0..4 { sums[k] = kept[k] + flip * flipped[k ^ low_checks] }
+    row[at..at + 4].copy_from(sums)
   }
 }
 

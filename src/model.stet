@@ -99,7 +99,8 @@ internal inline fn Model.peak(self, after: Trend, low: Step, high: Step) -> F64 
   (first, last) = (bucket_of(low), bucket_of(high))
   k = u8(last - first + 1).bit_width() - 1
   peaks = @peaks[Int(after)][k]
-  max(peaks[first], peaks[last + 1 - (1 << k)])
+  (left, right) = (peaks[first], peaks[last + 1 - (1 << k)])
+  if left > right { left } else { right }  // Unlike `max`, this needs no test for NaN.
 }
 
 fn no_counts() -> List<F64> { List.filled(bucket_count, 0.0) }

@@ -15,8 +15,10 @@ pub const still = 127
 pub inline fn bucket_of(step: Step) -> Bucket {
   size = u32(step.abs())
   shift = (size | 16).bit_width() - 3
-  rank = if size < 16 { Int(size) } else { 4 * shift + 4 + Int(size >> shift) }
-  if step < 0 { still - rank } else { still + rank }
+
+  // Below 16 the size is the smaller. This avoids branches, as the steps are hard to predict.
+  rank = min(Int(size), 4 * shift + 4 + Int(size >> shift))
+  still + rank * ((step >> 63) | 1)
 }
 
 // The bucket's steps have sizes from the first number up to, but not including, the second.
