@@ -31,6 +31,8 @@ pub type Evidence {
   format: Format,
   // The checks that cover each data bit.
   checks_of_bit: List<Syndrome>,
+  // Any two valid words differ in at least this many bits, which is counted up to 3.
+  distance: Int,
   // A row for each level. Its item s is the total odds of all errors, in the check bits and that
   // many low data bits, whose syndrome is s.
   odds: List<F64>,
@@ -48,8 +50,36 @@ pub fn Evidence.new(format: Format) -> Evidence {
   Evidence {
     format,
     checks_of_bit,
+    distance: distance_of(checks_of_bit),
     odds: List.filled((format.data_bits + 1) << format.check_bits, 0.0),
   }
+}
+
+fn distance_of(checks_of_bit: [Syndrome]) -> Int {
+  if checks_of_bit.has(0) { return 1 }
+  has_twins = Set.of(checks_of_bit).size < checks_of_bit.size
+  if has_twins or checks_of_bit.any(checks => checks.is_power_of_two()) { 2 } else { 3 }
+}
+
+// If the reading passes parity, returns its value, and a block for all the others, whose chance is
+// only an upper bound. It's much cheaper than `weigh`, but that block can't be split.
+pub fn Evidence.glance(self, reading: Reading) -> (i32, Block)? {
+  if not @format.passes_parity(reading.bits) { return none }
+
+  // Item k is the total odds of all the errors of k bits or more.
+  var odds = [1.0, 0.0, 0.0, 0.0]
+  for confidence in reading.confidence() {
+    flip = error_odds[confidence]
+    for k in reverse 0..4 { odds[k] += flip * odds[max(k - 1, 0)] }
+  }
+
+  rest = Block {
+    low: i32(@format.min_value()),
+    level: Level(@format.data_bits),
+    chance: odds[@distance],
+  }
+
+  (@format.value_of(reading.bits), rest)
 }
 
 // Takes in a reading, in place of the last one, and returns the block of all values.

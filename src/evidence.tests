@@ -33,3 +33,16 @@ test "every block's chance is the sum of its values' chances" (
 
   expect values.size == 32
 }
+
+test "a glance never understates the chance of another value" (
+  covers: [u8; 4],
+  confidence: [u8; 7],
+) {
+  format = Format.new(3, covers.map(bits => Check { covers: bits & 7 }))
+  word = format.encode(5) else panic("it fits")
+  reading = Reading.new(word, confidence.map(decibels => decibels % 32))
+  chances = plain.wire_chances(format, reading)
+  evidence = Evidence.new(format)
+  expect evidence.glance(reading) is some((5, rest)) and rest.chance >= 1.0 - chances[5] - 1.0e-15
+  expect evidence.glance(Reading.new(word ^ 1, confidence)) is none
+}

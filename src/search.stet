@@ -65,6 +65,10 @@ pub fn Search.run(
   leader: Anchor?,
   others: [Anchor?; 2],
 ) {
+  if others is [none, none] and leader is some(anchor) and @take_if_clear(model, reading, anchor) {
+    return
+  }
+
   limit = @candidates.size
   @blocks[0] = @evidence.weigh(reading)
   @block_count = 1
@@ -99,6 +103,19 @@ pub fn Search.unlisted(self, model: Model, leader: Anchor?, near_chance: F64) ->
 
 inline fn Anchor.peak(self, model: Model, low: Int, high: Int) -> F64 {
   model.peak(@trend, low - @value, high - @value)
+}
+
+// Most readings pass parity, fit the anchor and leave no other value a chance, so they need no
+// search. The other values then stay as one block, with only a bound on its chance.
+fn Search.take_if_clear(edit self, model: Model, reading: Reading, anchor: Anchor) -> Bool {
+  (value, rest) = @evidence.glance(reading) else return false
+  rest_score = rest.chance * anchor.peak(model, rest.low, rest.high())
+  if rest_score >= negligible * anchor.peak(model, value, value) { return false }
+  @candidates[0] = Candidate { value, wire_chance: 1.0 - rest.chance }
+  @candidate_count = 1
+  @blocks[0] = rest
+  @block_count = 1
+  true
 }
 
 fn Search.add_by_wire(edit self, until: Int) {
