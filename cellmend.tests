@@ -67,3 +67,11 @@ test "each result comes out exactly the delay after its reading" {
 
 expect decoded([]) == []
 expect decoded([Reading.lost(12)]) fails WrongWordSize { expected: 13, found: 12 }
+
+test "certainties stay numbers through a long gap, with the longest delay and the widest model" {
+  format = Format.even_parity(31)
+  model = Model.learn([List.filled_by(1000, i => i32((i * i * 40_503_001) % (1 << 31)))])
+  recording = [Reading.uniform(each(0, 1), 32, 255)] + List.filled(300, Reading.lost(32))
+  results = decode(format, model, recording, Options { delay: 255, candidates: 4 })
+  expect results[1..].all(one => one.mark is :doubtful and 0.0 <= one.certainty < 0.001)
+}

@@ -116,6 +116,9 @@ pub fn Column.step_backward(
       for t, edit weight in backward.listed[i] { weight += onward * chances[t] }
     }
   }
+
+  // Nothing else bounds the backward weight of a state that is ruled out, and it could overflow.
+  if @forward.elsewhere < 1.0e-200 { backward.elsewhere = 0.0 }
 }
 
 // The likeliest candidate, given the readings on both sides.

@@ -1,3 +1,4 @@
+const untrained = Model.untrained(2).into_owned()
 const any_value = 1.0 / 4096.0
 
 // The column after this one, for a reading whose wire evidence is split evenly between the values.
@@ -5,7 +6,7 @@ fn Column.then(self, values: [i32], unlisted: Unlisted = Unlisted {}) -> Column 
   wire_chance = (1.0 - unlisted.wire_chance) / F64(values.size)
   found = values.map(value => Candidate { value, wire_chance })
   var next = Column.new(4)
-  next.step_forward(Model.untrained(2), any_value, self, found, unlisted)
+  next.step_forward(untrained, any_value, self, found, unlisted)
   next
 }
 
@@ -27,7 +28,7 @@ test "the reading after breaks a tie" {
   next = tied.then([401])
   var later = Weights.new(4), backward = Weights.new(4)
   next.start_backward(edit later)
-  tied.step_backward(Model.untrained(2), any_value, next, later, edit backward)
+  tied.step_backward(untrained, any_value, next, later, edit backward)
   expect tied.estimate(backward).value == 400 and tied.estimate(backward).certainty > 0.999
 }
 
@@ -37,9 +38,24 @@ test "a lone candidate isn't certain if the search left others out" {
 }
 
 test "a possible jump stays as a rival anchor" {
-  model = Model.untrained(2)
-  expect Column.new(4).anchors(model) is (none, none)
-  (leader, rival) = Column.new(4).then([400]).then([912, 401, 400]).anchors(model)
+  expect Column.new(4).anchors(untrained) is (none, none)
+  (leader, rival) = Column.new(4).then([400]).then([912, 401, 400]).anchors(untrained)
   expect leader == Anchor { value: 400, trend: :steady }
   expect rival == Anchor { value: 912, trend: :leaping }
+}
+
+test "a long backward pass doesn't overflow in a state that was ruled out" {
+  var columns: List<Column> = [Column.new(4).then([400])]
+  for at in 0..255 {
+    columns.push(columns[at].then([400], Unlisted { wire_chance: 1.0 - 1.0e-9 }))
+  }
+
+  var later = Weights.new(4), backward = Weights.new(4)
+  columns[255].start_backward(edit backward)
+  for at in reverse 0..255 {
+    swap(edit later, edit backward)
+    columns[at].step_backward(untrained, any_value, columns[at + 1], later, edit backward)
+  }
+
+  expect columns[0].estimate(backward).certainty == 1.0
 }

@@ -87,18 +87,36 @@ pub fn Format.encode(self, value: Int) -> u32? {
 
 // The value that a word's data bits spell, whether or not it passes parity.
 pub fn Format.value_of(self, word: u32) -> i32 {
+  claim @min_value() <= result <= @max_value()
+  claim Int(result).floor_mod(1 << @data_bits) == (word >> @check_bits) % (1 << @data_bits)
+
   field = Int(word >> @check_bits) & ((1 << @data_bits) - 1)
   i32(if field > @max_value() { field - (1 << @data_bits) } else { field })
 }
 
-pub fn Format.passes_parity(self, word: u32) -> Bool { @syndrome(word) == 0 }
+pub fn Format.passes_parity(self, word: u32) -> Bool {
+  claim result == every i in 0..@check_bits { @holds(i, word) }
+
+  @syndrome(word) == 0
+}
 
 internal fn Format.syndrome(self, word: u32) -> Syndrome {
+  claim (result == 0) == every i in 0..@check_bits { @holds(i, word) }
+
   var failed: Syndrome = 0
   for i, check in @checks {
+    invariant (failed == 0) == every done in 0..i { @holds(done, word) }
+
     ones = ((word >> @check_bits) & check.covers).count_ones() + Int((word >> i) & 1)
     failed |= u8((ones & 1) ^ Int(check.is_odd)) << i
   }
 
   failed
+}
+
+// Whether check bit i, with the data bits that it covers, has the count of ones that it should.
+spec fn Format.holds(self, i: Int, word: u32) -> Bool {
+  check = @checks.get(i) else return true
+  ones = ((word >> @check_bits) & check.covers).count_ones() + (word >> i) % 2
+  (ones % 2 == 1) == check.is_odd
 }
