@@ -76,6 +76,7 @@ pub fn Decoder.new(format: Format, model: Frozen<Model>, options: Options = Opti
 // if there's such a reading waiting.
 pub fn Decoder.push(edit self, reading: Reading) -> Decoded? fails WrongWordSize {
   claim never allocates
+  claim terminates
   claim fails == (reading.size != @format.word_bits())
   claim if fails { identical(self, old self) }
   claim identical((@format, @options), old (@format, @options))
@@ -110,6 +111,7 @@ pub fn Decoder.push(edit self, reading: Reading) -> Decoded? fails WrongWordSize
 // returns none when the wire stops or pauses. Pushing may then go on.
 pub fn Decoder.drain(edit self) -> Decoded? {
   claim never allocates
+  claim terminates
   claim identical((@format, @options), old (@format, @options))
   claim (result is none) == ((old self).waiting().size == 0)
   claim (old self).waiting() == original_of(result) + @waiting()

@@ -87,7 +87,9 @@ pub fn Format.encode(self, value: Int) -> u32? {
 
 // The value that a word's data bits spell, whether or not it passes parity.
 pub fn Format.value_of(self, word: u32) -> i32 {
-  claim @min_value() <= result <= @max_value()
+  spec half = 1 << (@data_bits - 1)
+
+  claim if @is_signed { -half <= result < half } else { 0 <= result < 2 * half }
   claim Int(result).floor_mod(1 << @data_bits) == (word >> @check_bits) % (1 << @data_bits)
 
   field = Int(word >> @check_bits) & ((1 << @data_bits) - 1)
