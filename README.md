@@ -1,3 +1,109 @@
 # cellmend
 
-A Stet package that mends noisy battery temperature readings. SPEC.md says what it's for.
+A Stet package that mends battery cell temperatures that came over a noisy wire. It combines a few parity bits, the receiver's confidence in each bit, and what it has learned about how readings change. Each reading comes out marked as received, repaired or doubtful, with its original bits.
+
+In this output of demo/main.stet, one parity bit guards twelve data bits. A false jump of 16 degrees is repaired, and a real one is kept:
+
+    sample     true  arrived  decoded  mark
+      2996    27.56    11.56    27.56  repaired
+      2997    27.63    27.63    27.63  received
+      2998    27.56    27.56    27.56  received
+      2999    27.56    27.56    27.56  received
+      3000    43.63    43.63    43.63  received
+      3001    43.69    43.69    43.69  received
+
+Build and run the demo with `stet build demo/main.stet -o tmp/demo && tmp/demo`.
+
+## Using it
+
+Add the package to your project with `stet add DIR lab/cellmend`, where DIR is this folder.
+
+```stet
+import lab/cellmend { Decoded, Decoder, Format, Model, Reading }
+
+fn main() {
+  format = Format.even_parity(12)
+  model = Model.learn([[400, 400, 401, 401, 400, 401, 402, 402]])  // Use a long log here.
+  var decoder = Decoder.new(format, model)  // Make one for each cell.
+
+  for at, value in [400, 401, 401, 401, 900, 901] {
+    var word = format.encode(value) else panic("the value fits in twelve bits")
+    var confidence = [u8(40); 13]
+    if at == 2 {  // Noise flips bit 10, and the receiver is unsure of it.
+      word ^= 1 << 10
+      confidence[10] = 3
+    }
+
+    if decoder.push(Reading.new(word, confidence)) is some(decoded) { show(decoded) }
+  }
+
+  while decoder.drain() is some(decoded) { show(decoded) }
+}
+
+fn show(decoded: Decoded) { Console.print("{decoded.value} {decoded.mark}") }
+```
+
+This prints the six true values. The third is `repaired`, and the rest are `received`.
+
+| To | Call |
+|-|-|
+| Describe the wire | `Format.even_parity`, `Format.crc`, or `Format.new` for any parity checks. A word has up to 32 bits: signed or unsigned data, above 1 to 8 check bits. |
+| Learn how readings change | `Model.learn`, with runs of good readings at the same resolution and sample rate. With no log yet, `Model.untrained(usual_step)`. |
+| Hold a word that arrived | `Reading.new`, `Reading.from_llrs` for a soft demodulator, `Reading.uniform` for one confidence per word, or `Reading.lost` for a word that never came. |
+| Decode live | `push` each reading. When the wire stops or pauses, `drain` until it returns none. |
+| Decode a recording | `cellmend.decode(format, model, readings)` |
+
+Values are in the sensor's own counts. A confidence is the odds that a bit is right, in decibels: 0 is a coin toss, and 30 is a thousand to one. Item i goes with bit i, counted from the least significant.
+
+| Mark | Meaning |
+|-|-|
+| `received` | The word passed parity, and the value is what its bits spell. |
+| `repaired` | The word was damaged, and the decoder is sure enough of the value. If only check bits were hit, the value is unchanged. |
+| `doubtful` | The value is a best guess. The result's `certainty` says how good. |
+
+| Field of `Options` | Default | Meaning |
+|-|-|-|
+| `delay` | 4 | How many later readings each result waits for, from 0 to 255. They tell a real jump from noise, so 0 hides more jumps. |
+| `candidates` | 12 | The most values considered for one reading, from 4 to 255. |
+| `thresholds.confident` | 30 | A reading is confidently received if every bit has this confidence. |
+| `thresholds.certain` | 0.99 | Any other result with less certainty than this is doubtful. |
+
+## How it works
+
+1. src/model.stet learns the chance of each step, given the trend before it. It always leaves room for a jump, and for a fast rise to go on, even if the log has neither.
+2. src/evidence.stet weighs whole blocks of values by parity and confidence.
+3. src/search.stet picks a few candidates: those that the wire favors, and those that also fit the neighboring readings. It counts what it left out against the certainty.
+4. src/trellis.stet and src/column.stet run forward and backward over the candidates. When a new level appears, they search the waiting readings again around it.
+5. src/verdict.stet has the last word on each value and mark.
+
+## What's proved
+
+For every format, model and option, and for calls that return:
+
+- A confidently received reading that passes parity keeps its value, and is marked received.
+- Every altered value is marked repaired or doubtful, and so is every word that fails parity.
+- Each reading gets exactly one result, in order, with its original bits and confidences. No more than `delay` readings are ever left waiting, and `drain` gives out those.
+- A reading is refused only if its word size isn't the format's, and that changes nothing.
+- `push` and `drain` never allocate memory, and never loop forever.
+
+## What's only tested
+
+- That the search doesn't panic. Some of its indexes and sums are checked at run time, and generated formats and readings exercise them.
+- That its answers are good. They're compared with an unpruned forward-backward search on small formats.
+- That noisy jumps and accelerating rises stay visible, and that certainties are about right. This is likely and not guaranteed: a real spike that lasts one reading and isn't confidently received can be repaired away.
+- Learning, encoding, building a CRC's checks, and making a Reading.
+
+All of this was on the simulated rig in demo/rig.stet, and not on a real pack. Certainties are only as good as the confidences and the log that you give.
+
+## Speed and accuracy
+
+bench/main.stet decodes an hour of a simulated 96-cell pack at ten samples a second, which is 3.5 million readings of 12 data bits, on one core. Noise is relative to the signal, and doubles in bursts.
+
+| Check bits | Noise | Time per reading | Wrong before | Wrong after | Doubtful | Wrong, and not doubtful |
+|-:|-:|-:|-:|-:|-:|-:|
+| 1 | 0.1 | 0.07 µs | 0% | 0% | 0% | 0% |
+| 1 | 0.4 | 0.8 µs | 11% | 0.32% | 2.4% | 0.010% |
+| 3 | 0.4 | 0.7 µs | 11% | 0.11% | 0.9% | 0.004% |
+| 8 | 0.4 | 0.7 µs | 11% | 0.05% | 0.4% | 0.003% |
+| 1 | 0.6 | 4.9 µs | 47% | 2.1% | 15% | 0.063% |
+| 3 | 0.6 | 3.3 µs | 47% | 0.75% | 5.4% | 0.022% |
