@@ -144,6 +144,7 @@ pub fn decode(
 
   while decoder.drain() is some(last) {
     invariant results.map(decoded => decoded.original) + decoder.waiting() == recording
+    decreases decoder.queue.size
 
     results.push(last)
   }
