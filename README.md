@@ -107,3 +107,5 @@ bench/main.stet decodes an hour of a simulated 96-cell pack at ten samples a sec
 | 8 | 0.4 | 0.7 µs | 11% | 0.05% | 0.4% | 0.003% |
 | 1 | 0.6 | 4.9 µs | 47% | 2.1% | 15% | 0.063% |
 | 3 | 0.6 | 3.3 µs | 47% | 0.75% | 5.4% | 0.022% |
+
+In heavy noise, the work grows with the delay times the square of the candidates. With both at 255 and nothing but noise on the wire, a reading takes about 0.1 s, and the program 14 MB.
