@@ -11,7 +11,7 @@ import ./src/queue { Queue }
 import ./src/reading as readings
 import ./src/search
 import ./src/trellis { Trellis }
-import ./src/verdict { is_trusted, judge, keeps_promises }
+import ./src/verdict { bears_out, is_moved_far, is_trusted, judge, keeps_promises }
 
 pub type Check = formats.Check
 pub type CheckBits = formats.CheckBits
@@ -131,6 +131,17 @@ pub fn decode(
   claim if succeeds { result.map(decoded => decoded.original) == recording }
   claim if succeeds {
     every decoded in result { keeps_promises(format, options.thresholds, decoded) }
+  }
+
+  // A reading that its neighbor bears out is never moved far.
+  claim if succeeds {
+    every at, decoded in result {
+      after = if options.delay > 0 { recording.get(at + 1) } else { none }
+      if bears_out(format, options.thresholds, model, recording.get(at - 1), decoded.original)
+          or bears_out(format, options.thresholds, model, after, decoded.original) {
+        not is_moved_far(format, model, decoded)
+      }
+    }
   }
 
   var decoder = Decoder.new(format, model, options), results = List<Decoded>()

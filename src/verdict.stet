@@ -2,6 +2,7 @@
 // changed and how it's marked hold whatever the search does.
 
 import ./format { Format }
+import ./model { Model }
 import ./reading { Confidence, Reading }
 
 pub type Mark =
@@ -51,6 +52,31 @@ pub spec fn keeps_promises(format: Format, thresholds: Thresholds, decoded: Deco
   (if is_confident and passes { is_unchanged and decoded.mark is :received })
     and (if not is_unchanged { decoded.mark is :repaired | :doubtful })
     and (if decoded.mark is :received { passes })
+}
+
+// Whether a neighbor that has arrived bears a reading out: both are sound, and they nearly agree.
+pub spec fn bears_out(
+  format: Format,
+  thresholds: Thresholds,
+  model: Model,
+  neighbor: Reading?,
+  reading: Reading,
+) -> Bool {
+  other = neighbor else return false
+  step = Int(format.value_of(other.bits)) - format.value_of(reading.bits)
+  counts_as_sound(format, thresholds, reading)
+    and counts_as_sound(format, thresholds, other)
+    and step.abs() <= 2 * model.usual_step
+}
+
+spec fn counts_as_sound(format: Format, thresholds: Thresholds, reading: Reading) -> Bool {
+  format.passes_parity(reading.bits)
+    and (reading.is_confident(15) or reading.is_confident(thresholds.confident))
+}
+
+// Whether a result is more than twice the usual step from what its bits spell.
+pub spec fn is_moved_far(format: Format, model: Model, decoded: Decoded) -> Bool {
+  (Int(decoded.value) - format.value_of(decoded.original.bits)).abs() > 2 * model.usual_step
 }
 
 pub fn judge(

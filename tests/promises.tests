@@ -1,5 +1,7 @@
-// The promises of SPEC.md, on arbitrary formats, models and readings. They're proved for calls that
-// return, so this is mostly here to show that every call does.
+// The rules that must always hold, on arbitrary formats, models and readings. They're proved for
+// calls that return, so this is mostly here to show that every call does.
+
+import random { Rng }
 
 import cellmend { Check, CheckBits, DataBits, Decoded, Decoder, Format, Model, Options, Reading }
 
@@ -22,6 +24,10 @@ fn check_field(format: Format, word: u32) -> u32 {
   }
 
   field
+}
+
+fn passes_parity(format: Format, word: u32) -> Bool {
+  low_bits(word, format.check_bits) == check_field(format, word)
 }
 
 fn spelled(format: Format, word: u32) -> Int {
@@ -47,19 +53,22 @@ fn reading_for(format: Format, action: Action) -> Reading? {
   }
 }
 
+data Layout { width: DataBits, check_bits: CheckBits, checks: [Check; 8], is_signed: Bool }
+
+fn format_for(layout: Layout) -> Format {
+  data_bits = min(layout.width, 32 - layout.check_bits)
+  checks = layout.checks[..layout.check_bits]
+  fitted = checks.map(check => Check { ..check, covers: low_bits(check.covers, data_bits) })
+  Format.new(data_bits, fitted, layout.is_signed)
+}
+
 test "the promises hold whatever arrives" (
-  width: DataBits,
-  check_bits: CheckBits,
-  checks: [Check; 8],
-  is_signed: Bool,
+  layout: Layout,
   log: List<i32>,
   options: Options,
   actions: List<Action>,
 ) {
-  data_bits = min(width, 32 - check_bits)
-  fitted =
-    checks[..check_bits].map(check => Check { ..check, covers: low_bits(check.covers, data_bits) })
-  format = Format.new(data_bits, fitted, is_signed)
+  format = format_for(layout)
   var decoder = Decoder.new(format, Model.learn([log, [0, 0]]), options)
   var pushed = List<Reading>(), results = List<Decoded>()
   for action in actions {
@@ -78,11 +87,66 @@ test "the promises hold whatever arrives" (
   expect results.map(one => one.original) == pushed
   for one in results {
     word = one.original.bits
-    passes = low_bits(word, check_bits) == check_field(format, word)
+    passes = passes_parity(format, word)
     is_confident = one.original.confidence().all(level => level >= options.thresholds.confident)
     expect one.mark is :received or not (passes and is_confident)
     expect one.mark is not :received or (passes and one.value == spelled(format, word))
     expect format.min_value() <= one.value <= format.max_value()
     expect 0.0 <= one.certainty <= 1.0
+  }
+}
+
+// Short stays at a few levels, with steps and confidences on both sides of the rule's limits.
+fn short_events(edit rng: Rng, format: Format, reach: Int, confident: u8) -> List<Reading> {
+  home = rng.between(format.min_value(), format.max_value())
+  var level = home
+  List.filled_by(40, _ => {
+    if rng.chance(0.4) {
+      level = if level == home { home ^ (1 << rng.below(format.data_bits)) } else { home }
+    }
+
+    value = level + [0, 0, 0, 1, reach, reach + 1][rng.below(6)]
+    word = low_bits(u32.wrap(value), format.data_bits) << format.check_bits
+    damage = u32(rng.chance(0.1)) << rng.below(format.word_bits())
+    var confidence = List.filled(format.word_bits(), [15, 15, 20, confident][rng.below(4)])
+    if rng.chance(0.2) { confidence[rng.below(confidence.size)] -= 1 }
+    Reading.new((word | check_field(format, word)) ^ damage, confidence)
+  })
+}
+
+fn is_sound(format: Format, options: Options, reading: Reading) -> Bool {
+  passes_parity(format, reading.bits)
+    and reading.confidence().all(level => level >= min(15, options.thresholds.confident))
+}
+
+test "a reading that its neighbor bears out is never moved far" (
+  layout: Layout,
+  usual_step: u8,
+  options: Options,
+  seed: Int,
+) {
+  (format, model) = (format_for(layout), Model.untrained(usual_step))
+  reach = 2 * model.usual_step
+  var rng = random.new(seed), decoder = Decoder.new(format, model, options)
+  readings = short_events(edit rng, format, reach, options.thresholds.confident)
+
+  // Each result, with how many readings had arrived when it came out.
+  var results = List<(Decoded, Int)>()
+  for at, reading in readings {
+    if decoder.push(reading) is some(one) { results.push((one, at + 1)) }
+    while at == readings.size - 1 or rng.chance(0.2) {
+      results.push((decoder.drain() else break, at + 1))
+    }
+  }
+
+  for at, (one, arrived) in results {
+    value = spelled(format, one.original.bits)
+    is_borne_out = is_sound(format, options, one.original) and [at - 1, at + 1].any(other => {
+      0 <= other < arrived
+        and is_sound(format, options, readings[other])
+        and (spelled(format, readings[other].bits) - value).abs() <= reach
+    })
+
+    if is_borne_out { expect (one.value - value).abs() <= reach }
   }
 }
