@@ -11,7 +11,7 @@ import ./src/queue { Queue }
 import ./src/reading as readings
 import ./src/search
 import ./src/trellis { Trellis }
-import ./src/verdict { bears_out, is_moved_far, is_trusted, judge, keeps_promises }
+import ./src/verdict { Neighbors, bears_out, is_moved_far, is_trusted, judge, keeps_promises }
 
 pub type Check = formats.Check
 pub type CheckBits = formats.CheckBits
@@ -169,8 +169,11 @@ fn release(
   edit queue: Queue,
   edit trellis: Trellis,
 ) -> Decoded? {
+  before = queue.last_popped
   original = try queue.pop()
-  judge(format, thresholds, original, trellis.estimate(queue.size))
+  neighbors = Neighbors { before, after: queue.first() }
+  estimate = trellis.estimate(queue.size, format.value_of(original.bits))
+  judge(format, thresholds, trellis.model, original, neighbors, estimate)
 }
 
 spec fn original_of(outcome: Decoded?) -> [Reading] {

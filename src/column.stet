@@ -121,16 +121,22 @@ pub fn Column.step_backward(
   if @forward.elsewhere < 1.0e-200 { backward.elsewhere = 0.0 }
 }
 
-// The likeliest candidate, given the readings on both sides.
-pub fn Column.estimate(self, backward: Weights) -> Estimate {
-  var best = 0, best_weight = 0.0, total = @forward.elsewhere * backward.elsewhere
+// The likeliest candidate and the chance of the `spelled` value, given the readings on both sides.
+pub fn Column.estimate(self, backward: Weights, spelled: i32) -> Estimate {
+  var best = 0, best_weight = 0.0, spelled_weight = 0.0
+  var total = @forward.elsewhere * backward.elsewhere
   for i in 0..@size {
     weight = dot(@forward.listed[i], backward.listed[i])
     total += weight
     if weight > best_weight { (best, best_weight) = (i, weight) }
+    if @candidates[i].value == spelled { spelled_weight = weight }
   }
 
-  Estimate { value: @candidates[best].value, certainty: @coverage * best_weight / total }
+  Estimate {
+    value: @candidates[best].value,
+    certainty: @coverage * best_weight / total,
+    spelled_certainty: @coverage * spelled_weight / total,
+  }
 }
 
 // Whether the wire and the earlier readings agree so well that later ones needn't be asked.

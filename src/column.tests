@@ -13,7 +13,7 @@ fn Column.then(self, values: [i32], unlisted: Unlisted = Unlisted {}) -> Column 
 fn Column.estimate_so_far(self) -> Estimate {
   var backward = Weights.new(4)
   @start_backward(edit backward)
-  @estimate(backward)
+  @estimate(backward, spelled: 0)
 }
 
 test "the reading before breaks a tie" {
@@ -29,7 +29,8 @@ test "the reading after breaks a tie" {
   var later = Weights.new(4), backward = Weights.new(4)
   next.start_backward(edit later)
   tied.step_backward(untrained, any_value, next, later, edit backward)
-  expect tied.estimate(backward).value == 400 and tied.estimate(backward).certainty > 0.999
+  expect tied.estimate(backward, spelled: 0).value == 400
+    and tied.estimate(backward, spelled: 0).certainty > 0.999
 }
 
 test "a lone candidate isn't certain if the search left others out" {
@@ -57,5 +58,5 @@ test "a long backward pass doesn't overflow in a state that was ruled out" {
     columns[at].step_backward(untrained, any_value, columns[at + 1], later, edit backward)
   }
 
-  expect columns[0].estimate(backward).certainty == 1.0
+  expect columns[0].estimate(backward, spelled: 0).certainty == 1.0
 }

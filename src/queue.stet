@@ -2,7 +2,12 @@
 
 import ./reading { Reading }
 
-pub type Queue { slots: List<Reading>, oldest: Size, pub readonly size: Size }
+pub type Queue {
+  slots: List<Reading>,
+  oldest: Size,
+  pub readonly size: Size,
+  pub readonly last_popped: Reading? = none,
+}
   claim @oldest < @slots.size and @size <= @slots.size
 
 pub spec fn Queue.capacity(self) -> Int { @slots.size }
@@ -37,7 +42,14 @@ pub fn Queue.pop(edit self) -> Reading? {
   reading = @slots[@oldest]
   @oldest = @position(1)
   @size -= 1
+  @last_popped = reading
   reading
+}
+
+pub fn Queue.first(self) -> Reading? {
+  claim result == @items().first()
+
+  if @size == 0 { none } else { @slots[@oldest] }
 }
 
 fn Queue.position(self, index: Size) -> Size {

@@ -12,7 +12,7 @@ import ./verdict { Estimate }
 type Source = before_start | known(i32) | noisy(Reading)
 
 pub type Trellis {
-  model: Frozen<Model>,
+  pub readonly model: Frozen<Model>,
   // The chance of each value, when nothing is known.
   any_value: F64,
   search: Search,
@@ -91,7 +91,8 @@ fn Trellis.fill_column(edit self, age: Size, later_level: Anchor?) {
 }
 
 // The best value for the reading that has `age` readings after it, which is at most the delay.
-pub fn Trellis.estimate(edit self, age: Size) -> Estimate {
+// `spelled` is the value that its bits spell.
+pub fn Trellis.estimate(edit self, age: Size, spelled: i32) -> Estimate {
   start = @newest_that_matters(age)
   @columns[@position(start)].start_backward(edit @backward)
   for at in start + 1..=age {
@@ -100,7 +101,7 @@ pub fn Trellis.estimate(edit self, age: Size) -> Estimate {
     @columns[@position(at)].step_backward(@model, @any_value, next, @later, edit @backward)
   }
 
-  @column(age).estimate(@backward)
+  @column(age).estimate(@backward, spelled)
 }
 
 // The age at which a backward pass can start. A settled reading needs none, and two in a row fix

@@ -30,7 +30,8 @@ test "a few candidates give nearly the answers of the full search" {
     for newest, reading in readings {
       trellis.add_noisy(reading)
       if newest < delay { continue }
-      estimate = trellis.estimate(delay)
+      spelled = format.value_of(readings[newest - delay].bits)
+      estimate = trellis.estimate(delay, spelled)
       exact = plain.smoothed_chances(format, model, readings[..newest + 1], newest - delay)
       chance = exact[estimate.value - format.min_value()]
       expect exact.all(other => other < chance + 0.05)
@@ -43,11 +44,28 @@ test "a few candidates give nearly the answers of the full search" {
   expect total_error / F64(count) < 0.01
 }
 
+test "a short jump's spelled value has about the chance that the full search gives it" {
+  format = Format.even_parity(7)
+  model = Model.untrained(1)
+  confidence = each(6..=29)
+  readings = [10, 10, 10, 74, 74, 10, 10].map(value => {
+    Reading.uniform(format.encode(value) else panic("the value is in range"), 8, u8(confidence))
+  })
+
+  var trellis = Trellis.new(format, model, 3, 12)
+  for reading in readings { trellis.add_noisy(reading) }
+  estimate = trellis.estimate(3, spelled: 74)
+  exact = plain.smoothed_chances(format, model, readings, 3)[74]
+
+  // What the search leaves out is only bounded, so a tiny chance can be off by a large factor.
+  expect (estimate.spelled_certainty - exact).abs() < 0.001
+}
+
 test "known values on both sides fill in a lost reading" {
   model = Model.learn([List.filled_by(1000, i => i32(3 * i))])
   var trellis = Trellis.new(Format.even_parity(12), model, 1, 4)
   trellis.add_known(500)
   trellis.add_noisy(Reading.lost(13))
   trellis.add_known(506)
-  expect trellis.estimate(1).value == 503
+  expect trellis.estimate(1, spelled: 0).value == 503
 }

@@ -11,7 +11,8 @@ pub type Mark =
   // The word was damaged, and the decoder is sure enough of the value. If only check bits were
   // hit, that's still the value that the data bits spell.
   | repaired
-  // The value is a best guess, which may or may not be what the bits spell.
+  // The value is a best guess, which may or may not be what the bits spell. Or it's what they
+  // spell, kept against the best guess because a neighboring reading bears it out.
   | doubtful
 
 pub data Decoded {
@@ -24,7 +25,19 @@ pub data Decoded {
 }
 
 // What the search thinks was sent.
-pub data Estimate { value: i32, certainty: F64 }
+pub data Estimate {
+  value: i32,
+  certainty: F64,
+  // The chance that it was the value that the bits spell.
+  spelled_certainty: F64,
+}
+
+// The readings just before and just after one, if they've arrived.
+pub data Neighbors { before: Reading?, after: Reading? }
+
+// A reading that passes parity is sound with this confidence in every bit, even if it isn't
+// trusted.
+const sound_level: Confidence = 15
 
 pub type Chance = F64 where 0.0 <= it <= 1.0
 
@@ -41,6 +54,25 @@ pub data Thresholds {
 // Whether a reading has to be believed, however surprising its temperature.
 pub fn is_trusted(format: Format, thresholds: Thresholds, reading: Reading) -> Bool {
   reading.is_confident(thresholds.confident) and format.passes_parity(reading.bits)
+}
+
+fn is_sound(format: Format, thresholds: Thresholds, reading: Reading) -> Bool {
+  reading.is_confident(min(sound_level, thresholds.confident))
+    and format.passes_parity(reading.bits)
+}
+
+fn is_borne_out(
+  format: Format,
+  thresholds: Thresholds,
+  model: Model,
+  reading: Reading,
+  neighbors: Neighbors,
+) -> Bool {
+  is_sound(format, thresholds, reading) and [neighbors.before, neighbors.after].any(neighbor => {
+    neighbor is some(other)
+      and is_sound(format, thresholds, other)
+      and not model.is_jump(Int(format.value_of(other.bits)) - format.value_of(reading.bits))
+  })
 }
 
 pub spec fn keeps_promises(format: Format, thresholds: Thresholds, decoded: Decoded) -> Bool {
@@ -82,7 +114,9 @@ pub spec fn is_moved_far(format: Format, model: Model, decoded: Decoded) -> Bool
 pub fn judge(
   format: Format,
   thresholds: Thresholds,
+  model: Model,
   original: Reading,
+  neighbors: Neighbors,
   estimate: Estimate,
 ) -> Decoded {
   claim result.original == original
@@ -97,6 +131,18 @@ pub fn judge(
   spelled = format.value_of(original.bits)
   if is_trusted(format, thresholds, original) {
     return Decoded { value: spelled, mark: :received, certainty: 1.0, original }
+  }
+
+  // The search can take a short event for the same damage twice running. The bits can't settle
+  // which it was, so it stays in the record for someone to look at.
+  if model.is_jump(Int(estimate.value) - spelled)
+      and is_borne_out(format, thresholds, model, original, neighbors) {
+    return Decoded {
+      value: spelled,
+      mark: :doubtful,
+      certainty: estimate.spelled_certainty,
+      original,
+    }
   }
 
   mark: Mark = if not (estimate.certainty >= thresholds.certain) {

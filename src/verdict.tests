@@ -1,6 +1,9 @@
 fn judged(bits: u32, confidence: Confidence, value: i32, certainty: F64) -> (i32, Mark) {
   reading = Reading.new(bits, [99, 99, confidence, 99, 99])
-  decoded = judge(Format.even_parity(4), Thresholds {}, reading, Estimate { value, certainty })
+  alone = Neighbors { before: none, after: none }
+  estimate = Estimate { value, certainty, spelled_certainty: 0.0 }
+  decoded =
+    judge(Format.even_parity(4), Thresholds {}, Model.untrained(1), reading, alone, estimate)
   (decoded.value, decoded.mark)
 }
 
@@ -15,4 +18,20 @@ test judged {
   0b0101_0, 0, 5, 1.0        => (5, :repaired)
   0b0101_1, 99, 4, 1.0       => (4, :repaired)
   0b0101_1, 99, 5, 1.0       => (5, :repaired)
+}
+
+// The verdict on a 5 that its neighbor bears out, when the search prefers this value.
+fn borne_out(value: i32, certain: Chance) -> (i32, Mark, F64) {
+  five = Reading.uniform(0b0101_0, 5, 15)
+  neighbors = Neighbors { before: five, after: none }
+  estimate = Estimate { value, certainty: 0.7, spelled_certainty: 0.2 }
+  thresholds = Thresholds { certain }
+  decoded = judge(Format.even_parity(4), thresholds, Model.untrained(1), five, neighbors, estimate)
+  (decoded.value, decoded.mark, decoded.certainty)
+}
+
+test "a reading that's borne out may move by twice the usual step, and no more" {
+  expect borne_out(3, certain: 0.5) == (3, :repaired, 0.7)
+  expect borne_out(7, certain: 0.5) == (7, :repaired, 0.7)
+  expect borne_out(each(2, 8), certain: each(0.0, 0.5)) == (5, :doubtful, 0.2)
 }

@@ -4,6 +4,7 @@
 import random { Rng }
 
 import cellmend { Check, CheckBits, DataBits, Decoded, Decoder, Format, Model, Options, Reading }
+import /src/trellis { Trellis }
 
 type Action = soft(u32, [u8; 32]) | uniform(u32, u8) | valid(u32, u8) | drain
 
@@ -114,12 +115,25 @@ fn short_events(edit rng: Rng, format: Format, reach: Int, confident: u8) -> Lis
   })
 }
 
-fn is_sound(format: Format, options: Options, reading: Reading) -> Bool {
+fn is_trusted(format: Format, options: Options, reading: Reading) -> Bool {
   passes_parity(format, reading.bits)
-    and reading.confidence().all(level => level >= min(15, options.thresholds.confident))
+    and reading.confidence().all(level => level >= options.thresholds.confident)
 }
 
-test "a reading that its neighbor bears out is never moved far" (
+fn is_sound(format: Format, options: Options, reading: Reading) -> Bool {
+  is_trusted(format, options, reading)
+    or (passes_parity(format, reading.bits) and reading.confidence().all(level => level >= 15))
+}
+
+fn is_borne_out(format: Format, options: Options, reach: Int, arrived: [Reading], at: Int) -> Bool {
+  is_sound(format, options, arrived[at]) and [at - 1, at + 1].any(beside => {
+    arrived.get(beside) is some(other)
+      and is_sound(format, options, other)
+      and (spelled(format, other.bits) - spelled(format, arrived[at].bits)).abs() <= reach
+  })
+}
+
+test "a reading that its neighbor bears out is never moved far, and the search decides the rest" (
   layout: Layout,
   usual_step: u8,
   options: Options,
@@ -130,23 +144,36 @@ test "a reading that its neighbor bears out is never moved far" (
   var rng = random.new(seed), decoder = Decoder.new(format, model, options)
   readings = short_events(edit rng, format, reach, options.thresholds.confident)
 
-  // Each result, with how many readings had arrived when it came out.
-  var results = List<(Decoded, Int)>()
-  for at, reading in readings {
-    if decoder.push(reading) is some(one) { results.push((one, at + 1)) }
-    while at == readings.size - 1 or rng.chance(0.2) {
-      results.push((decoder.drain() else break, at + 1))
+  // This search sees the same readings, and knows nothing of the rule.
+  var search = Trellis.new(format, model, options.delay, options.candidates), at = 0
+  for newest, reading in readings {
+    if is_trusted(format, options, reading) {
+      search.add_known(i32(spelled(format, reading.bits)))
+    } else {
+      search.add_noisy(reading)
     }
-  }
 
-  for at, (one, arrived) in results {
-    value = spelled(format, one.original.bits)
-    is_borne_out = is_sound(format, options, one.original) and [at - 1, at + 1].any(other => {
-      0 <= other < arrived
-        and is_sound(format, options, readings[other])
-        and (spelled(format, readings[other].bits) - value).abs() <= reach
-    })
+    var results = List<Decoded>()
+    if decoder.push(reading) is some(one) { results.push(one) }
+    while newest == readings.size - 1 or rng.chance(0.2) {
+      results.push(decoder.drain() else break)
+    }
 
-    if is_borne_out { expect (one.value - value).abs() <= reach }
+    for one in results {
+      value = i32(spelled(format, readings[at].bits))
+      guess = search.estimate(newest - at, value)
+      if is_trusted(format, options, readings[at]) {
+        expect (one.value, one.mark, one.certainty) == (value, :received, 1.0)
+      } else if is_borne_out(format, options, reach, readings[..newest + 1], at)
+          and (Int(guess.value) - value).abs() > reach {
+        expect (one.value, one.mark, one.certainty) == (value, :doubtful, guess.spelled_certainty)
+        expect 0.0 <= one.certainty <= 0.5
+      } else {
+        expect (one.value, one.certainty) == (guess.value, guess.certainty)
+        expect (one.mark is :doubtful) == (guess.certainty < options.thresholds.certain)
+      }
+
+      at += 1
+    }
   }
 }
