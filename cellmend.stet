@@ -11,7 +11,7 @@ import ./src/queue { Queue }
 import ./src/reading as readings
 import ./src/search
 import ./src/trellis { Trellis }
-import ./src/verdict { Neighbors, bears_out, is_moved_far, is_trusted, judge, keeps_promises }
+import ./src/verdict { Neighbors, hides_event, is_trusted, judge, keeps_promises }
 
 pub type Check = formats.Check
 pub type CheckBits = formats.CheckBits
@@ -63,10 +63,15 @@ pub type Decoder {
 // The readings that have gone in and have no result yet, oldest first.
 pub spec fn Decoder.waiting(self) -> [Reading] { @queue.items() }
 
+// The reading whose result came out last.
+pub spec fn Decoder.last_out(self) -> Reading? { @queue.last_popped }
+
+pub spec fn Decoder.model(self) -> Frozen<Model> { @trellis.model }
+
 // Takes all the memory that the decoder will ever need. The model is shared, and not copied.
 pub fn Decoder.new(format: Format, model: Frozen<Model>, options: Options = Options {}) -> Decoder {
-  claim result.waiting() == []
-  claim identical((result.format, result.options), (format, options))
+  claim result.waiting() == [] and result.last_out() is none
+  claim identical((result.format, result.model(), result.options), (format, model, options))
 
   trellis = Trellis.new(format, model, options.delay, options.candidates)
   Decoder { format, options, queue: Queue.new(Int(options.delay) + 1), trellis }
@@ -79,7 +84,7 @@ pub fn Decoder.push(edit self, reading: Reading) -> Decoded? fails WrongWordSize
   claim terminates
   claim fails == (reading.size != @format.word_bits())
   claim if fails { identical(self, old self) }
-  claim identical((@format, @options), old (@format, @options))
+  claim identical((@format, @model(), @options), old (@format, @model(), @options))
   claim if succeeds {
     (result is none) == ((old self).waiting().size < @options.delay)
   }
@@ -91,6 +96,9 @@ pub fn Decoder.push(edit self, reading: Reading) -> Decoded? fails WrongWordSize
   claim if succeeds and result is some(decoded) {
     keeps_promises(@format, @options.thresholds, decoded)
   }
+
+  claim if succeeds { @last_out() == (result?.original else (old self).last_out()) }
+  claim if succeeds and result is some(decoded) { @keeps_events((old self).last_out(), decoded) }
 
   if reading.size != @format.word_bits() {
     fail WrongWordSize { expected: @format.word_bits(), found: reading.size }
@@ -112,10 +120,12 @@ pub fn Decoder.push(edit self, reading: Reading) -> Decoded? fails WrongWordSize
 pub fn Decoder.drain(edit self) -> Decoded? {
   claim never allocates
   claim terminates
-  claim identical((@format, @options), old (@format, @options))
+  claim identical((@format, @model(), @options), old (@format, @model(), @options))
   claim (result is none) == ((old self).waiting().size == 0)
   claim (old self).waiting() == original_of(result) + @waiting()
   claim if result is some(decoded) { keeps_promises(@format, @options.thresholds, decoded) }
+  claim @last_out() == (result?.original else (old self).last_out())
+  claim if result is some(decoded) { @keeps_events((old self).last_out(), decoded) }
 
   release(@format, @options.thresholds, edit @queue, edit @trellis)
 }
@@ -134,27 +144,23 @@ pub fn decode(
   }
 
   // A reading that its neighbor bears out is never moved far.
-  claim if succeeds {
-    every at, decoded in result {
-      after = if options.delay > 0 { recording.get(at + 1) } else { none }
-      if bears_out(format, options.thresholds, model, recording.get(at - 1), decoded.original)
-          or bears_out(format, options.thresholds, model, after, decoded.original) {
-        not is_moved_far(format, model, decoded)
-      }
-    }
-  }
+  claim if succeeds { keeps_events_in(format, model, recording, options, result) }
 
   var decoder = Decoder.new(format, model, options), results = List<Decoded>()
   results.reserve(recording.size)
   for at, reading in recording {
     invariant results.map(decoded => decoded.original) + decoder.waiting() == recording[..at]
     invariant every i in 0..at { recording[i].size == format.word_bits() }
+    invariant decoder.last_out() == recording.get(results.size - 1)
+    invariant keeps_events_in(format, model, recording, options, results)
 
     if decoder.push(reading) is some(decoded) { results.push(decoded) }
   }
 
   while decoder.drain() is some(last) {
     invariant results.map(decoded => decoded.original) + decoder.waiting() == recording
+    invariant decoder.last_out() == recording.get(results.size - 1)
+    invariant keeps_events_in(format, model, recording, options, results)
     decreases decoder.queue.size
 
     results.push(last)
@@ -178,4 +184,33 @@ fn release(
 
 spec fn original_of(outcome: Decoded?) -> [Reading] {
   if outcome is some(decoded) { [decoded.original] } else { [] }
+}
+
+// Whether the result that has just come out hides no event. The reading after it is now the oldest
+// that's waiting, if it has arrived.
+spec fn Decoder.keeps_events(self, before: Reading?, decoded: Decoded) -> Bool {
+  neighbors = Neighbors { before, after: @waiting().first() }
+  not hides_event(
+    @format,
+    @options.thresholds,
+    @model(),
+    decoded.original,
+    neighbors,
+    decoded.value,
+  )
+}
+
+// The same for a recording's first results. With no delay, each is out before the next reading.
+spec fn keeps_events_in(
+  format: Format,
+  model: Model,
+  recording: [Reading],
+  options: Options,
+  results: [Decoded],
+) -> Bool {
+  every at, decoded in results {
+    after = if options.delay > 0 { recording.get(at + 1) } else { none }
+    neighbors = Neighbors { before: recording.get(at - 1), after }
+    not hides_event(format, options.thresholds, model, decoded.original, neighbors, decoded.value)
+  }
 }

@@ -20,7 +20,7 @@ pub spec fn Queue.items(self) -> [Reading] {
 
 pub fn Queue.new(capacity: Size) -> Queue {
   require capacity > 0
-  claim result.size == 0 and result.capacity() == capacity
+  claim result.size == 0 and result.capacity() == capacity and result.last_popped is none
 
   Queue { slots: List.filled(capacity, Reading.lost(1)), oldest: 0, size: 0 }
 }
@@ -28,7 +28,7 @@ pub fn Queue.new(capacity: Size) -> Queue {
 pub fn Queue.push(edit self, reading: Reading) {
   proved require @size < @capacity()
   claim @items() == (old self).items() + [reading]
-  claim @capacity() == (old self).capacity()
+  claim @capacity() == (old self).capacity() and @last_popped == old @last_popped
 
   @slots[@position(@size)] = reading
   @size += 1
@@ -37,6 +37,7 @@ pub fn Queue.push(edit self, reading: Reading) {
 pub fn Queue.pop(edit self) -> Reading? {
   claim (old self).items() == if result is some(reading) { [reading] + @items() } else { [] }
   claim @size == max(old @size - 1, 0) and @capacity() == (old self).capacity()
+  claim @last_popped == (result else old @last_popped)
 
   if @size == 0 { return none }
   reading = @slots[@oldest]

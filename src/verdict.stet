@@ -86,8 +86,22 @@ pub spec fn keeps_promises(format: Format, thresholds: Thresholds, decoded: Deco
     and (if decoded.mark is :received { passes })
 }
 
+// Whether this value would move a borne-out reading by more than twice the usual step.
+pub spec fn hides_event(
+  format: Format,
+  thresholds: Thresholds,
+  model: Model,
+  reading: Reading,
+  neighbors: Neighbors,
+  value: Int,
+) -> Bool {
+  (value - format.value_of(reading.bits)).abs() > 2 * model.usual_step
+    and (bears_out(format, thresholds, model, neighbors.before, reading)
+      or bears_out(format, thresholds, model, neighbors.after, reading))
+}
+
 // Whether a neighbor that has arrived bears a reading out: both are sound, and they nearly agree.
-pub spec fn bears_out(
+spec fn bears_out(
   format: Format,
   thresholds: Thresholds,
   model: Model,
@@ -106,11 +120,6 @@ spec fn counts_as_sound(format: Format, thresholds: Thresholds, reading: Reading
     and (reading.is_confident(15) or reading.is_confident(thresholds.confident))
 }
 
-// Whether a result is more than twice the usual step from what its bits spell.
-pub spec fn is_moved_far(format: Format, model: Model, decoded: Decoded) -> Bool {
-  (Int(decoded.value) - format.value_of(decoded.original.bits)).abs() > 2 * model.usual_step
-}
-
 pub fn judge(
   format: Format,
   thresholds: Thresholds,
@@ -126,6 +135,18 @@ pub fn judge(
   claim if result.mark is not :doubtful { result.certainty >= thresholds.certain }
   claim if result.mark is :received {
     every bit in 0..original.size { original.confidence()[bit] > 0 }
+  }
+
+  // An untrusted reading gets the search's answer, unless that would hide an event.
+  claim not hides_event(format, thresholds, model, original, neighbors, result.value)
+  claim if not is_trusted(format, thresholds, original) {
+    if hides_event(format, thresholds, model, original, neighbors, estimate.value) {
+      result.value == format.value_of(original.bits)
+        and result.mark is :doubtful
+        and identical(result.certainty, estimate.spelled_certainty)
+    } else {
+      result.value == estimate.value and identical(result.certainty, estimate.certainty)
+    }
   }
 
   spelled = format.value_of(original.bits)
