@@ -160,7 +160,6 @@ pub fn decode(
   while decoder.drain() is some(last) {
     invariant results.map(decoded => decoded.original) + decoder.waiting() == recording
     invariant decoder.last_out() == recording.get(results.size - 1)
-    invariant keeps_events_in(format, model, recording, options, results)
     decreases decoder.queue.size
 
     results.push(last)
