@@ -59,7 +59,7 @@ Values are in the sensor's own counts. A confidence is the odds that a bit is ri
 |-|-|
 | `received` | The word passed parity, and the value is what its bits spell. |
 | `repaired` | The word was damaged, and the decoder is sure enough of the value. If only check bits were hit, the value is unchanged. |
-| `doubtful` | The value is a best guess. The result's `certainty` says how good. |
+| `doubtful` | The value is a best guess, or was kept only because a neighbor bears it out (see Short jumps). The result's `certainty` says how likely it is. |
 
 | Field of `Options` | Default | Meaning |
 |-|-|-|
@@ -68,13 +68,27 @@ Values are in the sensor's own counts. A confidence is the odds that a bit is ri
 | `thresholds.confident` | 30 | A reading is confidently received if every bit has this confidence. |
 | `thresholds.certain` | 0.99 | Any other result with less certainty than this is doubtful. |
 
+## Short jumps
+
+The bits can't always settle whether a jump is real, so one rule holds for every format, model and option:
+
+- A reading is *sound* if it passes parity, and either has at least 15 dB on every bit or is confidently received.
+- A sound reading is *borne out* if the reading just before or just after it is sound too, and their bits spell values at most twice the model's `usual_step` apart. The one after counts only if it has arrived when the result comes out. The one before counts even after a drain.
+- Where the decoder would move a borne-out reading by more than twice the usual step, the result is instead the value that its bits spell, marked doubtful. Its certainty is for that value, and so is at most one half. It can be close to 0 for a real event, so don't discard such a result for its certainty.
+
+So with a usual step of 1 and 20 dB a bit, two readings of 656 in a run of 400 come out as 656, doubtful. The rule has limits:
+
+- A weaker event of any length can still be changed, and so can a lone spike that isn't confidently received, or an event whose readings are more than twice the usual step apart. Lowering `thresholds.confident` keeps more of them.
+- With a delay of 0, or a drain right after it, an event's first reading can still be changed.
+- The same damage twice running can show as a doubtful false jump.
+
 ## How it works
 
 1. src/model.stet learns the chance of each step, given the trend before it. It always leaves room for a jump, and for a fast rise to go on, even if the log has neither.
 2. src/evidence.stet weighs whole blocks of values by parity and confidence.
 3. src/search.stet picks a few candidates: those that the wire favors, and those that also fit the neighboring readings. It counts what it left out against the certainty.
 4. src/trellis.stet and src/column.stet run forward and backward over the candidates. When a new level appears, they search the waiting readings again around it.
-5. src/verdict.stet has the last word on each value and mark.
+5. src/verdict.stet has the last word on each value and mark, and applies the rule for short jumps.
 
 ## What's proved
 
@@ -82,6 +96,8 @@ For every format, model and option, and for calls that return:
 
 - A confidently received reading that passes parity keeps its value, and is marked received.
 - Every altered value is marked repaired or doubtful, and so is every word that fails parity.
+- A reading that its neighbor bears out is never moved by more than twice the usual step.
+- A value kept only by that rule is marked doubtful. The rule overrides the search's value and certainty nowhere else.
 - Each reading gets exactly one result, in order, with its original bits and confidences. No more than `delay` readings are ever left waiting, and `drain` gives out those.
 - A reading is refused only if its word size isn't the format's, and that changes nothing.
 - `push` and `drain` never allocate memory, and never loop forever.
@@ -90,7 +106,8 @@ For every format, model and option, and for calls that return:
 
 - That the search doesn't panic. Some of its indexes and sums are checked at run time, and generated formats and readings exercise them.
 - That its answers are good. They're compared with an unpruned forward-backward search on small formats.
-- That noisy jumps and accelerating rises stay visible, and that certainties are about right. This is likely and not guaranteed: a real spike that lasts one reading and isn't confidently received can be repaired away.
+- That noisy jumps and accelerating rises stay visible, and that certainties are about right. Beyond the rule for short jumps, this is likely and not guaranteed.
+- That a value kept by that rule has its own chance as its certainty, and that this is at most one half. A very small certainty can be off by a large factor.
 - Learning, encoding, building a CRC's checks, and making a Reading.
 
 All of this was on the simulated rig in demo/rig.stet, and not on a real pack. Certainties are only as good as the confidences and the log that you give.
