@@ -82,8 +82,19 @@ pub spec fn keeps_promises(format: Format, thresholds: Thresholds, decoded: Deco
   is_confident = every bit in 0..arrived.size { arrived.confidence()[bit] >= thresholds.confident }
 
   (if is_confident and passes { is_unchanged and decoded.mark is :received })
+    and (if is_confident and passes { decoded.certainty == 1.0 })
     and (if not is_unchanged { decoded.mark is :repaired | :doubtful })
     and (if decoded.mark is :received { passes })
+    and admits_guessing(thresholds, decoded)
+}
+
+// Nobody takes a guess for a measurement.
+spec fn admits_guessing(thresholds: Thresholds, decoded: Decoded) -> Bool {
+  arrived = decoded.original
+  has_every_bit = every bit in 0..arrived.size { arrived.confidence()[bit] > 0 }
+
+  (if decoded.mark is not :doubtful { decoded.certainty >= thresholds.certain })
+    and (if decoded.mark is :received { has_every_bit })
 }
 
 // Whether this value would move a borne-out reading by more than twice the usual step.
@@ -130,12 +141,6 @@ pub fn judge(
 ) -> Decoded {
   claim result.original == original
   claim keeps_promises(format, thresholds, result)
-
-  // Nobody takes a guess for a measurement.
-  claim if result.mark is not :doubtful { result.certainty >= thresholds.certain }
-  claim if result.mark is :received {
-    every bit in 0..original.size { original.confidence()[bit] > 0 }
-  }
 
   // An untrusted reading gets the search's answer, unless that would hide an event.
   claim not hides_event(format, thresholds, model, original, neighbors, result.value)
