@@ -73,5 +73,5 @@ test "certainties stay numbers through a long gap, with the longest delay and th
   model = Model.learn([List.filled_by(1000, i => i32((i * i * 40_503_001) % (1 << 31)))])
   recording = [Reading.uniform(each(0, 1), 32, 255)] + List.filled(300, Reading.lost(32))
   results = decode(format, model, recording, Options { delay: 255, candidates: 4 })
-  expect results[1..].all(one => one.mark is :doubtful and 0.0 <= one.certainty < 0.001)
+  expect results[1..].all(one => one.mark is :doubtful and 0.0 < one.certainty < 0.001)
 }

@@ -19,7 +19,7 @@ pub data Decoded {
   // The temperature, in the sensor's own counts.
   value: i32,
   mark: Mark,
-  // The decoder's estimate of the chance that the value is right.
+  // The decoder's estimate of the chance that the value is right, from 0 to 1.
   certainty: F64,
   original: Reading,
 }
@@ -85,6 +85,7 @@ pub spec fn keeps_promises(format: Format, thresholds: Thresholds, decoded: Deco
     and (if is_confident and passes { decoded.certainty == 1.0 })
     and (if not is_unchanged { decoded.mark is :repaired | :doubtful })
     and (if decoded.mark is :received { passes })
+    and 0.0 <= decoded.certainty <= 1.0
     and admits_guessing(thresholds, decoded)
 }
 
@@ -131,6 +132,16 @@ spec fn counts_as_sound(format: Format, thresholds: Thresholds, reading: Reading
     and (reading.is_confident(15) or reading.is_confident(thresholds.confident))
 }
 
+// The search's figure is passed on untouched. If it isn't a chance at all, the search has broken
+// down, and nothing is vouched for.
+spec fn has_certainty(decoded: Decoded, figure: F64) -> Bool {
+  if 0.0 <= figure <= 1.0 {
+    identical(decoded.certainty, figure)
+  } else {
+    decoded.certainty == 0.0 and decoded.mark is :doubtful
+  }
+}
+
 pub fn judge(
   format: Format,
   thresholds: Thresholds,
@@ -148,9 +159,9 @@ pub fn judge(
     if hides_event(format, thresholds, model, original, neighbors, estimate.value) {
       result.value == format.value_of(original.bits)
         and result.mark is :doubtful
-        and identical(result.certainty, estimate.spelled_certainty)
+        and has_certainty(result, estimate.spelled_certainty)
     } else {
-      result.value == estimate.value and identical(result.certainty, estimate.certainty)
+      result.value == estimate.value and has_certainty(result, estimate.certainty)
     }
   }
 
@@ -166,12 +177,16 @@ pub fn judge(
     return Decoded {
       value: spelled,
       mark: :doubtful,
-      certainty: estimate.spelled_certainty,
+      certainty: Chance.of(estimate.spelled_certainty) else 0.0,
       original,
     }
   }
 
-  mark: Mark = if not (estimate.certainty >= thresholds.certain) {
+  // No input is known to get here with a NaN, but no proof follows the search's rounding.
+  certainty = Chance.of(estimate.certainty)
+    else return Decoded { value: estimate.value, mark: :doubtful, certainty: 0.0, original }
+
+  mark: Mark = if certainty < thresholds.certain {
     :doubtful
   } else if estimate.value == spelled
       and format.passes_parity(original.bits)
@@ -181,5 +196,5 @@ pub fn judge(
     :repaired
   }
 
-  Decoded { value: estimate.value, mark, certainty: estimate.certainty, original }
+  Decoded { value: estimate.value, mark, certainty, original }
 }

@@ -35,3 +35,13 @@ test "a reading that's borne out may move by twice the usual step, and no more" 
   expect borne_out(7, certain: 0.5) == (7, :repaired, 0.7)
   expect borne_out(each(2, 8), certain: each(0.0, 0.5)) == (5, :doubtful, 0.2)
 }
+
+test "a certainty that isn't a chance gives a doubtful result with a certainty of 0" {
+  figure = each(F64.nan(), F64.infinity(), 1.5, -0.5)
+  five = Reading.uniform(0b0101_0, 5, 15)
+  neighbors = Neighbors { before: each(none, some(five)), after: none }
+  estimate = Estimate { value: 9, certainty: figure, spelled_certainty: figure }
+  thresholds = Thresholds { certain: 0.0 }
+  decoded = judge(Format.even_parity(4), thresholds, Model.untrained(1), five, neighbors, estimate)
+  expect decoded.mark is :doubtful and decoded.certainty == 0.0
+}

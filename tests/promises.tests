@@ -93,7 +93,9 @@ test "the promises hold whatever arrives" (
     expect one.mark is :received or not (passes and is_confident)
     expect one.mark is not :received or (passes and one.value == spelled(format, word))
     expect format.min_value() <= one.value <= format.max_value()
-    expect 0.0 <= one.certainty <= 1.0
+
+    // Exactly 0 is what the verdict gives if the search's own figure is a NaN or out of range.
+    expect 0.0 < one.certainty <= 1.0
   }
 }
 
