@@ -1,6 +1,8 @@
 // How a temperature is laid out on the wire: one word, with the data in its high bits and the
 // check bits below them.
 
+must not panic
+
 pub const max_word_bits = 32
 
 // Each check bit doubles the work of weighing a noisy reading.
@@ -59,10 +61,14 @@ pub fn Format.even_parity(data_bits: DataBits, is_signed: Bool = false) -> Forma
 pub fn Format.crc(data_bits: DataBits, polynomial: u32, is_signed: Bool = false) -> Format
     fails FormatError {
   degree = Int((polynomial >> 1).bit_width())
+  prove polynomial == 0 or polynomial >> degree == 1 by bits
   var checks = List.filled(degree, Check { covers: 0 })
   var remainder = u32(1) << degree
   for bit in 0..data_bits {
+    invariant if polynomial == 0 { remainder == 1 << bit } else { remainder >> degree <= 1 }
+
     if remainder >> degree != 0 { remainder ^= polynomial }
+    prove polynomial == 0 or remainder >> degree == 0
     for i, edit check in checks { check.covers |= ((remainder >> i) & 1) << bit }
     remainder <<= 1
   }

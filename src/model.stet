@@ -3,6 +3,8 @@
 // What a log shows is blended with some common sense, since a log of a healthy cell has none of the
 // events that matter most. Any jump can happen, and a fast change may well go on or spring back.
 
+must not panic
+
 import ./steps { Bucket, Step, bucket_count, bucket_of, sizes_in, still }
 
 // What the last step was like. A trend's `pace` is 0 for next to no change, 1 for a usual step, 2
@@ -24,10 +26,17 @@ pub const trend_count = 8
 pub type ByTrend = [F64; trend_count]
 
 // The chance of each bucket. They add up to 1.
-type Shares = List<F64>
+type Shares = List<F64> where it.size == bucket_count
+
+// How many of a log's steps are in each bucket.
+type Counts = [F64; bucket_count]
+
+type UsualStep = Int where 1 <= it < 1 << 32
 
 // Item [k][b] is the greatest chance in the 2^k buckets from b on.
 type Peaks = [[F64; bucket_count]; 8]
+
+const no_counts: Counts = [0.0; bucket_count]
 
 const fast_range = 8
 
@@ -52,7 +61,7 @@ pub type Model {
   trends: [Trend; bucket_count],
   // Most steps are no larger than this, which is at least 1.
   pub readonly usual_step: Int,
-}
+} where peaks.size == trend_count and 1 <= usual_step < 1 << 32
 
 pub data NothingToLearn {}
 
@@ -64,7 +73,7 @@ pub NothingToLearn is Shown {
 // need the same counts per degree, and the same sample rate, as the readings to be decoded. Start a
 // new run wherever a log has a gap.
 pub fn Model.learn(runs: [List<i32>]) -> Frozen<Model> fails NothingToLearn {
-  var counts = no_counts()
+  var counts = no_counts
   for run in runs {
     for at in 1..run.size { counts[bucket_at(run, at)] += 1.0 }
   }
@@ -72,7 +81,7 @@ pub fn Model.learn(runs: [List<i32>]) -> Frozen<Model> fails NothingToLearn {
   if counts.sum() == 0.0 { fail NothingToLearn {} }
   usual_step = usual_step_of(counts)
   trends = trends_of_buckets(usual_step)
-  var counts_after = List.filled(trend_count, no_counts())
+  var counts_after = [no_counts; trend_count]
   for run in runs {
     for at in 2..run.size {
       counts_after[Int(trends[bucket_at(run, at - 1)])][bucket_at(run, at)] += 1.0
@@ -84,7 +93,7 @@ pub fn Model.learn(runs: [List<i32>]) -> Frozen<Model> fails NothingToLearn {
 
 // Common sense alone, for when there's no log yet. Most steps should be within `usual_step` counts.
 pub fn Model.untrained(usual_step: u32) -> Frozen<Model> {
-  build(max(Int(usual_step), 1), no_counts(), List.filled(trend_count, no_counts()))
+  build(max(Int(usual_step), 1), no_counts, [no_counts; trend_count])
 }
 
 internal inline fn Model.chances_of(self, bucket: Bucket) -> read ByTrend { @chances[bucket] }
@@ -96,6 +105,9 @@ internal inline fn Model.is_jump(self, step: Step) -> Bool { step.abs() > 2 * @u
 
 // The chance of the likeliest step from `low` to `high`.
 internal inline fn Model.peak(self, after: Trend, low: Step, high: Step) -> F64 {
+  proved require low <= high
+
+  proof steps.buckets_are_in_order(low, high)
   (first, last) = (bucket_of(low), bucket_of(high))
   k = u8(last - first + 1).bit_width() - 1
   peaks = @peaks[Int(after)][k]
@@ -103,18 +115,16 @@ internal inline fn Model.peak(self, after: Trend, low: Step, high: Step) -> F64 
   if left > right { left } else { right }  // Unlike `max`, this needs no test for NaN.
 }
 
-fn no_counts() -> List<F64> { List.filled(bucket_count, 0.0) }
+inline fn bucket_at(run: [i32], at: Int) -> Bucket { bucket_of(Int(run[at]) - run[at - 1]) }
 
-fn bucket_at(run: [i32], at: Int) -> Bucket { bucket_of(Int(run[at]) - run[at - 1]) }
-
-fn usual_step_of(counts: [F64]) -> Int {
+fn usual_step_of(counts: Counts) -> UsualStep {
   needed = usual_share * counts.sum()
   var rank = 1
-  while counts[still - rank..still + rank + 1].sum() < needed { rank += 1 }
+  while rank < still and counts[still - rank..still + rank + 1].sum() < needed { rank += 1 }
   sizes_in(still + rank).1 - 1
 }
 
-fn trends_of_buckets(usual_step: Int) -> [Trend; bucket_count] {
+fn trends_of_buckets(usual_step: UsualStep) -> [Trend; bucket_count] {
   var trends = [Trend.steady; bucket_count]
   for bucket, edit trend in trends {
     size = sizes_in(bucket).0
@@ -125,7 +135,11 @@ fn trends_of_buckets(usual_step: Int) -> [Trend; bucket_count] {
   trends
 }
 
-fn build(usual_step: Int, counts: [F64], counts_after: [List<F64>]) -> Frozen<Model> {
+fn build(
+  usual_step: UsualStep,
+  counts: Counts,
+  counts_after: [Counts; trend_count],
+) -> Frozen<Model> {
   overall = blend(counts, heavy_tailed(F64(usual_step)))
   var chances = [[0.0; trend_count]; bucket_count]
   for trend in Trend.all {
@@ -146,9 +160,9 @@ fn build(usual_step: Int, counts: [F64], counts_after: [List<F64>]) -> Frozen<Mo
 }
 
 // What common sense expects after a trend, before any examples of it.
-fn expected_after(trend: Trend, overall: Shares, usual_step: Int) -> Shares {
+fn expected_after(trend: Trend, overall: Shares, usual_step: UsualStep) -> Shares {
   if trend.pace < 2 { return overall }
-  fast = heavy_tailed(F64(usual_step * fast_range.pow(trend.pace - 1)))
+  fast = heavy_tailed(F64(usual_step) * F64(fast_range).powi(trend.pace - 1))
   fast_chance = go_on_chance + spring_back_chance
   List.filled_by(bucket_count, bucket => {
     lean = F64((bucket - still).sign() * trend.direction) * (go_on_chance - spring_back_chance)
@@ -172,12 +186,12 @@ fn tail(size: Int, scale: F64) -> F64 {
   (scale / (scale + F64(size) - 0.5)).powi(3)
 }
 
-fn blend(counts: [F64], prior: Shares) -> Shares {
+fn blend(counts: Counts, prior: Shares) -> Shares {
   total = counts.sum() + prior_steps
   List.filled_by(bucket_count, bucket => (counts[bucket] + prior_steps * prior[bucket]) / total)
 }
 
-fn peaks_after(trend: Trend, chances: [ByTrend]) -> Peaks {
+fn peaks_after(trend: Trend, chances: [ByTrend; bucket_count]) -> Peaks {
   var peaks = [[0.0; bucket_count]; 8]
   for bucket, by_trend in chances { peaks[0][bucket] = by_trend[Int(trend)] }
   for k in 1..peaks.size {
