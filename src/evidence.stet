@@ -4,6 +4,8 @@
 // There can be billions of values, so they're weighed in blocks that share their high bits. One
 // pass over the code's syndromes (a Wolf trellis) makes any block's exact chance a single lookup.
 
+must not panic
+
 import ./format { Format, Syndrome }
 import ./reading { Reading }
 
@@ -12,6 +14,7 @@ import ./reading { Reading }
 const error_odds: List<F64> = List.filled_by(256, decibels => F64(10).pow(-F64(decibels) / 10.0))
 
 type Level = u8 where it < 32
+type Distance = Int where 1 <= it <= 3
 
 // The 2^level values from `low` on.
 pub data Block {
@@ -27,12 +30,20 @@ pub data Block {
 
 pub inline fn Block.high(self) -> Int { Int(@low) + (1 << @level) - 1 }
 
+// Whether the format has all of the block's values, and all of its checks.
+pub spec fn Block.is_within(self, format: Format) -> Bool {
+  format.can_spell(@low)
+    and format.can_spell(@high())
+    and @level <= format.data_bits
+    and @syndrome < 1 << format.check_bits
+}
+
 pub type Evidence {
-  format: Format,
+  pub readonly format: Format,
   // The checks that cover each data bit.
   checks_of_bit: List<Syndrome>,
   // Any two valid words differ in at least this many bits, which is counted up to 3.
-  distance: Int,
+  distance: Distance,
   // A row for each level. Its item s is the total odds of all errors, in the check bits and that
   // many low data bits, whose syndrome is s.
   odds: List<F64>,
@@ -41,8 +52,13 @@ pub type Evidence {
   // The received value less the format's lowest, so that its bits sort like values even if signed.
   offset: Int = 0,
 }
+  claim @checks_of_bit.size == @format.data_bits
+  claim every checks in @checks_of_bit { checks < 1 << @format.check_bits }
+  claim @odds.size == (@format.data_bits + 1) << @format.check_bits
 
 pub fn Evidence.new(format: Format) -> Evidence {
+  claim result.format == format
+
   checks_of_bit = List.filled_by(format.data_bits, bit => {
     format.syndrome(u32(1) << (format.check_bits + bit)) ^ format.syndrome(0)
   })
@@ -55,7 +71,7 @@ pub fn Evidence.new(format: Format) -> Evidence {
   }
 }
 
-fn distance_of(checks_of_bit: [Syndrome]) -> Int {
+fn distance_of(checks_of_bit: [Syndrome]) -> Distance {
   if checks_of_bit.has(0) { return 1 }
   has_twins = Set.of(checks_of_bit).size < checks_of_bit.size
   if has_twins or checks_of_bit.any(checks => checks.is_power_of_two()) { 2 } else { 3 }
@@ -64,6 +80,8 @@ fn distance_of(checks_of_bit: [Syndrome]) -> Int {
 // If the reading passes parity, returns its value, and a block for all the others, whose chance is
 // only an upper bound. It's much cheaper than `weigh`, but that block can't be split.
 pub fn Evidence.glance(self, reading: Reading) -> (i32, Block)? {
+  claim if result is some((value, rest)) { @format.can_spell(value) and rest.is_within(@format) }
+
   if not @format.passes_parity(reading.bits) { return none }
 
   // Item k is the total odds of all the errors of k bits or more.
@@ -84,6 +102,9 @@ pub fn Evidence.glance(self, reading: Reading) -> (i32, Block)? {
 
 // Takes in a reading, in place of the last one, and returns the block of all values.
 pub simd fn Evidence.weigh(edit self, reading: Reading) -> Block {
+  require reading.size == @format.word_bits()
+  claim @format == old @format and result.is_within(@format)
+
   confidence = reading.confidence()
   check_bits = @format.check_bits
   @odds[0] = 1.0
@@ -147,6 +168,9 @@ inline fn add_bit_by_fours(
 // Halves a block. The first half agrees with the next received bit, and the second flips it.
 pub inline fn Evidence.split(self, block: Block) -> (Block, Block) {
   require block.level > 0
+  proved require block.is_within(@format)
+  claim result.0.level == block.level - 1 and result.0.is_within(@format)
+  claim result.1.level == block.level - 1 and result.1.is_within(@format)
 
   level = Level(block.level - 1)
   kept_offset = @offset & (1 << level)

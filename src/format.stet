@@ -84,6 +84,12 @@ pub fn Format.min_value(self) -> Int {
 
 pub fn Format.max_value(self) -> Int { @min_value() + (1 << @data_bits) - 1 }
 
+// Whether the data bits can spell this value.
+pub spec fn Format.can_spell(self, value: Int) -> Bool {
+  half = 1 << (@data_bits - 1)
+  if @is_signed { -half <= value < half } else { 0 <= value < 2 * half }
+}
+
 // The word that a sender puts on the wire, or none if the value doesn't fit the data bits.
 pub fn Format.encode(self, value: Int) -> u32? {
   if value < @min_value() or value > @max_value() { return none }
@@ -93,9 +99,7 @@ pub fn Format.encode(self, value: Int) -> u32? {
 
 // The value that a word's data bits spell, whether or not it passes parity.
 pub fn Format.value_of(self, word: u32) -> i32 {
-  spec half = 1 << (@data_bits - 1)
-
-  claim if @is_signed { -half <= result < half } else { 0 <= result < 2 * half }
+  claim @can_spell(result)
   claim Int(result).floor_mod(1 << @data_bits) == (word >> @check_bits) % (1 << @data_bits)
 
   field = Int(word >> @check_bits) & ((1 << @data_bits) - 1)
@@ -110,10 +114,12 @@ pub fn Format.passes_parity(self, word: u32) -> Bool {
 
 internal fn Format.syndrome(self, word: u32) -> Syndrome {
   claim (result == 0) == every i in 0..@check_bits { @holds(i, word) }
+  claim result < 1 << @check_bits
 
   var failed: Syndrome = 0
   for i, check in @checks {
     invariant (failed == 0) == every done in 0..i { @holds(done, word) }
+    invariant failed < 1 << i
 
     ones = ((word >> @check_bits) & check.covers).count_ones() + Int((word >> i) & 1)
     failed |= u8((ones & 1) ^ Int(check.is_odd)) << i

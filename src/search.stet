@@ -4,6 +4,8 @@
 // candidates. The others go to values that fit both the wire and a neighboring reading. The search
 // also says how much it left out, so that a short list doesn't pass for a sure answer.
 
+must not panic
+
 import ./evidence { Block, Evidence }
 import ./format { Format }
 import ./model { Model, Trend }
@@ -45,8 +47,25 @@ pub type Search {
   blocks: List<Block>,
   block_count: Size = 0,
 }
+  claim 4 <= @candidates.size and @candidate_count <= @candidates.size
+  claim @block_count <= @blocks.size
+  claim @blocks.size == 1 + (@candidates.size + max_misses) * @format().data_bits
+  claim every candidate in @candidates { @format().can_spell(candidate.value) }
+  claim every block in @blocks { block.is_within(@format()) }
+
+pub spec fn Search.format(self) -> Format { @evidence.format }
+
+pub spec fn Search.limit(self) -> Int { @candidates.size }
+
+// A descent uses up to a block for each data bit. This many are left for descents that miss, once
+// there are enough for all the candidates to come.
+spec fn Search.spare_blocks(self) -> Int {
+  @blocks.size - @block_count - (@limit() - @candidate_count) * @format().data_bits
+}
 
 pub fn Search.new(format: Format, limit: CandidateLimit) -> Search {
+  claim result.format() == format and result.limit() == limit
+
   Search {
     evidence: Evidence.new(format),
     candidates: List.filled(limit, Candidate {}),
@@ -54,7 +73,12 @@ pub fn Search.new(format: Format, limit: CandidateLimit) -> Search {
   }
 }
 
-pub inline fn Search.found(self) -> [Candidate] { @candidates[..@candidate_count] }
+pub inline fn Search.found(self) -> [Candidate] {
+  claim result.size <= @limit()
+  claim every candidate in result { @format().can_spell(candidate.value) }
+
+  @candidates[..@candidate_count]
+}
 
 // Lists from one candidate up to the limit. `leader` is the main anchor, and gets the places that
 // the wire and the `others` leave.
@@ -65,6 +89,9 @@ pub fn Search.run(
   leader: Anchor?,
   others: [Anchor?; 2],
 ) {
+  require reading.size == @evidence.format.word_bits()
+  claim (@format(), @limit()) == old (@format(), @limit())
+
   if others is [none, none] and leader is some(anchor) and @take_if_clear(model, reading, anchor) {
     return
   }
@@ -76,7 +103,11 @@ pub fn Search.run(
 
   _ = @descend(0.0, block => block.chance)
   @add_by_wire(limit / 4)
-  for other in others {
+  for at, other in others {
+    invariant (@format(), @limit()) == old (@format(), @limit())
+    invariant @candidate_count <= (at + 1) * (limit / 4)
+    invariant @spare_blocks() >= (max_misses - 2 - at * misses_per_anchor) * @format().data_bits
+
     if other is some(anchor) { @add_near(model, anchor, @candidate_count + limit / 4) }
   }
 
@@ -108,6 +139,8 @@ inline fn Anchor.peak(self, model: Model, low: Int, high: Int) -> F64 {
 // Most readings pass parity, fit the anchor and leave no other value a chance, so they need no
 // search. The other values then stay as one block, with only a bound on its chance.
 fn Search.take_if_clear(edit self, model: Model, reading: Reading, anchor: Anchor) -> Bool {
+  claim (@format(), @limit()) == old (@format(), @limit())
+
   (value, rest) = @evidence.glance(reading) else return false
   rest_score = rest.chance * anchor.peak(model, rest.low, rest.high())
   if rest_score >= negligible * anchor.peak(model, value, value) { return false }
@@ -119,18 +152,36 @@ fn Search.take_if_clear(edit self, model: Model, reading: Reading, anchor: Ancho
 }
 
 fn Search.add_by_wire(edit self, until: Int) {
+  proved require until <= @limit() and @spare_blocks() >= 0
+  claim (@format(), @limit()) == old (@format(), @limit())
+  claim @candidate_count <= max(until, old @candidate_count)
+  claim @spare_blocks() >= (old self).spare_blocks() - @format().data_bits
+
   while @candidate_count < until {
+    invariant (@format(), @limit()) == old (@format(), @limit())
+    invariant @candidate_count <= max(until, old @candidate_count)
+    invariant @spare_blocks() >= (old self).spare_blocks()
+
     if @descend(least_wire_chance, block => block.chance) is not :added(_) { return }
   }
 }
 
 fn Search.add_near(edit self, model: Model, anchor: Anchor, until: Int) {
+  proved require until <= @limit() and @spare_blocks() >= misses_per_anchor * @format().data_bits
+  claim (@format(), @limit()) == old (@format(), @limit())
+  claim @candidate_count <= max(until, old @candidate_count)
+  claim @spare_blocks() >= (old self).spare_blocks() - misses_per_anchor * @format().data_bits
+
   var best = 0.0, misses = 0
   for found in @found() {
     best = max(best, found.wire_chance * anchor.peak(model, found.value, found.value))
   }
 
   while @candidate_count < until and misses < misses_per_anchor {
+    invariant (@format(), @limit()) == old (@format(), @limit())
+    invariant @candidate_count <= max(until, old @candidate_count) and misses <= misses_per_anchor
+    invariant @spare_blocks() >= (old self).spare_blocks() - misses * @format().data_bits
+
     outcome = @descend(
       best * negligible,
       block => block.chance * anchor.peak(model, block.low, block.high()),
@@ -148,15 +199,26 @@ type Descent = added(F64) | missed | exhausted
 // Opens the block with the best score, and then its better half at each level, down to one value.
 // That becomes a candidate, unless the score falls below `floor` on the way.
 inline fn Search.descend(edit self, floor: F64, score_of: fn(Block) -> F64) -> Descent {
+  proved require @candidate_count < @limit() and @spare_blocks() >= 0
+  claim (@format(), @limit()) == old (@format(), @limit())
+  claim @candidate_count == old @candidate_count + Int(result is :added(_))
+  claim @block_count <= old @block_count + @format().data_bits
+
   var best = 0, score = -1.0
   for at, block in @blocks[..@block_count] {
     block_score = score_of(block)
     if block_score > score { (best, score) = (at, block_score) }
   }
 
-  if score < floor { return :exhausted }
+  if @block_count == 0 or score < floor { return :exhausted }
   var block = @blocks[best]
   while block.level > 0 and score >= floor {
+    invariant block.is_within(@format())
+    invariant every other in @blocks { other.is_within(@format()) }
+    invariant old @block_count
+      <= @block_count
+      <= old @block_count + @format().data_bits - block.level
+
     (kept, flipped) = @evidence.split(block)
     (kept_score, flipped_score) = (score_of(kept), score_of(flipped))
     if kept_score >= flipped_score {
