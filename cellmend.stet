@@ -5,6 +5,9 @@
 
 pub module
 
+// A panic would stop a battery test. This covers every module in src/, and all that they call.
+must not panic
+
 import ./src/format as formats
 import ./src/model as models
 import ./src/queue { Queue }
@@ -59,6 +62,7 @@ pub type Decoder {
 }
   // No reading waits longer than the delay.
   claim @queue.size <= @options.delay < @queue.capacity()
+  claim @trellis.format() == @format and @trellis.delay() == @options.delay
 
 // The readings that have gone in and have no result yet, oldest first.
 pub spec fn Decoder.waiting(self) -> [Reading] { @queue.items() }
@@ -81,6 +85,7 @@ pub fn Decoder.new(format: Format, model: Frozen<Model>, options: Options = Opti
 // if there's such a reading waiting.
 pub fn Decoder.push(edit self, reading: Reading) -> Decoded? fails WrongWordSize {
   claim never allocates
+  claim never panics
   claim terminates
   claim fails == (reading.size != @format.word_bits())
   claim if fails { identical(self, old self) }
@@ -119,6 +124,7 @@ pub fn Decoder.push(edit self, reading: Reading) -> Decoded? fails WrongWordSize
 // returns none when the wire stops or pauses. Pushing may then go on.
 pub fn Decoder.drain(edit self) -> Decoded? {
   claim never allocates
+  claim never panics
   claim terminates
   claim identical((@format, @model(), @options), old (@format, @model(), @options))
   claim (result is none) == ((old self).waiting().size == 0)
@@ -137,6 +143,8 @@ pub fn decode(
   recording: [Reading],
   options: Options = Options {},
 ) -> List<Decoded> fails WrongWordSize {
+  claim never panics
+  claim terminates
   claim fails == any reading in recording { reading.size != format.word_bits() }
   claim if succeeds { result.map(decoded => decoded.original) == recording }
   claim if succeeds {
@@ -174,6 +182,8 @@ fn release(
   edit queue: Queue,
   edit trellis: Trellis,
 ) -> Decoded? {
+  proved require queue.size <= trellis.delay() + 1
+
   before = queue.last_popped
   original = try queue.pop()
   neighbors = Neighbors { before, after: queue.first() }

@@ -23,7 +23,11 @@ const settled_chance = 0.999
 // A number for each state of a column.
 pub type Weights { listed: List<ByTrend>, elsewhere: F64 }
 
+pub spec fn Weights.limit(self) -> Int { @listed.size }
+
 pub fn Weights.new(limit: CandidateLimit) -> Weights {
+  claim result.limit() == limit
+
   Weights { listed: List.filled(limit, no_weight), elsewhere: 1.0 }
 }
 
@@ -40,9 +44,15 @@ pub type Column {
   // The states' share of the chance. The rest is on close values that the list had no room for.
   coverage: F64 = 1.0,
 }
+  claim 0 < @limit() and @size <= @limit() and @forward.limit() == @limit()
+
+// The most candidates that it has room for.
+pub spec fn Column.limit(self) -> Int { @candidates.size }
 
 // A column that knows nothing, as before the first reading.
 pub fn Column.new(limit: CandidateLimit) -> Column {
+  claim result.limit() == limit
+
   Column { candidates: List.filled(limit, Candidate {}), forward: Weights.new(limit) }
 }
 
@@ -56,6 +66,9 @@ pub fn Column.step_forward(
   found: [Candidate],
   unlisted: Unlisted,
 ) {
+  proved require found.size <= @limit()
+  claim @limit() == old @limit()
+
   @size = found.size
   @candidates[..found.size].copy_from(found)
   var was_listed = 0.0
@@ -91,6 +104,9 @@ pub fn Column.step_forward(
 
 // Sets the backward weights for a column with no later readings to go by.
 pub fn Column.start_backward(self, edit backward: Weights) {
+  proved require backward.limit() == @limit()
+  claim backward.limit() == @limit()
+
   backward.listed[..@size].fill([1.0; trend_count])
   backward.elsewhere = 1.0
 }
@@ -104,6 +120,9 @@ pub fn Column.step_backward(
   later: Weights,
   edit backward: Weights,
 ) {
+  proved require backward.limit() == @limit() and later.limit() == next.limit()
+  claim backward.limit() == @limit()
+
   backward.listed[..@size].fill([later.elsewhere * next.stray * next.scale; trend_count])
   backward.elsewhere = later.elsewhere * next.stay_astray * next.scale
   for j, to in next.listed() {
@@ -123,6 +142,8 @@ pub fn Column.step_backward(
 
 // The likeliest candidate and the chance of the `spelled` value, given the readings on both sides.
 pub fn Column.estimate(self, backward: Weights, spelled: i32) -> Estimate {
+  proved require backward.limit() == @limit()
+
   var best = 0, best_weight = 0.0, spelled_weight = 0.0
   var total = @forward.elsewhere * backward.elsewhere
   for i in 0..@size {

@@ -4,8 +4,6 @@
 // There can be billions of values, so they're weighed in blocks that share their high bits. One
 // pass over the code's syndromes (a Wolf trellis) makes any block's exact chance a single lookup.
 
-must not panic
-
 import ./format { Format, Syndrome }
 import ./reading { Reading }
 

@@ -1,8 +1,6 @@
 // How a temperature is laid out on the wire: one word, with the data in its high bits and the
 // check bits below them.
 
-must not panic
-
 pub const max_word_bits = 32
 
 // Each check bit doubles the work of weighing a noisy reading.

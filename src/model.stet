@@ -3,8 +3,6 @@
 // What a log shows is blended with some common sense, since a log of a healthy cell has none of the
 // events that matter most. Any jump can happen, and a fast change may well go on or spring back.
 
-must not panic
-
 import ./steps { Bucket, Step, bucket_count, bucket_of, sizes_in, still }
 
 // What the last step was like. A trend's `pace` is 0 for next to no change, 1 for a usual step, 2

@@ -1,7 +1,5 @@
 // One word as it arrived, with the receiver's confidence in each bit.
 
-must not panic
-
 import ./format { max_word_bits }
 
 // The odds that a bit is right, in decibels: 0 is a coin toss, 10 is ten to one, and 30 is a

@@ -4,8 +4,6 @@
 // candidates. The others go to values that fit both the wire and a neighboring reading. The search
 // also says how much it left out, so that a short list doesn't pass for a sure answer.
 
-must not panic
-
 import ./evidence { Block, Evidence }
 import ./format { Format }
 import ./model { Model, Trend }

@@ -2,8 +2,6 @@
 // small table covers sensors of any resolution: each size below 16 has a bucket for each direction,
 // and each doubling after that has four.
 
-must not panic
-
 // Buckets are numbered from the largest fall to the largest rise.
 pub type Bucket = Int where 0 <= it < bucket_count
 

@@ -11,6 +11,10 @@ import ./verdict { Estimate }
 // What a column was made from.
 type Source = before_start | known(i32) | noisy(Reading)
 
+spec fn Source.fits(self, format: Format) -> Bool {
+  if self is :noisy(reading) { reading.size == format.word_bits() }
+}
+
 pub type Trellis {
   pub readonly model: Frozen<Model>,
   // The chance of each value, when nothing is known.
@@ -24,6 +28,14 @@ pub type Trellis {
   backward: Weights,
   later: Weights,
 }
+  claim 2 <= @columns.size and @sources.size == @columns.size and @newest < @columns.size
+  claim @backward.limit() == @search.limit() and @later.limit() == @search.limit()
+  claim every column in @columns { column.limit() == @search.limit() }
+  claim every source in @sources { source.fits(@format()) }
+
+pub spec fn Trellis.format(self) -> Format { @search.format() }
+
+pub spec fn Trellis.delay(self) -> Int { @columns.size - 2 }
 
 pub fn Trellis.new(
   format: Format,
@@ -31,6 +43,8 @@ pub fn Trellis.new(
   delay: u8,
   limit: CandidateLimit,
 ) -> Trellis {
+  claim result.format() == format and result.delay() == delay and identical(result.model, model)
+
   Trellis {
     model,
     any_value: 1.0 / F64(1 << format.data_bits),
@@ -43,12 +57,24 @@ pub fn Trellis.new(
 }
 
 // Adds a reading whose value is beyond question.
-pub fn Trellis.add_known(edit self, value: i32) { @add(:known(value)) }
+pub fn Trellis.add_known(edit self, value: i32) {
+  claim (@format(), @delay()) == old (@format(), @delay())
+
+  @add(:known(value))
+}
 
 // Adds a reading that may be damaged.
-pub fn Trellis.add_noisy(edit self, reading: Reading) { @add(:noisy(reading)) }
+pub fn Trellis.add_noisy(edit self, reading: Reading) {
+  proved require reading.size == @format().word_bits()
+  claim (@format(), @delay()) == old (@format(), @delay())
+
+  @add(:noisy(reading))
+}
 
 fn Trellis.add(edit self, source: Source) {
+  proved require source is not :before_start and source.fits(@format())
+  claim (@format(), @delay()) == old (@format(), @delay())
+
   @newest = @position(@columns.size - 1)
   @sources[@newest] = source
   @fill_column(0, none)
@@ -58,10 +84,24 @@ fn Trellis.add(edit self, source: Source) {
 // If a jump happens during a burst of noise, the new level may only show some readings later. The
 // readings in between are then searched again around it, or they'd all keep to the old level.
 fn Trellis.look_back_after_jump(edit self) {
+  proved require @has_reading(0) and @has_reading(1)
+  claim (@format(), @delay()) == old (@format(), @delay())
+
   level = @column(0).new_level(@model, @column(1)) else return
   var oldest = 1
-  while @is_open(oldest + 1) { oldest += 1 }
-  for age in reverse 0..=oldest { @fill_column(age, Anchor { value: level, trend: :unknown }) }
+  while @is_open(oldest + 1) {
+    invariant every age in 0..=oldest { @has_reading(age) }
+    decreases @columns.size - oldest
+
+    oldest += 1
+  }
+
+  for age in reverse 0..=oldest {
+    invariant (@format(), @delay()) == old (@format(), @delay())
+
+    prove (old self).has_reading(age)
+    @fill_column(age, Anchor { value: level, trend: :unknown })
+  }
 }
 
 // Whether there's a reading of this age that is within the delay and still in question.
@@ -71,11 +111,19 @@ inline fn Trellis.is_open(self, age: Size) -> Bool {
     and not @column(age).is_settled()
 }
 
+// Whether there's a reading of this age that is within the delay.
+spec fn Trellis.has_reading(self, age: Size) -> Bool {
+  age <= @delay() and @sources[@position(age)] is not :before_start
+}
+
 fn Trellis.fill_column(edit self, age: Size, later_level: Anchor?) {
+  proved require @has_reading(age)
+  claim (@format(), @delay()) == old (@format(), @delay())
+
   at = @position(age)
   @columns.edit_two(at, @position(age + 1), (edit column, edit previous) => {
     match @sources[at] {
-      :before_start => panic("only a reading's column is filled")
+      :before_start => never
       :known(value) => {
         found = [Candidate { value, wire_chance: 1.0 }]
         column.step_forward(@model, @any_value, previous, found, Unlisted {})
@@ -93,6 +141,9 @@ fn Trellis.fill_column(edit self, age: Size, later_level: Anchor?) {
 // The best value for the reading that has `age` readings after it, which is at most the delay.
 // `spelled` is the value that its bits spell.
 pub fn Trellis.estimate(edit self, age: Size, spelled: i32) -> Estimate {
+  proved require age <= @delay()
+  claim (@format(), @delay()) == old (@format(), @delay())
+
   start = @newest_that_matters(age)
   @columns[@position(start)].start_backward(edit @backward)
   for at in start + 1..=age {
@@ -107,6 +158,9 @@ pub fn Trellis.estimate(edit self, age: Size, spelled: i32) -> Estimate {
 // The age at which a backward pass can start. A settled reading needs none, and two in a row fix
 // both the value and the trend, so that nothing after them can matter.
 fn Trellis.newest_that_matters(self, age: Size) -> Size {
+  proved require age <= @delay()
+  claim result <= age
+
   if @column(age).is_settled() { return age }
   for at in reverse 0..age - 1 {
     if @column(at).is_settled() and @column(at + 1).is_settled() { return at }

@@ -1,5 +1,5 @@
-// The rules that must always hold, on arbitrary formats, models and readings. They're proved for
-// calls that return, so this is mostly here to show that every call does.
+// The rules that must always hold, on arbitrary formats, models and readings. They're proved too,
+// and these tests state them a second time, without the claims' helpers.
 
 import random { Rng }
 
