@@ -99,7 +99,7 @@ pub fn Decoder.push(edit self, reading: Reading) -> Decoded? fails WrongWordSize
   }
 
   claim if succeeds and result is some(decoded) {
-    keeps_promises(@format, @options.thresholds, decoded)
+    keeps_promises(@format, @options.thresholds, decoded) and @format.can_spell(decoded.value)
   }
 
   claim if succeeds { @last_out() == (result?.original else (old self).last_out()) }
@@ -130,6 +130,7 @@ pub fn Decoder.drain(edit self) -> Decoded? {
   claim (result is none) == ((old self).waiting().size == 0)
   claim (old self).waiting() == original_of(result) + @waiting()
   claim if result is some(decoded) { keeps_promises(@format, @options.thresholds, decoded) }
+  claim if result is some(decoded) { @format.can_spell(decoded.value) }
   claim @last_out() == (result?.original else (old self).last_out())
   claim if result is some(decoded) { @keeps_events((old self).last_out(), decoded) }
 
@@ -149,6 +150,10 @@ pub fn decode(
   claim if succeeds { result.map(decoded => decoded.original) == recording }
   claim if succeeds {
     every decoded in result { keeps_promises(format, options.thresholds, decoded) }
+  }
+
+  claim if succeeds {
+    every decoded in result { format.can_spell(decoded.value) }
   }
 
   // A reading that its neighbor bears out is never moved far.

@@ -4,6 +4,7 @@
 // stands for all the far-off values that the search left out. Through it, the trellis can admit
 // that it has lost track, as at the start or after a long gap, and pick up again from the wire.
 
+import ./format { Format }
 import ./model { ByTrend, Model, Trend, trend_count }
 import ./search { Anchor, Candidate, CandidateLimit, Unlisted }
 import ./steps { bucket_of }
@@ -49,9 +50,16 @@ pub type Column {
 // The most candidates that it has room for.
 pub spec fn Column.limit(self) -> Int { @candidates.size }
 
+// Whether the format can spell each candidate. Those that aren't in use count too, since a column
+// with none gives the first as its estimate.
+pub spec fn Column.fits(self, format: Format) -> Bool {
+  every candidate in @candidates { format.can_spell(candidate.value) }
+}
+
 // A column that knows nothing, as before the first reading.
 pub fn Column.new(limit: CandidateLimit) -> Column {
   claim result.limit() == limit
+  claim every format: Format { result.fits(format) }
 
   Column { candidates: List.filled(limit, Candidate {}), forward: Weights.new(limit) }
 }
@@ -68,6 +76,7 @@ pub fn Column.step_forward(
 ) {
   proved require found.size <= @limit()
   claim @limit() == old @limit()
+  claim identical(@candidates, found + (old @candidates)[found.size..])
 
   @size = found.size
   @candidates[..found.size].copy_from(found)
@@ -143,6 +152,7 @@ pub fn Column.step_backward(
 // The likeliest candidate and the chance of the `spelled` value, given the readings on both sides.
 pub fn Column.estimate(self, backward: Weights, spelled: i32) -> Estimate {
   proved require backward.limit() == @limit()
+  claim any candidate in @candidates { candidate.value == result.value }
 
   var best = 0, best_weight = 0.0, spelled_weight = 0.0
   var total = @forward.elsewhere * backward.elsewhere

@@ -88,6 +88,10 @@ pub spec fn Format.can_spell(self, value: Int) -> Bool {
   if @is_signed { -half <= value < half } else { 0 <= value < 2 * half }
 }
 
+claim every format: Format, value: Int {
+  format.can_spell(value) == (format.min_value() <= value <= format.max_value())
+}
+
 // The word that a sender puts on the wire, or none if the value doesn't fit the data bits.
 pub fn Format.encode(self, value: Int) -> u32? {
   if value < @min_value() or value > @max_value() { return none }

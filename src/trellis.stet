@@ -12,7 +12,11 @@ import ./verdict { Estimate }
 type Source = before_start | known(i32) | noisy(Reading)
 
 spec fn Source.fits(self, format: Format) -> Bool {
-  if self is :noisy(reading) { reading.size == format.word_bits() }
+  match self {
+    :before_start => true
+    :known(value) => format.can_spell(value)
+    :noisy(reading) => reading.size == format.word_bits()
+  }
 }
 
 pub type Trellis {
@@ -30,7 +34,7 @@ pub type Trellis {
 }
   claim 2 <= @columns.size and @sources.size == @columns.size and @newest < @columns.size
   claim @backward.limit() == @search.limit() and @later.limit() == @search.limit()
-  claim every column in @columns { column.limit() == @search.limit() }
+  claim every column in @columns { column.limit() == @search.limit() and column.fits(@format()) }
   claim every source in @sources { source.fits(@format()) }
 
 pub spec fn Trellis.format(self) -> Format { @search.format() }
@@ -58,6 +62,7 @@ pub fn Trellis.new(
 
 // Adds a reading whose value is beyond question.
 pub fn Trellis.add_known(edit self, value: i32) {
+  proved require @format().can_spell(value)
   claim (@format(), @delay()) == old (@format(), @delay())
 
   @add(:known(value))
@@ -142,6 +147,7 @@ fn Trellis.fill_column(edit self, age: Size, later_level: Anchor?) {
 // `spelled` is the value that its bits spell.
 pub fn Trellis.estimate(edit self, age: Size, spelled: i32) -> Estimate {
   proved require age <= @delay()
+  claim @format().can_spell(result.value)
   claim (@format(), @delay()) == old (@format(), @delay())
 
   start = @newest_that_matters(age)

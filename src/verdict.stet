@@ -152,6 +152,7 @@ pub fn judge(
 ) -> Decoded {
   claim result.original == original
   claim keeps_promises(format, thresholds, result)
+  claim if format.can_spell(estimate.value) { format.can_spell(result.value) }
 
   // An untrusted reading gets the search's answer, unless that would hide an event.
   claim not hides_event(format, thresholds, model, original, neighbors, result.value)
