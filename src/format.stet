@@ -94,6 +94,9 @@ claim every format: Format, value: Int {
 
 // The word that a sender puts on the wire, or none if the value doesn't fit the data bits.
 pub fn Format.encode(self, value: Int) -> u32? {
+  claim (result is not none) == @can_spell(value)
+  claim if result is some(word) { @value_of(word) == value }
+
   if value < @min_value() or value > @max_value() { return none }
   unchecked = u32(value.floor_mod(1 << @data_bits) << @check_bits)
   unchecked | @syndrome(unchecked)

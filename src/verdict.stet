@@ -53,6 +53,10 @@ pub data Thresholds {
 
 // Whether a reading has to be believed, however surprising its temperature.
 pub fn is_trusted(format: Format, thresholds: Thresholds, reading: Reading) -> Bool {
+  spec is_confident = every level in reading.confidence() { level >= thresholds.confident }
+
+  claim result == (is_confident and format.passes_parity(reading.bits))
+
   reading.is_confident(thresholds.confident) and format.passes_parity(reading.bits)
 }
 
