@@ -12,9 +12,10 @@ import ./src/format as formats
 import ./src/model as models
 import ./src/queue { Queue }
 import ./src/reading as readings
+import ./src/replay
 import ./src/search
 import ./src/trellis { Trellis }
-import ./src/verdict { Neighbors, hides_event, is_trusted, judge, keeps_promises }
+import ./src/verdict { Neighbors, follows_guess, hides_event, is_trusted, judge, keeps_promises }
 
 pub type Check = formats.Check
 pub type CheckBits = formats.CheckBits
@@ -76,6 +77,7 @@ pub spec fn Decoder.model(self) -> Frozen<Model> { @trellis.model }
 pub fn Decoder.new(format: Format, model: Frozen<Model>, options: Options = Options {}) -> Decoder {
   claim result.waiting() == [] and result.last_out() is none
   claim identical((result.format, result.model(), result.options), (format, model, options))
+  claim identical(result.search(), new_search(format, model, options))
 
   trellis = Trellis.new(format, model, options.delay, options.candidates)
   Decoder { format, options, queue: Queue.new(Int(options.delay) + 1), trellis }
@@ -105,6 +107,12 @@ pub fn Decoder.push(edit self, reading: Reading) -> Decoded? fails WrongWordSize
   claim if succeeds { @last_out() == (result?.original else (old self).last_out()) }
   claim if succeeds and result is some(decoded) { @keeps_events((old self).last_out(), decoded) }
 
+  // The result is the search's best guess, or else it's kept against that guess and is doubtful.
+  claim if succeeds {
+    search = replay.after_reading((old self).search(), @options.thresholds, reading)
+    @follows(search, (old self).last_out(), result)
+  }
+
   if reading.size != @format.word_bits() {
     fail WrongWordSize { expected: @format.word_bits(), found: reading.size }
   }
@@ -133,6 +141,7 @@ pub fn Decoder.drain(edit self) -> Decoded? {
   claim if result is some(decoded) { @format.can_spell(decoded.value) }
   claim @last_out() == (result?.original else (old self).last_out())
   claim if result is some(decoded) { @keeps_events((old self).last_out(), decoded) }
+  claim @follows((old self).search(), (old self).last_out(), result)
 
   release(@format, @options.thresholds, edit @queue, edit @trellis)
 }
@@ -159,13 +168,23 @@ pub fn decode(
   // A reading that its neighbor bears out is never moved far.
   claim if succeeds { keeps_events_in(format, model, recording, options, result) }
 
+  // Each result is the search's best guess, or else it's kept against that guess and is doubtful.
+  claim if succeeds { follows_search_in(format, model, recording, options, result) }
+
   var decoder = Decoder.new(format, model, options), results = List<Decoded>()
+  spec start = decoder.search()
   results.reserve(recording.size)
   for at, reading in recording {
     invariant results.map(decoded => decoded.original) + decoder.waiting() == recording[..at]
     invariant every i in 0..at { recording[i].size == format.word_bits() }
     invariant decoder.last_out() == recording.get(results.size - 1)
     invariant keeps_events_in(format, model, recording, options, results)
+    invariant results.size == max(at - options.delay, 0)
+    invariant identical(
+      decoder.search(),
+      replay.search_at(start, options.thresholds, recording, at, results.size),
+    )
+    invariant follows_search_in(format, model, recording, options, results)
 
     if decoder.push(reading) is some(decoded) { results.push(decoded) }
   }
@@ -173,6 +192,11 @@ pub fn decode(
   while decoder.drain() is some(last) {
     invariant results.map(decoded => decoded.original) + decoder.waiting() == recording
     invariant decoder.last_out() == recording.get(results.size - 1)
+    invariant identical(
+      decoder.search(),
+      replay.search_at(start, options.thresholds, recording, recording.size, results.size),
+    )
+    invariant follows_search_in(format, model, recording, options, results)
     decreases decoder.queue.size
 
     results.push(last)
@@ -214,7 +238,7 @@ spec fn Decoder.keeps_events(self, before: Reading?, decoded: Decoded) -> Bool {
   )
 }
 
-// The same for a recording's first results. With no delay, each is out before the next reading.
+// The same for a recording's first results.
 spec fn keeps_events_in(
   format: Format,
   model: Model,
@@ -223,8 +247,44 @@ spec fn keeps_events_in(
   results: [Decoded],
 ) -> Bool {
   every at, decoded in results {
-    after = if options.delay > 0 { recording.get(at + 1) } else { none }
-    neighbors = Neighbors { before: recording.get(at - 1), after }
+    neighbors = neighbors_in(recording, options, at)
     not hides_event(format, options.thresholds, model, decoded.original, neighbors, decoded.value)
+  }
+}
+
+// With no delay, each result is out before the next reading.
+spec fn neighbors_in(recording: [Reading], options: Options, at: Size) -> Neighbors {
+  after = if options.delay > 0 { recording.get(at + 1) } else { none }
+  Neighbors { before: recording.get(at - 1), after }
+}
+
+spec fn Decoder.search(self) -> Trellis { @trellis }
+
+spec fn new_search(format: Format, model: Frozen<Model>, options: Options) -> Trellis {
+  Trellis.new(format, model, options.delay, options.candidates)
+}
+
+// Whether what has just come out follows this search's guess, and the verdict has left no trace in
+// the search that the decoder goes on with.
+spec fn Decoder.follows(self, search: Trellis, before: Reading?, outcome: Decoded?) -> Bool {
+  decoded = outcome else return identical(@search(), search)
+  (guess, asked) = replay.ask(search, decoded.original, @waiting().size)
+  neighbors = Neighbors { before, after: @waiting().first() }
+  follows_guess(@format, @options.thresholds, @model(), neighbors, guess, decoded)
+    and identical(@search(), asked)
+}
+
+// The same for a recording's first results, beside a search that has seen no verdict at all.
+spec fn follows_search_in(
+  format: Format,
+  model: Frozen<Model>,
+  recording: [Reading],
+  options: Options,
+  results: [Decoded],
+) -> Bool {
+  results.size <= recording.size and every at, decoded in results {
+    guess = replay.guess_at(new_search(format, model, options), options.thresholds, recording, at)
+    neighbors = neighbors_in(recording, options, at)
+    follows_guess(format, options.thresholds, model, neighbors, guess, decoded)
   }
 }

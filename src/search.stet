@@ -51,7 +51,7 @@ pub type Search {
   claim every candidate in @candidates { @format().can_spell(candidate.value) }
   claim every block in @blocks { block.is_within(@format()) }
 
-pub spec fn Search.format(self) -> Format { @evidence.format }
+pub fn Search.format(self) -> read Format { @evidence.format }
 
 pub spec fn Search.limit(self) -> Int { @candidates.size }
 
@@ -87,7 +87,7 @@ pub fn Search.run(
   leader: Anchor?,
   others: [Anchor?; 2],
 ) {
-  require reading.size == @evidence.format.word_bits()
+  require reading.size == @format().word_bits()
   claim (@format(), @limit()) == old (@format(), @limit())
 
   if others is [none, none] and leader is some(anchor) and @take_if_clear(model, reading, anchor) {

@@ -37,9 +37,9 @@ pub type Trellis {
   claim every column in @columns { column.limit() == @search.limit() and column.fits(@format()) }
   claim every source in @sources { source.fits(@format()) }
 
-pub spec fn Trellis.format(self) -> Format { @search.format() }
+pub fn Trellis.format(self) -> read Format { @search.format() }
 
-pub spec fn Trellis.delay(self) -> Int { @columns.size - 2 }
+pub fn Trellis.delay(self) -> Int { @columns.size - 2 }
 
 pub fn Trellis.new(
   format: Format,
@@ -47,6 +47,8 @@ pub fn Trellis.new(
   delay: u8,
   limit: CandidateLimit,
 ) -> Trellis {
+  claim never panics
+  claim terminates
   claim result.format() == format and result.delay() == delay and identical(result.model, model)
 
   Trellis {

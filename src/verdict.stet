@@ -136,6 +136,28 @@ spec fn counts_as_sound(format: Format, thresholds: Thresholds, reading: Reading
     and (reading.is_confident(15) or reading.is_confident(thresholds.confident))
 }
 
+// An untrusted reading gets the search's answer, unless that would hide an event. Then it keeps its
+// value, and is doubtful.
+pub spec fn follows_guess(
+  format: Format,
+  thresholds: Thresholds,
+  model: Model,
+  neighbors: Neighbors,
+  guess: Estimate,
+  decoded: Decoded,
+) -> Bool {
+  opaque
+
+  if is_trusted(format, thresholds, decoded.original) { return true }
+  if hides_event(format, thresholds, model, decoded.original, neighbors, guess.value) {
+    decoded.value == format.value_of(decoded.original.bits)
+      and decoded.mark is :doubtful
+      and has_certainty(decoded, guess.spelled_certainty)
+  } else {
+    decoded.value == guess.value and has_certainty(decoded, guess.certainty)
+  }
+}
+
 // The search's figure is passed on untouched. If it isn't a chance at all, the search has broken
 // down, and nothing is vouched for.
 spec fn has_certainty(decoded: Decoded, figure: F64) -> Bool {
@@ -157,18 +179,8 @@ pub fn judge(
   claim result.original == original
   claim keeps_promises(format, thresholds, result)
   claim if format.can_spell(estimate.value) { format.can_spell(result.value) }
-
-  // An untrusted reading gets the search's answer, unless that would hide an event.
   claim not hides_event(format, thresholds, model, original, neighbors, result.value)
-  claim if not is_trusted(format, thresholds, original) {
-    if hides_event(format, thresholds, model, original, neighbors, estimate.value) {
-      result.value == format.value_of(original.bits)
-        and result.mark is :doubtful
-        and has_certainty(result, estimate.spelled_certainty)
-    } else {
-      result.value == estimate.value and has_certainty(result, estimate.certainty)
-    }
-  }
+  claim follows_guess(format, thresholds, model, neighbors, estimate, result)
 
   spelled = format.value_of(original.bits)
   if is_trusted(format, thresholds, original) {
