@@ -26,7 +26,7 @@ const max_misses = 3 * misses_per_anchor + 2
 pub data Candidate { value: i32 = 0, wire_chance: F64 = 0.0 }
 
 // A likely value of a neighboring reading, to search around.
-pub data Anchor { value: i32, trend: Trend }
+pub data Anchor { value: i32, trend: Trend, is_later: Bool = false }
 
 // The values that weren't listed.
 pub data Unlisted {
@@ -131,7 +131,9 @@ pub fn Search.unlisted(self, model: Model, leader: Anchor?, near_chance: F64) ->
 }
 
 inline fn Anchor.peak(self, model: Model, low: Int, high: Int) -> F64 {
-  model.peak(@trend, low - @value, high - @value)
+  // A step goes forward in time, so it leads to a later anchor, and away from an earlier one.
+  least = if @is_later { @value - high } else { low - @value }
+  model.peak(@trend, least, least + (high - low))
 }
 
 // Most readings pass parity, fit the anchor and leave no other value a chance, so they need no

@@ -24,6 +24,15 @@ test "a lost reading gets values around each anchor" {
   for value in [i32(-1), 0, 1, -70_000] { expect search.values().has(value) }
 }
 
+test "in a learned rise, it looks above an earlier reading and below a later one" {
+  rise = Model.learn([List.filled_by(1000, i => i32(3 * i))])
+  (is_later, expected) = each((false, 503), (true, 497))
+  anchor = Anchor { value: 500, trend: :unknown, is_later }
+  var search = Search.new(Format.even_parity(12), 4)
+  search.run(rise, Reading.lost(13), none, [anchor, none])
+  expect search.values().has(i32(expected))
+}
+
 test "candidates are few and distinct, and nothing goes uncounted" (
   bits: u16,
   confidence: [u8; 16],

@@ -107,7 +107,7 @@ fn Trellis.look_back_after_jump(edit self) {
     invariant (@format(), @delay()) == old (@format(), @delay())
 
     prove (old self).has_reading(age)
-    @fill_column(age, Anchor { value: level, trend: :unknown })
+    @fill_column(age, Anchor { value: level, trend: :unknown, is_later: true })
   }
 }
 

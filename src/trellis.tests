@@ -69,3 +69,16 @@ test "known values on both sides fill in a lost reading" {
   trellis.add_known(506)
   expect trellis.estimate(1, spelled: 0).value == 503
 }
+
+test "the look back goes against a learned trend, to where the new level came from" {
+  slope = each(3, -3, 12)
+  model = Model.learn([List.filled_by(1000, i => i32(slope * i))])
+  var trellis = Trellis.new(Format.even_parity(12), model, 1, 12)
+  trellis.add_noisy(Reading.lost(13))
+  trellis.add_known(500)
+  estimate = trellis.estimate(1, spelled: 0)
+  expect estimate.value == 500 - slope
+
+  // The values that the search left out of a lost first reading count for the other half.
+  expect estimate.certainty.is_near(0.5, 0.01)
+}
