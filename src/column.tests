@@ -1,3 +1,7 @@
+import ./habits { Habit }
+import ./plain
+import ./reading { Reading }
+
 const untrained = Model.untrained(2).into_owned()
 const any_value = 1.0 / 4096.0
 
@@ -59,4 +63,35 @@ test "a long backward pass doesn't overflow in a state that was ruled out" {
   }
 
   expect columns[0].estimate(backward, spelled: 0).certainty == 1.0
+}
+
+data Arrival { bits: u8, confidence: [u8; 7] }
+
+test "with every value listed, each one's chance is the full search's, however small" (
+  habit: Habit,
+  arrivals: [Arrival; 5],
+) {
+  (format, model) = (Format.even_parity(6), habit.model())
+  readings =
+    arrivals.map(one => Reading.new(one.bits & 127, one.confidence.map(level => level % 64)))
+  var columns: List<Column> = [Column.new(64)]
+  for at, reading in readings {
+    wire = plain.wire_chances(format, reading)
+    found = List.filled_by(64, value => Candidate { value: i32(value), wire_chance: wire[value] })
+    var next = Column.new(64)
+    next.step_forward(model, 1.0 / 64.0, columns[at], found, Unlisted {})
+    columns.push(next)
+  }
+
+  var later = Weights.new(64), backward = Weights.new(64)
+  columns[5].start_backward(edit backward)
+  for at in reverse 0..5 {
+    for value, exact in plain.smoothed_chances(format, model, readings, at) {
+      chance = columns[at + 1].estimate(backward, i32(value)).spelled_certainty
+      expect (chance - exact).abs() <= 1.0e-9 * exact
+    }
+
+    swap(edit later, edit backward)
+    columns[at].step_backward(model, 1.0 / 64.0, columns[at + 1], later, edit backward)
+  }
 }

@@ -1,6 +1,16 @@
-import random
+import random { Rng }
 
+import ./habits { Habit }
 import ./plain
+
+fn through_noise(edit rng: Rng, format: Format, value: Int) -> Reading {
+  word = format.encode(value) else panic("the value is in range")
+  noise = 0.3 + 0.5 * rng.float()
+  Reading.from_llrs(List.filled_by(format.word_bits(), bit => {
+    voltage = 1.0 - 2.0 * F64((word >> bit) & 1) + noise * rng.normal()
+    2.0 * voltage / (noise * noise)
+  }))
+}
 
 // A wandering value with the odd jump, received through heavy Gaussian noise.
 fn noisy_walk(format: Format, count: Size, seed: Int) -> List<Reading> {
@@ -8,12 +18,7 @@ fn noisy_walk(format: Format, count: Size, seed: Int) -> List<Reading> {
   for _ in 0..count {
     step = if rng.chance(0.05) { rng.between(-20, 20) } else { rng.between(-1, 1) }
     value = (value + step).clamp(format.min_value(), format.max_value())
-    word = format.encode(value) else panic("the value is in range")
-    noise = 0.3 + 0.5 * rng.float()
-    readings.push(Reading.from_llrs(List.filled_by(format.word_bits(), bit => {
-      voltage = 1.0 - 2.0 * F64((word >> bit) & 1) + noise * rng.normal()
-      2.0 * voltage / (noise * noise)
-    })))
+    readings.push(through_noise(edit rng, format, value))
   }
 
   readings
@@ -42,6 +47,39 @@ test "a few candidates give nearly the answers of the full search" {
   }
 
   expect total_error / F64(count) < 0.01
+}
+
+test "with a learned trend, twelve candidates of 256 give nearly the answers of the full search" {
+  set_time_limit(120s)
+  format = Format.even_parity(8, is_signed: true)
+  habit = each(Habit.all)
+  model = habit.model()
+  delay = each(0, 3)
+  var rng = random.new(1), total_error = 0.0, count = 0, not_best = 0, too_sure = 0
+  for run in 0..60 {
+    var truth = habit.values(edit rng, 10, start: rng.between(-40, 40))
+    jump = i32(run % 2 * rng.between(-40, 40))
+    for edit value in truth[5..] { value += jump }
+    readings = truth.map(value => through_noise(edit rng, format, value))
+    var trellis = Trellis.new(format, model, u8(delay), 12)
+    for newest, reading in readings {
+      trellis.add_noisy(reading)
+      if newest < delay { continue }
+      estimate = trellis.estimate(delay, format.value_of(readings[newest - delay].bits))
+      exact = plain.smoothed_chances(format, model, readings[..newest + 1], newest - delay)
+      chance = exact[estimate.value - format.min_value()]
+      not_best += Int(exact.any(other => other >= chance + 0.05))
+      too_sure += Int(estimate.certainty >= 0.99 and chance < 0.98)
+      total_error += (estimate.certainty - chance).abs()
+      count += 1
+    }
+  }
+
+  expect total_error / F64(count) < 0.01
+
+  // Beside a jump, later readings can favor a value that has already been left out. In a run of
+  // 30,000 results, each of these happened to at most 1 in 200, for any one habit.
+  expect not_best <= count / 100 and too_sure <= count / 100
 }
 
 test "a short jump's spelled value has about the chance that the full search gives it" {
