@@ -3,6 +3,11 @@ import random { Rng }
 import ./habits { Habit }
 import ./plain
 
+fn intact(format: Format, value: Int, confidence: u8) -> Reading {
+  word = format.encode(value) else panic("the value is in range")
+  Reading.uniform(word, format.word_bits(), confidence)
+}
+
 fn through_noise(edit rng: Rng, format: Format, value: Int) -> Reading {
   word = format.encode(value) else panic("the value is in range")
   noise = 0.3 + 0.5 * rng.float()
@@ -86,17 +91,50 @@ test "a short jump's spelled value has about the chance that the full search giv
   format = Format.even_parity(7)
   model = Model.untrained(1)
   confidence = each(6..=29)
-  readings = [10, 10, 10, 74, 74, 10, 10].map(value => {
-    Reading.uniform(format.encode(value) else panic("the value is in range"), 8, u8(confidence))
-  })
-
+  readings = [10, 10, 10, 74, 74, 10, 10].map(value => intact(format, value, u8(confidence)))
   var trellis = Trellis.new(format, model, 3, 12)
   for reading in readings { trellis.add_noisy(reading) }
   estimate = trellis.estimate(3, spelled: 74)
   exact = plain.smoothed_chances(format, model, readings, 3)[74]
-
-  // What the search leaves out is only bounded, so a tiny chance can be off by a large factor.
   expect (estimate.spelled_certainty - exact).abs() < 0.001
+
+  // The chance goes below one in a million, where only a ratio says anything. What the search
+  // leaves out is only bounded, and it leaves out more of a weaker reading.
+  most = if confidence >= 18 { 1.4 } else { 7.5 }
+  expect 0.99 <= estimate.spelled_certainty / exact <= most
+}
+
+test "a kept value's chance is near the full search's as a ratio, however small it is" {
+  set_time_limit(120s)
+  format = Format.even_parity(8)
+  habit = each(Habit.all)
+  model = habit.model()
+  var rng = random.new(1), ratios = List<F64>(), tiny_ratios = List<F64>()
+  for _ in 0..400 {
+    // An event of two sound readings, which two flipped bits would also explain.
+    var truth = habit.values(edit rng, 7, start: rng.between(30, 200))
+    flips = i32((1 << rng.between(3, 5)) | (1 << rng.between(6, 7)))
+    for edit value in truth[3..5] { value ^= flips }
+    confidence = u8(rng.between(15, 24))
+    readings = truth.map(value => intact(format, value, confidence))
+    var trellis = Trellis.new(format, model, 3, 12)
+    for reading in readings { trellis.add_noisy(reading) }
+    estimate = trellis.estimate(3, spelled: truth[3])
+    if model.is_jump(truth[4] - truth[3]) or not model.is_jump(estimate.value - truth[3]) {
+      continue  // The verdict wouldn't keep it against the search.
+    }
+
+    exact = plain.smoothed_chances(format, model, readings, 3)[truth[3]]
+    ratios.push(estimate.spelled_certainty / exact)
+    if exact < 1.0e-6 { tiny_ratios.push(estimate.spelled_certainty / exact) }
+  }
+
+  expect tiny_ratios.size >= 20 and tiny_ratios.all(ratio => 0.5 <= ratio <= 2.0)
+  expect ratios.sorted_by(ratio => ratio)[ratios.size / 2].is_near(1.0, 0.1)
+
+  // If the search misses the likeliest values altogether, every chance that it gives is far too
+  // high.
+  expect ratios.count(ratio => 0.5 <= ratio <= 2.0) >= ratios.size * 98 / 100
 }
 
 test "known values on both sides fill in a lost reading" {
