@@ -13,6 +13,7 @@ None.
 7. However long the test runs and however bad the noise, a decoder's memory doesn't grow.
 
 ## Other rules
+- A lasting jump stays visible on a noisy wire, even where its readings aren't sound. That's likely, and not guaranteed.
 - Cells never inform each other, since one cell heating alone is what a test must not miss.
 - A value kept only by rule 5 changes no other result: its neighbors aren't decoded as if it were true.
 - A reading with a bit of zero confidence is never marked received, even if its bits turn out right.
