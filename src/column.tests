@@ -42,6 +42,17 @@ test "a lone candidate isn't certain if the search left others out" {
   expect Column.new(4).then([400], unlisted).estimate_so_far().certainty == 0.25
 }
 
+test "close values that were left out count against the spelled value's chance too" {
+  no_step = untrained.peak(:unknown, 0, 0)
+  unlisted = Unlisted { wire_chance: 0.75, near: 0.75 * no_step }
+  column = Column.new(4).then([400]).then([400], unlisted)
+  var backward = Weights.new(4)
+  column.start_backward(edit backward)
+  estimate = column.estimate(backward, spelled: 400)
+  expect estimate.certainty.is_near(0.25, 1.0e-12)
+  expect estimate.spelled_certainty == estimate.certainty
+}
+
 test "a possible jump stays as a rival anchor" {
   expect Column.new(4).anchors(untrained) is (none, none)
   (leader, rival) = Column.new(4).then([400]).then([912, 401, 400]).anchors(untrained)

@@ -158,3 +158,23 @@ test "the look back goes against a learned trend, to where the new level came fr
   // The values that the search left out of a lost first reading count for the other half.
   expect estimate.certainty.is_near(0.5, 0.01)
 }
+
+// A reading that can't tell two values apart.
+fn either(format: Format, one: Int, other: Int) -> Reading {
+  word = intact(format, one, 0).bits
+  differences = word ^ intact(format, other, 0).bits
+  Reading.new(word, List.filled_by(format.word_bits(), bit => u8(60 * (~(differences >> bit) & 1))))
+}
+
+test "the trend after a known value tells which side the readings before it were on" {
+  format = Format.even_parity(12)
+  up_and_down = List.filled_by(3000, i => i32(3 * (i % 60 - 30).abs()))
+  slope = each(3, -3)
+  var trellis = Trellis.new(format, Model.learn([up_and_down]), 3, 12)
+  trellis.add_noisy(either(format, 494, 506))
+  trellis.add_noisy(either(format, 497, 503))
+  trellis.add_known(500)
+  trellis.add_known(i32(500 + slope))
+  estimate = trellis.estimate(3, spelled: 494)
+  expect estimate.value == 500 - 2 * slope and estimate.certainty > 0.9
+}
