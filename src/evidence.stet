@@ -133,6 +133,9 @@ pub simd fn Evidence.weigh(edit self, reading: Reading) -> Block {
 
 // Sets `row[s]` to `below[s] + flip * below[s ^ checks]`.
 inline fn add_bit(edit row: [F64], below: [F64], checks: Syndrome, flip: F64) {
+  proved require row.size == below.size and checks < row.size
+  proved require 2 <= row.size <= 256 and row.size.is_power_of_two()
+
   if row.size == 2 {
     for s in 0..2 { row[s] = below[s] + flip * below[s ^ Int(checks)] }
     return
@@ -154,13 +157,24 @@ inline fn add_bit_by_fours(
   low_checks: Int,
   flip: F64,
 ) {
+  proved require row.size == below.size and checks < row.size
+  proved require 4 <= row.size <= 256 and row.size.is_power_of_two()
+
   for at in 0..row.size by 4 {
+    // Without this, the slices are proved only by a long search.
+    proof partner_is_in_row(row.size, at, checks)
     other = at ^ Int(checks & 0xfc)
     (kept, flipped) = (below[at..at + 4], below[other..other + 4])
     var sums = [0.0; 4]
     for k in 0..4 { sums[k] = kept[k] + flip * flipped[k ^ low_checks] }
     row[at..at + 4].copy_from(sums)
   }
+}
+
+proof fn partner_is_in_row(size: Int, at: Int, checks: Syndrome) {
+  require 4 <= size <= 256 and size.is_power_of_two()
+  require 0 <= at < size and at % 4 == 0 and checks < size
+  claim (at ^ Int(checks & 0xfc)) + 4 <= size by bits
 }
 
 // Halves a block. The first half agrees with the next received bit, and the second flips it.

@@ -72,7 +72,6 @@ pub fn Reading.from_llrs(llrs: [F64]) -> Reading fails ReadingError {
   size = WordBits.of(llrs.size) else fail :wrong_bit_count(llrs.size)
   var reading = Reading.lost(size)
   for bit, llr in llrs {
-    invariant reading.bits < 1 << bit
     invariant every done in 0..bit { (reading.bits >> done) % 2 == Int(llrs[done] < 0.0) }
 
     if llr.is_nan() { fail :not_a_number(bit) }

@@ -102,7 +102,6 @@ pub fn Search.run(
   _ = @descend(0.0, block => block.chance)
   @add_by_wire(limit / 4)
   for at, other in others {
-    invariant (@format(), @limit()) == old (@format(), @limit())
     invariant @candidate_count <= (at + 1) * (limit / 4)
     invariant @spare_blocks() >= (max_misses - 2 - at * misses_per_anchor) * @format().data_bits
 
@@ -158,8 +157,6 @@ fn Search.add_by_wire(edit self, until: Int) {
   claim @spare_blocks() >= (old self).spare_blocks() - @format().data_bits
 
   while @candidate_count < until {
-    invariant (@format(), @limit()) == old (@format(), @limit())
-    invariant @candidate_count <= max(until, old @candidate_count)
     invariant @spare_blocks() >= (old self).spare_blocks()
 
     if @descend(least_wire_chance, block => block.chance) is not :added(_) { return }
@@ -178,8 +175,6 @@ fn Search.add_near(edit self, model: Model, anchor: Anchor, until: Int) {
   }
 
   while @candidate_count < until and misses < misses_per_anchor {
-    invariant (@format(), @limit()) == old (@format(), @limit())
-    invariant @candidate_count <= max(until, old @candidate_count) and misses <= misses_per_anchor
     invariant @spare_blocks() >= (old self).spare_blocks() - misses * @format().data_bits
 
     outcome = @descend(
@@ -213,8 +208,6 @@ inline fn Search.descend(edit self, floor: F64, score_of: fn(Block) -> F64) -> D
   if @block_count == 0 or score < floor { return :exhausted }
   var block = @blocks[best]
   while block.level > 0 and score >= floor {
-    invariant block.is_within(@format())
-    invariant every other in @blocks { other.is_within(@format()) }
     invariant old @block_count
       <= @block_count
       <= old @block_count + @format().data_bits - block.level

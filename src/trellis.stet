@@ -104,8 +104,6 @@ fn Trellis.look_back_after_jump(edit self) {
   }
 
   for age in reverse 0..=oldest {
-    invariant (@format(), @delay()) == old (@format(), @delay())
-
     prove (old self).has_reading(age)
     @fill_column(age, Anchor { value: level, trend: :unknown, is_later: true })
   }
