@@ -11,6 +11,8 @@ None.
 5. A reading that its neighbor bears out is never moved by more than twice the usual step. README.md defines "borne out", under Short jumps.
 6. A value kept only by rule 5 is marked doubtful.
 7. However long the test runs and however bad the noise, a decoder's memory doesn't grow.
+8. No reading can make a decoder panic or loop forever.
+9. A result's value fits the format, and its certainty is from 0 to 1.
 
 ## Other rules
 - A lasting jump stays visible on a noisy wire, even where its readings aren't sound. That's likely, and not guaranteed.

@@ -92,25 +92,35 @@ So with a usual step of 1 and 20 dB a bit, two readings of 656 in a run of 400 c
 
 ## What's proved
 
-For every format, model and option, and for calls that return:
+These hold for every format, model and option, and each rule about results is proved of `push`, `drain` and `decode`:
 
-- A confidently received reading that passes parity keeps its value, and is marked received.
-- Every altered value is marked repaired or doubtful, and so is every word that fails parity.
-- A reading that its neighbor bears out is never moved by more than twice the usual step.
-- A value kept only by that rule is marked doubtful. The rule overrides the search's value and certainty nowhere else.
+- Nothing in the package panics, and those three calls never loop forever. `push` and `drain` never allocate memory.
 - Each reading gets exactly one result, in order, with its original bits and confidences. No more than `delay` readings are ever left waiting, and `drain` gives out those.
 - A reading is refused only if its word size isn't the format's, and that changes nothing.
-- `push` and `drain` never allocate memory, and never loop forever.
+- A confidently received reading that passes parity keeps its value, and is marked received, with a certainty of 1.
+- Every altered value is marked repaired or doubtful. So is every word that fails parity, or has a bit of zero confidence.
+- Every result's value fits the format.
+- A result that isn't doubtful has a certainty of at least `thresholds.certain`.
+- A reading that its neighbor bears out is never moved by more than twice the usual step.
+- A value kept only by that rule is marked doubtful, and changes no other result. Any other reading gets the search's value, unless it's confidently received and passes parity.
+- A Reading holds the bits that it was made from, and `Reading.new` and `Reading.uniform` keep the confidences too. An encoded word spells the value that it was given.
+
+The proofs suppose that memory doesn't run out. They start where your call does, so a number outside its type's range, such as 3 for `candidates`, can still panic in your own code. They don't say that the search's guess is a good one.
+
+## What's checked on every call
+
+- A result's certainty is from 0 to 1. That's proved, but only because each figure from the search is checked: a NaN or one out of range would give a doubtful result with a certainty of exactly 0. Any other is proved to be passed on untouched.
 
 ## What's only tested
 
-- That the search doesn't panic. Some of its indexes and sums are checked at run time, and generated formats and readings exercise them.
-- That its answers are good. They're compared with an unpruned forward-backward search on small formats.
-- That noisy jumps and accelerating rises stay visible, and that certainties are about right. Beyond the rule for short jumps, this is likely and not guaranteed.
-- That a value kept by that rule has its own chance as its certainty, and that this is at most one half. A very small certainty can be off by a large factor.
-- Learning, encoding, building a CRC's checks, and making a Reading.
+- That the search never gives such a figure, on generated formats, logs and readings.
+- That its answers are good. They're compared with an unpruned forward-backward search, on 5 to 8 data bits, with the untrained model and with four learned trends. With every value listed, the chances agree to one part in a billion. With a few candidates, certainties are within 0.01 on average.
+- That certainties are about right. Beside a jump, later readings can favor a value that the search has already left out. In heavy noise, about 1 in 2,000 results with a certainty of 0.99 had less than 0.98 in the unpruned search, and one had only 0.2. With a jump every twelve readings, it was up to 1 in 240.
+- That a value kept by the rule for short jumps has its own chance as its certainty, and that this is at most one half. At least 98% are within a factor of two of the unpruned search's, even below one in a million. About 1 in 800 was more than a hundred times too high.
+- That a lasting jump stays visible where no reading is sound, and that an accelerating rise does on a noisy wire. This is likely and not guaranteed. With one parity bit, the default options and 4% of bits flipped, about nine jumps in ten show at their first reading, and nearly all by their fourth. With 9% flipped and no hint of which, some stay hidden for twenty readings.
+- Learning, an encoded word's check bits, building a CRC's checks, and turning log-likelihood ratios into confidences.
 
-All of this was on the simulated rig in demo/rig.stet, and not on a real pack. Certainties are only as good as the confidences and the log that you give.
+All of this was on simulated sensors and wires, such as those in demo/rig.stet, and not on a real pack. Certainties are only as good as the confidences and the log that you give.
 
 ## Speed and accuracy
 
