@@ -1,7 +1,10 @@
 // Whether the decoder finds a cell's level and holds on to it, when the receiver can't tell which
 // bits were hit. Each damaged word then has more explanations than there's room for candidates.
 
-import cellmend { Format, Model, Options, Reading }
+import random
+
+import cellmend { Format, Mark, Model, Options, Reading }
+import /demo/rig
 
 const twelve_bits = Format.even_parity(12)
 
@@ -18,4 +21,46 @@ test "a second jump within the delay doesn't undo the repair at the first" {
 
   options = Options { delay: each(4, 12) }
   expect cellmend.decode(twelve_bits, Model.untrained(1), recording, options)[3].value == 1000
+}
+
+// A result's distance from the truth, in counts, and its mark.
+data Outcome { error: Int, mark: Mark }
+
+fn Outcome.is_far_off(self) -> Bool { F64(@error) > rig.counts_per_degree }
+
+// Decodes 200 recordings of 30 readings, in which a healthy cell jumps at the tenth. The wire flips
+// bits as often as the confidence says: 9% of them at 10 dB, and 4% at 14.
+fn outcomes(data_bits: cellmend.DataBits, confidence: u8, options: Options) -> List<List<Outcome>> {
+  format = Format.even_parity(data_bits)
+  flip_chance = 1.0 / (1.0 + F64(10).pow(F64(confidence) / 10.0))
+  var rng = random.new(1)
+  model = Model.learn([rig.healthy_cell(edit rng, 4000)])
+  List.filled_by(200, _ => {
+    var truth = rig.healthy_cell(edit rng, 30)
+    height = i32(rng.between(24, 1500))
+    for edit value in truth[9..] { value += height }
+    readings = truth.map(value => {
+      var flipped: u32 = 0
+      for bit in 0..format.word_bits() { flipped |= u32(rng.chance(flip_chance)) << bit }
+      sent(format, value, confidence, flipped)
+    })
+
+    results = cellmend.decode(format, model, readings, options)
+    List.filled_by(truth.size, at => {
+      Outcome { error: (Int(results[at].value) - truth[at]).abs(), mark: results[at].mark }
+    })
+  })
+}
+
+fn count(recordings: [List<Outcome>], matches: fn(Outcome) -> Bool) -> Int {
+  recordings.sum(recording => recording.count(matches))
+}
+
+test "a longer delay leaves no more results wrong" {
+  set_time_limit(120s)
+  (data_bits, confidence, candidates) = each((12, 14, 12), (12, 10, 4), (16, 14, 4))
+  short = outcomes(data_bits, u8(confidence), Options { delay: 4, candidates: u8(candidates) })
+  long = outcomes(data_bits, u8(confidence), Options { delay: 24, candidates: u8(candidates) })
+  expect count(long, one => one.error > 0) <= count(short, one => one.error > 0)
+  expect count(long, one => one.is_far_off()) <= count(short, one => one.is_far_off())
 }
