@@ -9,7 +9,7 @@ import ./format { Format }
 import ./model { Model, Trend }
 import ./reading { Reading }
 
-// The wire and up to three anchors each need a place.
+// The wire, a value from an earlier search, a new level and the leader each need a place.
 pub type CandidateLimit = u8 where it >= 4
 
 // A block isn't opened if it scores less than this, relative to the best candidate.
@@ -18,10 +18,10 @@ const negligible = 1.0e-4
 // A value isn't listed on the wire's word alone if its chance is less than this.
 const least_wire_chance = 1.0e-3
 
-// The search around an anchor gives up after this many descents that find nothing, and a search by
-// the wire alone after one.
+// The search around an anchor gives up after this many descents that find nothing, and any other
+// search after one.
 const misses_per_anchor = 4
-const max_misses = 3 * misses_per_anchor + 2
+const max_misses = 3 * misses_per_anchor + 3
 
 pub data Candidate { value: i32 = 0, wire_chance: F64 = 0.0 }
 
@@ -79,18 +79,20 @@ pub inline fn Search.found(self) -> [Candidate] {
 }
 
 // Lists from one candidate up to the limit. `leader` is the main anchor, and gets the places that
-// the wire and the `others` leave.
+// the wire and the `others` leave. `best_so_far` is listed whatever the anchors are.
 pub fn Search.run(
   edit self,
   model: Model,
   reading: Reading,
   leader: Anchor?,
   others: [Anchor?; 2],
+  best_so_far: i32? = none,
 ) {
   require reading.size == @format().word_bits()
   claim (@format(), @limit()) == old (@format(), @limit())
 
-  if others is [none, none] and leader is some(anchor) and @take_if_clear(model, reading, anchor) {
+  has_only_leader = others is [none, none] and best_so_far is none
+  if has_only_leader and leader is some(anchor) and @take_if_clear(model, reading, anchor) {
     return
   }
 
@@ -101,11 +103,15 @@ pub fn Search.run(
 
   _ = @descend(0.0, block => block.chance)
   @add_by_wire(limit / 4)
-  for at, other in others {
-    invariant @candidate_count <= (at + 1) * (limit / 4)
-    invariant @spare_blocks() >= (max_misses - 2 - at * misses_per_anchor) * @format().data_bits
+  if best_so_far is some(value) {
+    _ = @descend(1.0, block => if block.low <= value <= block.high() { 1.0 } else { 0.0 })
+  }
 
-    if other is some(anchor) { @add_near(model, anchor, @candidate_count + limit / 4) }
+  for at, other in others {
+    invariant @spare_blocks() >= (max_misses - 3 - at * misses_per_anchor) * @format().data_bits
+
+    anchor = other else continue
+    @add_near(model, anchor, min(@candidate_count + limit / 4, limit - 1))
   }
 
   if leader is some(anchor) { @add_near(model, anchor, limit) }

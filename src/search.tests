@@ -54,3 +54,15 @@ test "candidates are few and distinct, and nothing goes uncounted" (
   listed = search.found().sum(candidate => candidate.wire_chance)
   expect (listed + search.unlisted(model, steady_at(0), 0.0).wire_chance).is_near(1.0, 1.0e-9)
 }
+
+test "the best value so far stays listed, whatever the wire and the anchors say" (
+  bits: u16,
+  confidence: [u8; 16],
+  best_so_far: i8,
+) {
+  var search = Search.new(Format.crc(14, 0b111, is_signed: true), each(4, 12))
+  others: [Anchor?; 2] = [steady_at(1000), steady_at(-2000)]
+  reading = Reading.new(bits, confidence)
+  search.run(Model.untrained(2), reading, steady_at(3000), others, i32(best_so_far))
+  expect search.values().count(value => value == best_so_far) == 1
+}

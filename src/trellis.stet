@@ -19,6 +19,10 @@ spec fn Source.fits(self, format: Format) -> Bool {
   }
 }
 
+// What a look back brings to a reading: a later level to search around, and the value that was best
+// until now. That stays listed, or each look back would undo the one before it.
+data Hindsight { level: i32, best_so_far: i32 }
+
 pub type Trellis {
   pub readonly model: Frozen<Model>,
   // The chance of each value, when nothing is known.
@@ -32,7 +36,7 @@ pub type Trellis {
   backward: Weights,
   later: Weights,
 }
-  claim 2 <= @columns.size and @sources.size == @columns.size and @newest < @columns.size
+  claim 0 <= @delay() <= 255 and @sources.size == @columns.size and @newest < @columns.size
   claim @backward.limit() == @search.limit() and @later.limit() == @search.limit()
   claim every column in @columns { column.limit() == @search.limit() and column.fits(@format()) }
   claim every source in @sources { source.fits(@format()) }
@@ -103,9 +107,16 @@ fn Trellis.look_back_after_jump(edit self) {
     oldest += 1
   }
 
+  var best_by_age = [i32(0); 256]
+  @start_backward(0)
+  for age in 0..=oldest {
+    if age > 0 { @step_backward(age) }
+    best_by_age[age] = @column(age).estimate(@backward, spelled: 0).value
+  }
+
   for age in reverse 0..=oldest {
     prove (old self).has_reading(age)
-    @fill_column(age, Anchor { value: level, trend: :unknown, is_later: true })
+    @fill_column(age, Hindsight { level, best_so_far: best_by_age[age] })
   }
 }
 
@@ -121,7 +132,7 @@ spec fn Trellis.has_reading(self, age: Size) -> Bool {
   age <= @delay() and @sources[@position(age)] is not :before_start
 }
 
-fn Trellis.fill_column(edit self, age: Size, later_level: Anchor?) {
+fn Trellis.fill_column(edit self, age: Size, hindsight: Hindsight?) {
   proved require @has_reading(age)
   claim (@format(), @delay()) == old (@format(), @delay())
 
@@ -135,7 +146,8 @@ fn Trellis.fill_column(edit self, age: Size, later_level: Anchor?) {
       }
       :noisy(reading) => {
         (leader, rival) = previous.anchors(@model)
-        @search.run(@model, reading, leader, [later_level, rival])
+        later = hindsight.map(seen => Anchor { value: seen.level, trend: :unknown, is_later: true })
+        @search.run(@model, reading, leader, [later, rival], hindsight?.best_so_far)
         unlisted = @search.unlisted(@model, leader, @any_value)
         column.step_forward(@model, @any_value, previous, @search.found(), unlisted)
       }
@@ -151,14 +163,24 @@ pub fn Trellis.estimate(edit self, age: Size, spelled: i32) -> Estimate {
   claim (@format(), @delay()) == old (@format(), @delay())
 
   start = @newest_that_matters(age)
-  @columns[@position(start)].start_backward(edit @backward)
-  for at in start + 1..=age {
-    swap(edit @backward, edit @later)
-    next = @columns[@position(at - 1)]
-    @columns[@position(at)].step_backward(@model, @any_value, next, @later, edit @backward)
-  }
-
+  @start_backward(start)
+  for at in start + 1..=age { @step_backward(at) }
   @column(age).estimate(@backward, spelled)
+}
+
+inline fn Trellis.start_backward(edit self, age: Size) {
+  proved require age <= @delay()
+
+  @columns[@position(age)].start_backward(edit @backward)
+}
+
+// Moves the backward pass on to the column of this age, from the one after it.
+inline fn Trellis.step_backward(edit self, age: Size) {
+  proved require 1 <= age <= @delay()
+
+  swap(edit @backward, edit @later)
+  next = @columns[@position(age - 1)]
+  @columns[@position(age)].step_backward(@model, @any_value, next, @later, edit @backward)
 }
 
 // The age at which a backward pass can start. A settled reading needs none, and two in a row fix
