@@ -64,3 +64,12 @@ test "a longer delay leaves no more results wrong" {
   expect count(long, one => one.error > 0) <= count(short, one => one.error > 0)
   expect count(long, one => one.is_far_off()) <= count(short, one => one.is_far_off())
 }
+
+test "a lasting jump isn't repaired away when each of its words has one bad bit" {
+  level = each(912, 1424, 2448)
+  recording = List.filled(3, sent(twelve_bits, 400, 40))
+    + List.filled_by(20, at => sent(twelve_bits, level, 14, flipped: u32(1) << (at % 7)))
+
+  results = cellmend.decode(twelve_bits, Model.untrained(1), recording)
+  expect results[4..].map(one => Int(one.value)) == List.filled(19, level)
+}
