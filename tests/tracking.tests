@@ -73,3 +73,14 @@ test "a lasting jump isn't repaired away when each of its words has one bad bit"
   results = cellmend.decode(twelve_bits, Model.untrained(1), recording)
   expect results[4..].map(one => Int(one.value)) == List.filled(19, level)
 }
+
+// A result that isn't doubtful has a certainty of 0.99, so at most 1 in 100 of them may be off.
+test "it finds the level in a word of any width, and is seldom sure of a wrong one" {
+  set_time_limit(120s)
+  (data_bits, confidence) = each((16, 10), (12, 10), (16, 14), (24, 14), (31, 14))
+  recordings = outcomes(data_bits, u8(confidence), Options { candidates: each(12, 4) })
+  undoubted = count(recordings, one => one.mark is not :doubtful)
+  expect undoubted >= 6000 / 5
+  expect count(recordings, one => one.is_far_off() and one.mark is not :doubtful) <= undoubted / 100
+  expect count(recordings, one => one.is_far_off()) <= 6000 * 4 / 100
+}
