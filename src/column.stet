@@ -175,8 +175,10 @@ pub inline fn Column.is_settled(self) -> Bool {
   @size == 1 and @candidates[0].wire_chance * @coverage - @forward.elsewhere >= settled_chance
 }
 
+pub fn Column.has(self, value: i32) -> Bool { @listed().any(candidate => candidate.value == value) }
+
 // The likeliest candidate so far.
-fn Column.leader(self) -> Anchor? { @likeliest((_, _) => true) }
+pub fn Column.leader(self) -> Anchor? { @likeliest((_, _) => true) }
 
 // Where the next reading should be looked for: around the leader, and around its best rival at
 // another level, which is what follows a jump that isn't yet believed.

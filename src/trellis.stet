@@ -7,6 +7,11 @@ import ./model { Model }
 import ./reading { Reading }
 import ./search { Anchor, Candidate, CandidateLimit, Search, Unlisted }
 import ./verdict { Estimate }
+import ./vote { Vote }
+
+// Fewer readings than this can't outvote noise, and more would be slow to notice a jump.
+const least_voters = 3
+const most_voters = 5
 
 // What a column was made from.
 type Source = before_start | known(i32) | noisy(Reading)
@@ -89,16 +94,38 @@ fn Trellis.add(edit self, source: Source) {
   @newest = @position(@columns.size - 1)
   @sources[@newest] = source
   @fill_column(0, none)
-  if @is_open(1) { @look_back_after_jump() }
+  if @is_open(1) and @column(0).new_level(@model, @column(1)) is some(level) { @look_back(level) }
+  if @is_open(1) and @overlooked_level() is some(level) { @look_back(level) }
+}
+
+// The level that the last few readings vote for, if it's a jump away from the one being followed.
+// When every word is damaged, the true level may not be among any one reading's candidates.
+fn Trellis.overlooked_level(self) -> i32? {
+  var voters = 0
+  while voters < most_voters and @is_open(voters) { voters += 1 }
+  if voters < least_voters { return none }
+
+  var vote = Vote.new()
+  for age in reverse 0..voters {
+    if @sources[@position(age)] is :noisy(reading) { vote.add(reading) }
+  }
+
+  level = @format().value_of(vote.word())
+  leader = try @column(0).leader()
+  if not @model.is_jump(Int(level) - leader.value) { return none }
+  for age in 0..voters {
+    if not @column(age).has(level) { return level }
+  }
+
+  none
 }
 
 // If a jump happens during a burst of noise, the new level may only show some readings later. The
 // readings in between are then searched again around it, or they'd all keep to the old level.
-fn Trellis.look_back_after_jump(edit self) {
+fn Trellis.look_back(edit self, level: i32) {
   proved require @has_reading(0) and @has_reading(1)
   claim (@format(), @delay()) == old (@format(), @delay())
 
-  level = @column(0).new_level(@model, @column(1)) else return
   var oldest = 1
   while @is_open(oldest + 1) {
     invariant every age in 0..=oldest { @has_reading(age) }
