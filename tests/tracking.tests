@@ -67,15 +67,25 @@ test "a longer delay leaves no more results wrong" {
   expect count(long, one => one.misleads()) <= count(short, one => one.misleads())
 }
 
-test "a lasting jump isn't repaired away when each of its words has one bad bit" {
-  level = each(912, 1424, 2448)
+// The values that come out after a jump from 400, when each of its twenty words has one bad bit.
+fn after_damaged_jump(level: Int, delay: u8) -> List<Int> {
   recording = List.filled(3, sent(twelve_bits, 400, 40))
     + List.filled_by(20, at => sent(twelve_bits, level, 14, flipped: u32(1) << (at % 7)))
 
-  results = cellmend.decode(twelve_bits, Model.untrained(1), recording)
+  results = cellmend.decode(twelve_bits, Model.untrained(1), recording, Options { delay })
+  results[3..].map(one => Int(one.value))
+}
+
+test "a lasting jump isn't repaired away when each of its words has one bad bit" {
+  level = each(912, 1424, 2448)
 
   // Even the unpruned search takes the jump's first two readings for the old level.
-  expect results[5..].map(one => Int(one.value)) == List.filled(18, level)
+  expect after_damaged_jump(level, delay: 4)[2..] == List.filled(18, level)
+}
+
+test "with less delay, that jump shows as soon as the same readings have arrived" {
+  (level, delay) = (each(912, 1424, 2448), each(0..4))
+  expect after_damaged_jump(level, u8(delay))[6 - delay..] == List.filled(14 + delay, level)
 }
 
 // A result that isn't doubtful has a certainty of 0.99, so at most 1 in 100 of them may be off.
