@@ -98,3 +98,10 @@ test "it finds the level in a word of any width, and is seldom sure of a wrong o
   expect count(recordings, one => one.misleads()) <= undoubted / 100
   expect count(recordings, one => one.is_far_off()) <= 6000 * 4 / 100
 }
+
+test "whatever the delay, it has nearly always found a level ten readings after a jump" {
+  set_time_limit(120s)
+  (data_bits, confidence) = each((16, 10), (24, 14))
+  recordings = outcomes(data_bits, u8(confidence), Options { delay: each(0, 1, 2) })
+  expect recordings.count(recording => recording[19..].any(one => one.is_far_off())) <= 200 / 10
+}
