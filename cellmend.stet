@@ -63,7 +63,7 @@ pub type Decoder {
 }
   // No reading waits longer than the delay.
   claim @queue.size <= @options.delay < @queue.capacity()
-  claim @trellis.format() == @format and @trellis.delay() == @options.delay
+  claim @trellis.format() == @format and @trellis.delay == @options.delay
 
 // The readings that have gone in and have no result yet, oldest first.
 pub spec fn Decoder.waiting(self) -> [Reading] { @queue.items() }
@@ -211,7 +211,7 @@ fn release(
   edit queue: Queue,
   edit trellis: Trellis,
 ) -> Decoded? {
-  proved require queue.size <= trellis.delay() + 1
+  proved require queue.size <= trellis.delay + 1
 
   before = queue.last_popped
   original = try queue.pop()

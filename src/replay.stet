@@ -22,7 +22,7 @@ pub fn after_reading(take search: Trellis, thresholds: Thresholds, reading: Read
 
 // The best guess at a reading that has `age` readings after it, and the search once it's answered.
 pub fn ask(take search: Trellis, reading: Reading, age: Size) -> (Estimate, Trellis) {
-  guess = search.estimate(min(age, search.delay()), search.format().value_of(reading.bits))
+  guess = search.estimate(min(age, search.delay), search.format().value_of(reading.bits))
   (guess, search)
 }
 
@@ -39,7 +39,7 @@ pub spec fn search_at(
   decreases seen + asked
 
   if seen == 0 { return start }
-  if asked > 0 and asked + start.delay() >= seen {
+  if asked > 0 and asked + start.delay >= seen {
     before = search_at(start, thresholds, recording, seen, asked - 1)
     ask(before, recording[asked - 1], seen - asked).1
   } else {
@@ -57,6 +57,6 @@ pub spec fn guess_at(
 ) -> Estimate {
   require 0 <= at < recording.size
 
-  seen = min(at + 1 + start.delay(), recording.size)
+  seen = min(at + 1 + start.delay, recording.size)
   ask(search_at(start, thresholds, recording, seen, at), recording[at], seen - at - 1).0
 }

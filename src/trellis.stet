@@ -30,10 +30,11 @@ data Hindsight { level: i32, best_so_far: i32 }
 
 pub type Trellis {
   pub readonly model: Frozen<Model>,
+  pub readonly delay: u8,
   // The chance of each value, when nothing is known.
   any_value: F64,
   search: Search,
-  // Two rings that have the readings within the delay, and the one before them.
+  // Two rings that have the readings in the window, and the one before them.
   columns: List<Column>,
   sources: List<Source>,
   newest: Size = 0,
@@ -41,14 +42,15 @@ pub type Trellis {
   backward: Weights,
   later: Weights,
 }
-  claim 0 <= @delay() <= 255 and @sources.size == @columns.size and @newest < @columns.size
+  claim @delay < @window() <= 256 and @sources.size == @columns.size and @newest < @columns.size
   claim @backward.limit() == @search.limit() and @later.limit() == @search.limit()
   claim every column in @columns { column.limit() == @search.limit() and column.fits(@format()) }
   claim every source in @sources { source.fits(@format()) }
 
 pub fn Trellis.format(self) -> read Format { @search.format() }
 
-pub fn Trellis.delay(self) -> Int { @columns.size - 2 }
+// How many readings can be searched again. It covers the delay, and a vote however short that is.
+fn Trellis.window(self) -> Int { @columns.size - 1 }
 
 pub fn Trellis.new(
   format: Format,
@@ -58,14 +60,16 @@ pub fn Trellis.new(
 ) -> Trellis {
   claim never panics
   claim terminates
-  claim result.format() == format and result.delay() == delay and identical(result.model, model)
+  claim result.format() == format and result.delay == delay and identical(result.model, model)
 
+  window = max(Int(delay) + 1, most_voters)
   Trellis {
     model,
+    delay,
     any_value: 1.0 / F64(1 << format.data_bits),
     search: Search.new(format, limit),
-    columns: List.filled(Int(delay) + 2, Column.new(limit)),
-    sources: List.filled(Int(delay) + 2, Source.before_start),
+    columns: List.filled(window + 1, Column.new(limit)),
+    sources: List.filled(window + 1, Source.before_start),
     backward: Weights.new(limit),
     later: Weights.new(limit),
   }
@@ -74,7 +78,7 @@ pub fn Trellis.new(
 // Adds a reading whose value is beyond question.
 pub fn Trellis.add_known(edit self, value: i32) {
   proved require @format().can_spell(value)
-  claim (@format(), @delay()) == old (@format(), @delay())
+  claim (@format(), @delay) == old (@format(), @delay)
 
   @add(:known(value))
 }
@@ -82,20 +86,27 @@ pub fn Trellis.add_known(edit self, value: i32) {
 // Adds a reading that may be damaged.
 pub fn Trellis.add_noisy(edit self, reading: Reading) {
   proved require reading.size == @format().word_bits()
-  claim (@format(), @delay()) == old (@format(), @delay())
+  claim (@format(), @delay) == old (@format(), @delay)
 
   @add(:noisy(reading))
 }
 
 fn Trellis.add(edit self, source: Source) {
   proved require source is not :before_start and source.fits(@format())
-  claim (@format(), @delay()) == old (@format(), @delay())
+  claim (@format(), @delay) == old (@format(), @delay)
 
   @newest = @position(@columns.size - 1)
   @sources[@newest] = source
   @fill_column(0, none)
-  if @is_open(1) and @column(0).new_level(@model, @column(1)) is some(level) { @look_back(level) }
-  if @is_open(1) and @overlooked_level() is some(level) { @look_back(level) }
+
+  // Where a jump began only matters to the results that aren't out yet.
+  if @delay > 0 and @is_open(1) and @column(0).new_level(@model, @column(1)) is some(level) {
+    @look_back(level, max_age: @delay)
+  }
+
+  if @is_open(1) and @overlooked_level() is some(level) {
+    @look_back(level, max_age: @window() - 1)
+  }
 }
 
 // The level that the last few readings vote for, if it's a jump away from the one being followed.
@@ -122,12 +133,12 @@ fn Trellis.overlooked_level(self) -> i32? {
 
 // If a jump happens during a burst of noise, the new level may only show some readings later. The
 // readings in between are then searched again around it, or they'd all keep to the old level.
-fn Trellis.look_back(edit self, level: i32) {
+fn Trellis.look_back(edit self, level: i32, max_age: Size) {
   proved require @has_reading(0) and @has_reading(1)
-  claim (@format(), @delay()) == old (@format(), @delay())
+  claim (@format(), @delay) == old (@format(), @delay)
 
   var oldest = 1
-  while @is_open(oldest + 1) {
+  while oldest < max_age and @is_open(oldest + 1) {
     invariant every age in 0..=oldest { @has_reading(age) }
     decreases @columns.size - oldest
 
@@ -147,21 +158,19 @@ fn Trellis.look_back(edit self, level: i32) {
   }
 }
 
-// Whether there's a reading of this age that is within the delay and still in question.
+// Whether there's a reading of this age that is in the window and still in question.
 inline fn Trellis.is_open(self, age: Size) -> Bool {
-  age < @columns.size - 1
-    and @sources[@position(age)] is :noisy(_)
-    and not @column(age).is_settled()
+  age < @window() and @sources[@position(age)] is :noisy(_) and not @column(age).is_settled()
 }
 
-// Whether there's a reading of this age that is within the delay.
+// Whether there's a reading of this age that is in the window.
 spec fn Trellis.has_reading(self, age: Size) -> Bool {
-  age <= @delay() and @sources[@position(age)] is not :before_start
+  age < @window() and @sources[@position(age)] is not :before_start
 }
 
 fn Trellis.fill_column(edit self, age: Size, hindsight: Hindsight?) {
   proved require @has_reading(age)
-  claim (@format(), @delay()) == old (@format(), @delay())
+  claim (@format(), @delay) == old (@format(), @delay)
 
   at = @position(age)
   @columns.edit_two(at, @position(age + 1), (edit column, edit previous) => {
@@ -185,9 +194,9 @@ fn Trellis.fill_column(edit self, age: Size, hindsight: Hindsight?) {
 // The best value for the reading that has `age` readings after it, which is at most the delay.
 // `spelled` is the value that its bits spell.
 pub fn Trellis.estimate(edit self, age: Size, spelled: i32) -> Estimate {
-  proved require age <= @delay()
+  proved require age <= @delay
   claim @format().can_spell(result.value)
-  claim (@format(), @delay()) == old (@format(), @delay())
+  claim (@format(), @delay) == old (@format(), @delay)
 
   start = @newest_that_matters(age)
   @start_backward(start)
@@ -196,14 +205,14 @@ pub fn Trellis.estimate(edit self, age: Size, spelled: i32) -> Estimate {
 }
 
 inline fn Trellis.start_backward(edit self, age: Size) {
-  proved require age <= @delay()
+  proved require age < @window()
 
   @columns[@position(age)].start_backward(edit @backward)
 }
 
 // Moves the backward pass on to the column of this age, from the one after it.
 inline fn Trellis.step_backward(edit self, age: Size) {
-  proved require 1 <= age <= @delay()
+  proved require 1 <= age < @window()
 
   swap(edit @backward, edit @later)
   next = @columns[@position(age - 1)]
@@ -213,7 +222,7 @@ inline fn Trellis.step_backward(edit self, age: Size) {
 // The age at which a backward pass can start. A settled reading needs none, and two in a row fix
 // both the value and the trend, so that nothing after them can matter.
 fn Trellis.newest_that_matters(self, age: Size) -> Size {
-  proved require age <= @delay()
+  proved require age <= @delay
   claim result <= age
 
   if @column(age).is_settled() { return age }
