@@ -105,3 +105,10 @@ test "whatever the delay, it has nearly always found a level ten readings after 
   recordings = outcomes(data_bits, u8(confidence), Options { delay: each(0, 1, 2) })
   expect recordings.count(recording => recording[19..].any(one => one.is_far_off())) <= 200 / 10
 }
+
+test "a first reading that two values explain equally well is doubtful" {
+  // One flipped bit would make this word either 400 or 402, and the readings after it are 401.
+  format = Format.even_parity(each(12, 16, 24))
+  recording = [sent(format, 400, 20, flipped: 1 << 2)] + List.filled(4, sent(format, 401, 40))
+  expect cellmend.decode(format, Model.untrained(1), recording)[0].mark is :doubtful
+}
