@@ -30,14 +30,19 @@ fn Outcome.is_far_off(self) -> Bool { F64(@error) > rig.counts_per_degree }
 
 fn Outcome.misleads(self) -> Bool { @is_far_off() and @mark is not :doubtful }
 
-// Decodes 200 recordings of 30 readings, in which a healthy cell jumps at the tenth. The wire flips
+// Decodes recordings of 30 readings, in which a healthy cell jumps at the tenth. The wire flips
 // bits as often as the confidence says: 9% of them at 10 dB, and 4% at 14.
-fn outcomes(data_bits: cellmend.DataBits, confidence: u8, options: Options) -> List<List<Outcome>> {
+fn outcomes(
+  data_bits: cellmend.DataBits,
+  confidence: u8,
+  options: Options,
+  recordings: Size = 200,
+) -> List<List<Outcome>> {
   format = Format.even_parity(data_bits)
   flip_chance = 1.0 / (1.0 + F64(10).pow(F64(confidence) / 10.0))
   var rng = random.new(1)
   model = Model.learn([rig.healthy_cell(edit rng, 4000)])
-  List.filled_by(200, _ => {
+  List.filled_by(recordings, _ => {
     var truth = rig.healthy_cell(edit rng, 30)
     height = i32(rng.between(24, 1500))
     for edit value in truth[9..] { value += height }
@@ -111,4 +116,14 @@ test "a first reading that two values explain equally well is doubtful" {
   format = Format.even_parity(each(12, 16, 24))
   recording = [sent(format, 400, 20, flipped: 1 << 2)] + List.filled(4, sent(format, 401, 40))
   expect cellmend.decode(format, Model.untrained(1), recording)[0].mark is :doubtful
+}
+
+test "a result that isn't doubtful is seldom wrong, wherever it comes in a recording" {
+  set_time_limit(120s)
+  recordings = outcomes(each(16, 24), each(14, 17), Options {}, recordings: 1000)
+  for at in 0..30 {
+    undoubted = recordings.map(recording => recording[at]).filter(one => one.mark is not :doubtful)
+    expect undoubted.size >= 200
+    expect undoubted.count(one => one.error > 0) <= undoubted.size * 2 / 100
+  }
 }
