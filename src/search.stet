@@ -21,7 +21,7 @@ const least_wire_chance = 1.0e-3
 // The search around an anchor gives up after this many descents that find nothing, and any other
 // search after one.
 const misses_per_anchor = 4
-const max_misses = 3 * misses_per_anchor + 3
+const max_misses = 4 * misses_per_anchor + 3
 
 pub data Candidate { value: i32 = 0, wire_chance: F64 = 0.0 }
 
@@ -103,12 +103,10 @@ pub fn Search.run(
 
   _ = @descend(0.0, block => block.chance)
   @add_by_wire(limit / 4)
-  if best_so_far is some(value) {
-    _ = @descend(1.0, block => if block.low <= value <= block.high() { 1.0 } else { 0.0 })
-  }
-
+  if best_so_far is some(value) { @add_again(model, value, leader) }
   for at, other in others {
-    invariant @spare_blocks() >= (max_misses - 3 - at * misses_per_anchor) * @format().data_bits
+    invariant @spare_blocks()
+      >= (max_misses - 3 - (at + 1) * misses_per_anchor) * @format().data_bits
 
     anchor = other else continue
     @add_near(model, anchor, min(@candidate_count + limit / 4, limit - 1))
@@ -167,6 +165,20 @@ fn Search.add_by_wire(edit self, until: Int) {
 
     if @descend(least_wire_chance, block => block.chance) is not :added(_) { return }
   }
+}
+
+// Lists a value from an earlier search. Alone at its level it would look surer than it is, so the
+// values close to it are searched too, unless they'll be searched for the leader.
+fn Search.add_again(edit self, model: Model, value: i32, leader: Anchor?) {
+  proved require @candidate_count < @limit()
+  proved require @spare_blocks() >= (1 + misses_per_anchor) * @format().data_bits
+  claim (@format(), @limit()) == old (@format(), @limit())
+  claim @spare_blocks() >= (old self).spare_blocks() - (1 + misses_per_anchor) * @format().data_bits
+
+  _ = @descend(1.0, block => if block.low <= value <= block.high() { 1.0 } else { 0.0 })
+  if leader is some(anchor) and not model.is_jump(Int(value) - anchor.value) { return }
+  limit = @candidates.size
+  @add_near(model, Anchor { value, trend: :unknown }, min(@candidate_count + limit / 4, limit - 2))
 }
 
 fn Search.add_near(edit self, model: Model, anchor: Anchor, until: Int) {

@@ -9,8 +9,7 @@ import ./search { Anchor, Candidate, CandidateLimit, Search, Unlisted }
 import ./verdict { Estimate }
 import ./vote { Vote }
 
-// Fewer readings than this can't outvote noise, and more would be slow to notice a jump.
-const least_voters = 3
+// A vote among more readings would be slow to notice a jump.
 const most_voters = 5
 
 // What a column was made from.
@@ -99,6 +98,12 @@ fn Trellis.add(edit self, source: Source) {
   @sources[@newest] = source
   @fill_column(0, none)
 
+  // The first reading had no neighbor to be searched around until now.
+  is_second = @sources[@position(2)] is :before_start
+  if is_second and @is_open(1) and @column(0).leader() is some(leader) {
+    @look_back(leader.value, max_age: 1)
+  }
+
   // Where a jump began only matters to the results that aren't out yet.
   if @delay > 0 and @is_open(1) and @column(0).new_level(@model, @column(1)) is some(level) {
     @look_back(level, max_age: @delay)
@@ -114,7 +119,7 @@ fn Trellis.add(edit self, source: Source) {
 fn Trellis.overlooked_level(self) -> i32? {
   var voters = 0
   while voters < most_voters and @is_open(voters) { voters += 1 }
-  if voters < least_voters { return none }
+  if voters < 2 { return none }
 
   var vote = Vote.new()
   for age in reverse 0..voters {
