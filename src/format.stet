@@ -39,6 +39,10 @@ pub type Format {
 // A format with any parity checks, such as those of a Hamming code.
 pub fn Format.new(data_bits: DataBits, checks: [Check], is_signed: Bool = false) -> Format
     fails FormatError {
+  claim if succeeds {
+    result.data_bits == data_bits and result.checks == checks and result.is_signed == is_signed
+  }
+
   check_bits = CheckBits.of(checks.size) else fail :wrong_check_count(checks.size)
   if data_bits + check_bits > max_word_bits { fail :word_too_wide(data_bits + check_bits) }
   if checks.find_where(check => check.covers >> data_bits != 0) is some(i) {
@@ -50,6 +54,9 @@ pub fn Format.new(data_bits: DataBits, checks: [Check], is_signed: Bool = false)
 
 // A format with one even parity bit over all the data.
 pub fn Format.even_parity(data_bits: DataBits, is_signed: Bool = false) -> Format {
+  claim result.data_bits == data_bits and result.check_bits == 1 and result.is_signed == is_signed
+  claim result.checks[0].covers == (1 << data_bits) - 1 and not result.checks[0].is_odd
+
   checks: List<Check> = [Check { covers: u32((1 << data_bits) - 1) }]
   Format { data_bits, check_bits: 1, is_signed, checks }
 }
@@ -58,6 +65,10 @@ pub fn Format.even_parity(data_bits: DataBits, is_signed: Bool = false) -> Forma
 // includes its top term, so x^4 + x + 1 is 0b10011.
 pub fn Format.crc(data_bits: DataBits, polynomial: u32, is_signed: Bool = false) -> Format
     fails FormatError {
+  claim if succeeds {
+    result.data_bits == data_bits and result.is_signed == is_signed
+  }
+
   degree = Int((polynomial >> 1).bit_width())
   prove polynomial == 0 or polynomial >> degree == 1 by bits
   var checks = List.filled(degree, Check { covers: 0 })

@@ -91,6 +91,8 @@ pub fn Model.learn(runs: [List<i32>]) -> Frozen<Model> fails NothingToLearn {
 
 // Common sense alone, for when there's no log yet. Most steps should be within `usual_step` counts.
 pub fn Model.untrained(usual_step: u32) -> Frozen<Model> {
+  claim result.usual_step == max(usual_step, 1)
+
   build(max(Int(usual_step), 1), no_counts, [no_counts; trend_count])
 }
 
@@ -138,6 +140,8 @@ fn build(
   counts: Counts,
   counts_after: [Counts; trend_count],
 ) -> Frozen<Model> {
+  claim result.usual_step == usual_step
+
   overall = blend(counts, heavy_tailed(F64(usual_step)))
   var chances = [[0.0; trend_count]; bucket_count]
   for trend in Trend.all {

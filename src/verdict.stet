@@ -89,6 +89,7 @@ pub spec fn keeps_promises(format: Format, thresholds: Thresholds, decoded: Deco
     and (if is_confident and passes { decoded.certainty == 1.0 })
     and (if not is_unchanged { decoded.mark is :repaired | :doubtful })
     and (if decoded.mark is :received { passes })
+    and (if decoded.mark is :repaired { not (is_unchanged and passes and arrived.is_confident(1)) })
     and 0.0 <= decoded.certainty <= 1.0
     and admits_guessing(thresholds, decoded)
 }
@@ -154,7 +155,9 @@ pub spec fn follows_guess(
       and decoded.mark is :doubtful
       and has_certainty(decoded, guess.spelled_certainty)
   } else {
-    decoded.value == guess.value and has_certainty(decoded, guess.certainty)
+    decoded.value == guess.value
+      and has_certainty(decoded, guess.certainty)
+      and (if thresholds.certain <= guess.certainty <= 1.0 { decoded.mark is not :doubtful })
   }
 }
 
