@@ -1,7 +1,9 @@
 # Notes
 
 ## Open questions
-None.
+1. Should a word that never arrived always be doubtful? Today it's marked repaired if the model is sure enough. With a sensor that seldom changes, the first ten readings of a dead wire come out repaired, at the last value.
+2. Should a sound reading with no neighbor to bear it out be doubtful when it's moved far? Today a lone spike that passes parity with 29 dB on every bit can be repaired away, with a certainty near 1. Marking it doubtful would also flag true repairs of double errors.
+3. Should the first results of a recording, and those beside a jump, always be doubtful unless they're confidently received? Today they get the search's certainty, which the bounded list of candidates can overstate there. README.md has the rates.
 
 ## Rules that must always hold
 1. A confidently received reading that passes parity is never changed, however surprising its temperature.

@@ -87,7 +87,7 @@ So with a usual step of 1 and 20 dB a bit, two readings of 656 in a run of 400 c
 1. src/model.stet learns the chance of each step, given the trend before it. It always leaves room for a jump, and for a fast rise to go on, even if the log has neither.
 2. src/evidence.stet weighs whole blocks of values by parity and confidence.
 3. src/search.stet picks a few candidates: those that the wire favors, and those that also fit the neighboring readings. It counts what it left out against the certainty.
-4. src/trellis.stet and src/column.stet run forward and backward over the candidates. When a new level appears, they search the waiting readings again around it.
+4. src/trellis.stet and src/column.stet run forward and backward over the candidates. When a new level appears, they search the waiting readings again around it. src/vote.stet finds a level that shows only in several readings together.
 5. src/verdict.stet has the last word on each value and mark, and applies the rule for short jumps.
 
 ## What's proved
@@ -98,12 +98,13 @@ These hold for every format, model and option, and each rule about results is pr
 - Each reading gets exactly one result, in order, with its original bits and confidences. No more than `delay` readings are ever left waiting, and `drain` gives out those.
 - A reading is refused only if its word size isn't the format's, and that changes nothing.
 - A confidently received reading that passes parity keeps its value, and is marked received, with a certainty of 1.
-- Every altered value is marked repaired or doubtful. So is every word that fails parity, or has a bit of zero confidence.
+- Every altered value is marked repaired or doubtful. So is every word that fails parity, or has a bit of zero confidence. No other result is marked repaired.
 - Every result's value fits the format.
-- A result that isn't doubtful has a certainty of at least `thresholds.certain`.
+- A result that isn't doubtful has a certainty of at least `thresholds.certain`. One that gets the search's value with that certainty isn't doubtful.
 - A reading that its neighbor bears out is never moved by more than twice the usual step.
 - A value kept only by that rule is marked doubtful, and changes no other result. Any other reading gets the search's value, unless it's confidently received and passes parity.
 - A Reading holds the bits that it was made from, and `Reading.new` and `Reading.uniform` keep the confidences too. An encoded word spells the value that it was given.
+- A Format has the data bits and sign that it was given. One from `Format.new` or `Format.even_parity` has the checks that were asked for, and an untrained Model has the usual step, or 1 in place of 0.
 
 The proofs suppose that memory doesn't run out. They start where your call does, so a number outside its type's range, such as 3 for `candidates`, can still panic in your own code. They don't say that the search's guess is a good one.
 
@@ -115,9 +116,10 @@ The proofs suppose that memory doesn't run out. They start where your call does,
 
 - That the search never gives such a figure, on generated formats, logs and readings.
 - That its answers are good. They're compared with an unpruned forward-backward search, on 5 to 8 data bits, with the untrained model and with four learned trends. With every value listed, the chances agree to one part in a billion. With a few candidates, certainties are within 0.01 on average.
-- That certainties are about right. Beside a jump, later readings can favor a value that the search has already left out. In heavy noise, about 1 in 2,000 results with a certainty of 0.99 had less than 0.98 in the unpruned search, and one had only 0.2. With a jump every twelve readings, it was up to 1 in 240.
-- That a value kept by the rule for short jumps has its own chance as its certainty, and that this is at most one half. At least 98% are within a factor of two of the unpruned search's, even below one in a million. About 1 in 800 was more than a hundred times too high.
-- That a lasting jump stays visible where no reading is sound, and that an accelerating rise does on a noisy wire. This is likely and not guaranteed. With one parity bit, the default options and 4% of bits flipped, about nine jumps in ten show at their first reading, and nearly all by their fourth. With 9% flipped and no hint of which, some stay hidden for twenty readings.
+- That certainties are about right. Beside a jump, later readings can favor a value that the search has already left out. With 12 data bits, heavy noise and a jump in every thirty readings, about 1 in 1,400 results with a certainty of 0.99 had less than 0.98 in the unpruned search. With 9% of bits flipped and no hint of which, it was 1 in 100, and 1 in 6,000 had less than one half.
+- That the decoder finds the cell's level on such wires, with 12 to 31 data bits, and that a longer delay leaves no more results wrong. The weak places are the first readings of a recording or a jump, and more so in a wide word. With 24 data bits and 4% flipped, a result there was wrong and not doubtful about 3 times in 1,000, and with no delay up to 4 times in 100.
+- That a value kept by the rule for short jumps has its own chance as its certainty, and that this is at most one half. At least 98% are within a factor of two of the unpruned search's, even below one in a million. Under the worst of the four trends, about 1 in 1,200 was more than a hundred times too high.
+- That a lasting jump stays visible where no reading is sound, and that an accelerating rise does on a noisy wire. This is likely and not guaranteed. With one parity bit, the default options and 4% of bits flipped, about nine jumps in ten show at their first reading, and nearly all by their fourth. With 9% flipped, about 1 jump in 1,000 was still over a degree off in ten of its first twenty readings.
 - Learning, an encoded word's check bits, building a CRC's checks, and turning log-likelihood ratios into confidences.
 
 All of this was on simulated sensors and wires, such as those in demo/rig.stet, and not on a real pack. Certainties are only as good as the confidences and the log that you give.
@@ -129,10 +131,10 @@ bench/main.stet decodes an hour of a simulated 96-cell pack at ten samples a sec
 | Check bits | Noise | Time per reading | Wrong before | Wrong after | Doubtful | Wrong, and not doubtful |
 |-:|-:|-:|-:|-:|-:|-:|
 | 1 | 0.1 | 0.07 µs | 0% | 0% | 0% | 0% |
-| 1 | 0.4 | 0.8 µs | 11% | 0.32% | 2.4% | 0.010% |
-| 3 | 0.4 | 0.7 µs | 11% | 0.11% | 0.9% | 0.004% |
-| 8 | 0.4 | 0.7 µs | 11% | 0.05% | 0.4% | 0.003% |
-| 1 | 0.6 | 4.9 µs | 47% | 2.1% | 15% | 0.063% |
-| 3 | 0.6 | 3.3 µs | 47% | 0.75% | 5.4% | 0.022% |
+| 1 | 0.4 | 0.8 µs | 11% | 0.32% | 2.4% | 0.011% |
+| 3 | 0.4 | 0.6 µs | 11% | 0.11% | 0.9% | 0.004% |
+| 8 | 0.4 | 0.6 µs | 11% | 0.05% | 0.4% | 0.003% |
+| 1 | 0.6 | 5.0 µs | 47% | 2.1% | 15% | 0.063% |
+| 3 | 0.6 | 3.4 µs | 47% | 0.75% | 5.4% | 0.023% |
 
-In heavy noise, the work grows with the delay times the square of the candidates. With both at 255 and nothing but noise on the wire, a reading takes about 0.1 s, and the program 14 MB.
+In heavy noise, the work grows with the delay times the square of the candidates. With both at 255 and nothing but noise on the wire, a reading takes about 0.2 s, and the program 14 MB.

@@ -136,8 +136,8 @@ fn Trellis.overlooked_level(self) -> i32? {
   none
 }
 
-// If a jump happens during a burst of noise, the new level may only show some readings later. The
-// readings in between are then searched again around it, or they'd all keep to the old level.
+// Searches the open readings again, around a level that only later readings have shown. After a
+// jump in a burst of noise, they'd otherwise all keep to the old level.
 fn Trellis.look_back(edit self, level: i32, max_age: Size) {
   proved require @has_reading(0) and @has_reading(1)
   claim (@format(), @delay) == old (@format(), @delay)
