@@ -101,6 +101,12 @@ spec fn admits_guessing(thresholds: Thresholds, decoded: Decoded) -> Bool {
 
   (if decoded.mark is not :doubtful { decoded.certainty >= thresholds.certain })
     and (if decoded.mark is :received { has_every_bit })
+    and (if decoded.mark is :received | :repaired { has_any_bit(arrived) })
+}
+
+// Whether anything at all was measured.
+spec fn has_any_bit(reading: Reading) -> Bool {
+  any bit in 0..reading.size { reading.confidence()[bit] > 0 }
 }
 
 // Whether this value would move a borne-out reading by more than twice the usual step.
@@ -157,7 +163,9 @@ pub spec fn follows_guess(
   } else {
     decoded.value == guess.value
       and has_certainty(decoded, guess.certainty)
-      and (if thresholds.certain <= guess.certainty <= 1.0 { decoded.mark is not :doubtful })
+      and (if has_any_bit(decoded.original) and thresholds.certain <= guess.certainty <= 1.0 {
+        decoded.mark is not :doubtful
+      })
   }
 }
 

@@ -6,7 +6,7 @@ import random { Rng }
 import cellmend { Check, CheckBits, DataBits, Decoded, Decoder, Format, Model, Options, Reading }
 import /src/trellis { Trellis }
 
-type Action = soft(u32, [u8; 32]) | uniform(u32, u8) | valid(u32, u8) | drain
+type Action = soft(u32, [u8; 32]) | uniform(u32, u8) | valid(u32, u8) | lost(u32) | drain
 
 fn low_bits(bits: u32, count: Int) -> u32 { u32(Int(bits) % (1 << count)) }
 
@@ -50,9 +50,12 @@ fn reading_for(format: Format, action: Action) -> Reading? {
       word = low_bits(bits, format.data_bits) << format.check_bits
       Reading.uniform(word | check_field(format, word), size, confidence)
     }
+    :lost(bits) => Reading.uniform(low_bits(bits, size), size, 0)
     :drain => none
   }
 }
+
+fn is_lost(reading: Reading) -> Bool { reading.confidence().all(level => level == 0) }
 
 data Layout { width: DataBits, check_bits: CheckBits, checks: [Check; 8], is_signed: Bool }
 
@@ -92,6 +95,7 @@ test "the promises hold whatever arrives" (
     is_confident = one.original.confidence().all(level => level >= options.thresholds.confident)
     expect one.mark is :received or not (passes and is_confident)
     expect one.mark is not :received or (passes and one.value == spelled(format, word))
+    expect one.mark is :doubtful or not is_lost(one.original)
     expect format.min_value() <= one.value <= format.max_value()
 
     // Exactly 0 is what the verdict gives if the search's own figure is a NaN or out of range.
@@ -99,7 +103,8 @@ test "the promises hold whatever arrives" (
   }
 }
 
-// Short stays at a few levels, with steps and confidences on both sides of the rule's limits.
+// Short stays at a few levels, with steps and confidences on both sides of the rule's limits. Now
+// and then a word is lost, or all but lost.
 fn short_events(edit rng: Rng, format: Format, reach: Int, confident: u8) -> List<Reading> {
   home = rng.between(format.min_value(), format.max_value())
   var level = home
@@ -113,6 +118,11 @@ fn short_events(edit rng: Rng, format: Format, reach: Int, confident: u8) -> Lis
     damage = u32(rng.chance(0.1)) << rng.below(format.word_bits())
     var confidence = List.filled(format.word_bits(), [15, 15, 20, confident][rng.below(4)])
     if rng.chance(0.2) { confidence[rng.below(confidence.size)] -= 1 }
+    if rng.chance(0.1) {
+      confidence.fill(0)
+      confidence[rng.below(confidence.size)] = u8(rng.below(2))
+    }
+
     Reading.new((word | check_field(format, word)) ^ damage, confidence)
   })
 }
@@ -172,7 +182,8 @@ test "a reading that its neighbor bears out is never moved far, and the search d
         expect 0.0 <= one.certainty <= 0.5
       } else {
         expect (one.value, one.certainty) == (guess.value, guess.certainty)
-        expect (one.mark is :doubtful) == (guess.certainty < options.thresholds.certain)
+        expect (one.mark is :doubtful)
+          == (is_lost(readings[at]) or guess.certainty < options.thresholds.certain)
       }
 
       at += 1
