@@ -61,6 +61,8 @@ Values are in the sensor's own counts. A confidence is the odds that a bit is ri
 | `repaired` | The word was damaged, and the decoder is sure enough of the value. If only check bits were hit, the value is unchanged. |
 | `doubtful` | The value is a best guess, or was kept only because a neighbor bears it out (see Short jumps). The result's `certainty` says how likely it is. |
 
+A reading is *lost* if every bit of its word has zero confidence, however it was made and whatever its bits spell. Nothing was measured, so its result is always doubtful, even if `thresholds.certain` is 0. It still has the best guess as its value, and that guess's certainty, which can be close to 1 for a quiet sensor. So go by the mark, and not by the certainty alone.
+
 | Field of `Options` | Default | Meaning |
 |-|-|-|
 | `delay` | 4 | How many later readings each result waits for, from 0 to 255. They tell a real jump from noise, so 0 hides more jumps. |
@@ -100,7 +102,8 @@ These hold for every format, model and option, and each rule about results is pr
 - A confidently received reading that passes parity keeps its value, and is marked received, with a certainty of 1.
 - Every altered value is marked repaired or doubtful. So is every word that fails parity, or has a bit of zero confidence. No other result is marked repaired.
 - Every result's value fits the format.
-- A result that isn't doubtful has a certainty of at least `thresholds.certain`. One that gets the search's value with that certainty isn't doubtful.
+- A lost reading's result is doubtful, and has the search's value and certainty.
+- A result that isn't doubtful has a certainty of at least `thresholds.certain`. One that gets the search's value with that certainty isn't doubtful, unless its reading is lost.
 - A reading that its neighbor bears out is never moved by more than twice the usual step.
 - A value kept only by that rule is marked doubtful, and changes no other result. Any other reading gets the search's value, unless it's confidently received and passes parity.
 - A Reading holds the bits that it was made from, and `Reading.new` and `Reading.uniform` keep the confidences too. An encoded word spells the value that it was given.

@@ -52,7 +52,8 @@ pub fn Reading.uniform(bits: u32, size: WordBits, confidence: Confidence) -> Rea
   reading
 }
 
-// Stands in for a word that never arrived, so that the others keep their places in time.
+// Stands in for a word that never arrived, so that the others keep their places in time. Its result
+// is always doubtful.
 pub fn Reading.lost(size: WordBits) -> Reading {
   claim result.size == size and every level in result.confidence() { level == 0 }
 
@@ -107,4 +108,11 @@ pub fn Reading.is_confident(self, at_least: Confidence) -> Bool {
   claim result == every bit in 0..@size { @confidence()[bit] >= at_least }
 
   @confidence().all(confidence => confidence >= at_least)
+}
+
+// Whether no bit has any confidence, so that the word says nothing, whatever it spells.
+internal fn Reading.is_lost(self) -> Bool {
+  claim result == every bit in 0..@size { @confidence()[bit] == 0 }
+
+  @confidence().all(confidence => confidence == 0)
 }

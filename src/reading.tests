@@ -12,6 +12,11 @@ test "a ratio's sign is the bit, and its size is the confidence" {
 expect Reading.uniform(0xffff_ffff, 32, 7) == Reading.new(0xffff_ffff, [7; 32])
 expect Reading.lost(3).confidence() == [0, 0, 0]
 
+test "ratios that all round to 0 dB make a lost reading" {
+  expect Reading.from_llrs([0.0, -0.0, 0.11, -0.11]).is_lost()
+  expect not Reading.from_llrs([0.0, 0.0, 0.0, each(0.12, -0.12)]).is_lost()
+}
+
 test "a malformed reading is refused" {
   expect Reading.new(0, []) fails :wrong_bit_count(0)
   expect Reading.new(0, [9; 33]) fails :wrong_bit_count(33)

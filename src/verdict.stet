@@ -12,7 +12,8 @@ pub type Mark =
   // hit, that's still the value that the data bits spell.
   | repaired
   // The value is a best guess, which may or may not be what the bits spell. Or it's what they
-  // spell, kept against the best guess because a neighboring reading bears it out.
+  // spell, kept against the best guess because a neighboring reading bears it out. A lost reading
+  // is always doubtful, however certain the guess.
   | doubtful
 
 pub data Decoded {
@@ -214,7 +215,8 @@ pub fn judge(
   certainty = Chance.of(estimate.certainty)
     else return Decoded { value: estimate.value, mark: :doubtful, certainty: 0.0, original }
 
-  mark: Mark = if certainty < thresholds.certain {
+  // However well the model predicts a lost reading, nothing was measured.
+  mark: Mark = if certainty < thresholds.certain or original.is_lost() {
     :doubtful
   } else if estimate.value == spelled
       and format.passes_parity(original.bits)
