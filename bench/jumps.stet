@@ -62,10 +62,18 @@ fn carried(edit rng: Rng, format: Format, value: i32) -> Reading {
   Reading.uniform(word, format.word_bits(), confidence)
 }
 
-data Trial { data_bits: DataBits, heights: Heights, jumps: Size, candidates: CandidateLimit = 12 }
+data Trial {
+  data_bits: DataBits,
+  heights: Heights,
+  // Each jump has a recording of its own.
+  jumps: Size,
+  candidates: CandidateLimit = 12,
+  // Which result of each recording is judged.
+  at: Size = readings_per_level,
+}
 
-// How many of the jumps begin with a misleading result. Each delay, model and number of candidates
-// is given the same recordings.
+// How many of those results mislead. Each delay, model and number of candidates is given the same
+// recordings.
 fn Trial.misleading(self, delay: u8, is_learned: Bool) -> Int {
   format = Format.even_parity(@data_bits)
   var rng = random.new(1), count = 0
@@ -77,10 +85,9 @@ fn Trial.misleading(self, delay: u8, is_learned: Bool) -> Int {
     readings = truth.map(value => carried(edit rng, format, value))
 
     // The result is out before any later reading could change it.
-    heard = readings.first_items(readings_per_level + 1 + delay)
+    heard = readings.first_items(@at + 1 + delay)
     results = cellmend.decode(format, model, heard, Options { delay, candidates: @candidates })
-    first = results[readings_per_level]
-    count += Int(first.value != truth[readings_per_level] and first.mark is not :doubtful)
+    count += Int(results[@at].value != truth[@at] and results[@at].mark is not :doubtful)
   }
 
   count
@@ -119,6 +126,8 @@ fn main() {
     }
 
     print_row("{data_bits}", "worst power of two", worst_power_of_two(data_bits))
+    start = Trial { data_bits, heights: :any_height, jumps: 30_000, at: 0 }
+    print_row("{data_bits}", "(start of a recording)", start.per_thousand())
   }
 
   for heights in [Heights.any_height, :up_to(255), :exactly(1 << 21)] {

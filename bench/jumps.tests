@@ -30,3 +30,10 @@ test "a drawn jump stays in range, and has a height of its kind" {
     expect least <= (after - before).abs() <= most
   }
 }
+
+test "a recording's first result misleads about 5 times in 1,000, and hardly ever with no delay" {
+  set_time_limit(120s)
+  trial = Trial { data_bits: 24, heights: :any_height, jumps: 3000, at: 0 }
+  expect 4 <= trial.misleading(delay: 4, is_learned: false) <= 28
+  expect trial.misleading(delay: 0, is_learned: false) == 0
+}
