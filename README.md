@@ -65,7 +65,7 @@ A reading is *lost* if every bit of its word has zero confidence, however it was
 
 | Field of `Options` | Default | Meaning |
 |-|-|-|
-| `delay` | 4 | How many later readings each result waits for, from 0 to 255. They tell a real jump from noise, so 0 hides more jumps. |
+| `delay` | 4 | How many later readings each result waits for, from 0 to 255. They tell a real jump from noise, so 0 hides more jumps (see A jump's first result). |
 | `candidates` | 12 | The most values considered for one reading, from 4 to 255. |
 | `thresholds.confident` | 30 | A reading is confidently received if every bit has this confidence. |
 | `thresholds.certain` | 0.99 | Any other result with less certainty than this is doubtful. |
@@ -120,12 +120,63 @@ The proofs suppose that memory doesn't run out. They start where your call does,
 - That the search never gives such a figure, on generated formats, logs and readings.
 - That its answers are good. They're compared with an unpruned forward-backward search, on 5 to 8 data bits, with the untrained model and with four learned trends. With every value listed, the chances agree to one part in a billion. With a few candidates, certainties are within 0.01 on average.
 - That certainties are about right. Beside a jump, later readings can favor a value that the search has already left out. With 12 data bits, heavy noise and a jump in every thirty readings, about 1 in 1,400 results with a certainty of 0.99 had less than 0.98 in the unpruned search. With 9% of bits flipped and no hint of which, it was 1 in 100, and 1 in 6,000 had less than one half.
-- That the decoder finds the cell's level on such wires, with 12 to 31 data bits, and that a longer delay leaves no more results wrong. The weak places are the first readings of a recording or a jump, and more so in a wide word. With 24 data bits and 4% flipped, a result there was wrong and not doubtful about 3 times in 1,000, and with no delay up to 4 times in 100.
+- That the decoder finds the cell's level on such wires, with 12 to 31 data bits, and that a longer delay leaves no more results wrong. The weak places are the first readings of a recording or a jump. Their rates are below, under A jump's first result.
 - That a value kept by the rule for short jumps has its own chance as its certainty, and that this is at most one half. At least 98% are within a factor of two of the unpruned search's, even below one in a million. Under the worst of the four trends, about 1 in 1,200 was more than a hundred times too high.
-- That a lasting jump stays visible where no reading is sound, and that an accelerating rise does on a noisy wire. This is likely and not guaranteed. With one parity bit, the default options and 4% of bits flipped, about nine jumps in ten show at their first reading, and nearly all by their fourth. With 9% flipped, about 1 jump in 1,000 was still over a degree off in ten of its first twenty readings.
+- That a lasting jump stays visible where no reading is sound, and that an accelerating rise does on a noisy wire. This is likely and not guaranteed. With 12 data bits, one parity bit, the default options and 4% of bits flipped, about nine jumps in ten show at their first reading, and nearly all by their fourth. With 9% flipped, about 1 jump in 1,000 was still over a degree off in ten of its first twenty readings.
 - Learning, an encoded word's check bits, building a CRC's checks, and turning log-likelihood ratios into confidences.
 
 All of this was on simulated sensors and wires, such as those in demo/rig.stet, and not on a real pack. Certainties are only as good as the confidences and the log that you give.
+
+## A jump's first result
+
+A result *misleads* if it's wrong, even by one count, and not doubtful. The first results of a jump or a recording get the search's certainty like any others, and there it can be too high. With 24 data bits and 4% of bits flipped, a jump of any height begins with a misleading result 14 to 19 times in 1,000 at the default delay. With no delay it's 1 or 2 times, but only because most such jumps are huge: for those of up to 255 counts it's 30 to 72, and for the worst height tried, 3 in 10.
+
+bench/jumps.stet measured these rates, and slow/jump_rates.sh checks the tables against it.
+
+- The wire had unsigned data and one even parity bit. Each bit had a 4% chance of being flipped, and a confidence of 14 dB either way. Options that aren't shown were the defaults.
+- Each recording had ten readings at one level, and then ten at another. The sensor's noise had a standard deviation of half a count.
+- The *untrained* model had a usual step of 1. The *learned* one came from 4,000 readings of that sensor at a steady level.
+- *Any* height was drawn evenly from 1 count to the whole range. A *large rise* went up from the lower half of the range, by 32 counts to a third of the range. All other jumps went up or down, anywhere in the range.
+- Each figure is from 30,000 recordings, except that *worst power of two* is the highest rate among those heights, with 3,000 jumps of each. Such a jump can look just like flipped bits.
+
+Misleading first results, in 1,000:
+
+| Data bits | Height, in counts | Delay 4, untrained | Delay 4, learned | No delay, untrained | No delay, learned |
+|-:|-|-:|-:|-:|-:|
+| 12 | any | 1.3 | 1.3 | 17 | 31 |
+| 12 | large rise | 1.8 | 1.5 | 21 | 41 |
+| 12 | 1 to 255 | 1.8 | 1.8 | 29 | 72 |
+| 12 | worst power of two | 5.0 | 12 | 184 | 287 |
+| 12 | (start of a recording) | 2.0 | 1.4 | 0.0 | 0.0 |
+| 16 | any | 5.3 | 6.5 | 8.9 | 14 |
+| 16 | large rise | 5.2 | 6.7 | 10 | 18 |
+| 16 | 1 to 255 | 2.6 | 3.6 | 30 | 72 |
+| 16 | worst power of two | 9.0 | 15 | 214 | 311 |
+| 16 | (start of a recording) | 3.8 | 2.3 | 0.0 | 0.0 |
+| 24 | any | 14 | 19 | 1.4 | 2.4 |
+| 24 | large rise | 13 | 19 | 1.9 | 2.9 |
+| 24 | 1 to 255 | 1.1 | 1.2 | 30 | 72 |
+| 24 | worst power of two | 31 | 35 | 221 | 311 |
+| 24 | (start of a recording) | 5.4 | 4.2 | 0.0 | 0.0 |
+| 31 | any | 15 | 19 | 0.4 | 0.4 |
+| 31 | large rise | 14 | 18 | 0.3 | 0.6 |
+| 31 | 1 to 255 | 1.3 | 1.5 | 27 | 70 |
+| 31 | worst power of two | 88 | 107 | 222 | 320 |
+| 31 | (start of a recording) | 7.0 | 4.6 | 0.0 | 0.0 |
+
+More candidates help in only one of the cases tried: jumps of any height, at the default delay. There, 255 candidates cut the rate by about two thirds, and take far longer (see Speed and accuracy). They didn't help with no delay, with small jumps, or with a height that's a large power of two. These are on 24 data bits, with the same 3,000 jumps for each number of candidates, so a figure near 1 is only a few jumps:
+
+| Height, in counts | Candidates | Delay 4, untrained | Delay 4, learned | No delay, untrained | No delay, learned |
+|-|-:|-:|-:|-:|-:|
+| any | 12 | 17 | 19 | 0.7 | 2.0 |
+| any | 48 | 12 | 14 | 0.7 | 2.0 |
+| any | 255 | 5.3 | 7.3 | 0.7 | 2.0 |
+| 1 to 255 | 12 | 0.3 | 0.7 | 27 | 63 |
+| 1 to 255 | 48 | 1.0 | 0.3 | 27 | 62 |
+| 1 to 255 | 255 | 1.3 | 2.3 | 27 | 62 |
+| exactly 2,097,152 | 12 | 23 | 30 | 208 | 297 |
+| exactly 2,097,152 | 48 | 24 | 30 | 209 | 297 |
+| exactly 2,097,152 | 255 | 23 | 30 | 209 | 296 |
 
 ## Speed and accuracy
 
