@@ -14,6 +14,9 @@ None.
 8. No reading can make a decoder panic or loop forever.
 9. A result's value fits the format, and its certainty is from 0 to 1.
 10. A reading that never arrived is never marked received or repaired. README.md defines "lost", under Using it.
+11. A result's range fits the format and holds its value, and a result is within only if its whole range is.
+12. A cell never passes with a concern or a reading still waiting, and a failed cell stays failed.
+13. Limits and the allowance change no value, mark, certainty or range, nor when a result comes out.
 
 ## Other rules
 - A lasting jump stays visible on a noisy wire, even where its readings aren't sound. That's likely, and not guaranteed.
@@ -26,3 +29,8 @@ None.
 - Decoding never changes the model, so a fault can't teach it to expect faults.
 - Learning fails if no run has two readings.
 - Pushing may go on after a drain, and the decoder still remembers the earlier readings.
+- Of two ranges that are equally narrow and sure enough, a result gets the likelier.
+- When `thresholds.certain` is 1, a doubtful result's range leaves out no value that has any chance.
+- A limit may lie outside the format's range. A lost reading is unsure even then.
+- A refused reading has no position, and interrupts no breach or concern.
+- A report's counts and positions stop at the largest Int, since a decoder mustn't panic. The outcome stays right.
