@@ -8,9 +8,11 @@ pub module
 // A panic would stop a battery test. This covers every module in src/, and all that they call.
 must not panic
 
+import ./src/decoded as outputs { verdict_of }
 import ./src/format as formats
 import ./src/model as models
 import ./src/queue { Queue }
+import ./src/range as ranges
 import ./src/reading as readings
 import ./src/replay
 import ./src/search
@@ -33,8 +35,9 @@ pub type NothingToLearn = models.NothingToLearn
 pub type CandidateLimit = search.CandidateLimit
 pub type Chance = verdict.Chance
 pub type ConfidentLevel = verdict.ConfidentLevel
-pub type Decoded = verdict.Decoded
+pub type Decoded = outputs.Decoded
 pub type Mark = verdict.Mark
+pub type Range = ranges.Range
 pub type Thresholds = verdict.Thresholds
 
 pub data Options {
@@ -101,9 +104,11 @@ pub fn Decoder.push(edit self, reading: Reading) -> Decoded? fails WrongWordSize
   }
 
   claim if succeeds and result is some(decoded) {
-    keeps_promises(@format, @options.thresholds, decoded) and @format.can_spell(decoded.value)
+    keeps_promises(@format, @options.thresholds, verdict_of(decoded))
+      and @format.can_spell(decoded.value)
   }
 
+  claim if succeeds and result is some(decoded) { decoded.has_fair_range(@format) }
   claim if succeeds { @last_out() == (result?.original else (old self).last_out()) }
   claim if succeeds and result is some(decoded) { @keeps_events((old self).last_out(), decoded) }
 
@@ -137,8 +142,12 @@ pub fn Decoder.drain(edit self) -> Decoded? {
   claim identical((@format, @model(), @options), old (@format, @model(), @options))
   claim (result is none) == ((old self).waiting().size == 0)
   claim (old self).waiting() == original_of(result) + @waiting()
-  claim if result is some(decoded) { keeps_promises(@format, @options.thresholds, decoded) }
+  claim if result is some(decoded) {
+    keeps_promises(@format, @options.thresholds, verdict_of(decoded))
+  }
+
   claim if result is some(decoded) { @format.can_spell(decoded.value) }
+  claim if result is some(decoded) { decoded.has_fair_range(@format) }
   claim @last_out() == (result?.original else (old self).last_out())
   claim if result is some(decoded) { @keeps_events((old self).last_out(), decoded) }
   claim @follows((old self).search(), (old self).last_out(), result)
@@ -158,11 +167,17 @@ pub fn decode(
   claim fails == any reading in recording { reading.size != format.word_bits() }
   claim if succeeds { result.map(decoded => decoded.original) == recording }
   claim if succeeds {
-    every decoded in result { keeps_promises(format, options.thresholds, decoded) }
+    every decoded in result {
+      keeps_promises(format, options.thresholds, verdict_of(decoded))
+    }
   }
 
   claim if succeeds {
     every decoded in result { format.can_spell(decoded.value) }
+  }
+
+  claim if succeeds {
+    every decoded in result { decoded.has_fair_range(format) }
   }
 
   // A reading that its neighbor bears out is never moved far.
@@ -217,7 +232,9 @@ fn release(
   original = try queue.pop()
   neighbors = Neighbors { before, after: queue.first() }
   estimate = trellis.estimate(queue.size, format.value_of(original.bits))
-  judge(format, thresholds, trellis.model, original, neighbors, estimate)
+  judged = judge(format, thresholds, trellis.model, original, neighbors, estimate)
+  range = if judged.mark is :doubtful { ranges.whole(format) } else { ranges.only(judged.value) }
+  outputs.with_range(judged, range)
 }
 
 spec fn original_of(outcome: Decoded?) -> [Reading] {
@@ -270,7 +287,7 @@ spec fn Decoder.follows(self, search: Trellis, before: Reading?, outcome: Decode
   decoded = outcome else return identical(@search(), search)
   (guess, asked) = replay.ask(search, decoded.original, @waiting().size)
   neighbors = Neighbors { before, after: @waiting().first() }
-  follows_guess(@format, @options.thresholds, @model(), neighbors, guess, decoded)
+  follows_guess(@format, @options.thresholds, @model(), neighbors, guess, verdict_of(decoded))
     and identical(@search(), asked)
 }
 
@@ -285,6 +302,6 @@ spec fn follows_search_in(
   results.size <= recording.size and every at, decoded in results {
     guess = replay.guess_at(new_search(format, model, options), options.thresholds, recording, at)
     neighbors = neighbors_in(recording, options, at)
-    follows_guess(format, options.thresholds, model, neighbors, guess, decoded)
+    follows_guess(format, options.thresholds, model, neighbors, guess, verdict_of(decoded))
   }
 }

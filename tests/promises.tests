@@ -98,6 +98,11 @@ test "the promises hold whatever arrives" (
     expect one.mark is :doubtful or not is_lost(one.original)
     expect format.min_value() <= one.value <= format.max_value()
 
+    (lowest, highest) = (one.range.lowest, one.range.highest)
+    expect format.min_value() <= lowest <= one.value <= highest <= format.max_value()
+    expect one.mark is :doubtful or lowest == highest
+    if is_lost(one.original) { expect Int(highest) - lowest + 1 == 1 << format.data_bits }
+
     // Exactly 0 is what the verdict gives if the search's own figure is a NaN or out of range.
     expect 0.0 < one.certainty <= 1.0
   }

@@ -1,0 +1,26 @@
+// Readings for tests of ranges and limits, with twelve data bits and one even parity bit.
+
+import cellmend { Format, Model, Reading }
+
+pub const twelve_bits = Format.even_parity(12)
+pub const lost = Reading.lost(13)
+
+pub fn untrained() -> Frozen<Model> { Model.untrained(1) }
+
+fn word_of(value: Int) -> u32 {
+  twelve_bits.encode(value) else panic("the value is in range")
+}
+
+pub fn intact(values: [Int], confidence: u8 = 40) -> List<Reading> {
+  values.map(value => Reading.uniform(word_of(value), 13, confidence))
+}
+
+// The event, with five readings of 400 before it and five after.
+pub fn amid_calm(event: [Reading]) -> List<Reading> { intact([400; 5]) + event + intact([400; 5]) }
+
+// The word for 400, with one weak bit flipped so that it spells 912.
+pub fn false_spike() -> Reading {
+  var confidence = [u8(40); 13]
+  confidence[10] = 3
+  Reading.new(word_of(400) ^ (1 << 10), confidence)
+}
