@@ -1,5 +1,8 @@
 // The values that a result may really have had.
 
+import sorted
+
+import ./evidence { Block }
 import ./format { Format }
 
 // Both ends are included.
@@ -14,3 +17,52 @@ pub fn whole(format: Format) -> Range {
 
   Range { lowest: i32(format.min_value()), highest: i32(format.max_value()) }
 }
+
+pub inline fn between(one: i32, other: i32) -> Range {
+  Range { lowest: min(one, other), highest: max(one, other) }
+}
+
+// The narrowest range that holds `core`, and has a chance of at least `certain`. The blocks mustn't
+// overlap. One counts only if it's wholly inside, and any chance that none of them has never does.
+pub fn narrowest(format: Format, edit blocks: [Block], core: Range, certain: F64) -> Range {
+  proved require format.can_spell(core.lowest) and format.can_spell(core.highest)
+  proved require every block in blocks { block.is_within(format) }
+  claim format.min_value() <= result.lowest <= core.lowest
+  claim core.highest <= result.highest <= format.max_value()
+  claim every block in blocks { block.is_within(format) }
+
+  sorted.sort_unstable(edit blocks, (a, b) => a.low < b.low)
+
+  // Adding up what's outside keeps the tiny chances that rounding would lose from a sum near 1.
+  total = blocks.sum(block => block.chance)
+  allowed = (if total > 1.0 { 1.0 } else { total }) - certain
+  var end = blocks.size, outside = 0.0
+  while end > 0 and blocks[end - 1].high() > core.highest {
+    if outside + blocks[end - 1].chance > allowed { break }
+    end -= 1
+    outside += blocks[end].chance
+  }
+
+  // Each block that's given up at the bottom may have to be made up for at the top.
+  var best = whole(format), best_outside = 0.0
+  for first in blocks {
+    while outside > allowed and end < blocks.size {
+      outside -= blocks[end].chance
+      end += 1
+    }
+
+    if not (outside <= allowed) { break }
+    top = if end > 0 { i32(blocks[end - 1].high()) } else { core.highest }
+    range = Range { lowest: min(first.low, core.lowest), highest: max(top, core.highest) }
+    if width(range) < width(best) or (width(range) == width(best) and outside < best_outside) {
+      (best, best_outside) = (range, outside)
+    }
+
+    if first.low >= core.lowest { break }
+    outside += first.chance
+  }
+
+  best
+}
+
+inline fn width(range: Range) -> Int { Int(range.highest) - range.lowest }
