@@ -8,7 +8,7 @@ pub module
 // A panic would stop a battery test. This covers every module in src/, and all that they call.
 must not panic
 
-import ./src/decoded as outputs { verdict_of }
+import ./src/decoded as outputs { allows_for_guess, verdict_of }
 import ./src/format as formats
 import ./src/model as models
 import ./src/queue { Queue }
@@ -16,6 +16,7 @@ import ./src/range as ranges
 import ./src/reading as readings
 import ./src/replay
 import ./src/search
+import ./src/spread { Spread }
 import ./src/trellis { Trellis }
 import ./src/verdict { Neighbors, follows_guess, hides_event, is_trusted, judge, keeps_promises }
 
@@ -63,10 +64,12 @@ pub type Decoder {
   pub readonly options: Options,
   queue: Queue,
   trellis: Trellis,
+  spread: Spread,
 }
   // No reading waits longer than the delay.
   claim @queue.size <= @options.delay < @queue.capacity()
   claim @trellis.format() == @format and @trellis.delay == @options.delay
+  claim @spread.format() == @format and @spread.limit() == @trellis.limit()
 
 // The readings that have gone in and have no result yet, oldest first.
 pub spec fn Decoder.waiting(self) -> [Reading] { @queue.items() }
@@ -83,7 +86,8 @@ pub fn Decoder.new(format: Format, model: Frozen<Model>, options: Options = Opti
   claim identical(result.search(), new_search(format, model, options))
 
   trellis = Trellis.new(format, model, options.delay, options.candidates)
-  Decoder { format, options, queue: Queue.new(Int(options.delay) + 1), trellis }
+  spread = Spread.new(format, options.candidates)
+  Decoder { format, options, queue: Queue.new(Int(options.delay) + 1), trellis, spread }
 }
 
 // Takes the next reading, and returns the result for the one that came `delay` readings before it,
@@ -130,7 +134,7 @@ pub fn Decoder.push(edit self, reading: Reading) -> Decoded? fails WrongWordSize
 
   @queue.push(reading)
   if @queue.size <= @options.delay { return none }
-  release(@format, @options.thresholds, edit @queue, edit @trellis)
+  release(@format, @options.thresholds, edit @queue, edit @trellis, edit @spread)
 }
 
 // Returns the oldest waiting reading's result now, from the readings so far. Call it until it
@@ -152,7 +156,7 @@ pub fn Decoder.drain(edit self) -> Decoded? {
   claim if result is some(decoded) { @keeps_events((old self).last_out(), decoded) }
   claim @follows((old self).search(), (old self).last_out(), result)
 
-  release(@format, @options.thresholds, edit @queue, edit @trellis)
+  release(@format, @options.thresholds, edit @queue, edit @trellis, edit @spread)
 }
 
 // Decodes a whole recording of one cell, with the results that a Decoder would have given live.
@@ -225,6 +229,7 @@ fn release(
   thresholds: Thresholds,
   edit queue: Queue,
   edit trellis: Trellis,
+  edit spread: Spread,
 ) -> Decoded? {
   proved require queue.size <= trellis.delay + 1
 
@@ -233,7 +238,7 @@ fn release(
   neighbors = Neighbors { before, after: queue.first() }
   estimate = trellis.estimate(queue.size, format.value_of(original.bits))
   judged = judge(format, thresholds, trellis.model, original, neighbors, estimate)
-  range = if judged.mark is :doubtful { ranges.whole(format) } else { ranges.only(judged.value) }
+  range = outputs.range_of(judged, estimate, thresholds.certain, trellis, queue.size, edit spread)
   outputs.with_range(judged, range)
 }
 
@@ -288,6 +293,7 @@ spec fn Decoder.follows(self, search: Trellis, before: Reading?, outcome: Decode
   (guess, asked) = replay.ask(search, decoded.original, @waiting().size)
   neighbors = Neighbors { before, after: @waiting().first() }
   follows_guess(@format, @options.thresholds, @model(), neighbors, guess, verdict_of(decoded))
+    and allows_for_guess(decoded, guess)
     and identical(@search(), asked)
 }
 
@@ -303,5 +309,6 @@ spec fn follows_search_in(
     guess = replay.guess_at(new_search(format, model, options), options.thresholds, recording, at)
     neighbors = neighbors_in(recording, options, at)
     follows_guess(format, options.thresholds, model, neighbors, guess, verdict_of(decoded))
+      and allows_for_guess(decoded, guess)
   }
 }

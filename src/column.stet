@@ -32,6 +32,17 @@ pub fn Weights.new(limit: CandidateLimit) -> Weights {
   Weights { listed: List.filled(limit, no_weight), elsewhere: 1.0 }
 }
 
+// Where a column's chance is, given the readings on both sides.
+pub data Chances {
+  // A candidate's chance is its weight times this.
+  per_weight: F64,
+  // The rest is on values that were left out: close to the last leader, a jump away from it, or
+  // anywhere because the reading before was "elsewhere" too.
+  near: F64,
+  far: F64,
+  astray: F64,
+}
+
 pub type Column {
   candidates: List<Candidate>,
   pub readonly size: Size = 0,
@@ -80,9 +91,7 @@ pub fn Column.step_forward(
 
   @size = found.size
   @candidates[..found.size].copy_from(found)
-  var was_listed = 0.0
-  for weights in previous.forward.listed[..previous.size] { was_listed += total_of(weights) }
-
+  was_listed = previous.listed_chance()
   @stray = unlisted.far
   @stay_astray = unlisted.wire_chance * any_value
   @forward.elsewhere = was_listed * @stray + previous.forward.elsewhere * @stay_astray
@@ -157,7 +166,7 @@ pub fn Column.estimate(self, backward: Weights, spelled: i32) -> Estimate {
   var best = 0, best_weight = 0.0, spelled_weight = 0.0
   var total = @forward.elsewhere * backward.elsewhere
   for i in 0..@size {
-    weight = dot(@forward.listed[i], backward.listed[i])
+    weight = @weight_of(i, backward)
     total += weight
     if weight > best_weight { (best, best_weight) = (i, weight) }
     if @candidates[i].value == spelled { spelled_weight = weight }
@@ -167,6 +176,28 @@ pub fn Column.estimate(self, backward: Weights, spelled: i32) -> Estimate {
     value: @candidates[best].value,
     certainty: @coverage * best_weight / total,
     spelled_certainty: @coverage * spelled_weight / total,
+  }
+}
+
+pub inline fn Column.weight_of(self, candidate: Size, backward: Weights) -> F64 {
+  proved require candidate < @size and backward.limit() == @limit()
+
+  dot(@forward.listed[candidate], backward.listed[candidate])
+}
+
+pub fn Column.chances(self, previous: Column, backward: Weights) -> Chances {
+  proved require backward.limit() == @limit()
+
+  var total = @forward.elsewhere * backward.elsewhere
+  for i in 0..@size { total += @weight_of(i, backward) }
+  per_weight = @coverage / total
+  far = previous.listed_chance() * @stray * @scale
+  astray = previous.forward.elsewhere * @stay_astray * @scale
+  Chances {
+    per_weight,
+    near: 1.0 - @coverage,
+    far: far * backward.elsewhere * per_weight,
+    astray: astray * backward.elsewhere * per_weight,
   }
 }
 
@@ -217,6 +248,12 @@ inline fn Column.likeliest(self, is_eligible: fn(i32, F64) -> Bool) -> Anchor? {
   }
 
   Anchor { value: @candidates[at].value, trend: Trend.all[trend] }
+}
+
+inline fn Column.listed_chance(self) -> F64 {
+  var total = 0.0
+  for weights in @forward.listed[..@size] { total += total_of(weights) }
+  total
 }
 
 inline fn Column.listed(self) -> [Candidate] { @candidates[..@size] }

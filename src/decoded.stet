@@ -1,9 +1,11 @@
 // A result as it leaves the package: the verdict on a reading, and where its true value lies.
 
 import ./format { Format }
-import ./range { Range }
+import ./range as ranges { Range }
 import ./reading { Reading }
-import ./verdict { Mark, Verdict, has_any_bit }
+import ./spread { Spread }
+import ./trellis { Trellis }
+import ./verdict { Chance, Estimate, Mark, Verdict, has_any_bit }
 
 pub data Decoded {
   // The temperature, in the sensor's own counts.
@@ -14,6 +16,28 @@ pub data Decoded {
   original: Reading,
   // Where the true value lies. It's the value alone, unless the result is doubtful.
   range: Range,
+}
+
+// The range for a verdict on the estimate that the trellis has just given, for this age.
+pub fn range_of(
+  judged: Verdict,
+  guess: Estimate,
+  certain: Chance,
+  trellis: Trellis,
+  age: Size,
+  edit spread: Spread,
+) -> Range {
+  proved require age <= trellis.delay
+  proved require (spread.format(), spread.limit()) == (trellis.format(), trellis.limit())
+  proved require trellis.format().can_spell(judged.value)
+    and trellis.format().can_spell(guess.value)
+  claim (spread.format(), spread.limit()) == (trellis.format(), trellis.limit())
+
+  if judged.mark is not :doubtful { return ranges.only(judged.value) }
+  if judged.original.is_lost() { return ranges.whole(trellis.format()) }
+
+  // The two values differ if the rule for short jumps kept one against the guess.
+  trellis.range(age, ranges.between(judged.value, guess.value), certain, edit spread)
 }
 
 pub inline fn with_range(judged: Verdict, range: Range) -> Decoded {
@@ -34,4 +58,9 @@ pub spec fn Decoded.has_fair_range(self, format: Format) -> Bool {
     and (if not has_any_bit(@original) {
       lowest == format.min_value() and highest == format.max_value()
     })
+}
+
+// A value that was kept against the search's best guess is doubtful, so its range has both.
+pub spec fn allows_for_guess(decoded: Decoded, guess: Estimate) -> Bool {
+  if decoded.mark is :doubtful { decoded.range.lowest <= guess.value <= decoded.range.highest }
 }

@@ -28,6 +28,9 @@ pub data Candidate { value: i32 = 0, wire_chance: F64 = 0.0 }
 // A likely value of a neighboring reading, to search around.
 pub data Anchor { value: i32, trend: Trend, is_later: Bool = false }
 
+// What a search is given besides the reading. See `Search.run`.
+pub data Plan { leader: Anchor?, others: [Anchor?; 2], best_so_far: i32? }
+
 // The values that weren't listed.
 pub data Unlisted {
   // Their chance on the wire's word alone.
@@ -96,6 +99,21 @@ pub fn Search.run(
     return
   }
 
+  @run_in_full(model, reading, leader, others, best_so_far)
+}
+
+// The same, with no shortcut for a clear reading.
+pub fn Search.run_in_full(
+  edit self,
+  model: Model,
+  reading: Reading,
+  leader: Anchor?,
+  others: [Anchor?; 2],
+  best_so_far: i32?,
+) {
+  require reading.size == @format().word_bits()
+  claim (@format(), @limit()) == old (@format(), @limit())
+
   limit = @candidates.size
   @blocks[0] = @evidence.weigh(reading)
   @block_count = 1
@@ -116,21 +134,43 @@ pub fn Search.run(
   @add_by_wire(limit)
 }
 
-// A block is near the leader if a step into it may have a chance of `near_chance` or more.
-pub fn Search.unlisted(self, model: Model, leader: Anchor?, near_chance: F64) -> Unlisted {
-  var unlisted = Unlisted {}
-  for block in @blocks[..@block_count] {
-    unlisted.wire_chance += block.chance
-    anchor = leader else continue
-    peak = anchor.peak(model, block.low, block.high())
-    if peak >= near_chance {
-      unlisted.near += block.chance * peak
-    } else {
-      unlisted.far += block.chance * peak
-    }
+pub fn Search.most_pieces(self) -> Int { @candidates.size + @blocks.size }
+
+// Copies out each candidate as a block of its own, and then the other blocks. Returns their count.
+pub fn Search.copy_pieces(self, edit pieces: [Block]) -> Size {
+  proved require pieces.size == @most_pieces()
+  proved require every piece in pieces { piece.is_within(@format()) }
+  claim result <= pieces.size and every piece in pieces { piece.is_within(@format()) }
+
+  for at, found in @found() {
+    pieces[at] = Block { low: found.value, chance: found.wire_chance }
   }
 
+  count = @candidate_count + @block_count
+  pieces[@candidate_count..count].copy_from(@blocks[..@block_count])
+  count
+}
+
+pub fn Search.unlisted(self, model: Model, leader: Anchor?, near_chance: F64) -> Unlisted {
+  var unlisted = Unlisted {}
+  for block in @blocks[..@block_count] { unlisted.add(model, leader, near_chance, block) }
   unlisted
+}
+
+// A block is near the leader if a step into it may have a chance of `near_chance` or more.
+pub inline fn Unlisted.add(
+  edit self,
+  model: Model,
+  leader: Anchor?,
+  near_chance: F64,
+  block: Block,
+) {
+  proved require block.high() < 1 << 31
+
+  @wire_chance += block.chance
+  anchor = leader else return
+  peak = anchor.peak(model, block.low, block.high())
+  if peak >= near_chance { @near += block.chance * peak } else { @far += block.chance * peak }
 }
 
 inline fn Anchor.peak(self, model: Model, low: Int, high: Int) -> F64 {

@@ -4,8 +4,10 @@
 import ./column { Column, Weights }
 import ./format { Format }
 import ./model { Model }
+import ./range { Range }
 import ./reading { Reading }
-import ./search { Anchor, Candidate, CandidateLimit, Search, Unlisted }
+import ./search { Anchor, Candidate, CandidateLimit, Plan, Search, Unlisted }
+import ./spread { Spread }
 import ./verdict { Estimate }
 import ./vote { Vote }
 
@@ -33,20 +35,24 @@ pub type Trellis {
   // The chance of each value, when nothing is known.
   any_value: F64,
   search: Search,
-  // Two rings that have the readings in the window, and the one before them.
+  // Three rings that have the readings in the window, and the one before them.
   columns: List<Column>,
   sources: List<Source>,
+  hindsights: List<Hindsight?>,
   newest: Size = 0,
   // The backward weights of the column that a pass has reached, and of the one after it.
   backward: Weights,
   later: Weights,
 }
   claim @delay < @window() <= 256 and @sources.size == @columns.size and @newest < @columns.size
+  claim @hindsights.size == @columns.size
   claim @backward.limit() == @search.limit() and @later.limit() == @search.limit()
   claim every column in @columns { column.limit() == @search.limit() and column.fits(@format()) }
   claim every source in @sources { source.fits(@format()) }
 
 pub fn Trellis.format(self) -> read Format { @search.format() }
+
+pub spec fn Trellis.limit(self) -> Int { @search.limit() }
 
 // How many readings can be searched again. It covers the delay, and a vote however short that is.
 fn Trellis.window(self) -> Int { @columns.size - 1 }
@@ -60,6 +66,7 @@ pub fn Trellis.new(
   claim never panics
   claim terminates
   claim result.format() == format and result.delay == delay and identical(result.model, model)
+  claim result.limit() == limit
 
   window = max(Int(delay) + 1, most_voters)
   Trellis {
@@ -69,6 +76,7 @@ pub fn Trellis.new(
     search: Search.new(format, limit),
     columns: List.filled(window + 1, Column.new(limit)),
     sources: List.filled(window + 1, Source.before_start),
+    hindsights: List.filled(window + 1, none),
     backward: Weights.new(limit),
     later: Weights.new(limit),
   }
@@ -77,7 +85,7 @@ pub fn Trellis.new(
 // Adds a reading whose value is beyond question.
 pub fn Trellis.add_known(edit self, value: i32) {
   proved require @format().can_spell(value)
-  claim (@format(), @delay) == old (@format(), @delay)
+  claim (@format(), @delay, @limit()) == old (@format(), @delay, @limit())
 
   @add(:known(value))
 }
@@ -85,14 +93,14 @@ pub fn Trellis.add_known(edit self, value: i32) {
 // Adds a reading that may be damaged.
 pub fn Trellis.add_noisy(edit self, reading: Reading) {
   proved require reading.size == @format().word_bits()
-  claim (@format(), @delay) == old (@format(), @delay)
+  claim (@format(), @delay, @limit()) == old (@format(), @delay, @limit())
 
   @add(:noisy(reading))
 }
 
 fn Trellis.add(edit self, source: Source) {
   proved require source is not :before_start and source.fits(@format())
-  claim (@format(), @delay) == old (@format(), @delay)
+  claim (@format(), @delay, @limit()) == old (@format(), @delay, @limit())
 
   @newest = @position(@columns.size - 1)
   @sources[@newest] = source
@@ -140,7 +148,7 @@ fn Trellis.overlooked_level(self) -> i32? {
 // jump in a burst of noise, they'd otherwise all keep to the old level.
 fn Trellis.look_back(edit self, level: i32, max_age: Size) {
   proved require @has_reading(0) and @has_reading(1)
-  claim (@format(), @delay) == old (@format(), @delay)
+  claim (@format(), @delay, @limit()) == old (@format(), @delay, @limit())
 
   var oldest = 1
   while oldest < max_age and @is_open(oldest + 1) {
@@ -175,9 +183,10 @@ spec fn Trellis.has_reading(self, age: Size) -> Bool {
 
 fn Trellis.fill_column(edit self, age: Size, hindsight: Hindsight?) {
   proved require @has_reading(age)
-  claim (@format(), @delay) == old (@format(), @delay)
+  claim (@format(), @delay, @limit()) == old (@format(), @delay, @limit())
 
   at = @position(age)
+  @hindsights[at] = hindsight
   @columns.edit_two(at, @position(age + 1), (edit column, edit previous) => {
     match @sources[at] {
       :before_start => never
@@ -186,14 +195,19 @@ fn Trellis.fill_column(edit self, age: Size, hindsight: Hindsight?) {
         column.step_forward(@model, @any_value, previous, found, Unlisted {})
       }
       :noisy(reading) => {
-        (leader, rival) = previous.anchors(@model)
-        later = hindsight.map(seen => Anchor { value: seen.level, trend: :unknown, is_later: true })
-        @search.run(@model, reading, leader, [later, rival], hindsight?.best_so_far)
-        unlisted = @search.unlisted(@model, leader, @any_value)
+        plan = plan_after(@model, previous, hindsight)
+        @search.run(@model, reading, plan.leader, plan.others, plan.best_so_far)
+        unlisted = @search.unlisted(@model, plan.leader, @any_value)
         column.step_forward(@model, @any_value, previous, @search.found(), unlisted)
       }
     }
   })
+}
+
+inline fn plan_after(model: Model, previous: Column, hindsight: Hindsight?) -> Plan {
+  (leader, rival) = previous.anchors(model)
+  later = hindsight.map(seen => Anchor { value: seen.level, trend: :unknown, is_later: true })
+  Plan { leader, others: [later, rival], best_so_far: hindsight?.best_so_far }
 }
 
 // The best value for the reading that has `age` readings after it, which is at most the delay.
@@ -201,12 +215,31 @@ fn Trellis.fill_column(edit self, age: Size, hindsight: Hindsight?) {
 pub fn Trellis.estimate(edit self, age: Size, spelled: i32) -> Estimate {
   proved require age <= @delay
   claim @format().can_spell(result.value)
-  claim (@format(), @delay) == old (@format(), @delay)
+  claim (@format(), @delay, @limit()) == old (@format(), @delay, @limit())
 
   start = @newest_that_matters(age)
   @start_backward(start)
   for at in start + 1..=age { @step_backward(at) }
   @column(age).estimate(@backward, spelled)
+}
+
+// The narrowest range around `core` that has this chance of holding the same reading's value. Call
+// it right after `estimate`, since it goes by that call's backward pass.
+pub fn Trellis.range(self, age: Size, core: Range, certain: F64, edit spread: Spread) -> Range {
+  proved require age <= @delay and (spread.format(), spread.limit()) == (@format(), @limit())
+  proved require @format().can_spell(core.lowest) and @format().can_spell(core.highest)
+  claim (spread.format(), spread.limit()) == (@format(), @limit())
+  claim @format().min_value() <= result.lowest <= core.lowest
+  claim core.highest <= result.highest <= @format().max_value()
+
+  at = @position(age)
+  :noisy(reading) = @sources[at] else return core
+
+  // Whenever a column is filled again, so are all the later ones. So this is the plan that it had.
+  previous = @column(age + 1)
+  plan = plan_after(@model, previous, @hindsights[at])
+  spread.weigh(@model, @any_value, reading, plan, previous, @column(age), @backward)
+  spread.narrowest(core, certain)
 }
 
 inline fn Trellis.start_backward(edit self, age: Size) {

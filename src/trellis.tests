@@ -2,6 +2,7 @@ import random { Rng }
 
 import ./habits { Habit }
 import ./plain
+import ./range
 
 fn intact(format: Format, value: Int, confidence: u8) -> Reading {
   word = format.encode(value) else panic("the value is in range")
@@ -177,4 +178,51 @@ test "the trend after a known value tells which side the readings before it were
   trellis.add_known(i32(500 + slope))
   estimate = trellis.estimate(3, spelled: 494)
   expect estimate.value == 500 - 2 * slope and estimate.certainty > 0.9
+}
+
+// The fewest values in a row that include the one at `at`, and have this chance between them.
+fn fewest_values(chances: [F64], at: Int, certain: F64) -> Int {
+  var fewest = chances.size
+  for low in 0..=at {
+    var high = at, chance = chances[low..at + 1].sum()
+    while chance < certain and high + 1 < chances.size {
+      high += 1
+      chance += chances[high]
+    }
+
+    if chance >= certain { fewest = min(fewest, high - low + 1) }
+  }
+
+  fewest
+}
+
+test "a range has about the chance that was asked for in the full search, and is about as narrow" {
+  set_time_limit(120s)
+  (format, model) = (Format.even_parity(7, is_signed: true), Model.untrained(1))
+  (delay, certain) = (each(0, 3), each(0.9, 0.99))
+  var spread = Spread.new(format, 12), count = 0, too_narrow = 0, too_wide = 0, missing = 0.0
+  for seed in 0..60 {
+    readings = noisy_walk(format, 10, seed)
+    var trellis = Trellis.new(format, model, u8(delay), 12)
+    for newest, reading in readings {
+      trellis.add_noisy(reading)
+      if newest < delay { continue }
+      estimate = trellis.estimate(delay, spelled: 0)
+      if estimate.certainty >= certain { continue }
+      found = trellis.range(delay, range.only(estimate.value), certain, edit spread)
+      exact = plain.smoothed_chances(format, model, readings[..newest + 1], newest - delay)
+      inside = exact[found.lowest - format.min_value()..found.highest - format.min_value() + 1]
+      missing += 1.0 - inside.sum()
+      too_narrow += Int(inside.sum() < certain - 0.01)
+      too_wide += Int(
+        inside.size > 2 * fewest_values(exact, estimate.value - format.min_value(), certain)
+      )
+      count += 1
+    }
+  }
+
+  expect count >= 30 and missing / F64(count) <= 1.0 - certain
+
+  // What the search leaves out is only bounded, and later readings can favor it.
+  expect too_narrow <= count / 20 and too_wide <= count / 10
 }

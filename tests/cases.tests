@@ -24,3 +24,10 @@ pub fn false_spike() -> Reading {
   confidence[10] = 3
   Reading.new(word_of(400) ^ (1 << 10), confidence)
 }
+
+// The word for 400, which might as well be the one for 401.
+pub fn either_400_or_401() -> Reading {
+  var confidence = [u8(40); 13]
+  confidence[..2].fill(0)
+  Reading.new(word_of(400), confidence)
+}

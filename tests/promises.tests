@@ -185,6 +185,7 @@ test "a reading that its neighbor bears out is never moved far, and the search d
           and (Int(guess.value) - value).abs() > reach {
         expect (one.value, one.mark, one.certainty) == (value, :doubtful, guess.spelled_certainty)
         expect 0.0 <= one.certainty <= 0.5
+        expect one.range.lowest <= guess.value <= one.range.highest
       } else {
         expect (one.value, one.certainty) == (guess.value, guess.certainty)
         expect (one.mark is :doubtful)

@@ -1,5 +1,5 @@
-import cellmend { Format, Mark, Options, Range, Reading }
-import ./cases { amid_calm, false_spike, intact, lost, twelve_bits, untrained }
+import cellmend { Format, Mark, Options, Range, Reading, Thresholds }
+import ./cases { amid_calm, either_400_or_401, false_spike, intact, lost, twelve_bits, untrained }
 
 // The value, mark and range of each of the event's results.
 fn ranged(event: [Reading], options: Options = Options {}) -> List<(i32, Mark, i32, i32)> {
@@ -20,4 +20,36 @@ test "a lost reading's range is the format's whole range" {
   signed = Format.even_parity(12, is_signed: true)
   results = cellmend.decode(signed, untrained(), amid_calm([lost]))
   expect results[5].range == Range { lowest: -2048, highest: 2047 }
+}
+
+test "a reading that could be either of two values has both in its range, and no more" {
+  expect ranged([either_400_or_401()]) == [(400, :doubtful, 400, 401)]
+}
+
+test "a short jump's range reaches the search's best guess, even if no certainty is asked for" {
+  options = Options { thresholds: Thresholds { certain: each(0.99, 0.0) } }
+  expect ranged(intact([656, 656], 20), options) == List.filled(2, (656, :doubtful, 400, 656))
+  expect ranged(intact([16, 16], 20), options) == List.filled(2, (16, :doubtful, 16, 400))
+}
+
+test "only the whole range is completely certain" {
+  options = Options { thresholds: Thresholds { certain: 1.0 } }
+  expect ranged([either_400_or_401()], options) == [(400, :doubtful, 0, 4095)]
+}
+
+test "values that weren't listed count once they're known to lie inside" {
+  // The low five data bits are unknown, and four candidates can't cover that.
+  var confidence = [u8(40); 13]
+  confidence[..6].fill(0)
+  blurred = Reading.new(intact([400])[0].bits, confidence)
+  [(value, mark, lowest, highest)] =
+    ranged([blurred], Options { candidates: 4 }) else panic("one reading has one result")
+  expect (value, mark) == (400, :doubtful) and 384 <= lowest < 399 and 401 < highest <= 415
+}
+
+test "a reading that's too clear to be searched still gets a narrow range" {
+  options = Options { thresholds: Thresholds { confident: 99, certain: 0.99999 } }
+  results = cellmend.decode(twelve_bits, untrained(), intact([400; 3], 31), options)
+  expect results[1].mark is :doubtful
+  expect 384 <= results[1].range.lowest and results[1].range.highest <= 415
 }

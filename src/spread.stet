@@ -1,0 +1,82 @@
+// How one reading's chance is spread over all the values, including those that weren't listed.
+//
+// A column only keeps totals for what its search left out. Few results need to know where those
+// values lie, so the search is run again for them, here, where it can't disturb the trellis.
+
+import ./column { Column, Weights }
+import ./evidence { Block }
+import ./format { Format }
+import ./model { Model }
+import ./range as ranges { Range }
+import ./reading { Reading }
+import ./search { CandidateLimit, Plan, Search, Unlisted }
+
+pub type Spread {
+  search: Search,
+  // Those in use hold every value once, each with its chance given the readings on both sides.
+  blocks: List<Block>,
+  size: Size = 0,
+}
+  claim @size <= @blocks.size and @blocks.size == @search.most_pieces()
+  claim every block in @blocks { block.is_within(@format()) }
+
+pub fn Spread.format(self) -> read Format { @search.format() }
+
+pub spec fn Spread.limit(self) -> Int { @search.limit() }
+
+pub fn Spread.new(format: Format, limit: CandidateLimit) -> Spread {
+  claim result.format() == format and result.limit() == limit
+
+  search = Search.new(format, limit)
+  Spread { blocks: List.filled(search.most_pieces(), Block {}), search }
+}
+
+// Takes in the column that this reading and plan led to, in place of the last one.
+pub fn Spread.weigh(
+  edit self,
+  model: Model,
+  any_value: F64,
+  reading: Reading,
+  plan: Plan,
+  previous: Column,
+  column: Column,
+  backward: Weights,
+) {
+  proved require reading.size == @format().word_bits()
+  proved require column.limit() == @limit() and backward.limit() == @limit()
+  claim (@format(), @limit()) == old (@format(), @limit())
+
+  // This finds the column's candidates again, in order. If the column took the shortcut for a clear
+  // reading, it goes on to find where the other values lie.
+  @search.run_in_full(model, reading, plan.leader, plan.others, plan.best_so_far)
+  @size = @search.copy_pieces(edit @blocks)
+
+  var all = Unlisted {}
+  for at in column.size..@size { all.add(model, plan.leader, any_value, @blocks[at]) }
+  chances = column.chances(previous, backward)
+  for at in 0..@size {
+    @blocks[at].chance = if at < column.size {
+      chances.per_weight * column.weight_of(at, backward)
+    } else {
+      var one = Unlisted {}
+      one.add(model, plan.leader, any_value, @blocks[at])
+      chances.near * share(one.near, all.near)
+        + chances.far * share(one.far, all.far)
+        + chances.astray * share(one.wire_chance, all.wire_chance)
+    }
+  }
+}
+
+// The narrowest range that holds `core`, and has a chance of at least `certain`.
+pub fn Spread.narrowest(edit self, core: Range, certain: F64) -> Range {
+  proved require @format().can_spell(core.lowest) and @format().can_spell(core.highest)
+  claim (@format(), @limit()) == old (@format(), @limit())
+  claim @format().min_value() <= result.lowest <= core.lowest
+  claim core.highest <= result.highest <= @format().max_value()
+
+  ranges.narrowest(@search.format(), edit @blocks[..@size], core, certain)
+}
+
+inline fn share(part: F64, total: F64) -> F64 {
+  if part > 0.0 { part / total } else { 0.0 }
+}

@@ -1,0 +1,37 @@
+import ./trellis { Trellis }
+
+data Arrival { bits: u16, confidence: [u8; 13], is_clear: Bool }
+
+test "each value is in one block, and the blocks' chances agree with the estimate" (
+  arrivals: [Arrival; 12],
+  limit: CandidateLimit,
+) {
+  (format, delay) = (Format.even_parity(12), each(0, 3))
+  var trellis = Trellis.new(format, Model.untrained(1), u8(delay), limit)
+  var spread = Spread.new(format, limit)
+  for at, one in arrivals {
+    trellis.add_noisy(
+      if one.is_clear {
+        Reading.uniform(format.encode(400) else panic("it fits"), 13, 40)
+      } else {
+        Reading.new(one.bits % 8192, one.confidence.map(level => level % 32))
+      }
+    )
+
+    if at < delay { continue }
+    estimate = trellis.estimate(delay, spelled: 0)
+    _ = trellis.range(delay, ranges.only(estimate.value), 0.99, edit spread)
+    blocks = spread.blocks[..spread.size]
+    var next = 0
+    for block in blocks {
+      expect block.low == next and block.chance >= 0.0
+      next = block.high() + 1
+    }
+
+    expect next == 4096
+    expect blocks.sum(block => block.chance).is_near(1.0, 1.0e-9)
+    expect blocks.any(block => {
+      block.low == estimate.value and block.chance.is_near(estimate.certainty, 1.0e-12)
+    })
+  }
+}
