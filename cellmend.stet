@@ -10,6 +10,7 @@ must not panic
 
 import ./src/decoded as outputs { allows_for_guess, verdict_of }
 import ./src/format as formats
+import ./src/limits as cell_limits
 import ./src/model as models
 import ./src/queue { Queue }
 import ./src/range as ranges
@@ -41,12 +42,18 @@ pub type Mark = verdict.Mark
 pub type Range = ranges.Range
 pub type Thresholds = verdict.Thresholds
 
+pub type CrossedLimits = cell_limits.CrossedLimits
+pub type Limits = cell_limits.Limits
+pub type Standing = cell_limits.Standing
+
 pub data Options {
   // How many later readings each result waits for. They're what tells a real jump from noise.
   delay: u8 = 4,
   // The most values that are considered for one reading.
   candidates: CandidateLimit = 12,
   thresholds: Thresholds = Thresholds {},
+  // They decide each result's standing, and nothing else about it.
+  limits: Limits = cell_limits.no_limits,
 }
 
 // A reading was made for some other format.
@@ -113,6 +120,7 @@ pub fn Decoder.push(edit self, reading: Reading) -> Decoded? fails WrongWordSize
   }
 
   claim if succeeds and result is some(decoded) { decoded.has_fair_range(@format) }
+  claim if succeeds and result is some(decoded) { decoded.has_fair_standing(@options.limits) }
   claim if succeeds { @last_out() == (result?.original else (old self).last_out()) }
   claim if succeeds and result is some(decoded) { @keeps_events((old self).last_out(), decoded) }
 
@@ -134,7 +142,7 @@ pub fn Decoder.push(edit self, reading: Reading) -> Decoded? fails WrongWordSize
 
   @queue.push(reading)
   if @queue.size <= @options.delay { return none }
-  release(@format, @options.thresholds, edit @queue, edit @trellis, edit @spread)
+  release(@format, @options, edit @queue, edit @trellis, edit @spread)
 }
 
 // Returns the oldest waiting reading's result now, from the readings so far. Call it until it
@@ -152,11 +160,12 @@ pub fn Decoder.drain(edit self) -> Decoded? {
 
   claim if result is some(decoded) { @format.can_spell(decoded.value) }
   claim if result is some(decoded) { decoded.has_fair_range(@format) }
+  claim if result is some(decoded) { decoded.has_fair_standing(@options.limits) }
   claim @last_out() == (result?.original else (old self).last_out())
   claim if result is some(decoded) { @keeps_events((old self).last_out(), decoded) }
   claim @follows((old self).search(), (old self).last_out(), result)
 
-  release(@format, @options.thresholds, edit @queue, edit @trellis, edit @spread)
+  release(@format, @options, edit @queue, edit @trellis, edit @spread)
 }
 
 // Decodes a whole recording of one cell, with the results that a Decoder would have given live.
@@ -181,7 +190,9 @@ pub fn decode(
   }
 
   claim if succeeds {
-    every decoded in result { decoded.has_fair_range(format) }
+    every decoded in result {
+      decoded.has_fair_range(format) and decoded.has_fair_standing(options.limits)
+    }
   }
 
   // A reading that its neighbor bears out is never moved far.
@@ -226,20 +237,20 @@ pub fn decode(
 
 fn release(
   format: Format,
-  thresholds: Thresholds,
+  options: Options,
   edit queue: Queue,
   edit trellis: Trellis,
   edit spread: Spread,
 ) -> Decoded? {
   proved require queue.size <= trellis.delay + 1
 
-  before = queue.last_popped
+  (thresholds, before) = (options.thresholds, queue.last_popped)
   original = try queue.pop()
   neighbors = Neighbors { before, after: queue.first() }
   estimate = trellis.estimate(queue.size, format.value_of(original.bits))
   judged = judge(format, thresholds, trellis.model, original, neighbors, estimate)
   range = outputs.range_of(judged, estimate, thresholds.certain, trellis, queue.size, edit spread)
-  outputs.with_range(judged, range)
+  outputs.result_of(judged, range, options.limits)
 }
 
 spec fn original_of(outcome: Decoded?) -> [Reading] {

@@ -1,6 +1,8 @@
-// A result as it leaves the package: the verdict on a reading, and where its true value lies.
+// A result as it leaves the package: the verdict on a reading, where its true value lies, and how
+// that stands against the cell's limits.
 
 import ./format { Format }
+import ./limits { Limits, Standing }
 import ./range as ranges { Range }
 import ./reading { Reading }
 import ./spread { Spread }
@@ -16,6 +18,7 @@ pub data Decoded {
   original: Reading,
   // Where the true value lies. It's the value alone, unless the result is doubtful.
   range: Range,
+  standing: Standing,
 }
 
 // The range for a verdict on the estimate that the trellis has just given, for this age.
@@ -40,9 +43,12 @@ pub fn range_of(
   trellis.range(age, ranges.between(judged.value, guess.value), certain, edit spread)
 }
 
-pub inline fn with_range(judged: Verdict, range: Range) -> Decoded {
+pub inline fn result_of(judged: Verdict, range: Range, limits: Limits) -> Decoded {
   Verdict { value, mark, certainty, original } = judged
-  Decoded { value, mark, certainty, original, range }
+
+  // A sensor that has gone silent mustn't pass a test, however wide the limits are.
+  standing: Standing = if original.is_lost() { :unsure } else { limits.standing_of(range) }
+  Decoded { value, mark, certainty, original, range, standing }
 }
 
 pub spec fn verdict_of(decoded: Decoded) -> Verdict {
@@ -58,6 +64,21 @@ pub spec fn Decoded.has_fair_range(self, format: Format) -> Bool {
     and (if not has_any_bit(@original) {
       lowest == format.min_value() and highest == format.max_value()
     })
+}
+
+// Whether the standing is what each value in the range would have, if they all agree.
+pub spec fn Decoded.has_fair_standing(self, limits: Limits) -> Bool {
+  (lowest, end) = (Int(@range.lowest), @range.highest + 1)
+  is_above = every value in lowest..end { limits.is_exceeded_by(value) }
+  is_below = every value in lowest..end { limits.is_undercut_by(value) }
+  is_within = every value in lowest..end {
+    not limits.is_exceeded_by(value) and not limits.is_undercut_by(value)
+  }
+
+  if not has_any_bit(@original) { return @standing is :unsure }
+  (@standing is :within) == is_within
+    and (@standing is :above) == is_above
+    and (@standing is :below) == is_below
 }
 
 // A value that was kept against the search's best guess is doubtful, so its range has both.

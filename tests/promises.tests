@@ -3,7 +3,9 @@
 
 import random { Rng }
 
-import cellmend { Check, CheckBits, DataBits, Decoded, Decoder, Format, Model, Options, Reading }
+import cellmend {
+  Check, CheckBits, DataBits, Decoded, Decoder, Format, Limits, Model, Options, Reading, Standing,
+}
 import /src/trellis { Trellis }
 
 type Action = soft(u32, [u8; 32]) | uniform(u32, u8) | valid(u32, u8) | lost(u32) | drain
@@ -57,6 +59,15 @@ fn reading_for(format: Format, action: Action) -> Reading? {
 
 fn is_lost(reading: Reading) -> Bool { reading.confidence().all(level => level == 0) }
 
+fn standing_of(one: Decoded, limits: Limits) -> Standing {
+  sides: List<Standing> = [one.range.lowest, one.range.highest].map(value => {
+    if limits.upper is some(upper) and value > upper { return Standing.above }
+    if limits.lower is some(lower) and value < lower { Standing.below } else { Standing.within }
+  })
+
+  if sides[0] == sides[1] and not is_lost(one.original) { sides[0] } else { :unsure }
+}
+
 data Layout { width: DataBits, check_bits: CheckBits, checks: [Check; 8], is_signed: Bool }
 
 fn format_for(layout: Layout) -> Format {
@@ -102,6 +113,7 @@ test "the promises hold whatever arrives" (
     expect format.min_value() <= lowest <= one.value <= highest <= format.max_value()
     expect one.mark is :doubtful or lowest == highest
     if is_lost(one.original) { expect Int(highest) - lowest + 1 == 1 << format.data_bits }
+    expect one.standing == standing_of(one, options.limits)
 
     // Exactly 0 is what the verdict gives if the search's own figure is a NaN or out of range.
     expect 0.0 < one.certainty <= 1.0
@@ -194,5 +206,27 @@ test "a reading that its neighbor bears out is never moved far, and the search d
 
       at += 1
     }
+  }
+}
+
+type FewActions = List<Action> where it.size <= 32
+
+test "limits change nothing about a result but its standing, nor when it comes out" (
+  layout: Layout,
+  options: Options,
+  actions: FewActions,
+) {
+  (format, model) = (format_for(layout), Model.untrained(1))
+  var limited = Decoder.new(format, model, options)
+  var free = Decoder.new(format, model, Options { ..options, limits: Limits.new() })
+  for action in actions + List.filled(actions.size, Action.drain) {
+    (one, other) = if reading_for(format, action) is some(reading) {
+      (limited.push(reading), free.push(reading))
+    } else {
+      (limited.drain(), free.drain())
+    }
+
+    expect one.map(decoded => Decoded { ..decoded, standing: :unsure })
+      == other.map(decoded => Decoded { ..decoded, standing: :unsure })
   }
 }
