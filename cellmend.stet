@@ -16,6 +16,7 @@ import ./src/queue { Queue }
 import ./src/range as ranges
 import ./src/reading as readings
 import ./src/replay
+import ./src/report as reports { Tally }
 import ./src/search
 import ./src/spread { Spread }
 import ./src/trellis { Trellis }
@@ -44,6 +45,8 @@ pub type Thresholds = verdict.Thresholds
 
 pub type CrossedLimits = cell_limits.CrossedLimits
 pub type Limits = cell_limits.Limits
+pub type Outcome = reports.Outcome
+pub type Report = reports.Report
 pub type Standing = cell_limits.Standing
 
 pub data Options {
@@ -54,6 +57,8 @@ pub data Options {
   thresholds: Thresholds = Thresholds {},
   // They decide each result's standing, and nothing else about it.
   limits: Limits = cell_limits.no_limits,
+  // How many results in a row may be outside the limits, or unsure, in a cell that passes.
+  allowance: Size = 0,
 }
 
 // A reading was made for some other format.
@@ -72,11 +77,13 @@ pub type Decoder {
   queue: Queue,
   trellis: Trellis,
   spread: Spread,
+  tally: Tally,
 }
   // No reading waits longer than the delay.
   claim @queue.size <= @options.delay < @queue.capacity()
   claim @trellis.format() == @format and @trellis.delay == @options.delay
   claim @spread.format() == @format and @spread.limit() == @trellis.limit()
+  claim @tally.allowance == @options.allowance
 
 // The readings that have gone in and have no result yet, oldest first.
 pub spec fn Decoder.waiting(self) -> [Reading] { @queue.items() }
@@ -84,17 +91,21 @@ pub spec fn Decoder.waiting(self) -> [Reading] { @queue.items() }
 // The reading whose result came out last.
 pub spec fn Decoder.last_out(self) -> Reading? { @queue.last_popped }
 
+// The standings of all the results that have come out, oldest first.
+pub spec fn Decoder.standings(self) -> [Standing] { @tally.standings() }
+
 pub spec fn Decoder.model(self) -> Frozen<Model> { @trellis.model }
 
 // Takes all the memory that the decoder will ever need. The model is shared, and not copied.
 pub fn Decoder.new(format: Format, model: Frozen<Model>, options: Options = Options {}) -> Decoder {
-  claim result.waiting() == [] and result.last_out() is none
+  claim result.waiting() == [] and result.last_out() is none and result.standings() == []
   claim identical((result.format, result.model(), result.options), (format, model, options))
   claim identical(result.search(), new_search(format, model, options))
 
   trellis = Trellis.new(format, model, options.delay, options.candidates)
   spread = Spread.new(format, options.candidates)
-  Decoder { format, options, queue: Queue.new(Int(options.delay) + 1), trellis, spread }
+  queue = Queue.new(Int(options.delay) + 1)
+  Decoder { format, options, queue, trellis, spread, tally: Tally.new(options.allowance) }
 }
 
 // Takes the next reading, and returns the result for the one that came `delay` readings before it,
@@ -121,6 +132,8 @@ pub fn Decoder.push(edit self, reading: Reading) -> Decoded? fails WrongWordSize
 
   claim if succeeds and result is some(decoded) { decoded.has_fair_range(@format) }
   claim if succeeds and result is some(decoded) { decoded.has_fair_standing(@options.limits) }
+  claim if succeeds { @standings() == (old self).standings() + standing_of(result) }
+  claim if (old self).report().outcome is :failed { @report().outcome is :failed }
   claim if succeeds { @last_out() == (result?.original else (old self).last_out()) }
   claim if succeeds and result is some(decoded) { @keeps_events((old self).last_out(), decoded) }
 
@@ -142,7 +155,7 @@ pub fn Decoder.push(edit self, reading: Reading) -> Decoded? fails WrongWordSize
 
   @queue.push(reading)
   if @queue.size <= @options.delay { return none }
-  release(@format, @options, edit @queue, edit @trellis, edit @spread)
+  release(@format, @options, edit @queue, edit @trellis, edit @spread, edit @tally)
 }
 
 // Returns the oldest waiting reading's result now, from the readings so far. Call it until it
@@ -161,11 +174,28 @@ pub fn Decoder.drain(edit self) -> Decoded? {
   claim if result is some(decoded) { @format.can_spell(decoded.value) }
   claim if result is some(decoded) { decoded.has_fair_range(@format) }
   claim if result is some(decoded) { decoded.has_fair_standing(@options.limits) }
+  claim @standings() == (old self).standings() + standing_of(result)
+  claim if (old self).report().outcome is :failed { @report().outcome is :failed }
   claim @last_out() == (result?.original else (old self).last_out())
   claim if result is some(decoded) { @keeps_events((old self).last_out(), decoded) }
   claim @follows((old self).search(), (old self).last_out(), result)
 
-  release(@format, @options, edit @queue, edit @trellis, edit @spread)
+  release(@format, @options, edit @queue, edit @trellis, edit @spread, edit @tally)
+}
+
+// Whether the cell has stayed within its limits, by every result that has come out so far.
+pub fn Decoder.report(self) -> Report {
+  claim never allocates
+  claim result.describes(@standings(), @options.allowance, has_waiting: @waiting().size > 0)
+
+  // A pass leaves no reading unseen, and no stretch in which the cell may have been outside.
+  claim if result.outcome is :passed {
+    @waiting() == [] and every start in 0..@standings().size - @options.allowance {
+      any at in start..start + @options.allowance + 1 { @standings()[at] is :within }
+    }
+  }
+
+  @tally.report(has_waiting: @queue.size > 0)
 }
 
 // Decodes a whole recording of one cell, with the results that a Decoder would have given live.
@@ -241,6 +271,7 @@ fn release(
   edit queue: Queue,
   edit trellis: Trellis,
   edit spread: Spread,
+  edit tally: Tally,
 ) -> Decoded? {
   proved require queue.size <= trellis.delay + 1
 
@@ -250,11 +281,17 @@ fn release(
   estimate = trellis.estimate(queue.size, format.value_of(original.bits))
   judged = judge(format, thresholds, trellis.model, original, neighbors, estimate)
   range = outputs.range_of(judged, estimate, thresholds.certain, trellis, queue.size, edit spread)
-  outputs.result_of(judged, range, options.limits)
+  decoded = outputs.result_of(judged, range, options.limits)
+  tally.add(decoded.standing)
+  decoded
 }
 
 spec fn original_of(outcome: Decoded?) -> [Reading] {
   if outcome is some(decoded) { [decoded.original] } else { [] }
+}
+
+spec fn standing_of(outcome: Decoded?) -> [Standing] {
+  if outcome is some(decoded) { [decoded.standing] } else { [] }
 }
 
 // Whether the result that has just come out hides no event. The reading after it is now the oldest

@@ -1,0 +1,169 @@
+// Whether a cell stayed within its limits, kept up to date in fixed memory as results come out.
+
+import ./limits { Standing }
+
+pub type Outcome =
+  // There's at least one result, no concern, and no reading waiting.
+  | passed
+  // There's a breach.
+  | failed
+  | undecided
+
+pub data Report {
+  // How many results have each standing.
+  within: Int,
+  above: Int,
+  below: Int,
+  unsure: Int,
+  // The position at which there first were more results in a row than the allowance, each of them
+  // above or below. Positions count the accepted readings from 0.
+  first_breach: Int?,
+  // The same for results that aren't within.
+  first_concern: Int?,
+  outcome: Outcome,
+}
+
+// Watches for the first run of results that's longer than the allowance.
+type Watch { length: Size = 0, first: Int? = none }
+
+pub type Tally {
+  pub readonly allowance: Size,
+  // Counts stop at the largest Int, which no test will reach, since a decoder mustn't panic.
+  total: Count = 0,
+  within: Count = 0,
+  above: Count = 0,
+  below: Count = 0,
+  unsure: Count = 0,
+  breach: Watch = Watch {},
+  concern: Watch = Watch {},
+  seen: ProofOnly<List<Standing>> = proof_only([]),
+}
+  claim @total == min(@seen.size, Int.max_value())
+  claim is_count(@within, @seen, :within) and is_count(@above, @seen, :above)
+  claim is_count(@below, @seen, :below) and is_count(@unsure, @seen, :unsure)
+  claim @breach.has_followed(:breach, @allowance, @seen)
+  claim @concern.has_followed(:concern, @allowance, @seen)
+
+type Count = Int where it >= 0
+
+// The standings that have been added, oldest first.
+pub spec fn Tally.standings(self) -> [Standing] { @seen }
+
+pub fn Tally.new(allowance: Size) -> Tally {
+  claim result.allowance == allowance and result.standings() == []
+
+  Tally { allowance }
+}
+
+pub fn Tally.add(edit self, standing: Standing) {
+  claim @allowance == old @allowance and @standings() == (old self).standings() + [standing]
+
+  @breach.add(standing is :above | :below, @total, @allowance)
+  @concern.add(standing is not :within, @total, @allowance)
+  @total = @total.saturating_add(1)
+  match standing {
+    :within => @within = @within.saturating_add(1)
+    :above => @above = @above.saturating_add(1)
+    :below => @below = @below.saturating_add(1)
+    :unsure => @unsure = @unsure.saturating_add(1)
+  }
+
+  @seen = proof_only(@seen + [standing])
+}
+
+inline fn Watch.add(edit self, is_in_run: Bool, position: Count, allowance: Size) {
+  if @first is not none { return }
+  if not is_in_run {
+    @length = 0
+  } else if @length < allowance {
+    @length += 1
+  } else {
+    @first = position - allowance
+  }
+}
+
+pub fn Tally.report(self, has_waiting: Bool) -> Report {
+  claim result.describes(@standings(), @allowance, has_waiting)
+
+  outcome: Outcome = if @breach.first is not none {
+    :failed
+  } else if @total > 0 and @concern.first is none and not has_waiting {
+    :passed
+  } else {
+    :undecided
+  }
+
+  Report {
+    within: @within,
+    above: @above,
+    below: @below,
+    unsure: @unsure,
+    first_breach: @breach.first,
+    first_concern: @concern.first,
+    outcome,
+  }
+}
+
+// Whether this is the report on results with these standings.
+pub spec fn Report.describes(
+  self,
+  standings: [Standing],
+  allowance: Size,
+  has_waiting: Bool,
+) -> Bool {
+  has_concern = has_run(:concern, allowance, standings)
+
+  is_count(@within, standings, :within)
+    and is_count(@above, standings, :above)
+    and is_count(@below, standings, :below)
+    and is_count(@unsure, standings, :unsure)
+    and is_first(@first_breach, :breach, allowance, standings)
+    and is_first(@first_concern, :concern, allowance, standings)
+    and (@outcome is :failed) == has_run(:breach, allowance, standings)
+    and (@outcome is :passed) == (standings.size > 0 and not has_concern and not has_waiting)
+}
+
+spec fn is_count(count: Int, standings: [Standing], standing: Standing) -> Bool {
+  count == min(standings.count(one => one == standing), Int.max_value())
+}
+
+type Run = breach | concern
+
+spec fn Run.includes(self, standing: Standing) -> Bool {
+  match self {
+    :breach => standing is :above or standing is :below
+    :concern => standing is not :within
+  }
+}
+
+// Whether more than the allowance of results in a row, from `start` on, belong in such a run.
+spec fn begins_at(start: Int, run: Run, allowance: Size, standings: [Standing]) -> Bool {
+  0 <= start < standings.size - allowance
+    and every at in start..start + allowance + 1 { run.includes(standings[at]) }
+}
+
+spec fn has_run(run: Run, allowance: Size, standings: [Standing]) -> Bool {
+  any start in 0..standings.size { begins_at(start, run, allowance, standings) }
+}
+
+spec fn is_first(first: Int?, run: Run, allowance: Size, standings: [Standing]) -> Bool {
+  start = first else return not has_run(run, allowance, standings)
+  has_run(run, allowance, standings)
+    and (if standings.size <= Int.max_value() {
+      begins_at(start, run, allowance, standings)
+        and every earlier in 0..start { not begins_at(earlier, run, allowance, standings) }
+    })
+}
+
+// Until it has found a run, its length is that of the one under way.
+spec fn Watch.has_followed(self, run: Run, allowance: Size, standings: [Standing]) -> Bool {
+  start = standings.size - @length
+
+  is_first(@first, run, allowance, standings)
+    and (if @first is none {
+      @length <= allowance
+        and start >= 0
+        and (every at in start..standings.size { run.includes(standings[at]) })
+        and (start == 0 or not run.includes(standings[start - 1]))
+    })
+}

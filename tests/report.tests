@@ -1,0 +1,99 @@
+import cellmend { Decoder, Limits, Options, Outcome, Reading, Report }
+import ./cases { amid_calm, either_400_or_401, false_spike, intact, lost, twelve_bits, untrained }
+
+fn up_to(upper: Int, allowance: Size = 0) -> Options {
+  Options { limits: Limits.new(upper: upper), allowance }
+}
+
+fn push_all(edit decoder: Decoder, readings: [Reading]) {
+  for reading in readings { _ = decoder.push(reading) }
+}
+
+fn drain_all(edit decoder: Decoder) {
+  while decoder.drain() is not none {}
+}
+
+fn report_on(recording: [Reading], options: Options) -> Report {
+  var decoder = Decoder.new(twelve_bits, untrained(), options)
+  push_all(edit decoder, recording)
+  drain_all(edit decoder)
+  decoder.report()
+}
+
+fn counts(report: Report) -> (Int, Int, Int, Int) {
+  (report.within, report.above, report.below, report.unsure)
+}
+
+// The outcome, the first breach and the first concern.
+fn findings(report: Report) -> (Outcome, Int?, Int?) {
+  (report.outcome, report.first_breach, report.first_concern)
+}
+
+test "results above and below make one breach, unless the allowance covers them" {
+  allowance = each(0, 1, 2)
+  options = Options { limits: Limits.new(300, 500), allowance }
+  report = report_on(intact([300, 500, 501, 299, 400]), options)
+  expect counts(report) == (3, 1, 1, 0)
+  expect findings(report) == if allowance < 2 { (:failed, 2, 2) } else { (:passed, none, none) }
+}
+
+test "a cell passes with a repaired spike" {
+  expect findings(report_on(amid_calm([false_spike()]), up_to(500))) == (:passed, none, none)
+}
+
+test "a doubtful result matters only if a limit cuts its range" {
+  recording = amid_calm([either_400_or_401()])
+  expect findings(report_on(recording, up_to(401))) == (:passed, none, none)
+  expect findings(report_on(recording, up_to(400))) == (:undecided, none, 5)
+  expect counts(report_on(recording, up_to(399))) == (0, 11, 0, 0)
+}
+
+test "a short jump is a concern, unless the allowance covers it" {
+  recording = amid_calm(intact([656, 656], 20))
+  expect findings(report_on(recording, up_to(500, allowance: 1))) == (:undecided, none, 5)
+  expect findings(report_on(recording, up_to(500, allowance: 2))) == (:passed, none, none)
+}
+
+test "a lost reading interrupts a breach, but not a concern" {
+  recording = intact([400, 600]) + [lost] + intact([600, 400])
+  report = report_on(recording, up_to(500, allowance: 2))
+  expect counts(report) == (2, 2, 0, 1) and findings(report) == (:undecided, none, 1)
+
+  longer = recording + intact([600, 600, 600])
+  expect findings(report_on(longer, up_to(500, allowance: 2))) == (:failed, 5, 1)
+}
+
+test "a live cell passes only while nothing waits, and a drain doesn't interrupt a breach" {
+  var decoder = Decoder.new(twelve_bits, untrained(), up_to(500, allowance: 2))
+  push_all(edit decoder, intact([400, 600, 600]))
+  expect counts(decoder.report()) == (0, 0, 0, 0) and decoder.report().outcome is :undecided
+  drain_all(edit decoder)
+  expect decoder.report().outcome is :passed
+  push_all(edit decoder, intact([600]))
+  expect decoder.report().outcome is :undecided
+  drain_all(edit decoder)
+  expect findings(decoder.report()) == (:failed, 1, 1)
+  for reading in intact([400; 100]) {
+    _ = decoder.push(reading)
+    expect findings(decoder.report()) == (:failed, 1, 1)
+  }
+
+  drain_all(edit decoder)
+  expect counts(decoder.report()) == (101, 3, 0, 0) and decoder.report().outcome is :failed
+}
+
+test "a cell with no results is undecided, and so is one with a lost reading and no limits" {
+  expect findings(report_on([], Options {})) == (:undecided, none, none)
+  expect findings(report_on(intact([400, 4095]) + [lost], Options {})) == (:undecided, none, 2)
+}
+
+test "a refused reading has no position, and doesn't interrupt a breach" {
+  var decoder = Decoder.new(twelve_bits, untrained(), up_to(500, allowance: 1))
+  for reading in intact([400, 600, 600]) {
+    expect decoder.push(Reading.lost(12)) fails _
+    _ = decoder.push(reading)
+  }
+
+  drain_all(edit decoder)
+  expect counts(decoder.report()) == (1, 2, 0, 0) and findings(decoder.report()) == (:failed, 1, 1)
+}
