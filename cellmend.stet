@@ -265,6 +265,36 @@ pub fn decode(
   results
 }
 
+// The same, with the report that the Decoder would have given after draining.
+pub fn decode_and_report(
+  format: Format,
+  model: Frozen<Model>,
+  recording: [Reading],
+  options: Options = Options {},
+) -> (List<Decoded>, Report) fails WrongWordSize {
+  claim never panics
+  claim terminates
+  claim fails == any reading in recording { reading.size != format.word_bits() }
+  claim if succeeds {
+    identical(result.0, decode(format, model, recording, options))
+  }
+
+  claim if succeeds {
+    standings = result.0.map(decoded => decoded.standing)
+    result.1.describes(standings, options.allowance, has_waiting: false)
+  }
+
+  results = decode(format, model, recording, options)
+  var tally = Tally.new(options.allowance)
+  for at, decoded in results {
+    invariant tally.standings() == results[..at].map(earlier => earlier.standing)
+
+    tally.add(decoded.standing)
+  }
+
+  (results, tally.report(has_waiting: false))
+}
+
 fn release(
   format: Format,
   options: Options,

@@ -1,4 +1,7 @@
-import cellmend { Decoder, Limits, Options, Outcome, Reading, Report }
+import random
+
+import cellmend { Decoded, Decoder, Limits, Options, Outcome, Reading, Report, WrongWordSize }
+import /demo/rig { Wire }
 import ./cases { amid_calm, either_400_or_401, false_spike, intact, lost, twelve_bits, untrained }
 
 fn up_to(upper: Int, allowance: Size = 0) -> Options {
@@ -13,11 +16,14 @@ fn drain_all(edit decoder: Decoder) {
   while decoder.drain() is not none {}
 }
 
+// A live decoder's report after draining, which has to be the whole recording's too.
 fn report_on(recording: [Reading], options: Options) -> Report {
   var decoder = Decoder.new(twelve_bits, untrained(), options)
   push_all(edit decoder, recording)
   drain_all(edit decoder)
-  decoder.report()
+  (_, report) = cellmend.decode_and_report(twelve_bits, untrained(), recording, options)
+  expect report == decoder.report()
+  report
 }
 
 fn counts(report: Report) -> (Int, Int, Int, Int) {
@@ -97,3 +103,30 @@ test "a refused reading has no position, and doesn't interrupt a breach" {
   drain_all(edit decoder)
   expect counts(decoder.report()) == (1, 2, 0, 0) and findings(decoder.report()) == (:failed, 1, 1)
 }
+
+test "a noisy recording gives the results and the report of a live decoder, however often it's asked" (
+  seed: Int,
+) {
+  var rng = random.new(seed)
+  truth = List.filled_by(40, _ => i32(rng.between(399, 402)))
+  var recording = Wire { noise: 0.5, burst_noise: 1.0 }.carry(edit rng, twelve_bits, truth)
+  recording[rng.below(40)] = lost
+  limits = Limits.new(rng.between(399, 400), rng.between(401, 402))
+  options = Options { delay: u8(rng.below(6)), limits, allowance: rng.below(6) }
+
+  var decoder = Decoder.new(twelve_bits, untrained(), options), results = List<Decoded>()
+  for reading in recording {
+    if decoder.push(reading) is some(one) { results.push(one) }
+    report = decoder.report()
+    expect report.within + report.above + report.below + report.unsure == results.size
+    expect options.delay == 0 or report.outcome is not :passed
+  }
+
+  while decoder.drain() is some(one) { results.push(one) }
+  expect cellmend.decode_and_report(twelve_bits, untrained(), recording, options)
+    == (results, decoder.report())
+}
+
+expect cellmend.decode_and_report(twelve_bits, untrained(), [
+  Reading.lost(12),
+]) fails WrongWordSize { expected: 13, found: 12 }
