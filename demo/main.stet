@@ -1,15 +1,20 @@
 // Decodes a pack of four cells as their readings arrive. Cell 2 jumps by 16 degrees partway
-// through, which is just what one flipped bit would look like.
+// through, which is just what one flipped bit would look like, and goes on to pass 50 degrees.
 
 import random
 
-import cellmend { Decoded, Decoder, Format, Model }
+import cellmend { Decoded, Decoder, Format, Limits, Model, Options, Report }
 import ./rig { Wire, counts_per_degree }
 
 const cells = 4
 const samples = 5000
 const faulty_cell = 2
 const fault_at = 3000
+
+// The test plan allows 15 to 50 degrees, and two readings in a row outside that.
+const lower_limit = 240
+const upper_limit = 800
+const allowance = 2
 
 fn main() {
   var rng = random.new(1)
@@ -24,7 +29,8 @@ fn main() {
   arrivals = truth.map(values => wire.carry(edit rng, format, values))
 
   // Each cell has its own decoder, and they share the model.
-  var decoders = List.filled(cells, Decoder.new(format, model))
+  options = Options { limits: Limits.new(lower_limit, upper_limit), allowance }
+  var decoders = List.filled(cells, Decoder.new(format, model, options))
   var results = List.filled(cells, List<Decoded>())
   for sample in 0..samples {
     for cell, edit decoder in decoders {
@@ -38,6 +44,9 @@ fn main() {
 
   Console.print("cell  received  repaired  doubtful  wrong before  wrong after")
   for cell in 0..cells { print_totals(cell, format, truth[cell], results[cell]) }
+
+  Console.print("\ncell  within   above   below  unsure  first breach  first concern  outcome")
+  for cell, decoder in decoders { print_report(cell, decoder.report()) }
 
   Console.print("\nCell {faulty_cell} around its fault, in degrees Celsius:")
   Console.print("sample     true  arrived  decoded  mark")
@@ -58,6 +67,16 @@ fn print_totals(cell: Int, format: Format, truth: [i32], results: [Decoded]) {
 
   marks = cellmend.Mark.all.map(mark => padded(results.count(one => one.mark == mark), 10)).join("")
   Console.print("{padded(cell, 4)}{marks}{padded(wrong_before, 14)}{padded(wrong_after, 13)}")
+}
+
+fn print_report(cell: Int, report: Report) {
+  counts = [report.within, report.above, report.below, report.unsure].map(count => padded(count, 8))
+  runs = position(report.first_breach).pad_start(14) + position(report.first_concern).pad_start(15)
+  Console.print("{padded(cell, 4)}{counts.join("")}{runs}  {report.outcome}")
+}
+
+fn position(sample: Int?) -> Text {
+  if sample is some(at) { "{at}" } else { "none" }
 }
 
 fn padded(number: Int, width: Size) -> Text { "{number}".pad_start(width) }
