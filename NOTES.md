@@ -29,7 +29,6 @@ None.
 - Decoding never changes the model, so a fault can't teach it to expect faults.
 - Learning fails if no run has two readings.
 - Pushing may go on after a drain, and the decoder still remembers the earlier readings.
-- Of two ranges that are equally narrow and sure enough, a result gets the likelier.
 - When `thresholds.certain` is 1, a doubtful result's range leaves out no value that has any chance.
 - A limit may lie outside the format's range. A lost reading is unsure even then.
 - A refused reading has no position, and interrupts no breach or concern.

@@ -256,7 +256,7 @@ inline fn Column.listed_chance(self) -> F64 {
   total
 }
 
-inline fn Column.listed(self) -> [Candidate] { @candidates[..@size] }
+pub inline fn Column.listed(self) -> [Candidate] { @candidates[..@size] }
 
 // This adds in pairs, so that the additions don't wait for each other.
 inline fn total_of(w: ByTrend) -> F64 {

@@ -10,6 +10,11 @@ pub data Range { lowest: i32, highest: i32 }
 
 pub inline fn Range.has(self, value: Int) -> Bool { @lowest <= value <= @highest }
 
+// Whether it holds all of `core`, and fits the format.
+internal spec fn Range.surrounds(self, core: Range, format: Format) -> Bool {
+  format.min_value() <= @lowest <= core.lowest and core.highest <= @highest <= format.max_value()
+}
+
 pub inline fn only(value: i32) -> Range { Range { lowest: value, highest: value } }
 
 pub fn whole(format: Format) -> Range {
@@ -27,8 +32,7 @@ pub inline fn between(one: i32, other: i32) -> Range {
 pub fn narrowest(format: Format, edit blocks: [Block], core: Range, certain: F64) -> Range {
   proved require format.can_spell(core.lowest) and format.can_spell(core.highest)
   proved require every block in blocks { block.is_within(format) }
-  claim format.min_value() <= result.lowest <= core.lowest
-  claim core.highest <= result.highest <= format.max_value()
+  claim result.surrounds(core, format)
   claim every block in blocks { block.is_within(format) }
 
   sorted.sort_unstable(edit blocks, (a, b) => a.low < b.low)

@@ -3,7 +3,7 @@
 // A column only keeps totals for what its search left out. Few results need to know where those
 // values lie, so the search is run again for them, here, where it can't disturb the trellis.
 
-import ./column { Column, Weights }
+import ./column { Chances, Column, Weights }
 import ./evidence { Block }
 import ./format { Format }
 import ./model { Model }
@@ -13,7 +13,7 @@ import ./search { CandidateLimit, Plan, Search, Unlisted }
 
 pub type Spread {
   search: Search,
-  // Those in use hold every value once, each with its chance given the readings on both sides.
+  // Those in use don't overlap. Each has its chance given the readings on both sides.
   blocks: List<Block>,
   size: Size = 0,
 }
@@ -31,16 +31,44 @@ pub fn Spread.new(format: Format, limit: CandidateLimit) -> Spread {
   Spread { blocks: List.filled(search.most_pieces(), Block {}), search }
 }
 
-// Takes in the column that this reading and plan led to, in place of the last one.
+// The narrowest range, if it's the same whether the values that were left out lie inside it or
+// outside. It usually is, and that saves a search.
+pub fn Spread.narrowest_by_candidates(
+  edit self,
+  column: Column,
+  backward: Weights,
+  chances: Chances,
+  core: Range,
+  certain: F64,
+) -> Range? {
+  proved require column.limit() == @limit() and backward.limit() == @limit()
+  proved require column.fits(@format())
+  proved require @format().can_spell(core.lowest) and @format().can_spell(core.highest)
+  claim (@format(), @limit()) == old (@format(), @limit())
+  claim if result is some(range) { range.surrounds(core, @format()) }
+
+  left_out = chances.near + chances.far + chances.astray
+  if not (left_out < 1.0 - certain) { return none }
+  for at, candidate in column.listed() {
+    chance = chances.per_weight * column.weight_of(at, backward)
+    @blocks[at] = Block { low: candidate.value, chance }
+  }
+
+  @size = column.size
+  range = @narrowest(core, certain)
+  if range == @narrowest(core, certain - left_out) { range } else { none }
+}
+
+// Puts every value in a block, for the column that this reading and plan led to.
 pub fn Spread.weigh(
   edit self,
   model: Model,
   any_value: F64,
   reading: Reading,
   plan: Plan,
-  previous: Column,
   column: Column,
   backward: Weights,
+  chances: Chances,
 ) {
   proved require reading.size == @format().word_bits()
   proved require column.limit() == @limit() and backward.limit() == @limit()
@@ -53,7 +81,6 @@ pub fn Spread.weigh(
 
   var all = Unlisted {}
   for at in column.size..@size { all.add(model, plan.leader, any_value, @blocks[at]) }
-  chances = column.chances(previous, backward)
   for at in 0..@size {
     @blocks[at].chance = if at < column.size {
       chances.per_weight * column.weight_of(at, backward)
@@ -71,8 +98,7 @@ pub fn Spread.weigh(
 pub fn Spread.narrowest(edit self, core: Range, certain: F64) -> Range {
   proved require @format().can_spell(core.lowest) and @format().can_spell(core.highest)
   claim (@format(), @limit()) == old (@format(), @limit())
-  claim @format().min_value() <= result.lowest <= core.lowest
-  claim core.highest <= result.highest <= @format().max_value()
+  claim result.surrounds(core, @format())
 
   ranges.narrowest(@search.format(), edit @blocks[..@size], core, certain)
 }

@@ -1,5 +1,7 @@
 import ./trellis { Trellis }
 
+fn width_of(range: Range) -> Int { range.highest - range.lowest }
+
 data Arrival { bits: u16, confidence: [u8; 13], is_clear: Bool }
 
 test "each value is in one block, and the blocks' chances agree with the estimate" (
@@ -20,7 +22,14 @@ test "each value is in one block, and the blocks' chances agree with the estimat
 
     if at < delay { continue }
     estimate = trellis.estimate(delay, spelled: 0)
-    _ = trellis.range(delay, ranges.only(estimate.value), 0.99, edit spread)
+    core = ranges.only(estimate.value)
+    found = [0.9, 0.99].map(certain => trellis.range(delay, core, certain, edit spread))
+
+    // Asking for full certainty rules out the shortcut, which has to have been as narrow.
+    _ = trellis.range(delay, core, 1.0, edit spread)
+    in_full = [0.9, 0.99].map(certain => spread.narrowest(core, certain))
+    expect found.map(width_of) == in_full.map(width_of)
+
     blocks = spread.blocks[..spread.size]
     var next = 0
     for block in blocks {

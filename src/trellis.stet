@@ -229,16 +229,19 @@ pub fn Trellis.range(self, age: Size, core: Range, certain: F64, edit spread: Sp
   proved require age <= @delay and (spread.format(), spread.limit()) == (@format(), @limit())
   proved require @format().can_spell(core.lowest) and @format().can_spell(core.highest)
   claim (spread.format(), spread.limit()) == (@format(), @limit())
-  claim @format().min_value() <= result.lowest <= core.lowest
-  claim core.highest <= result.highest <= @format().max_value()
+  claim result.surrounds(core, @format())
 
   at = @position(age)
   :noisy(reading) = @sources[at] else return core
+  (column, previous) = (@column(age), @column(age + 1))
+  chances = column.chances(previous, @backward)
+  if spread.narrowest_by_candidates(column, @backward, chances, core, certain) is some(range) {
+    return range
+  }
 
   // Whenever a column is filled again, so are all the later ones. So this is the plan that it had.
-  previous = @column(age + 1)
   plan = plan_after(@model, previous, @hindsights[at])
-  spread.weigh(@model, @any_value, reading, plan, previous, @column(age), @backward)
+  spread.weigh(@model, @any_value, reading, plan, column, @backward, chances)
   spread.narrowest(core, certain)
 }
 
