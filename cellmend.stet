@@ -229,11 +229,15 @@ pub fn decode(
   claim if succeeds { keeps_events_in(format, model, recording, options, result) }
 
   // Each result is the search's best guess, or else it's kept against that guess and is doubtful.
-  claim if succeeds { follows_search_in(format, model, recording, options, result) }
+  claim if succeeds {
+    follows_search_in(new_search(format, model, options), recording, options, result)
+  }
 
   var decoder = Decoder.new(format, model, options), results = List<Decoded>()
   spec start = decoder.search()
   results.reserve(recording.size)
+
+  // The prover can find some of these invariants itself, but only by a long search.
   for at, reading in recording {
     invariant results.map(decoded => decoded.original) + decoder.waiting() == recording[..at]
     invariant every i in 0..at { recording[i].size == format.word_bits() }
@@ -244,21 +248,44 @@ pub fn decode(
       decoder.search(),
       replay.search_at(start, options.thresholds, recording, at, results.size),
     )
-    invariant follows_search_in(format, model, recording, options, results)
+    invariant follows_search_in(start, recording, options, results)
+    invariant every decoded in results {
+      keeps_promises(format, options.thresholds, verdict_of(decoded))
+        and format.can_spell(decoded.value)
+        and decoded.has_fair_range(format)
+        and decoded.has_fair_standing(options.limits)
+    }
 
-    if decoder.push(reading) is some(decoded) { results.push(decoded) }
+    spec searched = decoder.search()
+    outcome = decoder.push(reading)
+    spec heard = replay.search_at(start, options.thresholds, recording, at + 1, results.size)
+    prove identical(heard, replay.after_reading(searched, options.thresholds, reading))
+    if outcome is some(decoded) {
+      proof follows_one_more(start, recording, options, results, decoder, decoded)
+      results.push(decoded)
+    }
   }
 
-  while decoder.drain() is some(last) {
+  loop {
     invariant results.map(decoded => decoded.original) + decoder.waiting() == recording
     invariant decoder.last_out() == recording.get(results.size - 1)
     invariant identical(
       decoder.search(),
       replay.search_at(start, options.thresholds, recording, recording.size, results.size),
     )
-    invariant follows_search_in(format, model, recording, options, results)
+    invariant keeps_events_in(format, model, recording, options, results)
+    invariant follows_search_in(start, recording, options, results)
+    invariant every decoded in results {
+      keeps_promises(format, options.thresholds, verdict_of(decoded))
+        and format.can_spell(decoded.value)
+        and decoded.has_fair_range(format)
+        and decoded.has_fair_standing(options.limits)
+    }
+
     decreases decoder.queue.size
 
+    last = decoder.drain() else break
+    proof follows_one_more(start, recording, options, results, decoder, last)
     results.push(last)
   }
 
@@ -303,7 +330,8 @@ fn release(
   edit spread: Spread,
   edit tally: Tally,
 ) -> Decoded? {
-  proved require queue.size <= trellis.delay + 1
+  proved require queue.size <= trellis.delay + 1 and trellis.format() == format
+  proved require spread.format() == format and spread.limit() == trellis.limit()
 
   (thresholds, before) = (options.thresholds, queue.last_popped)
   original = try queue.pop()
@@ -377,16 +405,69 @@ spec fn Decoder.follows(self, search: Trellis, before: Reading?, outcome: Decode
 
 // The same for a recording's first results, beside a search that has seen no verdict at all.
 spec fn follows_search_in(
-  format: Format,
-  model: Frozen<Model>,
+  start: Trellis,
   recording: [Reading],
   options: Options,
   results: [Decoded],
 ) -> Bool {
-  results.size <= recording.size and every at, decoded in results {
-    guess = replay.guess_at(new_search(format, model, options), options.thresholds, recording, at)
-    neighbors = neighbors_in(recording, options, at)
-    follows_guess(format, options.thresholds, model, neighbors, guess, verdict_of(decoded))
-      and allows_for_guess(decoded, guess)
+  results.size <= recording.size
+    and every at, decoded in results { follows_search_at(start, recording, options, at, decoded) }
+}
+
+spec fn follows_search_at(
+  start: Trellis,
+  recording: [Reading],
+  options: Options,
+  at: Size,
+  decoded: Decoded,
+) -> Bool {
+  opaque
+
+  require at < recording.size
+
+  guess = replay.guess_at(start, options.thresholds, recording, at)
+  neighbors = neighbors_in(recording, options, at)
+  follows_guess(
+    start.format(),
+    options.thresholds,
+    start.model,
+    neighbors,
+    guess,
+    verdict_of(decoded),
+  ) and allows_for_guess(decoded, guess)
+}
+
+// One step of `decode`, where `decoder` has just given out `next`. Inside those loops this takes a
+// long search, which `stet add` gives up on. test/add_package.sh checks for that.
+proof fn follows_one_more(
+  start: Trellis,
+  recording: [Reading],
+  options: Options,
+  results: [Decoded],
+  decoder: Decoder,
+  next: Decoded,
+) {
+  spec at = results.size
+  spec seen = min(at + 1 + options.delay, recording.size)
+
+  require at < recording.size and follows_search_in(start, recording, options, results)
+  require identical((decoder.format, decoder.model()), (start.format(), start.model))
+  require identical(decoder.options, options) and start.delay == options.delay
+  require next.original == recording[at] and decoder.waiting() == recording[at + 1..seen]
+  require decoder.follows(
+    replay.search_at(start, options.thresholds, recording, seen, at),
+    recording.get(at - 1),
+    next,
+  )
+
+  claim follows_search_in(start, recording, options, results + [next])
+  claim identical(
+    decoder.search(),
+    replay.search_at(start, options.thresholds, recording, seen, at + 1),
+  )
+
+  prove decoder.waiting().first() == neighbors_in(recording, options, at).after
+  prove follows_search_at(start, recording, options, at, next) by {
+    unfold follows_search_at(start, recording, options, at, next)
   }
 }

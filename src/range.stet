@@ -1,9 +1,11 @@
 // The values that a result may really have had.
 
-import sorted
-
 import ./evidence { Block }
 import ./format { Format }
+
+type Gap = Size where it >= 1
+
+const shell_gaps: [Gap; 8] = [701, 301, 132, 57, 23, 10, 4, 1]
 
 // Both ends are included.
 pub data Range { lowest: i32, highest: i32 }
@@ -35,7 +37,7 @@ pub fn narrowest(format: Format, edit blocks: [Block], core: Range, certain: F64
   claim result.surrounds(core, format)
   claim every block in blocks { block.is_within(format) }
 
-  sorted.sort_unstable(edit blocks, (a, b) => a.low < b.low)
+  sort_by_low(edit blocks)
 
   // Adding up what's outside keeps the tiny chances that rounding would lose from a sum near 1.
   total = blocks.sum(block => block.chance)
@@ -50,6 +52,8 @@ pub fn narrowest(format: Format, edit blocks: [Block], core: Range, certain: F64
   // Each block that's given up at the bottom may have to be made up for at the top.
   var best = whole(format), best_outside = 0.0
   for first in blocks {
+    invariant best.surrounds(core, format)
+
     while outside > allowed and end < blocks.size {
       outside -= blocks[end].chance
       end += 1
@@ -70,3 +74,21 @@ pub fn narrowest(format: Format, edit blocks: [Block], core: Range, certain: F64
 }
 
 inline fn width(range: Range) -> Int { Int(range.highest) - range.lowest }
+
+// A Shell sort. `sort` allocates, and `sorted.sort_unstable` can't be proved for a record that has
+// a float in it.
+fn sort_by_low(edit blocks: [Block]) {
+  claim is_permutation(blocks, old blocks)
+
+  for gap in shell_gaps {
+    for next in gap..blocks.size {
+      var at = next
+      while at >= gap and blocks[at - gap].low > blocks[at].low {
+        decreases at
+
+        blocks.swap(at - gap, at)
+        at -= gap
+      }
+    }
+  }
+}

@@ -58,8 +58,10 @@ pub fn Tally.new(allowance: Size) -> Tally {
 pub fn Tally.add(edit self, standing: Standing) {
   claim @allowance == old @allowance and @standings() == (old self).standings() + [standing]
 
-  @breach.add(standing is :above | :below, @total, @allowance)
-  @concern.add(standing is not :within, @total, @allowance)
+  proof follows_one_more(@breach, :breach, @allowance, @seen, standing)
+  proof follows_one_more(@concern, :concern, @allowance, @seen, standing)
+  @breach = @breach.after(standing is :above | :below, @total, @allowance)
+  @concern = @concern.after(standing is not :within, @total, @allowance)
   @total = @total.saturating_add(1)
   match standing {
     :within => @within = @within.saturating_add(1)
@@ -71,14 +73,13 @@ pub fn Tally.add(edit self, standing: Standing) {
   @seen = proof_only(@seen + [standing])
 }
 
-inline fn Watch.add(edit self, is_in_run: Bool, position: Count, allowance: Size) {
-  if @first is not none { return }
-  if not is_in_run {
-    @length = 0
-  } else if @length < allowance {
-    @length += 1
+inline fn Watch.after(self, is_in_run: Bool, position: Count, allowance: Size) -> Watch {
+  if @first is not none { return self }
+  if not is_in_run { return Watch {} }
+  if @length < allowance {
+    Watch { length: @length + 1 }
   } else {
-    @first = position - allowance
+    Watch { first: position - allowance }
   }
 }
 
@@ -166,4 +167,32 @@ spec fn Watch.has_followed(self, run: Run, allowance: Size, standings: [Standing
         and (every at in start..standings.size { run.includes(standings[at]) })
         and (start == 0 or not run.includes(standings[start - 1]))
     })
+}
+
+proof fn follows_one_more(
+  watch: Watch,
+  run: Run,
+  allowance: Size,
+  seen: [Standing],
+  next: Standing,
+) {
+  require watch.has_followed(run, allowance, seen)
+
+  spec after = watch.after(run.includes(next), min(seen.size, Int.max_value()), allowance)
+  claim after.has_followed(run, allowance, seen + [next])
+
+  // Only the run that ends with the new result can be a new one.
+  longer = seen + [next]
+  newest = seen.size - allowance
+  prove every start in 0..newest {
+    begins_at(start, run, allowance, longer) == begins_at(start, run, allowance, seen)
+  }
+
+  if watch.first is none {
+    prove begins_at(newest, run, allowance, longer)
+      == (run.includes(next) and watch.length == allowance)
+  }
+
+  prove has_run(run, allowance, longer)
+    == (has_run(run, allowance, seen) or begins_at(newest, run, allowance, longer))
 }
