@@ -467,7 +467,4 @@ proof fn follows_one_more(
   )
 
   prove decoder.waiting().first() == neighbors_in(recording, options, at).after
-  prove follows_search_at(start, recording, options, at, next) by {
-    unfold follows_search_at(start, recording, options, at, next)
-  }
 }

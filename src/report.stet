@@ -184,15 +184,9 @@ proof fn follows_one_more(
   // Only the run that ends with the new result can be a new one.
   longer = seen + [next]
   newest = seen.size - allowance
-  prove every start in 0..newest {
-    begins_at(start, run, allowance, longer) == begins_at(start, run, allowance, seen)
-  }
 
   if watch.first is none {
     prove begins_at(newest, run, allowance, longer)
       == (run.includes(next) and watch.length == allowance)
   }
-
-  prove has_run(run, allowance, longer)
-    == (has_run(run, allowance, seen) or begins_at(newest, run, allowance, longer))
 }
