@@ -1,6 +1,6 @@
 # cellmend
 
-A Stet package that mends battery cell temperatures that came over a noisy wire. It combines a few parity bits, the receiver's confidence in each bit, and what it has learned about how readings change. Each reading comes out marked as received, repaired or doubtful, with its original bits.
+A Stet package that mends battery cell temperatures that came over a noisy wire. It combines a few parity bits, the receiver's confidence in each bit, and what it has learned about how readings change. Each reading comes out marked as received, repaired or doubtful, with its original bits. Given a cell's temperature limits, it also says whether the cell stayed within them.
 
 In this output of demo/main.stet, one parity bit guards twelve data bits. A false jump of 16 degrees is repaired, and a real one is kept:
 
@@ -12,7 +12,7 @@ In this output of demo/main.stet, one parity bit guards twelve data bits. A fals
       3000    43.63    43.63    43.63  received
       3001    43.69    43.69    43.69  received
 
-Build and run the demo with `stet build demo/main.stet -o tmp/demo && tmp/demo`.
+It also shows each cell's outcome against limits of 15 and 50 degrees, which the cell with the real jump goes on to fail. Build and run the demo with `stet build demo/main.stet -o tmp/demo && tmp/demo`.
 
 ## Using it
 
@@ -52,6 +52,7 @@ This prints the six true values. The third is `repaired`, and the rest are `rece
 | Hold a word that arrived | `Reading.new`, `Reading.from_llrs` for a soft demodulator, `Reading.uniform` for one confidence per word, or `Reading.lost` for a word that never came. |
 | Decode live | `push` each reading. When the wire stops or pauses, `drain` until it returns none. |
 | Decode a recording | `cellmend.decode(format, model, readings)` |
+| Check a cell's limits | `Limits.new` for the options, and then `report` on a live decoder, or `cellmend.decode_and_report` for a recording. |
 
 Values are in the sensor's own counts. A confidence is the odds that a bit is right, in decibels: 0 is a coin toss, and 30 is a thousand to one. Item i goes with bit i, counted from the least significant.
 
@@ -68,7 +69,82 @@ A reading is *lost* if every bit of its word has zero confidence, however it was
 | `delay` | 4 | How many later readings each result waits for, from 0 to 255. They tell a real jump from noise, so 0 hides more jumps (see A jump's first result). |
 | `candidates` | 12 | The most values considered for one reading, from 4 to 255. |
 | `thresholds.confident` | 30 | A reading is confidently received if every bit has this confidence. |
-| `thresholds.certain` | 0.99 | Any other result with less certainty than this is doubtful. |
+| `thresholds.certain` | 0.99 | Any other result with less certainty than this is doubtful. It's also the chance that a doubtful result's range has to have. |
+| `limits` | none | The cell's lower and upper limits, in counts (see Checking limits). |
+| `allowance` | 0 | How many results in a row may be outside the limits, or unsure, in a cell that passes. |
+
+## Checking limits
+
+```stet
+import lab/cellmend { Format, Limits, Model, Options, Reading }
+
+fn main() {
+  format = Format.even_parity(12)
+  readings = [400, 600, 400, 600, 601, 400].map(value => {
+    Reading.uniform(format.encode(value) else panic("the value fits in twelve bits"), 13, 40)
+  })
+
+  // One reading over the limit is tolerated, but not two in a row.
+  options = Options { limits: Limits.new(upper: 500), allowance: 1 }
+  (results, report) = cellmend.decode_and_report(format, Model.untrained(1), readings, options)
+  Console.print("{report.outcome}, with {report.above} above")
+  if report.first_breach is some(at) {
+    range = results[at].range
+    Console.print("reading {at} was {range.lowest} to {range.highest}: {results[at].standing}")
+  }
+}
+```
+
+This prints:
+
+    failed, with 3 above
+    reading 3 was 600 to 600: above
+
+`Limits.new` takes `lower`, `upper`, both or neither, and fails if the lower is above the upper. A value equal to a limit is inside. A live decoder takes the same options, and you can call `decoder.report()` at any time.
+
+Every result has a `range`, from `lowest` to `highest` with both included. It fits the format and holds the result's value, and limits never affect it.
+
+- A result that isn't doubtful has its value alone, and a lost reading has the format's whole range.
+- Any other has the narrowest range that holds the true value with a chance of `thresholds.certain`, by the decoder's estimate. The search leaves values out in blocks, and a block counts toward that chance only if all of it is inside. If nothing narrower will do, it's the format's whole range.
+- The range of a value kept by the rule for short jumps also holds the search's best guess.
+
+| `standing` | Meaning |
+|-|-|
+| `within` | The whole range is inside the limits. |
+| `above`, `below` | The whole range is past that limit. |
+| `unsure` | Anything else. A lost reading is always unsure, even with no limits. |
+
+A *breach* is more results in a row than the allowance, each above or below, in any mix. A *concern* is more results in a row than the allowance, none of them within. A drain interrupts neither.
+
+A report covers every result that has come out. It has the counts `within`, `above`, `below` and `unsure`, and `first_breach` and `first_concern`, which say where those begin, if there are any. Positions count the accepted readings from 0.
+
+| `outcome` | Meaning |
+|-|-|
+| `failed` | There's a breach. A failed cell stays failed. |
+| `passed` | There's at least one result, no concern, and no reading waiting. So drain a live decoder first. |
+| `undecided` | Anything else. |
+
+### What a pass can still miss
+
+- A real lone spike that wasn't confidently received can be repaired, and its range is then the repaired value alone. So can a longer event whose readings don't bear each other out (see Short jumps).
+- Any other result that's wrong and not doubtful has the wrong value as its range. That's likeliest at a jump's first result, whose rates are below.
+- A doubtful result's range can miss too. At the default certainty it may do so 1 time in 100, and more often if the log or the confidences don't fit the cell and its wire.
+- The allowance covers any run that's no longer than itself, however far outside, however often it comes back, and even if its readings were lost. So a recording that's no longer than the allowance passes whatever it holds. The report's counts show these.
+- Nothing is known of the time between readings, or of a dropout that wasn't pushed as `Reading.lost`.
+
+### Measured rates
+
+bench/limits.stet measured these, and slow/limit_rates.sh checks the table against it. Each row is 3.5 million readings of the benchmark's healthy cells (see Speed and accuracy), with its learned model, one check bit and the default options. The cells keep between 20 and 45 degrees. With *jumps*, they also go 10 degrees up or back down at every twentieth reading. A range *misses* if the true value is outside it. Rates are per 1,000 results, except where they're per 1,000 doubtful ones.
+
+| Noise | Readings | Doubtful | Range misses | Misses, per 1,000 doubtful | Unsure, with an upper limit of 60° | Unsure, with one of 40° | Truly over 40°, but within |
+|-:|-|-:|-:|-:|-:|-:|-:|
+| 0.4 | healthy | 24 | 0.15 | 2.0 | 0.00 | 0.08 | 0 of 216,835 |
+| 0.6 | healthy | 148 | 1.0 | 2.6 | 0.02 | 0.57 | 2 of 216,835 |
+| 0.4 | 1% lost | 34 | 0.15 | 1.4 | 10 | 10 | 0 of 216,835 |
+| 0.4 | jumps | 27 | 0.17 | 2.6 | 0.60 | 2.7 | 11 of 1,220,506 |
+| 0.6 | jumps | 171 | 1.3 | 4.0 | 4.8 | 16 | 239 of 1,220,506 |
+
+With no allowance, one unsure result leaves a cell undecided, so a long test on a noisy wire needs some.
 
 ## Short jumps
 
@@ -91,12 +167,14 @@ So with a usual step of 1 and 20 dB a bit, two readings of 656 in a run of 400 c
 3. src/search.stet picks a few candidates: those that the wire favors, and those that also fit the neighboring readings. It counts what it left out against the certainty.
 4. src/trellis.stet and src/column.stet run forward and backward over the candidates. When a new level appears, they search the waiting readings again around it. src/vote.stet finds a level that shows only in several readings together.
 5. src/verdict.stet has the last word on each value and mark, and applies the rule for short jumps.
+6. src/spread.stet works out where a doubtful reading's chance lies, and src/range.stet finds the narrowest range with enough of it.
+7. src/limits.stet gives each range its standing, and src/report.stet keeps the report in fixed memory.
 
 ## What's proved
 
-These hold for every format, model and option, and each rule about results is proved of `push`, `drain` and `decode`:
+These hold for every format, model and option, including the limits. Each rule about results is proved of `push`, `drain` and `decode`, and `decode_and_report` is proved to give `decode`'s results:
 
-- Nothing in the package panics, and those three calls never loop forever. `push` and `drain` never allocate memory.
+- Nothing in the package panics, and those four calls never loop forever. `push`, `drain` and `report` never allocate memory.
 - Each reading gets exactly one result, in order, with its original bits and confidences. No more than `delay` readings are ever left waiting, and `drain` gives out those.
 - A reading is refused only if its word size isn't the format's, and that changes nothing.
 - A confidently received reading that passes parity keeps its value, and is marked received, with a certainty of 1.
@@ -106,10 +184,14 @@ These hold for every format, model and option, and each rule about results is pr
 - A result that isn't doubtful has a certainty of at least `thresholds.certain`. One that gets the search's value with that certainty isn't doubtful, unless its reading is lost.
 - A reading that its neighbor bears out is never moved by more than twice the usual step.
 - A value kept only by that rule is marked doubtful, and changes no other result. Any other reading gets the search's value, unless it's confidently received and passes parity.
+- A result's range fits the format and holds its value. It's the value alone if the result isn't doubtful, and the whole format if the reading is lost. A doubtful result's range holds the search's best guess.
+- A lost reading is unsure. Any other result is within, above or below exactly when every value in its range is. `Limits.new` keeps the limits that it's given, and fails only if the lower is above the upper.
+- A report's counts, first breach, first concern and outcome are as defined above, for all the results that have come out. That's proved of `report` and `decode_and_report`. Counts and positions are exact for the first 2^63 - 1 results, and the outcome always is.
+- A cell never passes with a concern or a reading still waiting, and no push or drain takes a failed cell's failure away.
 - A Reading holds the bits that it was made from, and `Reading.new` and `Reading.uniform` keep the confidences too. An encoded word spells the value that it was given.
 - A Format has the data bits and sign that it was given. One from `Format.new` or `Format.even_parity` has the checks that were asked for, and an untrained Model has the usual step, or 1 in place of 0.
 
-The proofs suppose that memory doesn't run out. They start where your call does, so a number outside its type's range, such as 3 for `candidates`, can still panic in your own code. They don't say that the search's guess is a good one.
+The proofs suppose that memory doesn't run out. They start where your call does, so a number outside its type's range, such as 3 for `candidates`, can still panic in your own code. They don't say that the search's guess is a good one, or that a range holds the true value.
 
 ## What's checked on every call
 
@@ -123,6 +205,8 @@ The proofs suppose that memory doesn't run out. They start where your call does,
 - That the decoder finds the cell's level on such wires, with 12 to 31 data bits, and that a longer delay leaves no more results wrong. The weak places are the first readings of a recording or a jump. Their rates are below, under A jump's first result.
 - That a value kept by the rule for short jumps has its own chance as its certainty, and that this is at most one half. At least 98% are within a factor of two of the unpruned search's, even below one in a million. Under the worst of the four trends, about 1 in 1,200 was more than a hundred times too high.
 - That a lasting jump stays visible where no reading is sound, and that an accelerating rise does on a noisy wire. This is likely and not guaranteed. With 12 data bits, one parity bit, the default options and 4% of bits flipped, about nine jumps in ten show at their first reading, and nearly all by their fourth. With 9% flipped, about 1 jump in 1,000 was still over a degree off in ten of its first twenty readings.
+- That a doubtful result's range has the chance that was asked for, and is as narrow as it can be. Given the chances, it's compared with every other range on 5 data bits. Against the unpruned search on 7, the chance outside is on average less than was allowed. At most 1 range in 20 falls short by more than 0.01, and at most 1 in 10 is over twice as wide as it need be.
+- That limits never affect a range, and that a recording's ranges, and so its report, are exactly a live decoder's.
 - Learning, an encoded word's check bits, building a CRC's checks, and turning log-likelihood ratios into confidences.
 
 All of this was on simulated sensors and wires, such as those in demo/rig.stet, and not on a real pack. Certainties are only as good as the confidences and the log that you give.
@@ -188,7 +272,7 @@ bench/main.stet decodes an hour of a simulated 96-cell pack at ten samples a sec
 | 1 | 0.4 | 0.8 µs | 11% | 0.32% | 2.4% | 0.011% |
 | 3 | 0.4 | 0.6 µs | 11% | 0.11% | 0.9% | 0.004% |
 | 8 | 0.4 | 0.6 µs | 11% | 0.05% | 0.4% | 0.003% |
-| 1 | 0.6 | 5.0 µs | 47% | 2.1% | 15% | 0.063% |
-| 3 | 0.6 | 3.4 µs | 47% | 0.75% | 5.4% | 0.023% |
+| 1 | 0.6 | 5.3 µs | 47% | 2.1% | 15% | 0.063% |
+| 3 | 0.6 | 3.8 µs | 47% | 0.75% | 5.4% | 0.023% |
 
-In heavy noise, the work grows with the delay times the square of the candidates. With both at 255 and nothing but noise on the wire, a reading takes about 0.2 s, and the program 14 MB.
+Ranges and the report are about 5% of those times. In heavy noise, the work grows with the delay times the square of the candidates. With both at 255 and nothing but noise on the wire, a reading takes about 0.2 s, and the program 14 MB.

@@ -1,7 +1,8 @@
 // Mends battery temperature readings that came over a noisy wire, and keeps real jumps visible.
 //
 // Describe the wire with a Format, learn a Model from a reference log, and make a Decoder for each
-// cell. Push that cell's Readings in order, and take each Decoded result as it comes out.
+// cell. Push that cell's Readings in order, and take each Decoded result as it comes out. The
+// Decoder's Report says whether the cell has stayed within its Limits.
 
 pub module
 
