@@ -1,7 +1,7 @@
 # Notes
 
 ## Open questions
-None.
+- Should a new phase clear the report's `outcome` too? The ticket on phases says that the report starts afresh, but doesn't name rule 12, and none of its cases starts a phase after a breach or a concern. So rule 12 stands: after a breach in an earlier phase the outcome stays failed, and after a concern it's never passed. The rest of the report does start afresh, and `decoder.phase_outcome()` judges the phase alone. If rule 12 should hold only within a phase, that can become the report's outcome.
 
 ## Rules that must always hold
 1. A confidently received reading that passes parity is never changed, however surprising its temperature.
@@ -15,8 +15,9 @@ None.
 9. A result's value fits the format, and its certainty is from 0 to 1.
 10. A reading that never arrived is never marked received or repaired. README.md defines "lost", under Using it.
 11. A result's range fits the format and holds its value, and a result is within only if its whole range is.
-12. A cell never passes with a concern or a reading still waiting, and a failed cell stays failed.
-13. Limits and the allowance change no value, mark, certainty or range, nor when a result comes out.
+12. A cell never passes with a concern or a reading still waiting, and a failed cell stays failed. A new phase clears neither a concern nor a failure from the cell's outcome.
+13. Limits, the allowance and starting a phase change no value, mark, certainty or range, nor when a result comes out.
+14. Each result's standing goes by the limits of the phase in which its reading was pushed.
 
 ## Other rules
 - A lasting jump stays visible on a noisy wire, even where its readings aren't sound. That's likely, and not guaranteed.
@@ -33,3 +34,5 @@ None.
 - A limit may lie outside the format's range. A lost reading is unsure even then.
 - A refused reading has no position, and interrupts no breach or concern.
 - A report's counts and positions stop at the largest Int, since a decoder mustn't panic. The outcome stays right.
+- A decoder's `options` show the limits and the allowance of the phase under way.
+- A phase with no readings is undecided, unless the cell has already failed. It doesn't keep a later phase from passing.
