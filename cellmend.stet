@@ -2,7 +2,8 @@
 //
 // Describe the wire with a Format, learn a Model from a reference log, and make a Decoder for each
 // cell. Push that cell's Readings in order, and take each Decoded result as it comes out. The
-// Decoder's Report says whether the cell has stayed within its Limits.
+// Decoder's Report says whether the cell has stayed within its Limits, which can differ from one
+// phase of a test to the next.
 
 pub module
 
@@ -47,6 +48,7 @@ pub type Thresholds = verdict.Thresholds
 pub type CrossedLimits = cell_limits.CrossedLimits
 pub type Limits = cell_limits.Limits
 pub type Outcome = reports.Outcome
+pub type Phase = reports.Phase
 pub type Report = reports.Report
 pub type Standing = cell_limits.Standing
 
@@ -71,9 +73,19 @@ pub WrongWordSize is Shown {
   }
 }
 
+// A phase can't start until these readings have been drained.
+pub data ReadingsWaiting { count: Int }
+
+pub ReadingsWaiting is Shown {
+  fn text(self) -> Text {
+    "a phase can't start until the decoder is drained, and it has {@count} waiting"
+  }
+}
+
 // Decodes one cell's readings.
 pub type Decoder {
   pub readonly format: Format,
+  // Its limits and allowance are those of the phase under way.
   pub readonly options: Options,
   queue: Queue,
   trellis: Trellis,
@@ -92,14 +104,18 @@ pub spec fn Decoder.waiting(self) -> [Reading] { @queue.items() }
 // The reading whose result came out last.
 pub spec fn Decoder.last_out(self) -> Reading? { @queue.last_popped }
 
-// The standings of all the results that have come out, oldest first.
+// The standings of all the results that have come out in this phase, oldest first.
 pub spec fn Decoder.standings(self) -> [Standing] { @tally.standings() }
+
+// The phases before this one, oldest first.
+pub spec fn Decoder.past_phases(self) -> [Phase] { @tally.past_phases() }
 
 pub spec fn Decoder.model(self) -> Frozen<Model> { @trellis.model }
 
 // Takes all the memory that the decoder will ever need. The model is shared, and not copied.
 pub fn Decoder.new(format: Format, model: Frozen<Model>, options: Options = Options {}) -> Decoder {
   claim result.waiting() == [] and result.last_out() is none and result.standings() == []
+  claim result.past_phases() == []
   claim identical((result.format, result.model(), result.options), (format, model, options))
   claim identical(result.search(), new_search(format, model, options))
 
@@ -134,6 +150,7 @@ pub fn Decoder.push(edit self, reading: Reading) -> Decoded? fails WrongWordSize
   claim if succeeds and result is some(decoded) { decoded.has_fair_range(@format) }
   claim if succeeds and result is some(decoded) { decoded.has_fair_standing(@options.limits) }
   claim if succeeds { @standings() == (old self).standings() + standing_of(result) }
+  claim @past_phases() == (old self).past_phases()
   claim if (old self).report().outcome is :failed { @report().outcome is :failed }
   claim if succeeds { @last_out() == (result?.original else (old self).last_out()) }
   claim if succeeds and result is some(decoded) { @keeps_events((old self).last_out(), decoded) }
@@ -176,6 +193,7 @@ pub fn Decoder.drain(edit self) -> Decoded? {
   claim if result is some(decoded) { decoded.has_fair_range(@format) }
   claim if result is some(decoded) { decoded.has_fair_standing(@options.limits) }
   claim @standings() == (old self).standings() + standing_of(result)
+  claim @past_phases() == (old self).past_phases()
   claim if (old self).report().outcome is :failed { @report().outcome is :failed }
   claim @last_out() == (result?.original else (old self).last_out())
   claim if result is some(decoded) { @keeps_events((old self).last_out(), decoded) }
@@ -184,16 +202,51 @@ pub fn Decoder.drain(edit self) -> Decoded? {
   release(@format, @options, edit @queue, edit @trellis, edit @spread, edit @tally)
 }
 
-// Whether the cell has stayed within its limits, by every result that has come out so far.
+// Starts a new phase with the next reading, and replaces both the limits and the allowance. Drain
+// the decoder and read its report first.
+pub fn Decoder.start_phase(edit self, limits: Limits = cell_limits.no_limits, allowance: Size = 0)
+    fails ReadingsWaiting {
+  claim never allocates
+  claim never panics
+  claim terminates
+
+  // So no reading is ever judged by the limits of a later phase than its own.
+  claim fails == ((old self).waiting().size > 0)
+  claim if fails { identical(self, old self) }
+  claim if succeeds {
+    identical(@options, Options { ..old @options, limits, allowance })
+  }
+
+  claim if succeeds {
+    ended = Phase { standings: (old self).standings(), allowance: old @options.allowance }
+    @past_phases() == (old self).past_phases() + [ended] and @standings() == []
+  }
+
+  claim if (old self).report().outcome is :failed { @report().outcome is :failed }
+
+  // Nothing that the decoder remembers of the cell is touched.
+  claim identical((@format, @queue, @trellis, @spread), old (@format, @queue, @trellis, @spread))
+
+  if @queue.size > 0 { fail ReadingsWaiting { count: @queue.size } }
+  @options = Options { ..@options, limits, allowance }
+  @tally = @tally.next_phase(allowance)
+}
+
+// How this phase has gone so far, and whether the cell has stayed within its limits in every phase.
 pub fn Decoder.report(self) -> Report {
   claim never allocates
-  claim result.describes(@standings(), @options.allowance, has_waiting: @waiting().size > 0)
+  claim result.describes(
+    @past_phases(),
+    @standings(),
+    @options.allowance,
+    has_waiting: @waiting().size > 0,
+  )
 
   // A pass leaves no reading unseen, and no stretch in which the cell may have been outside.
   claim if result.outcome is :passed {
-    @waiting() == [] and every start in 0..@standings().size - @options.allowance {
-      any at in start..start + @options.allowance + 1 { @standings()[at] is :within }
-    }
+    @waiting() == []
+      and keeps_within(@standings(), @options.allowance)
+      and every phase in @past_phases() { keeps_within(phase.standings, phase.allowance) }
   }
 
   @tally.report(has_waiting: @queue.size > 0)
@@ -309,7 +362,7 @@ pub fn decode_and_report(
 
   claim if succeeds {
     standings = result.0.map(decoded => decoded.standing)
-    result.1.describes(standings, options.allowance, has_waiting: false)
+    result.1.describes([], standings, options.allowance, has_waiting: false)
   }
 
   results = decode(format, model, recording, options)
@@ -351,6 +404,13 @@ spec fn original_of(outcome: Decoded?) -> [Reading] {
 
 spec fn standing_of(outcome: Decoded?) -> [Standing] {
   if outcome is some(decoded) { [decoded.standing] } else { [] }
+}
+
+// Whether each stretch that's longer than the allowance has a result that's within.
+spec fn keeps_within(standings: [Standing], allowance: Size) -> Bool {
+  every start in 0..standings.size - allowance {
+    any at in start..start + allowance + 1 { standings[at] is :within }
+  }
 }
 
 // Whether the result that has just come out hides no event. The reading after it is now the oldest

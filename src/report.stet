@@ -3,12 +3,13 @@
 import ./limits { Standing }
 
 pub type Outcome =
-  // There's at least one result, no concern, and no reading waiting.
+  // This phase has at least one result, no phase has a concern, and no reading is waiting.
   | passed
-  // There's a breach.
+  // Some phase has a breach.
   | failed
   | undecided
 
+// All but the outcome is about the phase under way.
 pub data Report {
   // How many results have each standing.
   within: Int,
@@ -16,18 +17,34 @@ pub data Report {
   below: Int,
   unsure: Int,
   // The position at which there first were more results in a row than the allowance, each of them
-  // above or below. Positions count the accepted readings from 0.
+  // above or below. Positions count the accepted readings of all phases, from 0.
   first_breach: Int?,
   // The same for results that aren't within.
   first_concern: Int?,
   outcome: Outcome,
 }
 
-// Watches for the first run of results that's longer than the allowance.
+// Watches for the first run of results that's longer than the allowance. Its positions count from
+// the start of the phase.
 type Watch { length: Size = 0, first: Int? = none }
+
+// A phase that has ended.
+pub spec data Phase { standings: List<Standing>, allowance: Size }
+
+// What has to be remembered of the phases that have ended.
+type Past {
+  total: Count = 0,
+  has_breach: Bool = false,
+  has_concern: Bool = false,
+  phases: ProofOnly<List<Phase>> = proof_only([]),
+}
+  claim @total == min(results_in(@phases), Int.max_value())
+  claim @has_breach == any_has_run(:breach, @phases)
+  claim @has_concern == any_has_run(:concern, @phases)
 
 pub type Tally {
   pub readonly allowance: Size,
+  past: Past = Past {},
   // Counts stop at the largest Int, which no test will reach, since a decoder mustn't panic.
   total: Count = 0,
   within: Count = 0,
@@ -46,17 +63,35 @@ pub type Tally {
 
 type Count = Int where it >= 0
 
-// The standings that have been added, oldest first.
+// The standings that have been added in this phase, oldest first.
 pub spec fn Tally.standings(self) -> [Standing] { @seen }
 
+pub spec fn Tally.past_phases(self) -> [Phase] { @past.phases }
+
 pub fn Tally.new(allowance: Size) -> Tally {
-  claim result.allowance == allowance and result.standings() == []
+  claim result.allowance == allowance and result.standings() == [] and result.past_phases() == []
 
   Tally { allowance }
 }
 
+pub fn Tally.next_phase(self, allowance: Size) -> Tally {
+  claim result.allowance == allowance and result.standings() == []
+  claim result.past_phases()
+    == @past_phases() + [Phase { standings: @standings(), allowance: @allowance }]
+
+  past = Past {
+    total: @past.total.saturating_add(@total),
+    has_breach: @past.has_breach or @breach.first is not none,
+    has_concern: @past.has_concern or @concern.first is not none,
+    phases: proof_only(@past.phases + [Phase { standings: @seen, allowance: @allowance }]),
+  }
+
+  Tally { allowance, past }
+}
+
 pub fn Tally.add(edit self, standing: Standing) {
   claim @allowance == old @allowance and @standings() == (old self).standings() + [standing]
+  claim @past_phases() == (old self).past_phases()
 
   proof follows_one_more(@breach, :breach, @allowance, @seen, standing)
   proof follows_one_more(@concern, :concern, @allowance, @seen, standing)
@@ -84,11 +119,12 @@ inline fn Watch.after(self, is_in_run: Bool, position: Count, allowance: Size) -
 }
 
 pub fn Tally.report(self, has_waiting: Bool) -> Report {
-  claim result.describes(@standings(), @allowance, has_waiting)
+  claim result.describes(@past_phases(), @standings(), @allowance, has_waiting)
 
-  outcome: Outcome = if @breach.first is not none {
+  // A new phase mustn't clear a cell that has failed, or that may have been outside its limits.
+  outcome: Outcome = if @past.has_breach or @breach.first is not none {
     :failed
-  } else if @total > 0 and @concern.first is none and not has_waiting {
+  } else if @total > 0 and not @past.has_concern and @concern.first is none and not has_waiting {
     :passed
   } else {
     :undecided
@@ -99,28 +135,30 @@ pub fn Tally.report(self, has_waiting: Bool) -> Report {
     above: @above,
     below: @below,
     unsure: @unsure,
-    first_breach: @breach.first,
-    first_concern: @concern.first,
+    first_breach: @breach.first.map(at => @past.total.saturating_add(at)),
+    first_concern: @concern.first.map(at => @past.total.saturating_add(at)),
     outcome,
   }
 }
 
-// Whether this is the report on results with these standings.
+// Whether this is the report on a phase whose results have these standings, after the past ones.
 pub spec fn Report.describes(
   self,
+  past: [Phase],
   standings: [Standing],
   allowance: Size,
   has_waiting: Bool,
 ) -> Bool {
-  has_concern = has_run(:concern, allowance, standings)
+  has_breach = any_has_run(:breach, past) or has_run(:breach, allowance, standings)
+  has_concern = any_has_run(:concern, past) or has_run(:concern, allowance, standings)
 
   is_count(@within, standings, :within)
     and is_count(@above, standings, :above)
     and is_count(@below, standings, :below)
     and is_count(@unsure, standings, :unsure)
-    and is_first(@first_breach, :breach, allowance, standings)
-    and is_first(@first_concern, :concern, allowance, standings)
-    and (@outcome is :failed) == has_run(:breach, allowance, standings)
+    and is_first(@first_breach, :breach, allowance, standings, offset: results_in(past))
+    and is_first(@first_concern, :concern, allowance, standings, offset: results_in(past))
+    and (@outcome is :failed) == has_breach
     and (@outcome is :passed) == (standings.size > 0 and not has_concern and not has_waiting)
 }
 
@@ -147,10 +185,25 @@ spec fn has_run(run: Run, allowance: Size, standings: [Standing]) -> Bool {
   any start in 0..standings.size { begins_at(start, run, allowance, standings) }
 }
 
-spec fn is_first(first: Int?, run: Run, allowance: Size, standings: [Standing]) -> Bool {
-  start = first else return not has_run(run, allowance, standings)
+// Each phase goes by its own allowance, and no run spans two of them.
+spec fn any_has_run(run: Run, phases: [Phase]) -> Bool {
+  any phase in phases { has_run(run, phase.allowance, phase.standings) }
+}
+
+spec fn results_in(phases: [Phase]) -> Int { phases.sum(phase => phase.standings.size) }
+
+// `offset` is the position of the first of these standings.
+spec fn is_first(
+  first: Int?,
+  run: Run,
+  allowance: Size,
+  standings: [Standing],
+  offset: Int,
+) -> Bool {
+  position = first else return not has_run(run, allowance, standings)
+  start = position - offset
   has_run(run, allowance, standings)
-    and (if standings.size <= Int.max_value() {
+    and (if offset + standings.size <= Int.max_value() {
       begins_at(start, run, allowance, standings)
         and every earlier in 0..start { not begins_at(earlier, run, allowance, standings) }
     })
@@ -160,7 +213,7 @@ spec fn is_first(first: Int?, run: Run, allowance: Size, standings: [Standing]) 
 spec fn Watch.has_followed(self, run: Run, allowance: Size, standings: [Standing]) -> Bool {
   start = standings.size - @length
 
-  is_first(@first, run, allowance, standings)
+  is_first(@first, run, allowance, standings, offset: 0)
     and (if @first is none {
       @length <= allowance
         and start >= 0

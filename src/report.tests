@@ -46,3 +46,14 @@ test "a cell can still fail after its counts have stopped" {
   report = tally.report(has_waiting: false)
   expect report.outcome is :failed and (report.within, report.above, report.below) == (most, 1, 1)
 }
+
+test "a cell can still pass or fail in a phase that starts after its positions have stopped" {
+  most = Int.max_value()
+  var tally = Tally { allowance: 0, total: most, within: most }.next_phase(0)
+  tally.add(:within)
+  expect tally.report(has_waiting: false).outcome is :passed
+  tally = tally.next_phase(1)
+  for standing in [Standing.within, :above, :below] { tally.add(standing) }
+  report = tally.report(has_waiting: false)
+  expect (report.outcome, report.first_breach, report.first_concern) == (:failed, most, most)
+}

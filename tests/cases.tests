@@ -1,6 +1,7 @@
-// Readings for tests of ranges and limits, with twelve data bits and one even parity bit.
+// Readings and helpers for tests of ranges and limits, with twelve data bits and one even parity
+// bit.
 
-import cellmend { Format, Model, Reading }
+import cellmend { Decoder, Format, Limits, Model, Options, Outcome, Reading, Report }
 
 pub const twelve_bits = Format.even_parity(12)
 pub const lost = Reading.lost(13)
@@ -30,4 +31,25 @@ pub fn either_400_or_401() -> Reading {
   var confidence = [u8(40); 13]
   confidence[..2].fill(0)
   Reading.new(word_of(400), confidence)
+}
+
+pub fn up_to(upper: Int, allowance: Size = 0) -> Options {
+  Options { limits: Limits.new(upper: upper), allowance }
+}
+
+pub fn push_all(edit decoder: Decoder, readings: [Reading]) {
+  for reading in readings { _ = decoder.push(reading) }
+}
+
+pub fn drain_all(edit decoder: Decoder) {
+  while decoder.drain() is not none {}
+}
+
+pub fn counts(report: Report) -> (Int, Int, Int, Int) {
+  (report.within, report.above, report.below, report.unsure)
+}
+
+// The outcome, the first breach and the first concern.
+pub fn findings(report: Report) -> (Outcome, Int?, Int?) {
+  (report.outcome, report.first_breach, report.first_concern)
 }

@@ -1,19 +1,10 @@
 import random
 
-import cellmend { Decoded, Decoder, Limits, Options, Outcome, Reading, Report, WrongWordSize }
+import cellmend { Decoded, Decoder, Limits, Options, Reading, Report, WrongWordSize }
 import /demo/rig { Wire }
-import ./cases { amid_calm, either_400_or_401, false_spike, intact, lost, twelve_bits, untrained }
-
-fn up_to(upper: Int, allowance: Size = 0) -> Options {
-  Options { limits: Limits.new(upper: upper), allowance }
-}
-
-fn push_all(edit decoder: Decoder, readings: [Reading]) {
-  for reading in readings { _ = decoder.push(reading) }
-}
-
-fn drain_all(edit decoder: Decoder) {
-  while decoder.drain() is not none {}
+import ./cases {
+  amid_calm, counts, drain_all, either_400_or_401, false_spike, findings, intact, lost, push_all,
+  twelve_bits, untrained, up_to,
 }
 
 // A live decoder's report after draining, which has to be the whole recording's too.
@@ -24,15 +15,6 @@ fn report_on(recording: [Reading], options: Options) -> Report {
   (_, report) = cellmend.decode_and_report(twelve_bits, untrained(), recording, options)
   expect report == decoder.report()
   report
-}
-
-fn counts(report: Report) -> (Int, Int, Int, Int) {
-  (report.within, report.above, report.below, report.unsure)
-}
-
-// The outcome, the first breach and the first concern.
-fn findings(report: Report) -> (Outcome, Int?, Int?) {
-  (report.outcome, report.first_breach, report.first_concern)
 }
 
 test "results above and below make one breach, unless the allowance covers them" {
