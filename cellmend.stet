@@ -252,6 +252,14 @@ pub fn Decoder.report(self) -> Report {
   @tally.report(has_waiting: @queue.size > 0)
 }
 
+// The outcome of this phase alone. It can be passed for a cell that failed in an earlier phase.
+pub fn Decoder.phase_outcome(self) -> Outcome {
+  claim never allocates
+  claim result.describes([], @standings(), @options.allowance, has_waiting: @waiting().size > 0)
+
+  @tally.phase_outcome(has_waiting: @queue.size > 0)
+}
+
 // Decodes a whole recording of one cell, with the results that a Decoder would have given live.
 pub fn decode(
   format: Format,

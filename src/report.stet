@@ -3,9 +3,9 @@
 import ./limits { Standing }
 
 pub type Outcome =
-  // This phase has at least one result, no phase has a concern, and no reading is waiting.
+  // There's at least one result in this phase, no concern, and no reading waiting.
   | passed
-  // Some phase has a breach.
+  // There's a breach.
   | failed
   | undecided
 
@@ -21,6 +21,7 @@ pub data Report {
   first_breach: Int?,
   // The same for results that aren't within.
   first_concern: Int?,
+  // The cell's outcome, in which a breach or a concern from an earlier phase still counts.
   outcome: Outcome,
 }
 
@@ -118,16 +119,29 @@ inline fn Watch.after(self, is_in_run: Bool, position: Count, allowance: Size) -
   }
 }
 
+pub fn Tally.phase_outcome(self, has_waiting: Bool) -> Outcome {
+  claim result.describes([], @standings(), @allowance, has_waiting)
+
+  if @breach.first is not none {
+    :failed
+  } else if @total > 0 and @concern.first is none and not has_waiting {
+    :passed
+  } else {
+    :undecided
+  }
+}
+
 pub fn Tally.report(self, has_waiting: Bool) -> Report {
   claim result.describes(@past_phases(), @standings(), @allowance, has_waiting)
 
   // A new phase mustn't clear a cell that has failed, or that may have been outside its limits.
-  outcome: Outcome = if @past.has_breach or @breach.first is not none {
+  alone = @phase_outcome(has_waiting)
+  outcome: Outcome = if @past.has_breach {
     :failed
-  } else if @total > 0 and not @past.has_concern and @concern.first is none and not has_waiting {
-    :passed
-  } else {
+  } else if @past.has_concern and alone is :passed {
     :undecided
+  } else {
+    alone
   }
 
   Report {
@@ -149,17 +163,27 @@ pub spec fn Report.describes(
   allowance: Size,
   has_waiting: Bool,
 ) -> Bool {
-  has_breach = any_has_run(:breach, past) or has_run(:breach, allowance, standings)
-  has_concern = any_has_run(:concern, past) or has_run(:concern, allowance, standings)
-
   is_count(@within, standings, :within)
     and is_count(@above, standings, :above)
     and is_count(@below, standings, :below)
     and is_count(@unsure, standings, :unsure)
     and is_first(@first_breach, :breach, allowance, standings, offset: results_in(past))
     and is_first(@first_concern, :concern, allowance, standings, offset: results_in(past))
-    and (@outcome is :failed) == has_breach
-    and (@outcome is :passed) == (standings.size > 0 and not has_concern and not has_waiting)
+    and @outcome.describes(past, standings, allowance, has_waiting)
+}
+
+pub spec fn Outcome.describes(
+  self,
+  past: [Phase],
+  standings: [Standing],
+  allowance: Size,
+  has_waiting: Bool,
+) -> Bool {
+  has_breach = any_has_run(:breach, past) or has_run(:breach, allowance, standings)
+  has_concern = any_has_run(:concern, past) or has_run(:concern, allowance, standings)
+
+  (self is :failed) == has_breach
+    and (self is :passed) == (standings.size > 0 and not has_concern and not has_waiting)
 }
 
 spec fn is_count(count: Int, standings: [Standing], standing: Standing) -> Bool {

@@ -113,3 +113,16 @@ test "a cell with a concern passes in no later phase, and can still fail" {
   _ = run(edit decoder, intact([600, 600]))
   expect findings(decoder.report()) == (:failed, 4, 4)
 }
+
+test "a phase's own outcome takes no account of the phases before it" {
+  var decoder = decoder_after([each(intact([400])[0], intact([600])[0], lost)], up_to(500))
+  expect decoder.phase_outcome() == decoder.report().outcome
+  decoder.start_phase(Limits.new(upper: 700))
+  expect decoder.phase_outcome() is :undecided
+  _ = run(edit decoder, intact([600]))
+  expect decoder.phase_outcome() is :passed
+  push_all(edit decoder, intact([800]))
+  expect decoder.phase_outcome() is :undecided
+  _ = decoder.drain()
+  expect decoder.phase_outcome() is :failed
+}
