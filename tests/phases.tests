@@ -1,6 +1,9 @@
+import random
+
 import cellmend {
-  Decoded, Decoder, Limits, Options, Reading, ReadingsWaiting, Standing, WrongWordSize,
+  Decoded, Decoder, Limits, Options, Outcome, Reading, ReadingsWaiting, Standing, WrongWordSize,
 }
+import /demo/rig { Wire }
 import ./cases { counts, findings, intact, lost, push_all, twelve_bits, untrained, up_to }
 
 // Pushes the readings, drains the decoder, and returns what came out.
@@ -125,4 +128,98 @@ test "a phase's own outcome takes no account of the phases before it" {
   expect decoder.phase_outcome() is :undecided
   _ = decoder.drain()
   expect decoder.phase_outcome() is :failed
+}
+
+test "on a noisy wire, phases change nothing about a result but its standing, nor when it comes out" (
+  seed: Int,
+) {
+  var rng = random.new(seed)
+  truth = List.filled_by(30, at => i32(rng.between(400, 401) + if at % 7 < 2 { 256 } else { 0 }))
+  var plain = Decoder.new(twelve_bits, untrained(), Options { delay: u8(rng.below(6)) })
+  var phased = copy plain
+  for reading in Wire { noise: 0.4, burst_noise: 1.0 }.carry(edit rng, twelve_bits, truth) {
+    expect without_standing(phased.push(reading)) == without_standing(plain.push(reading))
+    while rng.chance(0.5) {
+      expect without_standing(phased.drain()) == without_standing(plain.drain())
+      phased.start_phase(
+        Limits.new(upper: rng.between(399, 402)),
+        rng.below(3),
+      ) catch ReadingsWaiting(_) {}
+    }
+  }
+}
+
+fn without_standing(outcome: Decoded?) -> Decoded? {
+  outcome.map(one => Decoded { ..one, standing: :unsure })
+}
+
+// With so few values, readings often meet the limits and runs often meet the allowance.
+type Few = Int where 0 <= it <= 2
+type Step = push(Few?) | drain | drain_all | start_phase(Few?, Few)
+type Steps = List<Step> where it.size <= 32
+
+// A plain model, which gives each reading its standing as it's pushed, and forgets nothing.
+data PlainPhase { start: Size, upper: Few?, allowance: Few, standings: List<Standing> = [] }
+
+fn PlainPhase.first_run(self, out: Size, kinds: [Standing]) -> Int? {
+  seen = @standings.first_items(out - @start)
+  for at in 0..seen.size - @allowance {
+    if seen[at..at + @allowance + 1].all(one => kinds.has(one)) { return @start + at }
+  }
+
+  none
+}
+
+// The outcome of these phases, and the last one's first breach and concern, once `out` results are
+// out.
+fn plain_findings(phases: [PlainPhase], out: Size) -> (Outcome, Int?, Int?) {
+  breaches = phases.map(phase => phase.first_run(out, [:above, :below]))
+  concerns = phases.map(phase => phase.first_run(out, [:above, :below, :unsure]))
+  last = phases.size - 1
+  is_complete = 0 < out - phases[last].start == phases[last].standings.size
+  outcome: Outcome = if breaches.any(first => first is not none) {
+    :failed
+  } else if is_complete and concerns.all(first => first is none) {
+    :passed
+  } else {
+    :undecided
+  }
+
+  (outcome, breaches[last], concerns[last])
+}
+
+test "phases agree with a plain model after every step" (delay: Few, steps: Steps) {
+  var decoder = Decoder.new(twelve_bits, untrained(), Options { ..up_to(1, 1), delay: u8(delay) })
+  var phases: List<PlainPhase> = [PlainPhase { start: 0, upper: 1, allowance: 1 }]
+  var pushed = 0, results = List<Decoded>()
+  for step in steps {
+    match step {
+      :push(value) => {
+        edit phase = phases[phases.size - 1]
+        is_above = value is some(level) and phase.upper is some(upper) and level > upper
+        phase.standings.push(
+          if value is none { :unsure } else if is_above { :above } else { :within }
+        )
+        pushed += 1
+        reading = if value is some(level) { intact([level])[0] } else { lost }
+        if decoder.push(reading) is some(one) { results.push(one) }
+      }
+      :drain => if decoder.drain() is some(one) { results.push(one) }
+      :drain_all => results += run(edit decoder, [])
+      :start_phase(upper, allowance) => if pushed > results.size {
+        expect decoder.start_phase(Limits.new(upper: upper), allowance) fails ReadingsWaiting { .. }
+      } else {
+        decoder.start_phase(Limits.new(upper: upper), allowance)
+        phases.push(PlainPhase { start: pushed, upper, allowance })
+      }
+    }
+
+    last = phases.size - 1
+    expect standings(results) == phases.flat_map(phase => phase.standings)[..results.size]
+    seen = standings(results[phases[last].start..])
+    tallies = Standing.all.map(standing => seen.count(one => one == standing))
+    expect counts(decoder.report()) == (tallies[0], tallies[1], tallies[2], tallies[3])
+    expect findings(decoder.report()) == plain_findings(phases, results.size)
+    expect decoder.phase_outcome() == plain_findings(phases[last..], results.size).0
+  }
 }
