@@ -225,7 +225,7 @@ pub fn Decoder.start_phase(edit self, limits: Limits = cell_limits.no_limits, al
   claim if (old self).report().outcome is :failed { @report().outcome is :failed }
 
   // Nothing that the decoder remembers of the cell is touched.
-  claim identical((@format, @queue, @trellis, @spread), old (@format, @queue, @trellis, @spread))
+  claim @decodes_like(old self)
 
   if @queue.size > 0 { fail ReadingsWaiting { count: @queue.size } }
   @options = Options { ..@options, limits, allowance }
@@ -536,4 +536,52 @@ proof fn follows_one_more(
   )
 
   prove decoder.waiting().first() == neighbors_in(recording, options, at).after
+}
+
+// Whether two decoders differ in nothing but their limits, allowances and reports.
+spec fn Decoder.decodes_like(self, other: Decoder) -> Bool {
+  identical(
+    (@format, @queue, @trellis, @spread),
+    (other.format, other.queue, other.trellis, other.spread),
+  )
+    and identical(@options, Options {
+      ..other.options,
+      limits: @options.limits,
+      allowance: @options.allowance,
+    })
+}
+
+// Limits and phases change nothing about a result but its standing, since decoders start alike
+// whatever their limits, and stay alike through each call. These three are only there to be proved.
+fn start_alike(format: Format, model: Frozen<Model>, options: Options) -> ProofOnly<Bool> {
+  claim result
+
+  one = Decoder.new(format, model, options)
+  other =
+    Decoder.new(format, model, Options { ..options, limits: cell_limits.no_limits, allowance: 0 })
+  proof_only(one.decodes_like(other))
+}
+
+fn push_alike(take one: Decoder, take other: Decoder, reading: Reading) -> ProofOnly<Bool> {
+  proved require one.decodes_like(other) and reading.size == one.format.word_bits()
+  claim succeeds and result
+
+  (first, second) = (one.push(reading), other.push(reading))
+  proof_only(
+    one.decodes_like(other) and identical(without_standing(first), without_standing(second))
+  )
+}
+
+fn drain_alike(take one: Decoder, take other: Decoder) -> ProofOnly<Bool> {
+  proved require one.decodes_like(other)
+  claim result
+
+  (first, second) = (one.drain(), other.drain())
+  proof_only(
+    one.decodes_like(other) and identical(without_standing(first), without_standing(second))
+  )
+}
+
+spec fn without_standing(outcome: Decoded?) -> Decoded? {
+  outcome.map(decoded => Decoded { ..decoded, standing: :unsure })
 }
