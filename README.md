@@ -53,6 +53,7 @@ This prints the six true values. The third is `repaired`, and the rest are `rece
 | Decode live | `push` each reading. When the wire stops or pauses, `drain` until it returns none. |
 | Decode a recording | `cellmend.decode(format, model, readings)` |
 | Check a cell's limits | `Limits.new` for the options, and then `report` on a live decoder, or `cellmend.decode_and_report` for a recording. |
+| Give a test's next phase its own limits | `drain`, read the `report`, and then `start_phase` (see Phases). |
 
 Values are in the sensor's own counts. A confidence is the odds that a bit is right, in decibels: 0 is a coin toss, and 30 is a thousand to one. Item i goes with bit i, counted from the least significant.
 
@@ -116,7 +117,7 @@ Every result has a `range`, from `lowest` to `highest` with both included. It fi
 
 A *breach* is more results in a row than the allowance, each above or below, in any mix. A *concern* is more results in a row than the allowance, none of them within. A drain interrupts neither.
 
-A report covers every result that has come out. It has the counts `within`, `above`, `below` and `unsure`, and `first_breach` and `first_concern`, which say where those begin, if there are any. Positions count the accepted readings from 0.
+A report covers every result that has come out, unless you start a new phase (see Phases). It has the counts `within`, `above`, `below` and `unsure`, and `first_breach` and `first_concern`, which say where those begin, if there are any. Positions count the accepted readings from 0.
 
 | `outcome` | Meaning |
 |-|-|
@@ -124,12 +125,58 @@ A report covers every result that has come out. It has the counts `within`, `abo
 | `passed` | There's at least one result, no concern, and no reading waiting. So drain a live decoder first. |
 | `undecided` | Anything else. |
 
+### Phases
+
+Each phase of a test can have its own limits and allowance. Here a count is a tenth of a degree:
+
+```stet
+import lab/cellmend { Decoder, Format, Limits, Model, Reading }
+
+fn main() {
+  var decoder = Decoder.new(Format.even_parity(12), Model.untrained(1))
+
+  decoder.start_phase(Limits.new(upper: 450))
+  run_phase(edit decoder, "charging", [430, 440, 450])
+
+  decoder.start_phase(Limits.new(upper: 600), allowance: 1)
+  run_phase(edit decoder, "discharging", [520, 590, 601, 580])
+
+  Console.print("the cell: {decoder.report().outcome}")
+}
+
+fn run_phase(edit decoder: Decoder, name: Str, values: [Int]) {
+  for value in values {
+    word = decoder.format.encode(value) else panic("the value fits in twelve bits")
+    _ = decoder.push(Reading.uniform(word, 13, 40))
+  }
+
+  // The next phase can't start while a reading is waiting.
+  while decoder.drain() is not none {}
+  report = decoder.report()
+  Console.print("{name}: {decoder.phase_outcome()}, {report.within} within, {report.above} above")
+}
+```
+
+This prints:
+
+    charging: passed, 3 within, 0 above
+    discharging: passed, 3 within, 1 above
+    the cell: passed
+
+- `start_phase` replaces the limits and the allowance entirely. A limit that you leave out is absent, and an allowance that you leave out is 0.
+- The phase begins with the next reading that you push. While any reading is waiting, the call fails with `ReadingsWaiting` and changes nothing.
+- The report's counts start from 0, and it looks anew for a first breach and a first concern. Positions still count from the decoder's first accepted reading.
+- **The report's `outcome` is the cell's, and a new phase doesn't clear it of a breach or a concern.** After a breach in any phase it stays `failed`, and after a concern it's never `passed`, even though `first_breach` and `first_concern` are none again. `decoder.phase_outcome()` judges the phase under way alone. Neither is `passed` until that phase has a result.
+- Results from different phases are never in a row, so an excursion that spans a change of phase gets each phase's allowance. With an allowance of 2 in both, four results running can be over the limit in a cell that passes.
+- Decoding carries on as after any drain, with all that the decoder remembers of the cell.
+- A phase may have no readings, and there can be any number of phases. Until you start one, the decoder's options apply. A whole recording is one phase.
+
 ### What a pass can still miss
 
 - A real lone spike that wasn't confidently received can be repaired, and its range is then the repaired value alone. So can a longer event whose readings don't bear each other out (see Short jumps).
 - Any other result that's wrong and not doubtful has the wrong value as its range. That's likeliest at a jump's first result, whose rates are below.
 - A doubtful result's range can miss too. At the default certainty it may do so 1 time in 100, and more often if the log or the confidences don't fit the cell and its wire.
-- The allowance covers any run that's no longer than itself, however far outside, however often it comes back, and even if its readings were lost. So a recording that's no longer than the allowance passes whatever it holds. The report's counts show these.
+- The allowance covers any run that's no longer than itself, however far outside, however often it comes back, and even if its readings were lost. So a recording or a phase that's no longer than its allowance passes whatever it holds. The report's counts show these, until the next phase starts.
 - Nothing is known of the time between readings, or of a dropout that wasn't pushed as `Reading.lost`.
 
 ### Measured rates
@@ -174,7 +221,7 @@ So with a usual step of 1 and 20 dB a bit, two readings of 656 in a run of 400 c
 
 These hold for every format, model and option, including the limits. Each rule about results is proved of `push`, `drain` and `decode`, and `decode_and_report` is proved to give `decode`'s results:
 
-- Nothing in the package panics, and those four calls never loop forever. `push`, `drain` and `report` never allocate memory.
+- Nothing in the package panics, and those four calls and `start_phase` never loop forever. `push`, `drain`, `start_phase`, `report` and `phase_outcome` never allocate memory.
 - Each reading gets exactly one result, in order, with its original bits and confidences. No more than `delay` readings are ever left waiting, and `drain` gives out those.
 - A reading is refused only if its word size isn't the format's, and that changes nothing.
 - A confidently received reading that passes parity keeps its value, and is marked received, with a certainty of 1.
@@ -186,8 +233,10 @@ These hold for every format, model and option, including the limits. Each rule a
 - A value kept only by that rule is marked doubtful, and changes no other result. Any other reading gets the search's value, unless it's confidently received and passes parity.
 - A result's range fits the format and holds its value. It's the value alone if the result isn't doubtful, and the whole format if the reading is lost. A doubtful result's range holds the search's best guess.
 - A lost reading is unsure. Any other result is within, above or below exactly when every value in its range is. `Limits.new` keeps the limits that it's given, and fails only if the lower is above the upper.
-- A report's counts, first breach, first concern and outcome are as defined above, for all the results that have come out. That's proved of `report` and `decode_and_report`. Counts and positions are exact for the first 2^63 - 1 results, and the outcome always is.
-- A cell never passes with a concern or a reading still waiting, and no push or drain takes a failed cell's failure away.
+- A report's counts, first breach, first concern and outcome are as defined above, through any number of phases. That's proved of `report` and `decode_and_report`, and so is the answer of `phase_outcome`. Counts and positions are exact for the first 2^63 - 1 results, and the outcome always is.
+- A report never says that a cell passed with a concern in any phase, or with a reading still waiting. No push, drain or new phase takes a failed cell's failure away.
+- A phase is refused exactly when a reading is waiting, and that changes nothing. Otherwise it gets the limits and the allowance that were asked for. So each standing goes by the limits of the phase in which its reading was pushed.
+- In a live decoder, limits, the allowance and starting a phase change no value, mark, certainty or range, nor when a result comes out.
 - A Reading holds the bits that it was made from, and `Reading.new` and `Reading.uniform` keep the confidences too. An encoded word spells the value that it was given.
 - A Format has the data bits and sign that it was given. One from `Format.new` or `Format.even_parity` has the checks that were asked for, and an untrained Model has the usual step, or 1 in place of 0.
 
@@ -206,7 +255,7 @@ The proofs suppose that memory doesn't run out. They start where your call does,
 - That a value kept by the rule for short jumps has its own chance as its certainty, and that this is at most one half. At least 98% are within a factor of two of the unpruned search's, even below one in a million. Under the worst of the four trends, about 1 in 1,200 was more than a hundred times too high.
 - That a lasting jump stays visible where no reading is sound, and that an accelerating rise does on a noisy wire. This is likely and not guaranteed. With 12 data bits, one parity bit, the default options and 4% of bits flipped, about nine jumps in ten show at their first reading, and nearly all by their fourth. With 9% flipped, about 1 jump in 1,000 was still over a degree off in ten of its first twenty readings.
 - That a doubtful result's range has the chance that was asked for, and is as narrow as it can be. Given the chances, it's compared with every other range on 5 data bits. Against the unpruned search on 7, the chance outside is on average less than was allowed. At most 1 range in 20 falls short by more than 0.01, and at most 1 in 10 is over twice as wide as it need be.
-- That limits never affect a range, and that a recording's ranges, and so its report, are exactly a live decoder's.
+- That a recording's ranges, and so its report, are exactly a live decoder's.
 - Learning, an encoded word's check bits, building a CRC's checks, and turning log-likelihood ratios into confidences.
 
 All of this was on simulated sensors and wires, such as those in demo/rig.stet, and not on a real pack. Certainties are only as good as the confidences and the log that you give.

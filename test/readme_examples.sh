@@ -26,3 +26,9 @@ run_example 2 <<END
 failed, with 3 above
 reading 3 was 600 to 600: above
 END
+
+run_example 3 <<END
+charging: passed, 3 within, 0 above
+discharging: passed, 3 within, 1 above
+the cell: passed
+END
