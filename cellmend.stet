@@ -507,7 +507,7 @@ spec fn follows_search_at(
 }
 
 // One step of `decode`, where `decoder` has just given out `next`. Inside those loops this takes a
-// long search, which `stet add` gives up on. test/add_package.sh checks for that.
+// long search, which `stet add` gives up on. slow/add_package.sh checks for that.
 proof fn follows_one_more(
   start: Trellis,
   recording: [Reading],

@@ -1,6 +1,7 @@
 #!/bin/sh
 # Checks that the package adds cleanly to a new project, by README.md's command. `stet add` proves
 # much of it again without proofs/found/, so it can fail where `stet prove` passes.
+# It takes over a minute, so run it by hand, from the project's top, after a change to the package.
 set -eu
 
 package=$PWD
