@@ -219,28 +219,44 @@ So with a usual step of 1 and 20 dB a bit, two readings of 656 in a run of 400 c
 
 ## What's proved
 
-These hold for every format, model and option, including the limits. Each rule about results is proved of `push`, `drain` and `decode`, and `decode_and_report` is proved to give `decode`'s results:
+These hold for every format, model and option. Each rule about results is proved of a live decoder's `push` and `drain`, and of a recording's `decode` and `decode_and_report`. The *best guess* is the value that the search finds likeliest (see How it works).
 
-- Nothing in the package panics, and those four calls and `start_phase` never loop forever. `push`, `drain`, `start_phase`, `report` and `phase_outcome` never allocate memory.
+**A pass or a failure is proved to follow from the results' ranges, and not from the cell's true temperature.** That the best guess is good, that its certainty is about right, and that a doubtful result's range is wide enough are only tested.
+
+Readings and results:
+
 - Each reading gets exactly one result, in order, with its original bits and confidences. No more than `delay` readings are ever left waiting, and `drain` gives out those.
 - A reading is refused only if its word size isn't the format's, and that changes nothing.
-- A confidently received reading that passes parity keeps its value, and is marked received, with a certainty of 1.
-- Every altered value is marked repaired or doubtful. So is every word that fails parity, or has a bit of zero confidence. No other result is marked repaired.
-- Every result's value fits the format.
-- A lost reading's result is doubtful, and has the search's value and certainty.
-- A result that isn't doubtful has a certainty of at least `thresholds.certain`. One that gets the search's value with that certainty isn't doubtful, unless its reading is lost.
-- A reading that its neighbor bears out is never moved by more than twice the usual step.
-- A value kept only by that rule is marked doubtful, and changes no other result. Any other reading gets the search's value, unless it's confidently received and passes parity.
-- A result's range fits the format and holds its value. It's the value alone if the result isn't doubtful, and the whole format if the reading is lost. A doubtful result's range holds the search's best guess.
-- A lost reading is unsure. Any other result is within, above or below exactly when every value in its range is. `Limits.new` keeps the limits that it's given, and fails only if the lower is above the upper.
-- A report's counts, first breach, first concern and outcome are as defined above, through any number of phases. That's proved of `report` and `decode_and_report`, and so is the answer of `phase_outcome`. Counts and positions are exact for the first 2^63 - 1 results, and the outcome always is.
-- A report never says that a cell passed with a concern in any phase, or with a reading still waiting. No push, drain or new phase takes a failed cell's failure away.
-- A phase is refused exactly when a reading is waiting, and that changes nothing. Otherwise it gets the limits and the allowance that were asked for. So each standing goes by the limits of the phase in which its reading was pushed.
-- In a live decoder, limits, the allowance and starting a phase change no value, mark, certainty or range, nor when a result comes out.
-- A Reading holds the bits that it was made from, and `Reading.new` and `Reading.uniform` keep the confidences too. An encoded word spells the value that it was given.
-- A Format has the data bits and sign that it was given. One from `Format.new` or `Format.even_parity` has the checks that were asked for, and an untrained Model has the usual step, or 1 in place of 0.
+- Nothing in the package panics. Decoding and `start_phase` never loop forever. `push`, `drain`, `start_phase`, `report` and `phase_outcome` never allocate memory.
 
-The proofs suppose that memory doesn't run out. They start where your call does, so a number outside its type's range, such as 3 for `candidates`, can still panic in your own code. They don't say that the search's guess is a good one, or that a range holds the true value.
+Values and marks:
+
+- A confidently received reading that passes parity keeps its value, and is marked received, with a certainty of 1.
+- A reading that its neighbor bears out is never moved by more than twice the usual step. A value kept only by this rule is marked doubtful, and keeping it changes no other result's value, mark or certainty.
+- Every other reading, even a lost one, gets the best guess and that guess's certainty.
+- A result is marked repaired or doubtful if its value was altered, its word fails parity, or a bit has zero confidence. No other result is marked repaired.
+- A result is doubtful if its reading is lost, or its certainty is less than `thresholds.certain`. Otherwise, one that gets the best guess isn't doubtful, unless it fails the check in the next section.
+
+Ranges and standings:
+
+- A result's range fits the format and holds its value. It's the value alone if the result isn't doubtful, and the whole format if the reading is lost. A doubtful result's range holds the best guess too.
+- A lost reading is unsure. Any other result is within, above or below exactly when every value in its range is.
+
+Reports and phases:
+
+- A report and `phase_outcome` are as defined under Checking limits, through any number of phases. Counts and positions are exact for the first 2^63 - 1 results, and the outcome always is.
+- A report never says that a cell passed with a concern in any phase, or with a reading still waiting. Once it says failed, no push, drain or new phase changes that.
+- A phase is refused exactly when a reading is waiting, and that changes nothing. Otherwise it gets the limits and the allowance that were asked for. So each standing goes by the limits of the phase in which its reading was pushed.
+- In a live decoder, limits, the allowance and `start_phase` change no value, mark, certainty or range, nor when a result comes out. The drain before a new phase can change them, since its results have fewer later readings to go by.
+
+What you build:
+
+- A Reading holds the bits that it was made from. `Reading.new` and `Reading.uniform` keep the confidences too.
+- A Format has the data bits and sign that it was given, and a word that it encodes spells the value that was given. One from `Format.new` or `Format.even_parity` has the checks that were asked for.
+- `Model.untrained` keeps the usual step that it's given, with 1 in place of 0.
+- `Limits.new` keeps the limits that it's given, and fails only if the lower is above the upper.
+
+The proofs suppose that memory doesn't run out. They start where your call does, so a number outside its type's range, such as 3 for `candidates`, can still panic in your own code.
 
 ## What's checked on every call
 
@@ -254,9 +270,9 @@ The proofs suppose that memory doesn't run out. They start where your call does,
 - That the decoder finds the cell's level on such wires, with 12 to 31 data bits, and that a longer delay leaves no more results wrong. The weak places are the first readings of a recording or a jump. Their rates are below, under A jump's first result.
 - That a value kept by the rule for short jumps has its own chance as its certainty, and that this is at most one half. At least 98% are within a factor of two of the unpruned search's, even below one in a million. Under the worst of the four trends, about 1 in 1,200 was more than a hundred times too high.
 - That a lasting jump stays visible where no reading is sound, and that an accelerating rise does on a noisy wire. This is likely and not guaranteed. With 12 data bits, one parity bit, the default options and 4% of bits flipped, about nine jumps in ten show at their first reading, and nearly all by their fourth. With 9% flipped, about 1 jump in 1,000 was still over a degree off in ten of its first twenty readings.
-- That a doubtful result's range has the chance that was asked for, and is as narrow as it can be. Given the chances, it's compared with every other range on 5 data bits. Against the unpruned search on 7, the chance outside is on average less than was allowed. At most 1 range in 20 falls short by more than 0.01, and at most 1 in 10 is over twice as wide as it need be.
+- That a doubtful result's range has the chance that was asked for, and is as narrow as it can be. Given the chances, it's compared with every other range on 5 data bits. Against the unpruned search on 7, the chance outside is on average less than was allowed. At most 1 range in 20 falls short by more than 0.01, and at most 1 in 10 is over twice as wide as it need be. Those recordings have only ten readings. In a longer run of weak readings, ranges can be much too narrow, and the outcome wrong (bug 1 in REVIEWS.md).
 - That a recording's ranges, and so its report, are exactly a live decoder's.
-- Learning, an encoded word's check bits, building a CRC's checks, and turning log-likelihood ratios into confidences.
+- Learning, which formats are accepted, an encoded word's check bits, building a CRC's checks, and turning log-likelihood ratios into confidences.
 
 All of this was on simulated sensors and wires, such as those in demo/rig.stet, and not on a real pack. Certainties are only as good as the confidences and the log that you give.
 
