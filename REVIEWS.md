@@ -46,3 +46,71 @@ I saw each of these. README.md or NOTES.md allows them, but they could hurt.
 3. **A phase that's no longer than its allowance passes with nothing measured.** With an allowance of 2, two lost readings pass, with 0 within. Every new phase renews the allowance. Should a pass need a result that's within?
 4. **A short real event can be repaired away in a cell that passes.** Between two runs of five of 400, with a limit of 500, one intact 656 at 29 dB comes out as 400, repaired. The cell also passes with four intact ones in a row at 14 dB. Should the report count the repairs that crossed a limit?
 5. **A later phase's report can say failed, with no breach to point to.** After 600 against a limit of 500, a phase with a limit of 700 and one 600 reports 1 within, no first breach, and failed. The ticket says that the report "starts afresh". This is NOTES.md's open question, and `phase_outcome()` does say passed.
+
+## 2027-01-08, a second review, at 3f066d9
+
+The code hasn't changed since the review above, so its bugs stand, and aren't repeated. Its conventions hold here too. It looked mostly at phases and at doubtful ranges, so I looked at learning, and at results that are wrong and *not* doubtful.
+
+### What I tried
+
+- Healthy logs of 5,000 to 3.5 million readings, and then rises of 2 to 40 counts a reading. That found bug 1.
+- 36,000 readings and 4,000 short recordings on 9 data bits, against an unpruned search of my own, with and without lost readings. That found bug 2.
+- Results against known temperatures for 11 formats, 5 kinds of signal and 3 wires. That found bug 3. Signed data around zero, odd parity, Hamming and CRC checks, and checks that cover only some bits showed nothing else.
+- Lasting jumps at 1 to 8 dB, which all showed in the end, and delays from 0 to 255. With lost, noisy and confidently wrong words of up to 32 bits, no reading averaged over 17 ms.
+- Adding the package to a new project, and calling it from there. That works.
+
+### Bugs
+
+**1. After a long healthy log, the decoder flattens a real fast rise and calls it repaired, so a hot cell can pass.**
+
+README.md says to "use a long log", and that the model "always leaves room for a jump, and for a fast rise to go on, even if the log has neither". But a longer log of the same healthy cells can make a rise far less visible. The *hour* model is learned from one run of `rig.healthy_cell(edit rng, 36_000)`, with `rng = random.new(1)`. The *pack* model is learned from 96 such runs from that generator, which is an hour of the benchmark's pack. Both have a usual step of 2.
+
+a. *A hot cell passes, with no bit flipped.* The upper limit is 531. Five of 416 are followed by a rise of 12 a reading to 548, a fall of 12 a reading to 428, and five of 416. All 31 are the right words, with 20 dB on every bit. So results 14 to 16 are truly 536, 548 and 536.
+- Right: failed, or at least not passed. The untrained and the hour models give those three as received, and fail the cell at 14.
+- Got, with the pack model: **passed**, with 31 within. All three come out as 524, and the last two are *repaired*, with certainties over 0.99. It's the same with 255 candidates.
+
+b. *Decoding leaves more readings wrong than the wire did.* Each of 300 recordings has ten readings at a level from 320 to 720, and then 40 that each rise by 16, which is one degree. The table counts those 12,000. The first wire flips 4% of bits, with 14 dB on each. The second is the benchmark's milder noisy one, `Wire { noise: 0.4, burst_noise: 0.8 }`.
+
+| Wire | Model | Wrong before | Wrong after | Repaired, and wrong |
+|-|-|-:|-:|-:|
+| 4% flipped | untrained | 4,626 | 2,508 | 8 of 196 |
+| 4% flipped | hour | 4,626 | 4,012 | 81 of 147 |
+| 4% flipped | pack | 4,626 | **8,262** | **450 of 484** |
+| noise of 0.4 | untrained | 1,235 | 192 | 2 of 770 |
+| noise of 0.4 | hour | 1,235 | 374 | 8 of 656 |
+| noise of 0.4 | pack | 1,235 | **1,418** | **80 of 307** |
+
+- Right: fewer wrong after than before, and few repairs wrong, since each claims a certainty of 0.99.
+- On the first wire, pack models from two other seeds gave nearly the same, and 255 candidates still left 7,404 wrong. Logs of ten cells left 2,522 wrong with two seeds, and 7,820 with a third.
+- On the second wire, with the accelerating rise of tests/quality.tests (`i * i / 4`), the hour model left 203 wrong of the 1,232 that arrived wrong, and the pack model 865. That test allows a quarter, but its log has only 4,000 readings.
+
+**2. Lost readings make the doubtful reading before them look sure, and the cell can then pass.**
+
+A lost reading says nothing, so it shouldn't make another result surer. Unlike bug 1 of the review above, this needs just one weak reading, and it changes the mark.
+
+a. The upper limit is 430, and the allowance is 4. Five of 419 are followed by the right word for 435, with 0 dB on bits 1, 4, 6 and 8 and 40 dB on the rest. Then come four lost readings, and five of 419.
+- Right: undecided, with a concern at 5. Result 5 should be doubtful and unsure, since the unpruned search gives its best guess, 411, a chance of 0.83. With a drain before the lost readings, the decoder says just that, with a range of 402 to 442.
+- Got: 411, **repaired**, with a certainty of 0.996, within, and the cell **passed**. With 48 or 255 candidates it's doubtful, but its range is 402 to 418, and the cell still passes.
+
+b. *One lost reading settles a coin toss.* The model is learned from 100,000 readings that take Gaussian steps with a standard deviation of 8 counts. Five of 418 are followed by the right word for 436, with 0 dB on bits 3 and 6 and 40 dB on the rest, which fits 400 just as well.
+- Right: doubtful, with a certainty of about 0.5 and a range of 400 to 436. That's the result if the recording ends there.
+- Got, with one lost reading after it: **repaired**, with a certainty over 0.99. Of four such logs, two gave 436 and two gave 400.
+
+**3. For a sensor whose value sits in the word's high bits, real steps are repaired away far more often than the certainties say.**
+
+Many temperature sensors send such words, with zeros below the value, and README.md doesn't warn against them. Here the log fits the cell, and the confidences are honest. The format is `Format.even_parity(16)`.
+
+a. The cell takes Gaussian steps with a standard deviation of 0.15, and is drawn back toward 60 by 1/200 of the distance at each step. Each reading is rounded, and then multiplied by 1, 16 or 256. The model is learned from 50,000 such readings. Another 20,000 are sent with 14 dB on every bit, and flipped at that rate, which is 3.8%.
+- Right: about as many wrong results as the certainties predict. Times 1, there were 4 that were wrong and not doubtful, with 5 predicted.
+- Got: times 16, **52** with 9 predicted. Times 256, **217** with 6 predicted, and 2.5 repairs in 100 were wrong. Nearly all were off by one step of the sensor. With 255 candidates it was 47 and 363.
+
+b. The log has 30,000 readings, and repeats nine of 15,360 and one of 15,616. The upper limit is 15,360. Between two runs of five of 15,360 comes the right word for 15,616, with 20 dB on every bit.
+- Right: 15,616, received, and the cell fails, since it's the very step that the log shows. That's what happens with every number divided by 256.
+- Got: 15,360, doubtful, and the cell is undecided.
+
+### For the owner to decide
+
+I saw both of these, and README.md allows them.
+
+1. **A cell can pass while it's mostly over its limit, or mostly unmeasured.** With an upper limit of 500 and an allowance of 2, a 400 followed by a thousand rounds of 4,095, 4,095 and 400 passes, with 2,000 above. It passes too with lost readings in place of each 4,095. Should there be a limit on the total, or on how far outside?
+2. **One count decides whether a short event is seen at all.** Between two runs of five of 400, with a limit of 500, the right words for 656 and 658 at 20 dB are kept, and the cell is undecided. With 656 and 659 they come out as 400 and 403, both within, and the cell passes. A real hot event is unlikely to be as steady as a healthy cell. Should two sound readings that are far from the level, and near each other, bear each other out?
