@@ -39,3 +39,18 @@ pub fn Wire.carry(self, edit rng: Rng, format: Format, values: [i32]) -> List<Re
 
   readings
 }
+
+// What a receiver makes of these values if it can't tell which bits were hit.
+pub fn flip_bits(
+  edit rng: Rng,
+  format: Format,
+  values: [i32],
+  flip_chance: F64,
+  confidence: u8,
+) -> List<Reading> {
+  values.map(value => {
+    var word = format.encode(value) else panic("the rig's temperatures fit the format")
+    for bit in 0..format.word_bits() { word ^= u32(rng.chance(flip_chance)) << bit }
+    Reading.uniform(word, format.word_bits(), confidence)
+  })
+}
