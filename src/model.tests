@@ -47,3 +47,24 @@ expect Model.learn([]) fails NothingToLearn {}
 expect Model.learn([[], [5]]) fails NothingToLearn {}
 expect Model.untrained(0).usual_step == 1
 expect Model.untrained(u32.max_value()).chance(:leaping, 0) > 0.0
+
+type Pattern = List<i8> where 2 <= it.size <= 50
+
+test "no log, however long, rules out what common sense expects after a fast step" (
+  pattern: Pattern,
+  spike: i8,
+) {
+  // The spike is rare enough to be a fast step, and never goes on.
+  round =
+    List.filled_by(100, at => i32(pattern[at % pattern.size] / 32) + i32(Int(at == 50) * spike))
+  model = Model.learn(List.filled(each(1, 200), round))
+  untrained = Model.untrained(u32(model.usual_step))
+  for trend in Trend.all.filter(trend => trend.pace >= 2) {
+    (least, most) = if trend.pace == 2 { (2, 8) } else { (9, 64) }
+    for times in least..=most {
+      for step in [times * model.usual_step, -times * model.usual_step] {
+        expect model.chance(trend, step) >= untrained.chance(trend, step) / 4.0
+      }
+    }
+  }
+}

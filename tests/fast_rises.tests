@@ -53,3 +53,18 @@ test "a noisy rise is mended, however long the log" {
   (wrong, repaired) = errors_on_slopes(edit rng, model, slope: 16, recordings: 300)
   expect wrong <= 3500 and repaired <= 60
 }
+
+test "a rise or fall of any pace comes through about as well after a long log as with none" {
+  set_time_limit(120s)
+  var rng = random.new(each(1, 2))
+  long = learned_from(edit rng, 10)
+  untrained = Model.untrained(u32(long.usual_step))
+  for slope in [3, -3, 6, -10, 16, -16, 40] {
+    wrong = [long, untrained].map(model => {
+      var wire = random.new(3)
+      errors_on_slopes(edit wire, model, slope, recordings: 40).0
+    })
+
+    expect wrong[0] <= wrong[1] * 5 / 4
+  }
+}
