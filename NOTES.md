@@ -18,6 +18,7 @@
 12. A cell never passes with a concern or a reading still waiting, and a failed cell stays failed. A new phase clears neither a concern nor a failure from the cell's outcome.
 13. Limits, the allowance and starting a phase change no value, mark, certainty or range, nor when a result comes out.
 14. Each result's standing goes by the limits of the phase in which its reading was pushed.
+15. A longer log of healthy cells doesn't hide a real fast rise.
 
 ## Other rules
 - A lasting jump stays visible on a noisy wire, even where its readings aren't sound. That's likely, and not guaranteed.

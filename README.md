@@ -209,7 +209,7 @@ So with a usual step of 1 and 20 dB a bit, two readings of 656 in a run of 400 c
 
 ## How it works
 
-1. src/model.stet learns the chance of each step, given the trend before it. It always leaves room for a jump, and for a fast rise to go on, even if the log has neither.
+1. src/model.stet learns the chance of each step, given the trend before it. It always leaves room for a jump, and for a fast rise to go on, even if the log has neither. After a fast step, about a third of the chance or more stays on another, however long the log.
 2. src/evidence.stet weighs whole blocks of values by parity and confidence.
 3. src/search.stet picks a few candidates: those that the wire favors, and those that also fit the neighboring readings. It counts what it left out against the certainty.
 4. src/trellis.stet and src/column.stet run forward and backward over the candidates. When a new level appears, they search the waiting readings again around it. src/vote.stet finds a level that shows only in several readings together.

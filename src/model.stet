@@ -145,7 +145,7 @@ fn build(
   overall = blend(counts, heavy_tailed(F64(usual_step)))
   var chances = [[0.0; trend_count]; bucket_count]
   for trend in Trend.all {
-    shares = blend(counts_after[Int(trend)], expected_after(trend, overall, usual_step))
+    shares = shares_after(trend, counts_after[Int(trend)], overall, usual_step)
     for bucket, share in shares {
       (low, high) = sizes_in(bucket)
       with_jumps = (1.0 - jump_chance) * share + jump_chance / F64(bucket_count)
@@ -161,15 +161,24 @@ fn build(
   })
 }
 
-// What common sense expects after a trend, before any examples of it.
-fn expected_after(trend: Trend, overall: Shares, usual_step: UsualStep) -> Shares {
-  if trend.pace < 2 { return overall }
+// What to expect after a trend, given the log's examples of it.
+fn shares_after(trend: Trend, counts: Counts, overall: Shares, usual_step: UsualStep) -> Shares {
+  if trend.pace < 2 { return blend(counts, overall) }
   fast = heavy_tailed(F64(usual_step) * F64(fast_range).powi(trend.pace - 1))
   fast_chance = go_on_chance + spring_back_chance
-  List.filled_by(bucket_count, bucket => {
+  sequels = List.filled_by(bucket_count, bucket => {
     lean = F64((bucket - still).sign() * trend.direction) * (go_on_chance - spring_back_chance)
-    (1.0 - fast_chance) * overall[bucket] + (fast_chance + lean) * fast[bucket]
+    (fast_chance + lean) * fast[bucket]
   })
+
+  expected = List.filled_by(bucket_count, at => (1.0 - fast_chance) * overall[at] + sequels[at])
+  learned = blend(counts, expected)
+
+  // A healthy cell's fast steps are all noise, so however many of them a log has, they can't show
+  // that a real rise would stop.
+  raised = List.filled_by(bucket_count, at => max(learned[at], sequels[at]))
+  total = raised.sum()
+  raised.map(share => share / total)
 }
 
 // Steps in either direction, of which seven in eight are within `scale`.
