@@ -1,7 +1,7 @@
 # Notes
 
 ## Open questions
-- Should a new phase clear the report's `outcome` too? The ticket on phases says that the report starts afresh, but doesn't name rule 12, and none of its cases starts a phase after a breach or a concern. So rule 12 stands: after a breach in an earlier phase the outcome stays failed, and after a concern it's never passed. The rest of the report does start afresh, and `decoder.phase_outcome()` judges the phase alone. If rule 12 should hold only within a phase, that can become the report's outcome.
+None.
 
 ## Rules that must always hold
 1. A confidently received reading that passes parity is never changed, however surprising its temperature.

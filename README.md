@@ -174,6 +174,8 @@ This prints:
 ### What a pass can still miss
 
 - A real lone spike that wasn't confidently received can be repaired, and its range is then the repaired value alone. So can a longer event whose readings don't bear each other out (see Short jumps).
+- The drain before a new phase can repair away a real jump's first reading, since no later reading has arrived to bear it out.
+- A word with next to no confidence isn't lost, so it can stand within on the word of its neighbors. One bit of 1 dB is enough.
 - Any other result that's wrong and not doubtful has the wrong value as its range. That's likeliest at a jump's first result, whose rates are below.
 - A doubtful result's range can miss too. At the default certainty it may do so 1 time in 100, and more often if the log or the confidences don't fit the cell and its wire.
 - The allowance covers any run that's no longer than itself, however far outside, however often it comes back, and even if its readings were lost. So a recording or a phase that's no longer than its allowance passes whatever it holds. The report's counts show these, until the next phase starts.
