@@ -54,3 +54,13 @@ pub fn flip_bits(
     Reading.uniform(word, format.word_bits(), confidence)
   })
 }
+
+// A cell that takes Gaussian steps with a standard deviation of `step`. At each one, it's also
+// drawn back toward `home` by the share `pull` of the distance.
+pub fn wandering_cell(edit rng: Rng, count: Size, step: F64, home: F64, pull: F64) -> List<i32> {
+  var level = home
+  List.filled_by(count, _ => {
+    level += step * rng.normal() + pull * (home - level)
+    i32(level.round().to_int() else panic("a temperature is finite"))
+  })
+}

@@ -16,6 +16,11 @@ pub fn intact(values: [Int], confidence: u8 = 40) -> List<Reading> {
   values.map(value => Reading.uniform(word_of(value), 13, confidence))
 }
 
+// The right word for a value, with no confidence in the `unknown` bits and 40 dB in the rest.
+pub fn blurred(value: Int, unknown: u32) -> Reading {
+  Reading.new(word_of(value), List.filled_by(13, bit => u8(40 * (~(unknown >> bit) & 1))))
+}
+
 // The event, with five readings of 400 before it and five after.
 pub fn amid_calm(event: [Reading]) -> List<Reading> { intact([400; 5]) + event + intact([400; 5]) }
 
