@@ -211,6 +211,19 @@ test "a reading that its neighbor bears out is never moved far, and the search d
 
 type FewActions = List<Action> where it.size <= 32
 
+test "a result that only lost readings follow is what a drain would have given" (
+  layout: Layout,
+  options: Options,
+  actions: FewActions,
+  lost_bits: [u32; 6],
+) {
+  (format, model) = (format_for(layout), Model.untrained(1))
+  heard = actions.filter_map(action => reading_for(format, action))
+  gap = lost_bits[..each(1, 6)].filter_map(bits => reading_for(format, :lost(bits)))
+  with_gap = cellmend.decode(format, model, heard + gap, options)
+  expect with_gap[..heard.size] == cellmend.decode(format, model, heard, options)
+}
+
 test "limits change nothing about a result but its standing, nor when it comes out" (
   layout: Layout,
   options: Options,
