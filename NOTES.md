@@ -19,6 +19,7 @@ None.
 13. Limits, the allowance and starting a phase change no value, mark, certainty or range, nor when a result comes out.
 14. Each result's standing goes by the limits of the phase in which its reading was pushed.
 15. A longer log of healthy cells doesn't hide a real fast rise.
+16. Lost readings alone never make an earlier result surer.
 
 ## Other rules
 - A lasting jump stays visible on a noisy wire, even where its readings aren't sound. That's likely, and not guaranteed.

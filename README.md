@@ -63,7 +63,7 @@ Values are in the sensor's own counts. A confidence is the odds that a bit is ri
 | `repaired` | The word was damaged, and the decoder is sure enough of the value. If only check bits were hit, the value is unchanged. |
 | `doubtful` | The value is a best guess, or was kept only because a neighbor bears it out (see Short jumps). The result's `certainty` says how likely it is. |
 
-A reading is *lost* if every bit of its word has zero confidence, however it was made and whatever its bits spell. Nothing was measured, so its result is always doubtful, even if `thresholds.certain` is 0. It still has the best guess as its value, and that guess's certainty, which can be close to 1 for a quiet sensor. So go by the mark, and not by the certainty alone.
+A reading is *lost* if every bit of its word has zero confidence, however it was made and whatever its bits spell. Nothing was measured, so its result is always doubtful, even if `thresholds.certain` is 0. It still has the best guess as its value, and that guess's certainty, which can be close to 1 for a quiet sensor. So go by the mark, and not by the certainty alone. Nor is it evidence for any other reading: a result that only lost readings have followed is just what a drain would have given.
 
 | Field of `Options` | Default | Meaning |
 |-|-|-|

@@ -25,6 +25,8 @@ spec fn Source.fits(self, format: Format) -> Bool {
   }
 }
 
+inline fn Source.is_lost(self) -> Bool { self is :noisy(reading) and reading.is_lost() }
+
 // What a look back brings to a reading: a later level to search around, and the value that was best
 // until now. That stays listed, or each look back would undo the one before it.
 data Hindsight { level: i32, best_so_far: i32 }
@@ -105,6 +107,9 @@ fn Trellis.add(edit self, source: Source) {
   @newest = @position(@columns.size - 1)
   @sources[@newest] = source
   @fill_column(0, none)
+
+  // A lost reading is no reason to think again about the earlier ones.
+  if source.is_lost() { return }
 
   // The first reading had no neighbor to be searched around until now.
   is_second = @sources[@position(2)] is :before_start
@@ -261,7 +266,8 @@ inline fn Trellis.step_backward(edit self, age: Size) {
 }
 
 // The age at which a backward pass can start. A settled reading needs none, and two in a row fix
-// both the value and the trend, so that nothing after them can matter.
+// both the value and the trend, so that nothing after them can matter. Nor do lost readings with
+// nothing after them: a pass from there would favor whichever values they happen to list.
 fn Trellis.newest_that_matters(self, age: Size) -> Size {
   proved require age <= @delay
   claim result <= age
@@ -271,7 +277,9 @@ fn Trellis.newest_that_matters(self, age: Size) -> Size {
     if @column(at).is_settled() and @column(at + 1).is_settled() { return at }
   }
 
-  0
+  var newest = 0
+  while newest < age and @sources[@position(newest)].is_lost() { newest += 1 }
+  newest
 }
 
 inline fn Trellis.column(self, age: Size) -> read Column { @columns[@position(age)] }
