@@ -37,6 +37,25 @@ test "only the whole range is completely certain" {
   expect ranged([either_400_or_401()], options) == [(400, :doubtful, 0, 4095)]
 }
 
+test "full certainty leaves out no value, however high the confidences" {
+  options = Options { thresholds: Thresholds { certain: 1.0 } }
+  var confidence = [u8(each(100, 160, 255)); 13]
+  confidence[..2].fill(0)
+  four = intact([4])[0]
+  recording = List.filled(5, four) + [Reading.new(four.bits, confidence)] + List.filled(5, four)
+  result = cellmend.decode(twelve_bits, untrained(), recording, options)[5]
+  expect (result.value, result.mark) == (4, :doubtful)
+  expect result.range == Range { lowest: 0, highest: 4095 }
+}
+
+test "a reading that isn't confidently received is never completely certain" {
+  options = Options { thresholds: Thresholds { certain: 1.0 } }
+  var confidence = [u8(255); 13]
+  confidence[0] = 29
+  expect ranged([Reading.new(intact([400])[0].bits, confidence)], options)
+    == [(400, :doubtful, 0, 4095)]
+}
+
 test "values that weren't listed count once they're known to lie inside" {
   // The low five data bits are unknown, and four candidates can't cover that.
   var confidence = [u8(40); 13]
