@@ -147,7 +147,10 @@ pub fn Decoder.push(edit self, reading: Reading) -> Decoded? fails WrongWordSize
       and @format.can_spell(decoded.value)
   }
 
-  claim if succeeds and result is some(decoded) { decoded.has_fair_range(@format) }
+  claim if succeeds and result is some(decoded) {
+    decoded.has_fair_range(@format, @options.thresholds)
+  }
+
   claim if succeeds and result is some(decoded) { decoded.has_fair_standing(@options.limits) }
   claim if succeeds { @standings() == (old self).standings() + standing_of(result) }
   claim @past_phases() == (old self).past_phases()
@@ -190,7 +193,7 @@ pub fn Decoder.drain(edit self) -> Decoded? {
   }
 
   claim if result is some(decoded) { @format.can_spell(decoded.value) }
-  claim if result is some(decoded) { decoded.has_fair_range(@format) }
+  claim if result is some(decoded) { decoded.has_fair_range(@format, @options.thresholds) }
   claim if result is some(decoded) { decoded.has_fair_standing(@options.limits) }
   claim @standings() == (old self).standings() + standing_of(result)
   claim @past_phases() == (old self).past_phases()
@@ -283,7 +286,8 @@ pub fn decode(
 
   claim if succeeds {
     every decoded in result {
-      decoded.has_fair_range(format) and decoded.has_fair_standing(options.limits)
+      decoded.has_fair_range(format, options.thresholds)
+        and decoded.has_fair_standing(options.limits)
     }
   }
 
@@ -314,7 +318,7 @@ pub fn decode(
     invariant every decoded in results {
       keeps_promises(format, options.thresholds, verdict_of(decoded))
         and format.can_spell(decoded.value)
-        and decoded.has_fair_range(format)
+        and decoded.has_fair_range(format, options.thresholds)
         and decoded.has_fair_standing(options.limits)
     }
 
@@ -340,7 +344,7 @@ pub fn decode(
     invariant every decoded in results {
       keeps_promises(format, options.thresholds, verdict_of(decoded))
         and format.can_spell(decoded.value)
-        and decoded.has_fair_range(format)
+        and decoded.has_fair_range(format, options.thresholds)
         and decoded.has_fair_standing(options.limits)
     }
 

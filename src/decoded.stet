@@ -7,7 +7,7 @@ import ./range as ranges { Range }
 import ./reading { Reading }
 import ./spread { Spread }
 import ./trellis { Trellis }
-import ./verdict { Chance, Estimate, Mark, Verdict, has_any_bit }
+import ./verdict { Chance, Estimate, Mark, Thresholds, Verdict, has_any_bit, is_trusted }
 
 pub data Decoded {
   // The temperature, in the sensor's own counts.
@@ -56,12 +56,15 @@ pub spec fn verdict_of(decoded: Decoded) -> Verdict {
   Verdict { value, mark, certainty, original }
 }
 
-pub spec fn Decoded.has_fair_range(self, format: Format) -> Bool {
+pub spec fn Decoded.has_fair_range(self, format: Format, thresholds: Thresholds) -> Bool {
   Range { lowest, highest } = @range
+
+  // Any value has some chance, unless the reading has to be believed.
+  needs_every_value = thresholds.certain == 1.0 and not is_trusted(format, thresholds, @original)
 
   format.min_value() <= lowest <= @value <= highest <= format.max_value()
     and (if @mark is not :doubtful { lowest == highest })
-    and (if not has_any_bit(@original) {
+    and (if needs_every_value or not has_any_bit(@original) {
       lowest == format.min_value() and highest == format.max_value()
     })
 }
