@@ -28,11 +28,10 @@ None.
 - A reading with a bit of zero confidence is never marked received, even if its bits turn out right.
 - `Reading.from_llrs` rounds to whole decibels, so a word whose ratios are all under half a decibel (about 0.115) is lost.
 - A reading that passes parity and isn't changed can still be doubtful, if it wasn't confidently received.
-- A confidently received reading that passes parity has a certainty of exactly 1, and its neighbors are decoded as if it were true.
+- A confidently received reading that passes parity has a certainty of exactly 1, which no other has, and its neighbors are decoded as if it were true.
 - Decoding never changes the model, so a fault can't teach it to expect faults.
 - Learning fails if no run has two readings.
 - Pushing may go on after a drain, and the decoder still remembers the earlier readings.
-- When `thresholds.certain` is 1, a doubtful result's range leaves out no value that has any chance.
 - A limit may lie outside the format's range. A lost reading is unsure even then.
 - A refused reading has no position, and interrupts no breach or concern.
 - A report's counts and positions stop at the largest Int, since a decoder mustn't panic. The outcome stays right.

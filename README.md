@@ -107,6 +107,7 @@ Every result has a `range`, from `lowest` to `highest` with both included. It fi
 
 - A result that isn't doubtful has its value alone, and a lost reading has the format's whole range.
 - Any other has the narrowest range that holds the true value with a chance of `thresholds.certain`, by the decoder's estimate. The search leaves values out in blocks, and a block counts toward that chance only if all of it is inside. If nothing narrower will do, it's the format's whole range.
+- Every value has some chance. So if `thresholds.certain` is 1, each result is doubtful and has the whole range, unless it was confidently received and passed parity.
 - The range of a value kept by the rule for short jumps also holds the search's best guess.
 
 | `standing` | Meaning |
@@ -242,6 +243,7 @@ Values and marks:
 Ranges and standings:
 
 - A result's range fits the format and holds its value. It's the value alone if the result isn't doubtful, and the whole format if the reading is lost. A doubtful result's range holds the best guess too.
+- If `thresholds.certain` is 1, the range is the whole format, unless the reading was confidently received and passes parity.
 - A lost reading is unsure. Any other result is within, above or below exactly when every value in its range is.
 
 Reports and phases:

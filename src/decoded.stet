@@ -37,7 +37,9 @@ pub fn range_of(
   claim (spread.format(), spread.limit()) == (trellis.format(), trellis.limit())
 
   if judged.mark is not :doubtful { return ranges.only(judged.value) }
-  if judged.original.is_lost() { return ranges.whole(trellis.format()) }
+
+  // Every value has some chance, even where it's too small for an F64 to show.
+  if judged.original.is_lost() or certain == 1.0 { return ranges.whole(trellis.format()) }
 
   // The two values differ if the rule for short jumps kept one against the guess.
   trellis.range(age, ranges.between(judged.value, guess.value), certain, edit spread)

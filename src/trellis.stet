@@ -14,6 +14,9 @@ import ./vote { Vote }
 // A vote among more readings would be slow to notice a jump.
 const most_voters = 5
 
+// The greatest F64 that's less than 1.
+const all_but_certain = 0.9999999999999999
+
 // What a column was made from.
 type Source = before_start | known(i32) | noisy(Reading)
 
@@ -219,13 +222,20 @@ inline fn plan_after(model: Model, previous: Column, hindsight: Hindsight?) -> P
 // `spelled` is the value that its bits spell.
 pub fn Trellis.estimate(edit self, age: Size, spelled: i32) -> Estimate {
   proved require age <= @delay
-  claim @format().can_spell(result.value)
+  claim @format().can_spell(result.value) and result.certainty != 1.0
   claim (@format(), @delay, @limit()) == old (@format(), @delay, @limit())
 
   start = @newest_that_matters(age)
   @start_backward(start)
   for at in start + 1..=age { @step_backward(at) }
-  @column(age).estimate(@backward, spelled)
+  estimate = @column(age).estimate(@backward, spelled)
+
+  // The other values always have some chance, even where rounding has lost it.
+  if estimate.certainty == 1.0 {
+    Estimate { ..estimate, certainty: all_but_certain }
+  } else {
+    estimate
+  }
 }
 
 // The narrowest range around `core` that has this chance of holding the same reading's value. Call

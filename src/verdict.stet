@@ -187,6 +187,9 @@ pub fn judge(
   claim if format.can_spell(estimate.value) { format.can_spell(result.value) }
   claim not hides_event(format, thresholds, model, original, neighbors, result.value)
   claim follows_guess(format, thresholds, model, neighbors, estimate, result)
+  claim if result.certainty == 1.0 and result.mark is not :doubtful {
+    is_trusted(format, thresholds, original) or estimate.certainty == 1.0
+  }
 
   spelled = format.value_of(original.bits)
   if is_trusted(format, thresholds, original) {
