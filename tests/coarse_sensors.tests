@@ -1,0 +1,59 @@
+// Sensors that only move by multiples of some number, as when their value is in a word's high bits.
+
+import random
+
+import cellmend { Decoded, Format, Model, Reading }
+import /demo/rig
+import ./cases { findings, up_to }
+
+const sixteen_bits = Format.even_parity(16)
+
+fn intact(value: Int, confidence: u8 = 40) -> Reading {
+  Reading.uniform(sixteen_bits.encode(value) else panic("the value is in range"), 17, confidence)
+}
+
+fn blipping_model() -> Frozen<Model> {
+  Model.learn([List.filled_by(30_000, at => i32(if at % 10 == 9 { 15_616 } else { 15_360 }))])
+}
+
+fn amid_calm(reading: Reading) -> List<Reading> {
+  List.filled(5, intact(15_360)) + [reading] + List.filled(5, intact(15_360))
+}
+
+test "a step that the log shows is received, and fails the cell" {
+  recording = amid_calm(intact(15_616, 20))
+  (results, report) =
+    cellmend.decode_and_report(sixteen_bits, blipping_model(), recording, up_to(15_360))
+  expect (results[5].value, results[5].mark) == (15_616, :received)
+  expect findings(report) == (:failed, 5, 5)
+}
+
+test "a confident value that's off the sensor's steps is kept" {
+  result = cellmend.decode(sixteen_bits, blipping_model(), amid_calm(intact(15_361)))[5]
+  expect (result.value, result.mark) == (15_361, :received)
+}
+
+// For a slow cell whose readings are scaled and then moved, on a wire that flips 3.8% of bits: how
+// many results are wrong and not doubtful, and how many are doubtful.
+fn errors_and_doubts(multiplier: i32, offset: i32, count: Size) -> (Int, Int) {
+  var rng = random.new(1)
+  [log, truth] = [50_000, count].map(size => {
+    cell = rig.wandering_cell(edit rng, size, step: 0.15, home: 60.0, pull: 1.0 / 200.0)
+    cell.map(value => value * multiplier + offset)
+  }) else panic("there are two runs")
+
+  readings = rig.flip_bits(edit rng, sixteen_bits, truth, 0.038, 14)
+  results = cellmend.decode(sixteen_bits, Model.learn([log]), readings)
+  var misleading = 0
+  for at, one in results {
+    misleading += Int(one.value != truth[at] and one.mark is not :doubtful)
+  }
+
+  (misleading, results.count(one => one.mark is :doubtful))
+}
+
+test "a sensor with steps of 16 or 256 is seldom wrong without doubt" {
+  set_time_limit(120s)
+  (misleading, doubtful) = errors_and_doubts(each(1, 16, 256), offset: 0, count: 20_000)
+  expect misleading <= 25 and doubtful <= 3500
+}
