@@ -68,3 +68,19 @@ test "no log, however long, rules out what common sense expects after a fast ste
     }
   }
 }
+
+test "a sensor's steps are as likely whatever its readings are multiplied by" (
+  pattern: Pattern,
+  multiplier: u16,
+  offset: i16,
+) {
+  times = Int(multiplier) + 1
+  run = List.filled_by(600, at => i32(pattern[at % pattern.size]) + i32(at / 7 % 2))
+  (plain, scaled) =
+    (Model.learn([run]), Model.learn([run.map(value => i32(value * times + offset))]))
+  for trend in Trend.all {
+    for step in -40..=40 {
+      expect scaled.chance(trend, step * times) / plain.chance(trend, step) > 0.99
+    }
+  }
+}

@@ -57,3 +57,10 @@ test "a sensor with steps of 16 or 256 is seldom wrong without doubt" {
   (misleading, doubtful) = errors_and_doubts(each(1, 16, 256), offset: 0, count: 20_000)
   expect misleading <= 25 and doubtful <= 3500
 }
+
+test "any other size of step, from any offset, decodes about as well as steps of 1" {
+  set_time_limit(120s)
+  (multiplier, offset) = each((2, 1), (25, 0), (64, 37), (100, 7), (512, 511))
+  (misleading, doubtful) = errors_and_doubts(i32(multiplier), i32(offset), count: 5000)
+  expect misleading <= 7 and doubtful <= 875
+}
