@@ -30,6 +30,7 @@ None.
 - A reading that passes parity and isn't changed can still be doubtful, if it wasn't confidently received.
 - A confidently received reading that passes parity has a certainty of exactly 1, which no other has, and its neighbors are decoded as if it were true.
 - Decoding never changes the model, so a fault can't teach it to expect faults.
+- With no earlier reading to go by, a coarse sensor's value is 100 times as likely to be a whole number of strides from the log's values as not.
 - Learning fails if no run has two readings.
 - Pushing may go on after a drain, and the decoder still remembers the earlier readings.
 - A limit may lie outside the format's range. A lost reading is unsure even then.

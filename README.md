@@ -74,6 +74,12 @@ A reading is *lost* if every bit of its word has zero confidence, however it was
 | `limits` | none | The cell's lower and upper limits, in counts (see Checking limits). |
 | `allowance` | 0 | How many results in a row may be outside the limits, or unsure, in a cell that passes. |
 
+### Sensors with coarse steps
+
+If a sensor only moves by multiples of some number, as when it keeps its value in the word's high bits, `Model.learn` finds that *stride* in the log. The sensor then decodes about as well as one with steps of 1, and the model's `usual_step` is a whole number of strides. A step that's off the stride is taken to be rare, and a confidently received one is still kept.
+
+The log needs at least 8 moves, of which 98% are multiples of the stride. `Model.untrained` knows no stride. A log whose only moves are a few equal spikes looks like a coarse sensor's, and its model will repair a real cell's small steps away.
+
 ## Checking limits
 
 ```stet
@@ -212,7 +218,7 @@ So with a usual step of 1 and 20 dB a bit, two readings of 656 in a run of 400 c
 
 ## How it works
 
-1. src/model.stet learns the chance of each step, given the trend before it. It always leaves room for a jump, and for a fast rise to go on, even if the log has neither. After a fast step, about a third of the chance or more stays on another, however long the log.
+1. src/model.stet learns the chance of each step, given the trend before it, in the strides that src/grid.stet finds. It always leaves room for a jump, and for a fast rise to go on, even if the log has neither. After a fast step, about a third of the chance or more stays on another, however long the log.
 2. src/evidence.stet weighs whole blocks of values by parity and confidence.
 3. src/search.stet picks a few candidates: those that the wire favors, and those that also fit the neighboring readings. It counts what it left out against the certainty.
 4. src/trellis.stet and src/column.stet run forward and backward over the candidates. When a new level appears, they search the waiting readings again around it. src/vote.stet finds a level that shows only in several readings together.

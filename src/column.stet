@@ -98,13 +98,13 @@ pub fn Column.step_forward(
   var total = @forward.elsewhere
   for j, to in found {
     var weights = no_weight
-    weights[Int(Trend.unknown)] = previous.forward.elsewhere * any_value
+    weights[Int(Trend.unknown)] =
+      previous.forward.elsewhere * any_value * model.grid.odds_of(to.value)
     for i, from in previous.listed() {
-      bucket = bucket_of(Int(to.value) - from.value)
-      weights[Int(model.trend_of(bucket))] += dot(
-        previous.forward.listed[i],
-        model.chances_of(bucket),
-      )
+      (strides, share) = model.grid.round(Int(to.value) - from.value)
+      bucket = bucket_of(strides)
+      chance = dot(previous.forward.listed[i], model.chances_of(bucket))
+      weights[Int(model.trend_of(bucket))] += share * chance
     }
 
     @forward.listed[j] = weights
@@ -145,10 +145,12 @@ pub fn Column.step_backward(
   backward.elsewhere = later.elsewhere * next.stay_astray * next.scale
   for j, to in next.listed() {
     factor = to.wire_chance * next.scale
-    backward.elsewhere += any_value * factor * later.listed[j][Int(Trend.unknown)]
+    from_elsewhere = any_value * model.grid.odds_of(to.value)
+    backward.elsewhere += from_elsewhere * factor * later.listed[j][Int(Trend.unknown)]
     for i, from in @listed() {
-      bucket = bucket_of(Int(to.value) - from.value)
-      onward = factor * later.listed[j][Int(model.trend_of(bucket))]
+      (strides, share) = model.grid.round(Int(to.value) - from.value)
+      bucket = bucket_of(strides)
+      onward = share * factor * later.listed[j][Int(model.trend_of(bucket))]
       chances = model.chances_of(bucket)
       for t, edit weight in backward.listed[i] { weight += onward * chances[t] }
     }

@@ -3,6 +3,9 @@
 // What a log shows is blended with some common sense, since a log of a healthy cell has none of the
 // events that matter most. Any jump can happen, and a fast change may well go on or spring back.
 
+import hint
+
+import ./grid { Grid }
 import ./steps { Bucket, Step, bucket_count, bucket_of, sizes_in, still }
 
 // What the last step was like. A trend's `pace` is 0 for next to no change, 1 for a usual step, 2
@@ -52,12 +55,13 @@ const spring_back_chance = 0.15
 const prior_steps = 8.0
 
 pub type Model {
-  // The chance of one particular step in the bucket, after each trend.
+  internal readonly grid: Grid,
+  // The chance of one particular number of strides in the bucket, after each trend.
   chances: [ByTrend; bucket_count],
   // For each trend, a sparse table of those chances.
   peaks: List<Peaks>,
   trends: [Trend; bucket_count],
-  // Most steps are no larger than this, which is at least 1.
+  // Most steps are no larger than this many counts, which is at least 1.
   pub readonly usual_step: Int,
 } where peaks.size == trend_count and 1 <= usual_step < 1 << 32
 
@@ -71,9 +75,10 @@ pub NothingToLearn is Shown {
 // need the same counts per degree, and the same sample rate, as the readings to be decoded. Start a
 // new run wherever a log has a gap.
 pub fn Model.learn(runs: [List<i32>]) -> Frozen<Model> fails NothingToLearn {
+  grid = Grid.learn(runs)
   var counts = no_counts
   for run in runs {
-    for at in 1..run.size { counts[bucket_at(run, at)] += 1.0 }
+    for at in 1..run.size { counts[bucket_at(grid, run, at)] += 1.0 }
   }
 
   if counts.sum() == 0.0 { fail NothingToLearn {} }
@@ -82,18 +87,18 @@ pub fn Model.learn(runs: [List<i32>]) -> Frozen<Model> fails NothingToLearn {
   var counts_after = [no_counts; trend_count]
   for run in runs {
     for at in 2..run.size {
-      counts_after[Int(trends[bucket_at(run, at - 1)])][bucket_at(run, at)] += 1.0
+      counts_after[Int(trends[bucket_at(grid, run, at - 1)])][bucket_at(grid, run, at)] += 1.0
     }
   }
 
-  build(usual_step, counts, counts_after)
+  build(grid, usual_step, counts, counts_after)
 }
 
 // Common sense alone, for when there's no log yet. Most steps should be within `usual_step` counts.
 pub fn Model.untrained(usual_step: u32) -> Frozen<Model> {
   claim result.usual_step == max(usual_step, 1)
 
-  build(max(Int(usual_step), 1), no_counts, [no_counts; trend_count])
+  build(Grid {}, max(Int(usual_step), 1), no_counts, [no_counts; trend_count])
 }
 
 internal inline fn Model.chances_of(self, bucket: Bucket) -> read ByTrend { @chances[bucket] }
@@ -107,6 +112,23 @@ internal inline fn Model.is_jump(self, step: Step) -> Bool { step.abs() > 2 * @u
 internal inline fn Model.peak(self, after: Trend, low: Step, high: Step) -> F64 {
   proved require low <= high
 
+  if @grid.stride == 1 { return @peak_in_strides(after, low, high) }
+  hint.cold_path()
+  @peak_on_grid(after, low, high)
+}
+
+fn Model.peak_on_grid(self, after: Trend, low: Step, high: Step) -> F64 {
+  proved require low <= high
+
+  off_grid = @grid.off_share * @peak_in_strides(after, @grid.round(low).0, @grid.round(high).0)
+  (first, last) = (low.ceil_div(@grid.stride), high.floor_div(@grid.stride))
+  if first > last { return off_grid }
+  max(off_grid, @grid.on_share * @peak_in_strides(after, first, last))
+}
+
+inline fn Model.peak_in_strides(self, after: Trend, low: Step, high: Step) -> F64 {
+  proved require low <= high
+
   proof steps.buckets_are_in_order(low, high)
   (first, last) = (bucket_of(low), bucket_of(high))
   k = u8(last - first + 1).bit_width() - 1
@@ -115,7 +137,9 @@ internal inline fn Model.peak(self, after: Trend, low: Step, high: Step) -> F64 
   if left > right { left } else { right }  // Unlike `max`, this needs no test for NaN.
 }
 
-inline fn bucket_at(run: [i32], at: Int) -> Bucket { bucket_of(Int(run[at]) - run[at - 1]) }
+inline fn bucket_at(grid: Grid, run: [i32], at: Int) -> Bucket {
+  bucket_of(grid.round(Int(run[at]) - run[at - 1]).0)
+}
 
 fn usual_step_of(counts: Counts) -> UsualStep {
   needed = usual_share * counts.sum()
@@ -135,12 +159,14 @@ fn trends_of_buckets(usual_step: UsualStep) -> [Trend; bucket_count] {
   trends
 }
 
+// The usual step and the counts are in strides.
 fn build(
+  grid: Grid,
   usual_step: UsualStep,
   counts: Counts,
   counts_after: [Counts; trend_count],
 ) -> Frozen<Model> {
-  claim result.usual_step == usual_step
+  claim if grid.stride == 1 { result.usual_step == usual_step }
 
   overall = blend(counts, heavy_tailed(F64(usual_step)))
   var chances = [[0.0; trend_count]; bucket_count]
@@ -154,10 +180,12 @@ fn build(
   }
 
   Frozen.of(Model {
+    grid,
     chances,
     peaks: Trend.all.map(trend => peaks_after(trend, chances)),
     trends: trends_of_buckets(usual_step),
-    usual_step,
+    // A bucket's largest number of strides can be more than any step.
+    usual_step: Int(min(i128(usual_step) * grid.stride, (1 << 32) - 1)),
   })
 }
 

@@ -1,4 +1,7 @@
-fn Model.chance(self, after: Trend, step: Step) -> F64 { @chances[bucket_of(step)][Int(after)] }
+fn Model.chance(self, after: Trend, step: Step) -> F64 {
+  (strides, share) = @grid.round(step)
+  share * @chances[bucket_of(strides)][Int(after)]
+}
 
 fn repeating(pattern: [i32]) -> List<i32> { List.filled_by(3000, i => pattern[i % pattern.size]) }
 

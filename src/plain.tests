@@ -27,7 +27,11 @@ pub fn smoothed_chances(format: Format, model: Model, readings: [Reading], at: S
   wire = readings.map(reading => wire_chances(format, reading))
   values = 1 << format.data_bits
   var forward = List.filled(values, [0.0; trend_count])
-  for value in 0..values { forward[value][Int(Trend.unknown)] = wire[0][value] }
+  for value in 0..values {
+    odds = model.grid.odds_of(i32(format.min_value() + value))
+    forward[value][Int(Trend.unknown)] = odds * wire[0][value]
+  }
+
   for time in 1..=at {
     var next = List.filled(values, [0.0; trend_count])
     each_transition(model, values, (from, before, to, after, chance) => {
@@ -55,9 +59,10 @@ pub fn smoothed_chances(format: Format, model: Model, readings: [Reading], at: S
 fn each_transition(model: Model, values: Int, visit: fn(Int, Int, Int, Int, F64)) {
   for from in 0..values {
     for to in 0..values {
-      bucket = bucket_of(to - from)
+      (strides, share) = model.grid.round(to - from)
+      bucket = bucket_of(strides)
       for before, chance in model.chances_of(bucket) {
-        visit(from, before, to, Int(model.trend_of(bucket)), chance)
+        visit(from, before, to, Int(model.trend_of(bucket)), share * chance)
       }
     }
   }

@@ -152,9 +152,9 @@ test "the look back goes against a learned trend, to where the new level came fr
   model = Model.learn([List.filled_by(1000, i => i32(slope * i))])
   var trellis = Trellis.new(Format.even_parity(12), model, 1, 12)
   trellis.add_noisy(Reading.lost(13))
-  trellis.add_known(500)
+  trellis.add_known(504)
   estimate = trellis.estimate(1, spelled: 0)
-  expect estimate.value == 500 - slope
+  expect estimate.value == 504 - slope
 
   // The values that the search left out of a lost first reading count for the other half.
   expect estimate.certainty.is_near(0.5, 0.01)

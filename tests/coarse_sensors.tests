@@ -64,3 +64,10 @@ test "any other size of step, from any offset, decodes about as well as steps of
   (misleading, doubtful) = errors_and_doubts(i32(multiplier), i32(offset), count: 5000)
   expect misleading <= 7 and doubtful <= 875
 }
+
+test "a lasting jump that's off the sensor's steps still shows" {
+  level = each(15_361, 15_617, 16_360)
+  recording = List.filled(5, intact(15_360)) + List.filled(10, intact(level, 20))
+  results = cellmend.decode(sixteen_bits, blipping_model(), recording)
+  expect results[5..].all(one => one.value == level)
+}
