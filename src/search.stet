@@ -47,9 +47,11 @@ pub type Search {
   candidate_count: Size = 0,
   blocks: List<Block>,
   block_count: Size = 0,
+  // Each block's score, for the descents that are under way.
+  scores: List<F64>,
 }
   claim 4 <= @candidates.size and @candidate_count <= @candidates.size
-  claim @block_count <= @blocks.size
+  claim @block_count <= @blocks.size and @scores.size == @blocks.size
   claim @blocks.size == 1 + (@candidates.size + max_misses) * @format().data_bits
   claim every candidate in @candidates { @format().can_spell(candidate.value) }
   claim every block in @blocks { block.is_within(@format()) }
@@ -67,10 +69,12 @@ spec fn Search.spare_blocks(self) -> Int {
 pub fn Search.new(format: Format, limit: CandidateLimit) -> Search {
   claim result.format() == format and result.limit() == limit
 
+  most_blocks = 1 + (Int(limit) + max_misses) * format.data_bits
   Search {
     evidence: Evidence.new(format),
     candidates: List.filled(limit, Candidate {}),
-    blocks: List.filled(1 + (Int(limit) + max_misses) * format.data_bits, Block {}),
+    blocks: List.filled(most_blocks, Block {}),
+    scores: List.filled(most_blocks, 0.0),
   }
 }
 
@@ -119,7 +123,7 @@ pub fn Search.run_in_full(
   @block_count = 1
   @candidate_count = 0
 
-  _ = @descend(0.0, block => block.chance)
+  _ = @descend(0.0, is_scored: false, block => block.chance)
   @add_by_wire(limit / 4)
   if best_so_far is some(value) { @add_again(model, value, leader) }
   for at, other in others {
@@ -203,7 +207,8 @@ fn Search.add_by_wire(edit self, until: Int) {
   while @candidate_count < until {
     invariant @spare_blocks() >= (old self).spare_blocks()
 
-    if @descend(least_wire_chance, block => block.chance) is not :added(_) { return }
+    outcome = @descend(least_wire_chance, is_scored: false, block => block.chance)
+    if outcome is not :added(_) { return }
   }
 }
 
@@ -215,7 +220,12 @@ fn Search.add_again(edit self, model: Model, value: i32, leader: Anchor?) {
   claim (@format(), @limit()) == old (@format(), @limit())
   claim @spare_blocks() >= (old self).spare_blocks() - (1 + misses_per_anchor) * @format().data_bits
 
-  _ = @descend(1.0, block => if block.low <= value <= block.high() { 1.0 } else { 0.0 })
+  _ = @descend(1.0, is_scored: false, block => if block.low <= value <= block.high() {
+    1.0
+  } else {
+    0.0
+  })
+
   if leader is some(anchor) and not model.is_jump(Int(value) - anchor.value) { return }
   limit = @candidates.size
   @add_near(model, Anchor { value, trend: :unknown }, min(@candidate_count + limit / 4, limit - 2))
@@ -227,7 +237,7 @@ fn Search.add_near(edit self, model: Model, anchor: Anchor, until: Int) {
   claim @candidate_count <= max(until, old @candidate_count)
   claim @spare_blocks() >= (old self).spare_blocks() - misses_per_anchor * @format().data_bits
 
-  var best = 0.0, misses = 0
+  var best = 0.0, misses = 0, is_scored = false
   for found in @found() {
     best = max(best, found.wire_chance * anchor.peak(model, found.value, found.value))
   }
@@ -237,8 +247,10 @@ fn Search.add_near(edit self, model: Model, anchor: Anchor, until: Int) {
 
     outcome = @descend(
       best * negligible,
+      is_scored,
       block => block.chance * anchor.peak(model, block.low, block.high()),
     )
+    is_scored = true
     match outcome {
       :added(score) => best = max(best, score)
       :missed => misses += 1
@@ -250,16 +262,25 @@ fn Search.add_near(edit self, model: Model, anchor: Anchor, until: Int) {
 type Descent = added(F64) | missed | exhausted
 
 // Opens the block with the best score, and then its better half at each level, down to one value.
-// That becomes a candidate, unless the score falls below `floor` on the way.
-inline fn Search.descend(edit self, floor: F64, score_of: fn(Block) -> F64) -> Descent {
+// That becomes a candidate, unless the score falls below `floor` on the way. `is_scored` says
+// that the last descent had the same `score_of`.
+inline fn Search.descend(
+  edit self,
+  floor: F64,
+  is_scored: Bool,
+  score_of: fn(Block) -> F64,
+) -> Descent {
   proved require @candidate_count < @limit() and @spare_blocks() >= 0
   claim (@format(), @limit()) == old (@format(), @limit())
   claim @candidate_count == old @candidate_count + Int(result is :added(_))
   claim @block_count <= old @block_count + @format().data_bits
 
+  if not is_scored {
+    for at, block in @blocks[..@block_count] { @scores[at] = score_of(block) }
+  }
+
   var best = 0, score = -1.0
-  for at, block in @blocks[..@block_count] {
-    block_score = score_of(block)
+  for at, block_score in @scores[..@block_count] {
     if block_score > score { (best, score) = (at, block_score) }
   }
 
@@ -275,9 +296,11 @@ inline fn Search.descend(edit self, floor: F64, score_of: fn(Block) -> F64) -> D
     if kept_score >= flipped_score {
       (block, score) = (kept, kept_score)
       @blocks[@block_count] = flipped
+      @scores[@block_count] = flipped_score
     } else {
       (block, score) = (flipped, flipped_score)
       @blocks[@block_count] = kept
+      @scores[@block_count] = kept_score
     }
 
     @block_count += 1
@@ -285,11 +308,13 @@ inline fn Search.descend(edit self, floor: F64, score_of: fn(Block) -> F64) -> D
 
   if score < floor {
     @blocks[best] = block
+    @scores[best] = score
     return :missed
   }
 
   @block_count -= 1
   @blocks[best] = @blocks[@block_count]
+  @scores[best] = @scores[@block_count]
   @candidates[@candidate_count] = Candidate { value: block.low, wire_chance: block.chance }
   @candidate_count += 1
   :added(score)
