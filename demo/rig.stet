@@ -64,3 +64,26 @@ pub fn wandering_cell(edit rng: Rng, count: Size, step: F64, home: F64, pull: F6
     i32(level.round().to_int() else panic("a temperature is finite"))
   })
 }
+
+// What's wrong with a weak word: Gaussian noise, in RMS volts, or no confidence in its lowest bits.
+pub type Weakness = noise(F64) | unknown_bits(Size)
+
+// A wire that gives some good words and then some weak ones, over and over.
+pub data Spells { good: Size, weak: Size, weakness: Weakness }
+
+pub fn Spells.carry(self, edit rng: Rng, format: Format, values: [i32]) -> List<Reading> {
+  List.filled_by(values.size, at => {
+    is_weak = at % (@good + @weak) >= @good
+    match @weakness {
+      :noise(volts) => {
+        noise = if is_weak { volts } else { 0.3 }
+        Wire { noise, burst_noise: noise }.carry(edit rng, format, [values[at]])[0]
+      }
+      :unknown_bits(count) => {
+        word = format.encode(values[at]) else panic("the rig's temperatures fit the format")
+        confidence = List.filled_by(format.word_bits(), bit => u8(if is_weak and bit < count { 0 } else { 40 }))
+        Reading.new(word, confidence)
+      }
+    }
+  })
+}

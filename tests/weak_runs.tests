@@ -1,0 +1,51 @@
+// Runs of weak readings, in which the cell may be at more values than there are candidates.
+
+import random { Rng }
+
+import cellmend { Limits, Model, Options, Reading }
+import /demo/rig
+import ./cases { amid_calm, blurred, intact, twelve_bits, untrained, up_to }
+
+test "a cell that may have risen past its limit is undecided" {
+  set_time_limit(120s)
+  (count, unknown, upper) = each((60, 0x3f, 410), (400, 0xff, 450))
+  recording = intact([400; 5]) + List.filled_by(count, at => blurred(401 + at / 4, u32(unknown)))
+  (results, report) = cellmend.decode_and_report(twelve_bits, untrained(), recording, up_to(upper))
+  expect results[results.size - 1].standing is :unsure
+  expect report.outcome is :undecided
+}
+
+test "a cell that may have stayed within its limits is undecided, whatever unknown bits spell" {
+  wobble: [i32; 6] = [400, 400, 401, 402, 402, 401]
+  model = Model.learn([List.filled_by(6001, at => wobble[at % 6])])
+  weak = Reading.new(each(768, 831), blurred(400, unknown: 0x3f).confidence())
+  options = Options { limits: Limits.new(392, 408) }
+  recording = amid_calm(List.filled(100, weak))
+  (_, report) = cellmend.decode_and_report(twelve_bits, model, recording, options)
+  expect (report.above, report.below, report.outcome) == (0, 0, :undecided)
+}
+
+fn wandering(edit rng: Rng, count: Size) -> List<i32> {
+  rig.wandering_cell(edit rng, count, step: 1.0, home: 1200.0, pull: 1.0 / 500.0)
+}
+
+test "doubtful ranges seldom miss, and most are narrow" {
+  set_time_limit(120s)
+  wire = each(
+    rig.Spells { good: 10, weak: 20, weakness: :noise(2.0) },
+    rig.Spells { good: 5, weak: 100, weakness: :unknown_bits(6) },
+  )
+
+  var rng = random.new(1)
+  model = Model.learn([wandering(edit rng, 100_000)])
+  truth = wandering(edit rng, 15_000)
+  var doubtful = 0, missed = 0, narrow = 0
+  for at, one in cellmend.decode(twelve_bits, model, wire.carry(edit rng, twelve_bits, truth)) {
+    if one.mark is not :doubtful { continue }
+    doubtful += 1
+    missed += Int(not one.range.has(truth[at]))
+    narrow += Int(one.range.highest - one.range.lowest < 64)
+  }
+
+  expect missed <= doubtful * 2 / 100 and narrow >= doubtful / 2
+}
