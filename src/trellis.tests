@@ -226,3 +226,51 @@ test "a range has about the chance that was asked for in the full search, and is
   // What the search leaves out is only bounded, and later readings can favor it.
   expect too_narrow <= count / 20 and too_wide <= count / 10
 }
+
+type Weakness = low_bits | any_bits | noise | gaps
+
+fn weakened(edit rng: Rng, format: Format, value: Int, weakness: Weakness, bits: u32) -> Reading {
+  (word, size) = (intact(format, value, 0).bits, format.word_bits())
+  unknown: u32 = match weakness {
+    :low_bits => 0x7f
+    :any_bits => bits | 0x17
+    :gaps => if rng.chance(0.8) { 0xff } else { 0xfe }
+    :noise => {
+      return Reading.from_llrs(List.filled_by(size, bit => {
+        (1.0 - 2.0 * F64((word >> bit) & 1) + 2.0 * rng.normal()) / 2.0
+      }))
+    }
+  }
+
+  Reading.new(word, List.filled_by(size, bit => u8(40 * (~(unknown >> bit) & 1))))
+}
+
+test "through any run of weak readings, the decoder is no surer than the full search" {
+  set_time_limit(120s)
+  (format, weakness) = (Format.even_parity(7, is_signed: true), each(Weakness.all))
+  var rng = random.new(each(1, 2)), spread = Spread.new(format, 12), excess = 0.0
+  for habit in Habit.all {
+    for good in [0, 3] {
+      start = if habit is :ramp { -40 } else { rng.between(-20, 20) }
+      truth = habit.values(edit rng, 24, start).map(value => value.clamp(-64, 63))
+      model = if good == 0 { Model.untrained(1) } else { habit.model() }
+      bits = u32(rng.below(256))
+      readings = List.filled_by(truth.size, at => {
+        if at < good { return intact(format, truth[at], 40) }
+        weakened(edit rng, format, truth[at], weakness, bits)
+      })
+
+      var trellis = Trellis.new(format, model, 3, 12)
+      for reading in readings { trellis.add_noisy(reading) }
+      estimate = trellis.estimate(3, spelled: 0)
+      found = trellis.range(3, range.only(estimate.value), 0.99, edit spread)
+      exact = plain.smoothed_chances(format, model, readings, readings.size - 4)
+      (low, high) = (found.lowest - format.min_value(), found.highest - format.min_value())
+      expect exact[low..high + 1].sum() >= 0.98
+      excess += estimate.certainty - exact[estimate.value - format.min_value()]
+    }
+  }
+
+  // The search is only approximate, so any one certainty can be off either way.
+  expect excess / F64(2 * Habit.all.size) <= 0.02
+}

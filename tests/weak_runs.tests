@@ -2,7 +2,7 @@
 
 import random { Rng }
 
-import cellmend { Limits, Model, Options, Reading }
+import cellmend { Format, Limits, Model, Options, Reading }
 import /demo/rig
 import ./cases { amid_calm, blurred, intact, twelve_bits, untrained, up_to }
 
@@ -48,4 +48,41 @@ test "doubtful ranges seldom miss, and most are narrow" {
   }
 
   expect missed <= doubtful * 2 / 100 and narrow >= doubtful / 2
+}
+
+test "they seldom miss for a fast, slow or coarse sensor, with few candidates or from the start" {
+  set_time_limit(120s)
+  (step, stride, unknown_bits, good, candidates) = each(
+    (0.15, 1, 6, 5, 12),
+    (8.0, 1, 9, 5, 12),
+    (100.0, 1, 13, 5, 12),
+    (1.0, 256, 14, 5, 12),
+    (1.0, 100, 12, 0, 12),
+    (1.0, 1, 6, 0, 12),
+    (1.0, 1, 6, 5, 4),
+  )
+
+  format = Format.even_parity(24)
+  var rng = random.new(1)
+  [log, truth] = [20_000, 1500].map(count => {
+    cell = rig.wandering_cell(edit rng, count, step, home: 50_000.0, pull: 1.0 / 500.0)
+    cell.map(value => i32(value * stride + 3))
+  }) else panic("there are two runs")
+
+  wire = rig.Spells { good, weak: 50, weakness: :unknown_bits(unknown_bits) }
+  options = Options { candidates: u8(candidates) }
+  var missed = 0
+  for at, one in cellmend.decode(
+    format,
+    Model.learn([log]),
+    wire.carry(edit rng, format, truth),
+    options,
+  ) {
+    missed += Int(not one.range.has(truth[at]))
+
+    // It's no wider than the bits that did arrive allow.
+    expect one.range.highest - one.range.lowest < 1 << (unknown_bits - 1)
+  }
+
+  expect missed <= truth.size * 2 / 100
 }
