@@ -204,11 +204,12 @@ fn Search.add_by_wire(edit self, until: Int) {
   claim @candidate_count <= max(until, old @candidate_count)
   claim @spare_blocks() >= (old self).spare_blocks() - @format().data_bits
 
+  var is_scored = false
   while @candidate_count < until {
     invariant @spare_blocks() >= (old self).spare_blocks()
 
-    outcome = @descend(least_wire_chance, is_scored: false, block => block.chance)
-    if outcome is not :added(_) { return }
+    if @descend(least_wire_chance, is_scored, block => block.chance) is not :added(_) { return }
+    is_scored = true
   }
 }
 
