@@ -81,7 +81,10 @@ pub fn Spells.carry(self, edit rng: Rng, format: Format, values: [i32]) -> List<
       }
       :unknown_bits(count) => {
         word = format.encode(values[at]) else panic("the rig's temperatures fit the format")
-        confidence = List.filled_by(format.word_bits(), bit => u8(if is_weak and bit < count { 0 } else { 40 }))
+        confidence = List.filled_by(
+          format.word_bits(),
+          bit => u8(if is_weak and bit < count { 0 } else { 40 }),
+        )
         Reading.new(word, confidence)
       }
     }

@@ -1,13 +1,15 @@
 // One reading's place in the trellis, and the forward and backward steps between two of them.
 //
-// A state is a candidate value together with the trend that led to it. One more state, "elsewhere",
-// stands for all the far-off values that the search left out. Through it, the trellis can admit
-// that it has lost track, as at the start or after a long gap, and pick up again from the wire.
+// A state is a candidate value, or a span of values, together with the trend that led to it. One
+// more state, "elsewhere", stands for all the far-off values that were left out. Through it, the
+// trellis can admit that it has lost track, as at the start or after a long gap, and pick up again
+// from the wire.
 
 import ./format { Format }
 import ./model { ByTrend, Model, Trend, trend_count }
 import ./search { Anchor, Candidate, CandidateLimit, Unlisted }
-import ./steps { bucket_of }
+import ./span { Span, each_bucket, most_spans }
+import ./steps { Bucket, bucket_of }
 import ./verdict { Estimate }
 
 const no_weight: ByTrend = [0.0; trend_count]
@@ -24,12 +26,12 @@ const settled_chance = 0.999
 // A number for each state of a column.
 pub type Weights { listed: List<ByTrend>, elsewhere: F64 }
 
-pub spec fn Weights.limit(self) -> Int { @listed.size }
+pub spec fn Weights.limit(self) -> Int { @listed.size - most_spans }
 
 pub fn Weights.new(limit: CandidateLimit) -> Weights {
   claim result.limit() == limit
 
-  Weights { listed: List.filled(limit, no_weight), elsewhere: 1.0 }
+  Weights { listed: List.filled(Int(limit) + most_spans, no_weight), elsewhere: 1.0 }
 }
 
 // Where a column's chance is, given the readings on both sides.
@@ -37,14 +39,16 @@ pub data Chances {
   // A candidate's chance is its weight times this.
   per_weight: F64,
   // The rest is on values that were left out: close to the last leader, a jump away from it, or
-  // anywhere because the reading before was "elsewhere" too.
+  // wherever the wire allows, as when the reading before was "elsewhere" too.
   near: F64,
   far: F64,
   astray: F64,
 }
 
 pub type Column {
-  candidates: List<Candidate>,
+  // The candidates, each as a span of one value, and then any spans for the values around them.
+  spans: List<Span>,
+  pub readonly candidate_count: Size = 0,
   pub readonly size: Size = 0,
   // The chance of each state, given this reading and the earlier ones.
   forward: Weights,
@@ -56,15 +60,16 @@ pub type Column {
   // The states' share of the chance. The rest is on close values that the list had no room for.
   coverage: F64 = 1.0,
 }
-  claim 0 < @limit() and @size <= @limit() and @forward.limit() == @limit()
+  claim 0 < @limit() and @candidate_count <= @limit() and @forward.limit() == @limit()
+  claim @candidate_count <= @size <= @candidate_count + most_spans
 
 // The most candidates that it has room for.
-pub spec fn Column.limit(self) -> Int { @candidates.size }
+pub spec fn Column.limit(self) -> Int { @spans.size - most_spans }
 
-// Whether the format can spell each candidate. Those that aren't in use count too, since a column
+// Whether the format can spell each span. Those that aren't in use count too, since a column
 // with none gives the first as its estimate.
 pub spec fn Column.fits(self, format: Format) -> Bool {
-  every candidate in @candidates { format.can_spell(candidate.value) }
+  every span in @spans { span.fits(format) }
 }
 
 // A column that knows nothing, as before the first reading.
@@ -72,7 +77,8 @@ pub fn Column.new(limit: CandidateLimit) -> Column {
   claim result.limit() == limit
   claim every format: Format { result.fits(format) }
 
-  Column { candidates: List.filled(limit, Candidate {}), forward: Weights.new(limit) }
+  spans = List.filled(Int(limit) + most_spans, Span.only(0, 0.0))
+  Column { spans, forward: Weights.new(limit) }
 }
 
 // Makes this the column that follows `previous`. `any_value` is the chance of each value after
@@ -84,28 +90,33 @@ pub fn Column.step_forward(
   previous: Column,
   found: [Candidate],
   unlisted: Unlisted,
+  spans: [Span] = [],
 ) {
-  proved require found.size <= @limit()
+  proved require found.size <= @limit() and spans.size <= most_spans
   claim @limit() == old @limit()
-  claim identical(@candidates, found + (old @candidates)[found.size..])
+  claim identical(
+    @spans,
+    found.map(one => Span.only(one.value, one.wire_chance))
+      + spans
+      + (old @spans)[found.size + spans.size..],
+  )
 
-  @size = found.size
-  @candidates[..found.size].copy_from(found)
+  (@candidate_count, @size) = (found.size, found.size + spans.size)
+  for at, one in found { @spans[at] = Span.only(one.value, one.wire_chance) }
+  @spans[found.size..@size].copy_from(spans)
   was_listed = previous.listed_chance()
   @stray = unlisted.far
   @stay_astray = unlisted.wire_chance * any_value
   @forward.elsewhere = was_listed * @stray + previous.forward.elsewhere * @stay_astray
   var total = @forward.elsewhere
-  for j, to in found {
+  for j, to in @spans[..@size] {
     var weights = no_weight
     weights[Int(Trend.unknown)] =
       previous.forward.elsewhere * any_value * model.grid.odds_of(to.value)
-    for i, from in previous.listed() {
-      (strides, share) = model.grid.round(Int(to.value) - from.value)
-      bucket = bucket_of(strides)
-      chance = dot(previous.forward.listed[i], model.chances_of(bucket))
+    previous.each_step(model, previous.forward, to, is_later: true, (_, before, bucket, share) => {
+      chance = dot(before, model.chances_of(bucket))
       weights[Int(model.trend_of(bucket))] += share * chance
-    }
+    })
 
     @forward.listed[j] = weights
     total += total_of(weights) * to.wire_chance
@@ -114,7 +125,7 @@ pub fn Column.step_forward(
   @scale = 1.0 / total
   @coverage = total / (total + was_listed * unlisted.near)
   @forward.elsewhere *= @scale
-  for j, to in found {
+  for j, to in @spans[..@size] {
     factor = to.wire_chance * @scale
     for edit weight in @forward.listed[j] { weight *= factor }
   }
@@ -141,51 +152,99 @@ pub fn Column.step_backward(
   proved require backward.limit() == @limit() and later.limit() == next.limit()
   claim backward.limit() == @limit()
 
-  backward.listed[..@size].fill([later.elsewhere * next.stray * next.scale; trend_count])
+  for i, from in @listed() {
+    var weights = [later.elsewhere * next.stray * next.scale; trend_count]
+    next.each_step(model, later, from, is_later: false, (to, after, bucket, share) => {
+      onward = share * to.wire_chance * next.scale * after[Int(model.trend_of(bucket))]
+      chances = model.chances_of(bucket)
+      for t, edit weight in weights { weight += onward * chances[t] }
+    })
+
+    backward.listed[i] = weights
+  }
+
   backward.elsewhere = later.elsewhere * next.stay_astray * next.scale
   for j, to in next.listed() {
-    factor = to.wire_chance * next.scale
-    from_elsewhere = any_value * model.grid.odds_of(to.value)
-    backward.elsewhere += from_elsewhere * factor * later.listed[j][Int(Trend.unknown)]
-    for i, from in @listed() {
-      (strides, share) = model.grid.round(Int(to.value) - from.value)
-      bucket = bucket_of(strides)
-      onward = share * factor * later.listed[j][Int(model.trend_of(bucket))]
-      chances = model.chances_of(bucket)
-      for t, edit weight in backward.listed[i] { weight += onward * chances[t] }
-    }
+    factor = to.wire_chance * next.scale * model.grid.odds_of(to.value)
+    backward.elsewhere += any_value * factor * later.listed[j][Int(Trend.unknown)]
   }
 
   // Nothing else bounds the backward weight of a state that is ruled out, and it could overflow.
   if @forward.elsewhere < 1.0e-200 { backward.elsewhere = 0.0 }
 }
 
-// The likeliest candidate and the chance of the `spelled` value, given the readings on both sides.
+// Visits each bucket that a step between each of its spans and a neighboring column's can be in.
+// `visit` is given the span, its weights, the bucket, and the bucket's share of those steps.
+inline fn Column.each_step(
+  self,
+  model: Model,
+  weights: Weights,
+  other: Span,
+  is_later: Bool,
+  visit: fn(Span, ByTrend, Bucket, F64),
+) {
+  proved require weights.limit() == @limit()
+
+  // Most steps are from one value to one value, in counts, and need far less work.
+  simple = if model.grid.stride == 1 and other.count == 1 { @candidate_count } else { 0 }
+  for at, span in @spans[..simple] {
+    step = Int(other.value) - span.value
+    visit(span, weights.listed[at], bucket_of(if is_later { step } else { -step }), 1.0)
+  }
+
+  for at in simple..@size {
+    span = @spans[at]
+    (from, to) = if is_later { (span, other) } else { (other, span) }
+    each_bucket(
+      model.grid,
+      from,
+      to,
+      (bucket, share) => visit(span, weights.listed[at], bucket, share),
+    )
+  }
+}
+
+// The likeliest value and the chance of the `spelled` value, given the readings on both sides.
 pub fn Column.estimate(self, backward: Weights, spelled: i32) -> Estimate {
   proved require backward.limit() == @limit()
-  claim any candidate in @candidates { candidate.value == result.value }
+  claim any span in @spans { span.value == result.value }
 
   var best = 0, best_weight = 0.0, spelled_weight = 0.0
   var total = @forward.elsewhere * backward.elsewhere
   for i in 0..@size {
-    weight = @weight_of(i, backward)
-    total += weight
+    total += @weight_of(i, backward)
+    weight = @per_value(i, @weight_of(i, backward))
     if weight > best_weight { (best, best_weight) = (i, weight) }
-    if @candidates[i].value == spelled { spelled_weight = weight }
+    if i < @candidate_count and @spans[i].value == spelled { spelled_weight = weight }
   }
 
   Estimate {
-    value: @candidates[best].value,
+    value: @spans[best].value,
     certainty: @coverage * best_weight / total,
     spelled_certainty: @coverage * spelled_weight / total,
   }
 }
 
-pub inline fn Column.weight_of(self, candidate: Size, backward: Weights) -> F64 {
-  proved require candidate < @size and backward.limit() == @limit()
+pub inline fn Column.weight_of(self, at: Size, backward: Weights) -> F64 {
+  proved require at < @size and backward.limit() == @limit()
 
-  dot(@forward.listed[candidate], backward.listed[candidate])
+  dot(@forward.listed[at], backward.listed[at])
 }
+
+// A span's chance, given this reading and the earlier ones.
+pub inline fn Column.chance_of(self, at: Size) -> F64 {
+  proved require at < @size
+
+  total_of(@forward.listed[at])
+}
+
+inline fn Column.per_value(self, at: Size, amount: F64) -> F64 {
+  proved require at < @size
+
+  if at < @candidate_count { amount } else { amount / F64(@spans[at].count) }
+}
+
+pub inline fn Column.has_spans(self) -> Bool { @size > @candidate_count }
 
 pub fn Column.chances(self, previous: Column, backward: Weights) -> Chances {
   proved require backward.limit() == @limit()
@@ -195,22 +254,26 @@ pub fn Column.chances(self, previous: Column, backward: Weights) -> Chances {
   per_weight = @coverage / total
   far = previous.listed_chance() * @stray * @scale
   astray = previous.forward.elsewhere * @stay_astray * @scale
-  Chances {
+  chances = Chances {
     per_weight,
     near: 1.0 - @coverage,
     far: far * backward.elsewhere * per_weight,
     astray: astray * backward.elsewhere * per_weight,
   }
+
+  // What spans leave out is at their fringes, so the last leader is no guide to it.
+  if not @has_spans() and not previous.has_spans() { return chances }
+  Chances { per_weight, near: 0.0, far: 0.0, astray: chances.near + chances.far + chances.astray }
 }
 
 // Whether the wire and the earlier readings agree so well that later ones needn't be asked.
 pub inline fn Column.is_settled(self) -> Bool {
-  @size == 1 and @candidates[0].wire_chance * @coverage - @forward.elsewhere >= settled_chance
+  @size == 1 and @spans[0].wire_chance * @coverage - @forward.elsewhere >= settled_chance
 }
 
-pub fn Column.has(self, value: i32) -> Bool { @listed().any(candidate => candidate.value == value) }
+pub fn Column.has(self, value: i32) -> Bool { @listed().any(span => span.value == value) }
 
-// The likeliest candidate so far.
+// The likeliest value so far.
 pub fn Column.leader(self) -> Anchor? { @likeliest((_, _) => true) }
 
 // Where the next reading should be looked for: around the leader, and around its best rival at
@@ -235,21 +298,27 @@ pub fn Column.new_level(self, model: Model, previous: Column) -> i32? {
 
 inline fn Column.likeliest(self, is_eligible: fn(i32, F64) -> Bool) -> Anchor? {
   var best: Int? = none, best_chance = 0.0
-  for i, candidate in @listed() {
-    chance = total_of(@forward.listed[i])
-    if chance > best_chance and is_eligible(candidate.value, chance) {
+  for i, span in @listed() {
+    chance = @per_value(i, @chance_of(i))
+    if chance > best_chance and is_eligible(span.value, chance) {
       (best, best_chance) = (i, chance)
     }
   }
 
-  at = try best
+  @anchor_at(try best)
+}
+
+// A span's middle value, and its likeliest trend.
+pub inline fn Column.anchor_at(self, at: Size) -> Anchor {
+  proved require at < @size
+
   weights = @forward.listed[at]
   var trend = 0
   for t in 1..trend_count {
     if weights[t] > weights[trend] { trend = t }
   }
 
-  Anchor { value: @candidates[at].value, trend: Trend.all[trend] }
+  Anchor { value: @spans[at].value, trend: Trend.all[trend] }
 }
 
 inline fn Column.listed_chance(self) -> F64 {
@@ -258,7 +327,7 @@ inline fn Column.listed_chance(self) -> F64 {
   total
 }
 
-pub inline fn Column.listed(self) -> [Candidate] { @candidates[..@size] }
+pub inline fn Column.listed(self) -> [Span] { @spans[..@size] }
 
 // This adds in pairs, so that the additions don't wait for each other.
 inline fn total_of(w: ByTrend) -> F64 {

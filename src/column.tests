@@ -76,6 +76,28 @@ test "a long backward pass doesn't overflow in a state that was ruled out" {
   expect columns[0].estimate(backward, spelled: 0).certainty == 1.0
 }
 
+test "a span stands for its values, if they're all as likely" {
+  sides = each((384, 415), (401, 401), (500, 1011))
+  (lowest, highest) = (i32(sides.0), i32(sides.1))
+  count = Int(highest) - lowest + 1
+  span = Span { ..Span.of(1, lowest, highest), wire_chance: 0.5 }
+  var column = Column.new(4)
+  found = [Candidate { value: 300, wire_chance: 0.5 }]
+  column.step_forward(untrained, any_value, Column.new(4), found, Unlisted {}, [span])
+
+  // The reading after it is 402.
+  next = column.then([402])
+  var later = Weights.new(4), backward = Weights.new(4)
+  next.start_backward(edit later)
+  column.step_backward(untrained, any_value, next, later, edit backward)
+  steps = List.filled_by(count, at => 402 - lowest - at)
+  from_span = steps.sum(step => untrained.peak(:unknown, step, step)) / F64(count)
+  from_candidate = untrained.peak(:unknown, 102, 102)
+  chance = column.estimate(backward, spelled: 300).spelled_certainty
+  expect chance.is_near(from_candidate / (from_candidate + from_span), 1.0e-12)
+  expect (1.0 / next.scale).is_near((from_candidate + from_span) / 2.0, 1.0e-12)
+}
+
 data Arrival { bits: u8, confidence: [u8; 7] }
 
 test "with every value listed, each one's chance is the full search's, however small" (

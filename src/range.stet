@@ -30,7 +30,8 @@ pub inline fn between(one: i32, other: i32) -> Range {
 }
 
 // The narrowest range that holds `core`, and has a chance of at least `certain`. The blocks mustn't
-// overlap. One counts only if it's wholly inside, and any chance that none of them has never does.
+// overlap, unless each is one value. One counts only if it's wholly inside, and any chance that
+// none of them has never does.
 pub fn narrowest(format: Format, edit blocks: [Block], core: Range, certain: F64) -> Range {
   proved require format.can_spell(core.lowest) and format.can_spell(core.highest)
   proved require every block in blocks { block.is_within(format) }

@@ -10,14 +10,15 @@ import ./model { Model }
 import ./range as ranges { Range }
 import ./reading { Reading }
 import ./search { CandidateLimit, Plan, Search, Unlisted }
+import ./span { most_spans }
 
 pub type Spread {
   search: Search,
-  // Those in use don't overlap. Each has its chance given the readings on both sides.
+  // Each has its chance given the readings on both sides.
   blocks: List<Block>,
   size: Size = 0,
 }
-  claim @size <= @blocks.size and @blocks.size == @search.most_pieces()
+  claim @size <= @blocks.size and @blocks.size == 2 * (@search.most_pieces() + most_spans)
   claim every block in @blocks { block.is_within(@format()) }
 
 pub fn Spread.format(self) -> read Format { @search.format() }
@@ -28,7 +29,7 @@ pub fn Spread.new(format: Format, limit: CandidateLimit) -> Spread {
   claim result.format() == format and result.limit() == limit
 
   search = Search.new(format, limit)
-  Spread { blocks: List.filled(search.most_pieces(), Block {}), search }
+  Spread { blocks: List.filled(2 * (search.most_pieces() + most_spans), Block {}), search }
 }
 
 // The narrowest range, if it's the same whether the values that were left out lie inside it or
@@ -48,7 +49,7 @@ pub fn Spread.narrowest_by_candidates(
   claim if result is some(range) { range.surrounds(core, @format()) }
 
   left_out = chances.near + chances.far + chances.astray
-  if not (left_out < 1.0 - certain) { return none }
+  if column.has_spans() or not (left_out < 1.0 - certain) { return none }
   for at, candidate in column.listed() {
     chance = chances.per_weight * column.weight_of(at, backward)
     @blocks[at] = Block { low: candidate.value, chance }
@@ -59,7 +60,8 @@ pub fn Spread.narrowest_by_candidates(
   if range == @narrowest(core, certain - left_out) { range } else { none }
 }
 
-// Puts every value in a block, for the column that this reading and plan led to.
+// Puts every value in a block, for the column that this reading and plan led to. That leaves out
+// the chance of any spans besides its candidates.
 pub fn Spread.weigh(
   edit self,
   model: Model,
@@ -72,17 +74,17 @@ pub fn Spread.weigh(
 ) {
   proved require reading.size == @format().word_bits()
   proved require column.limit() == @limit() and backward.limit() == @limit()
-  claim (@format(), @limit()) == old (@format(), @limit())
+  claim (@format(), @limit()) == old (@format(), @limit()) and @has_room_for_spans()
 
   // This finds the column's candidates again, in order. If the column took the shortcut for a clear
   // reading, it goes on to find where the other values lie.
   @search.run_in_full(model, reading, plan.leader, plan.others, plan.best_so_far)
-  @size = @search.copy_pieces(edit @blocks)
+  @size = @search.copy_pieces(edit @blocks[..@search.most_pieces()])
 
   var all = Unlisted {}
-  for at in column.size..@size { all.add(model, plan.leader, any_value, @blocks[at]) }
+  for at in column.candidate_count..@size { all.add(model, plan.leader, any_value, @blocks[at]) }
   for at in 0..@size {
-    @blocks[at].chance = if at < column.size {
+    @blocks[at].chance = if at < column.candidate_count {
       chances.per_weight * column.weight_of(at, backward)
     } else {
       var one = Unlisted {}
@@ -92,6 +94,45 @@ pub fn Spread.weigh(
         + chances.astray * share(one.wire_chance, all.wire_chance)
     }
   }
+}
+
+pub spec fn Spread.has_room_for_spans(self) -> Bool { @size <= @search.most_pieces() }
+
+// Adds the chance of a column's spans, after `weigh`. They overlap the blocks, so all the chance is
+// moved to single values, as far out from `middle` as it could be.
+pub fn Spread.add_spans(
+  edit self,
+  column: Column,
+  backward: Weights,
+  chances: Chances,
+  middle: i32,
+) {
+  proved require @has_room_for_spans() and column.fits(@format())
+  proved require column.limit() == @limit() and backward.limit() == @limit()
+  claim (@format(), @limit()) == old (@format(), @limit())
+
+  count = @size
+  for at in 0..count {
+    block = @blocks[at]
+    (@blocks[at], @blocks[count + at]) = ends_of(block.low, i32(block.high()), block.chance, middle)
+  }
+
+  for index, span in column.listed()[column.candidate_count..] {
+    chance = chances.per_weight * column.weight_of(column.candidate_count + index, backward)
+    at = 2 * (count + index)
+    (@blocks[at], @blocks[at + 1]) = ends_of(span.lowest, span.highest, chance, middle)
+  }
+
+  @size = 2 * (count + column.size - column.candidate_count)
+}
+
+// Shares out a chance between the lowest and highest values, by how many are below `middle`.
+inline fn ends_of(lowest: i32, highest: i32, chance: F64, middle: i32) -> (Block, Block) {
+  below = share(F64(Int(min(middle, highest)) - lowest), F64(Int(highest) - lowest))
+  (
+    Block { low: lowest, chance: below * chance },
+    Block { low: highest, chance: (1.0 - below) * chance },
+  )
 }
 
 // The narrowest range that holds `core`, and has a chance of at least `certain`.

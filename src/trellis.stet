@@ -257,6 +257,7 @@ pub fn Trellis.range(self, age: Size, core: Range, certain: F64, edit spread: Sp
   // Whenever a column is filled again, so are all the later ones. So this is the plan that it had.
   plan = plan_after(@model, previous, @hindsights[at])
   spread.weigh(@model, @any_value, reading, plan, column, @backward, chances)
+  if column.has_spans() { spread.add_spans(column, @backward, chances, core.lowest) }
   spread.narrowest(core, certain)
 }
 
