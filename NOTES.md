@@ -20,6 +20,7 @@ None.
 14. Each result's standing goes by the limits of the phase in which its reading was pushed.
 15. A longer log of healthy cells doesn't hide a real fast rise.
 16. Lost readings alone never make an earlier result surer.
+17. Where the log fits and the confidences are honest, certainties and ranges are right about as often as they say. Where the decoder can't tell, a range is wider and the cell undecided.
 
 ## Other rules
 - A lasting jump stays visible on a noisy wire, even where its readings aren't sound. That's likely, and not guaranteed.

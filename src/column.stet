@@ -23,6 +23,11 @@ const plausible = 1.0e-3
 
 const settled_chance = 0.999
 
+// A burst of noise seldom makes more weak readings in a row than the first of these. They're
+// counted up to the second.
+const short_run = 4
+pub const long_run = 10
+
 // A number for each state of a column.
 pub type Weights { listed: List<ByTrend>, elsewhere: F64 }
 
@@ -50,15 +55,17 @@ pub type Column {
   spans: List<Span>,
   pub readonly candidate_count: Size = 0,
   pub readonly size: Size = 0,
+  // How many weak readings in a row end with this one.
+  pub readonly weak_run: u8 = 0,
   // The chance of each state, given this reading and the earlier ones.
   forward: Weights,
   // The weights of the steps into "elsewhere", from any candidate and from "elsewhere".
   stray: F64 = 0.0,
   stay_astray: F64 = 0.0,
   // What the forward weights were multiplied by to add up to 1. Going back, it prevents underflow.
-  scale: F64 = 1.0,
+  pub readonly scale: F64 = 1.0,
   // The states' share of the chance. The rest is on close values that the list had no room for.
-  coverage: F64 = 1.0,
+  pub readonly coverage: F64 = 1.0,
 }
   claim 0 < @limit() and @candidate_count <= @limit() and @forward.limit() == @limit()
   claim @candidate_count <= @size <= @candidate_count + most_spans
@@ -101,7 +108,7 @@ pub fn Column.step_forward(
       + (old @spans)[found.size + spans.size..],
   )
 
-  (@candidate_count, @size) = (found.size, found.size + spans.size)
+  (@candidate_count, @size, @weak_run) = (found.size, found.size + spans.size, 0)
   for at, one in found { @spans[at] = Span.only(one.value, one.wire_chance) }
   @spans[found.size..@size].copy_from(spans)
   was_listed = previous.listed_chance()
@@ -129,6 +136,11 @@ pub fn Column.step_forward(
     factor = to.wire_chance * @scale
     for edit weight in @forward.listed[j] { weight *= factor }
   }
+}
+
+// Counts its reading as weak. Call it after `step_forward`.
+pub fn Column.mark_weak(edit self, previous: Column) {
+  @weak_run = u8(min(Int(previous.weak_run) + 1, long_run))
 }
 
 // Sets the backward weights for a column with no later readings to go by.
@@ -246,6 +258,13 @@ inline fn Column.per_value(self, at: Size, amount: F64) -> F64 {
 
 pub inline fn Column.has_spans(self) -> Bool { @size > @candidate_count }
 
+// The chance that's on spans other than the candidates, and the chance that's "elsewhere".
+pub inline fn Column.span_chance(self) -> F64 {
+  @forward.listed[@candidate_count..@size].sum(weights => total_of(weights))
+}
+
+pub inline fn Column.elsewhere(self) -> F64 { @forward.elsewhere }
+
 pub fn Column.chances(self, previous: Column, backward: Weights) -> Chances {
   proved require backward.limit() == @limit()
 
@@ -273,6 +292,17 @@ pub inline fn Column.is_settled(self) -> Bool {
 
 pub fn Column.has(self, value: i32) -> Bool { @listed().any(span => span.value == value) }
 
+// Whether one of its spans has this value, and gives it a chance of more than `least`.
+pub fn Column.covers(self, value: i32, least: F64) -> Bool {
+  for at, span in @listed() {
+    if span.lowest <= value <= span.highest and @per_value(at, @chance_of(at)) > least {
+      return true
+    }
+  }
+
+  false
+}
+
 // The likeliest value so far.
 pub fn Column.leader(self) -> Anchor? { @likeliest((_, _) => true) }
 
@@ -291,9 +321,12 @@ pub fn Column.anchors(self, model: Model) -> (Anchor?, Anchor?) {
 // A value that has become plausible, though it's a jump away from the previous column's leader.
 pub fn Column.new_level(self, model: Model, previous: Column) -> i32? {
   before = try previous.leader()
-  @likeliest(
+  level = try @likeliest(
     (value, chance) => chance > plausible and model.is_jump(Int(value) - before.value)
   )?.value
+
+  // In a run of weak readings, many values are plausible all along.
+  if @weak_run > short_run and previous.covers(level, plausible / 10.0) { none } else { level }
 }
 
 inline fn Column.likeliest(self, is_eligible: fn(i32, F64) -> Bool) -> Anchor? {

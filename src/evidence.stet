@@ -197,6 +197,32 @@ pub inline fn Evidence.split(self, block: Block) -> (Block, Block) {
   (kept, flipped)
 }
 
+// The block of just one of a block's values.
+pub fn Evidence.narrow(self, block: Block, value: i32) -> Block {
+  proved require block.is_within(@format)
+
+  var part = block
+  while part.level > 0 {
+    invariant part.is_within(@format)
+
+    (kept, flipped) = @split(part)
+    part = if kept.low <= value <= kept.high() { kept } else { flipped }
+  }
+
+  part
+}
+
+// The chance that the lowest `count` data bits are this value's, by their confidences alone.
+pub fn Evidence.chance_of_low_bits(self, value: i32, count: Size) -> F64 {
+  errors = (value - @format.min_value()) ^ @offset
+  var chance = 1.0
+  for bit, flip in @flip_odds.first_items(count) {
+    chance *= (if (errors >> bit) & 1 == 1 { flip } else { 1.0 }) / (1.0 + flip)
+  }
+
+  chance
+}
+
 inline fn Evidence.block(self, low: Int, level: Level, syndrome: Syndrome, weight: F64) -> Block {
   Block { low: i32(low), level, syndrome, weight, chance: weight * @odds_below(level, syndrome) }
 }

@@ -6,6 +6,8 @@ import ./format { max_word_bits }
 // thousand to one.
 pub type Confidence = u8
 
+const fair_level = 10
+
 pub type WordBits = Int where 1 <= it <= max_word_bits
 
 pub type ReadingError = wrong_bit_count(Int) | bits_outside_word | not_a_number(Int)
@@ -115,4 +117,10 @@ internal fn Reading.is_lost(self) -> Bool {
   claim result == every bit in 0..@size { @confidence()[bit] == 0 }
 
   @confidence().all(confidence => confidence == 0)
+}
+
+// Whether its bits fall short of a fair confidence by more, in all, than two unknown bits would.
+// Such a word can fit more values than a search has room for.
+internal fn Reading.is_weak(self) -> Bool {
+  @confidence().sum(confidence => max(fair_level - Int(confidence), 0)) > 2 * fair_level
 }

@@ -23,6 +23,9 @@ const least_wire_chance = 1.0e-3
 const misses_per_anchor = 4
 const max_misses = 4 * misses_per_anchor + 3
 
+// Spans serve a weak reading better than more candidates would, and each candidate can cut one.
+const most_for_weak = 32
+
 pub data Candidate { value: i32 = 0, wire_chance: F64 = 0.0 }
 
 // A likely value of a neighboring reading, to search around.
@@ -41,7 +44,9 @@ pub data Unlisted {
 }
 
 pub type Search {
-  evidence: Evidence,
+  pub readonly evidence: Evidence,
+  // The block of all values, unless the reading was too clear to be weighed.
+  pub readonly whole: Block? = none,
   // Between them, the candidates and the blocks in use hold every value once.
   candidates: List<Candidate>,
   candidate_count: Size = 0,
@@ -55,6 +60,7 @@ pub type Search {
   claim @blocks.size == 1 + (@candidates.size + max_misses) * @format().data_bits
   claim every candidate in @candidates { @format().can_spell(candidate.value) }
   claim every block in @blocks { block.is_within(@format()) }
+  claim if @whole is some(block) { block.is_within(@format()) }
 
 pub fn Search.format(self) -> read Format { @evidence.format }
 
@@ -118,14 +124,16 @@ pub fn Search.run_in_full(
   require reading.size == @format().word_bits()
   claim (@format(), @limit()) == old (@format(), @limit())
 
-  limit = @candidates.size
+  is_capped = @candidates.size > most_for_weak and reading.is_weak()
+  limit = if is_capped { most_for_weak } else { @candidates.size }
   @blocks[0] = @evidence.weigh(reading)
+  @whole = @blocks[0]
   @block_count = 1
   @candidate_count = 0
 
   _ = @descend(0.0, is_scored: false, block => block.chance)
   @add_by_wire(limit / 4)
-  if best_so_far is some(value) { @add_again(model, value, leader) }
+  if best_so_far is some(value) { @add_again(model, value, leader, limit) }
   for at, other in others {
     invariant @spare_blocks()
       >= (max_misses - 3 - (at + 1) * misses_per_anchor) * @format().data_bits
@@ -136,6 +144,17 @@ pub fn Search.run_in_full(
 
   if leader is some(anchor) { @add_near(model, anchor, limit) }
   @add_by_wire(limit)
+}
+
+// The wire's chance for the values in a block that aren't candidates.
+pub fn Search.chance_left_in(self, block: Block) -> F64 {
+  var chance = block.chance
+  for found in @found() {
+    if block.low <= found.value <= block.high() { chance -= found.wire_chance }
+  }
+
+  // If they're all candidates, only a rounding error is left.
+  if chance > 1.0e-12 * block.chance { chance } else { 0.0 }
 }
 
 pub fn Search.most_pieces(self) -> Int { @candidates.size + @blocks.size }
@@ -193,6 +212,7 @@ fn Search.take_if_clear(edit self, model: Model, reading: Reading, anchor: Ancho
   if rest_score >= negligible * anchor.peak(model, value, value) { return false }
   @candidates[0] = Candidate { value, wire_chance: 1.0 - rest.chance }
   @candidate_count = 1
+  @whole = none
   @blocks[0] = rest
   @block_count = 1
   true
@@ -215,8 +235,8 @@ fn Search.add_by_wire(edit self, until: Int) {
 
 // Lists a value from an earlier search. Alone at its level it would look surer than it is, so the
 // values close to it are searched too, unless they'll be searched for the leader.
-fn Search.add_again(edit self, model: Model, value: i32, leader: Anchor?) {
-  proved require @candidate_count < @limit()
+fn Search.add_again(edit self, model: Model, value: i32, leader: Anchor?, limit: Size) {
+  proved require @candidate_count < limit <= @limit()
   proved require @spare_blocks() >= (1 + misses_per_anchor) * @format().data_bits
   claim (@format(), @limit()) == old (@format(), @limit())
   claim @spare_blocks() >= (old self).spare_blocks() - (1 + misses_per_anchor) * @format().data_bits
@@ -228,7 +248,6 @@ fn Search.add_again(edit self, model: Model, value: i32, leader: Anchor?) {
   })
 
   if leader is some(anchor) and not model.is_jump(Int(value) - anchor.value) { return }
-  limit = @candidates.size
   @add_near(model, Anchor { value, trend: :unknown }, min(@candidate_count + limit / 4, limit - 2))
 }
 

@@ -8,7 +8,8 @@ test "each value is in one block, and the blocks' chances agree with the estimat
   arrivals: [Arrival; 12],
   limit: CandidateLimit,
 ) {
-  (format, delay) = (Format.even_parity(12), each(0, 3))
+  // With 10 dB or more on every bit, no reading is weak, and no column has spans.
+  (format, delay, least) = (Format.even_parity(12), each(0, 3), u8(each(0, 10)))
   var trellis = Trellis.new(format, Model.untrained(1), u8(delay), limit)
   var spread = Spread.new(format, limit)
   for at, one in arrivals {
@@ -16,7 +17,7 @@ test "each value is in one block, and the blocks' chances agree with the estimat
       if one.is_clear {
         Reading.uniform(format.encode(400) else panic("it fits"), 13, 40)
       } else {
-        Reading.new(one.bits % 8192, one.confidence.map(level => level % 32))
+        Reading.new(one.bits % 8192, one.confidence.map(level => least + level % 32))
       }
     )
 
@@ -31,14 +32,18 @@ test "each value is in one block, and the blocks' chances agree with the estimat
     expect found.map(width_of) == in_full.map(width_of)
 
     blocks = spread.blocks[..spread.size]
+    expect blocks.all(block => block.chance >= 0.0)
+    expect blocks.sum(block => block.chance).is_near(1.0, 1.0e-9)
+
+    // Where there are spans, all the chance has been moved to single values.
+    if least == 0 and blocks.all(block => block.level == 0) { continue }
     var next = 0
     for block in blocks {
-      expect block.low == next and block.chance >= 0.0
+      expect block.low == next
       next = block.high() + 1
     }
 
     expect next == 4096
-    expect blocks.sum(block => block.chance).is_near(1.0, 1.0e-9)
     expect blocks.any(block => {
       block.low == estimate.value and block.chance.is_near(estimate.certainty, 1.0e-12)
     })

@@ -8,6 +8,7 @@ import ./range { Range }
 import ./reading { Reading }
 import ./search { Anchor, Candidate, CandidateLimit, Plan, Search, Unlisted }
 import ./spread { Spread }
+import ./survey { Survey }
 import ./verdict { Estimate }
 import ./vote { Vote }
 
@@ -40,6 +41,7 @@ pub type Trellis {
   // The chance of each value, when nothing is known.
   any_value: F64,
   search: Search,
+  survey: Survey,
   // Three rings that have the readings in the window, and the one before them.
   columns: List<Column>,
   sources: List<Source>,
@@ -51,6 +53,7 @@ pub type Trellis {
 }
   claim @delay < @window() <= 256 and @sources.size == @columns.size and @newest < @columns.size
   claim @hindsights.size == @columns.size
+  claim @survey.format == @format() and @survey.limit() == @search.limit()
   claim @backward.limit() == @search.limit() and @later.limit() == @search.limit()
   claim every column in @columns { column.limit() == @search.limit() and column.fits(@format()) }
   claim every source in @sources { source.fits(@format()) }
@@ -79,6 +82,7 @@ pub fn Trellis.new(
     delay,
     any_value: 1.0 / F64(1 << format.data_bits),
     search: Search.new(format, limit),
+    survey: Survey.new(format, limit),
     columns: List.filled(window + 1, Column.new(limit)),
     sources: List.filled(window + 1, Source.before_start),
     hindsights: List.filled(window + 1, none),
@@ -133,6 +137,9 @@ fn Trellis.add(edit self, source: Source) {
 // The level that the last few readings vote for, if it's a jump away from the one being followed.
 // When every word is damaged, the true level may not be among any one reading's candidates.
 fn Trellis.overlooked_level(self) -> i32? {
+  // Spans have the chance of such a level already, and a vote among weak readings is mostly noise.
+  if @column(0).has_spans() { return none }
+
   var voters = 0
   while voters < most_voters and @is_open(voters) { voters += 1 }
   if voters < 2 { return none }
@@ -207,6 +214,7 @@ fn Trellis.fill_column(edit self, age: Size, hindsight: Hindsight?) {
         @search.run(@model, reading, plan.leader, plan.others, plan.best_so_far)
         unlisted = @search.unlisted(@model, plan.leader, @any_value)
         column.step_forward(@model, @any_value, previous, @search.found(), unlisted)
+        @survey.widen(@model, @any_value, reading, @search, previous, edit column)
       }
     }
   })

@@ -101,8 +101,10 @@ test "a short jump's spelled value has about the chance that the full search giv
 
   // The chance goes below one in a million, where only a ratio says anything. What the search
   // leaves out is only bounded, and it leaves out more of a weaker reading.
-  most = if confidence >= 18 { 1.4 } else { 7.5 }
-  expect 0.99 <= estimate.spelled_certainty / exact <= most
+  // Below 8 dB it has spans in place of those bounds, and they can be off either way.
+  least = if confidence < 8 { 0.85 } else { 0.99 }
+  most = if 8 <= confidence < 18 { 7.5 } else { 1.4 }
+  expect least <= estimate.spelled_certainty / exact <= most
 }
 
 test "a kept value's chance is near the full search's as a ratio, however small it is" {
@@ -156,8 +158,8 @@ test "the look back goes against a learned trend, to where the new level came fr
   estimate = trellis.estimate(1, spelled: 0)
   expect estimate.value == 504 - slope
 
-  // The values that the search left out of a lost first reading count for the other half.
-  expect estimate.certainty.is_near(0.5, 0.01)
+  // The values that the search left out of a lost first reading count for nearly half.
+  expect 0.5 <= estimate.certainty <= 0.6
 }
 
 // A reading that can't tell two values apart.

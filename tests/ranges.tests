@@ -63,7 +63,7 @@ test "values that weren't listed count once they're known to lie inside" {
   blurred = Reading.new(intact([400])[0].bits, confidence)
   [(value, mark, lowest, highest)] =
     ranged([blurred], Options { candidates: 4 }) else panic("one reading has one result")
-  expect (value, mark) == (400, :doubtful) and 384 <= lowest < 399 and 401 < highest <= 415
+  expect (value, mark, lowest, highest) == (400, :doubtful, 399, 401)
 }
 
 test "a reading that's too clear to be searched still gets a narrow range" {
