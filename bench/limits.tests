@@ -8,6 +8,12 @@ test "a healthy cell is seldom unsure, and a doubtful result's range seldom miss
   expect counts.doubtful > 500 and counts.doubtful_missed <= counts.doubtful / 100
 }
 
+test "jumps in bursts of noise leave few results unsure of a limit that's far off" {
+  set_time_limit(120s)
+  counts = Trial { noise: 0.6, cells: 2, jump: 160 }.measure(far_limit)
+  expect counts.unsure <= counts.results * 5 / 1000
+}
+
 test "on a wire with dropouts, hardly a reading that's over the limit is taken to be within" {
   set_time_limit(120s)
   counts = Trial { noise: 0.4, cells: 3, lost_chance: 0.05 }.measure(crossed_limit)

@@ -280,8 +280,8 @@ pub fn Column.chances(self, previous: Column, backward: Weights) -> Chances {
     astray: astray * backward.elsewhere * per_weight,
   }
 
-  // What spans leave out is at their fringes, so the last leader is no guide to it.
-  if not @has_spans() and not previous.has_spans() { return chances }
+  // Well into a run of weak readings, the last leader is no guide to what was left out.
+  if @weak_run <= short_run { return chances }
   Chances { per_weight, near: 0.0, far: 0.0, astray: chances.near + chances.far + chances.astray }
 }
 

@@ -89,9 +89,10 @@ pub fn Spread.weigh(
     } else {
       var one = Unlisted {}
       one.add(model, plan.leader, any_value, @blocks[at])
-      chances.near * share(one.near, all.near)
-        + chances.far * share(one.far, all.far)
-        + chances.astray * share(one.wire_chance, all.wire_chance)
+      by_wire = share(one.wire_chance, all.wire_chance)
+      chances.near * (if all.near > 0.0 { one.near / all.near } else { by_wire })
+        + chances.far * (if all.far > 0.0 { one.far / all.far } else { by_wire })
+        + chances.astray * by_wire
     }
   }
 }
