@@ -327,7 +327,7 @@ pub fn decode(
     spec heard = replay.search_at(start, options.thresholds, recording, at + 1, results.size)
     prove identical(heard, replay.after_reading(searched, options.thresholds, reading))
     if outcome is some(decoded) {
-      proof follows_one_more(start, recording, options, results, decoder, decoded)
+      proof follows_one_more(start, recording, options, results, heard, decoder, decoded)
       results.push(decoded)
     }
   }
@@ -350,8 +350,9 @@ pub fn decode(
 
     decreases decoder.queue.size
 
+    spec searched = decoder.search()
     last = decoder.drain() else break
-    proof follows_one_more(start, recording, options, results, decoder, last)
+    proof follows_one_more(start, recording, options, results, searched, decoder, last)
     results.push(last)
   }
 
@@ -468,6 +469,8 @@ spec fn new_search(format: Format, model: Frozen<Model>, options: Options) -> Tr
 // Whether what has just come out follows this search's guess, and the verdict has left no trace in
 // the search that the decoder goes on with.
 spec fn Decoder.follows(self, search: Trellis, before: Reading?, outcome: Decoded?) -> Bool {
+  opaque
+
   decoded = outcome else return identical(@search(), search)
   (guess, asked) = replay.ask(search, decoded.original, @waiting().size)
   neighbors = Neighbors { before, after: @waiting().first() }
@@ -517,6 +520,7 @@ proof fn follows_one_more(
   recording: [Reading],
   options: Options,
   results: [Decoded],
+  heard: Trellis,
   decoder: Decoder,
   next: Decoded,
 ) {
@@ -527,11 +531,8 @@ proof fn follows_one_more(
   require identical((decoder.format, decoder.model()), (start.format(), start.model))
   require identical(decoder.options, options) and start.delay == options.delay
   require next.original == recording[at] and decoder.waiting() == recording[at + 1..seen]
-  require decoder.follows(
-    replay.search_at(start, options.thresholds, recording, seen, at),
-    recording.get(at - 1),
-    next,
-  )
+  require identical(heard, replay.search_at(start, options.thresholds, recording, seen, at))
+  require decoder.follows(heard, recording.get(at - 1), next)
 
   claim follows_search_in(start, recording, options, results + [next])
   claim identical(

@@ -205,14 +205,9 @@ inline fn Column.each_step(
   }
 
   for at in simple..@size {
-    span = @spans[at]
+    (span, by_trend) = (@spans[at], weights.listed[at])
     (from, to) = if is_later { (span, other) } else { (other, span) }
-    each_bucket(
-      model.grid,
-      from,
-      to,
-      (bucket, share) => visit(span, weights.listed[at], bucket, share),
-    )
+    each_bucket(model.grid, from, to, (bucket, share) => visit(span, by_trend, bucket, share))
   }
 }
 
