@@ -211,13 +211,45 @@ fn Trellis.fill_column(edit self, age: Size, hindsight: Hindsight?) {
       }
       :noisy(reading) => {
         plan = plan_after(@model, previous, hindsight)
-        @search.run(@model, reading, plan.leader, plan.others, plan.best_so_far)
-        unlisted = @search.unlisted(@model, plan.leader, @any_value)
-        column.step_forward(@model, @any_value, previous, @search.found(), unlisted)
-        @survey.widen(@model, @any_value, reading, @search, previous, edit column)
+        fill_noisy(
+          @model,
+          @any_value,
+          reading,
+          plan,
+          edit @search,
+          edit @survey,
+          previous,
+          edit column,
+        )
       }
     }
   })
+}
+
+fn fill_noisy(
+  model: Model,
+  any_value: F64,
+  reading: Reading,
+  plan: Plan,
+  edit search: Search,
+  edit survey: Survey,
+  previous: Column,
+  edit column: Column,
+) {
+  spec format = old search.format()
+  spec limit = old search.limit()
+
+  proved require reading.size == search.format().word_bits() and column.fits(search.format())
+  proved require (survey.format, survey.limit()) == (search.format(), search.limit())
+  proved require column.limit() == search.limit() and previous.limit() == search.limit()
+  claim (search.format(), search.limit()) == (format, limit)
+  claim (survey.format, survey.limit()) == (format, limit)
+  claim column.limit() == limit and column.fits(format)
+
+  search.run(model, reading, plan.leader, plan.others, plan.best_so_far)
+  unlisted = search.unlisted(model, plan.leader, any_value)
+  column.step_forward(model, any_value, previous, search.found(), unlisted)
+  survey.widen(model, any_value, reading, search, previous, edit column)
 }
 
 inline fn plan_after(model: Model, previous: Column, hindsight: Hindsight?) -> Plan {
