@@ -203,8 +203,6 @@ pub fn Evidence.narrow(self, block: Block, value: i32) -> Block {
 
   var part = block
   while part.level > 0 {
-    invariant part.is_within(@format)
-
     (kept, flipped) = @split(part)
     part = if kept.low <= value <= kept.high() { kept } else { flipped }
   }

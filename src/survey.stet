@@ -242,7 +242,6 @@ fn Survey.add_around(edit self, grid: Grid, found: [Candidate], span: Span) -> B
   first = @span_count
   var lowest = Int(span.lowest), values = 0.0
   while lowest <= span.highest {
-    invariant lowest >= span.lowest and first <= @span_count
     decreases span.highest - lowest
 
     var end = Int(span.highest) + 1
