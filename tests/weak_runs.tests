@@ -86,3 +86,20 @@ test "they seldom miss for a fast, slow or coarse sensor, with few candidates or
 
   expect missed <= truth.size * 2 / 100
 }
+
+test "they seldom miss when a recording starts in heavy noise, with no level to go by" {
+  set_time_limit(120s)
+  (data_bits, noise) = each((16, 2.0), (24, 1.0), (24, 2.0), (12, 3.0))
+  (format, wire) = (Format.even_parity(data_bits), rig.Wire { noise, burst_noise: noise })
+  var rng = random.new(1), missed = 0
+  model = Model.learn([wandering(edit rng, 20_000)])
+  for _ in 0..20 {
+    home = F64(rng.between(200, format.max_value() - 200))
+    truth = rig.wandering_cell(edit rng, 50, step: 1.0, home, pull: 1.0 / 500.0)
+    for at, one in cellmend.decode(format, model, wire.carry(edit rng, format, truth)) {
+      missed += Int(not one.range.has(truth[at]))
+    }
+  }
+
+  expect missed <= 20 * 50 * 2 / 100
+}
