@@ -260,6 +260,16 @@ pub inline fn Column.span_chance(self) -> F64 {
 
 pub inline fn Column.elsewhere(self) -> F64 { @forward.elsewhere }
 
+// The chance that's "elsewhere", or on spans that are wider than this.
+pub fn Column.chance_wider_than(self, width: Int) -> F64 {
+  var chance = @forward.elsewhere
+  for at, span in @listed() {
+    if Int(span.highest) - span.lowest > width { chance += @chance_of(at) }
+  }
+
+  chance
+}
+
 pub fn Column.chances(self, previous: Column, backward: Weights) -> Chances {
   proved require backward.limit() == @limit()
 

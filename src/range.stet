@@ -29,6 +29,11 @@ pub inline fn between(one: i32, other: i32) -> Range {
   Range { lowest: min(one, other), highest: max(one, other) }
 }
 
+// The narrowest range that holds both.
+pub inline fn Range.joined(self, other: Range) -> Range {
+  Range { lowest: min(@lowest, other.lowest), highest: max(@highest, other.highest) }
+}
+
 // The narrowest range that holds `core`, and has a chance of at least `certain`. The blocks mustn't
 // overlap, unless each is one value. One counts only if it's wholly inside, and any chance that
 // none of them has never does.

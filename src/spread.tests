@@ -26,9 +26,13 @@ test "each value is in one block, and the blocks' chances agree with the estimat
     core = ranges.only(estimate.value)
     found = [0.9, 0.99].map(certain => trellis.range(delay, core, certain, edit spread))
 
+    // This is more than the core only while the trellis is adrift, which takes weak readings.
+    least_range = trellis.range(delay, core, 0.0, edit spread)
+    expect least == 0 or least_range == core
+
     // Asking for full certainty rules out the shortcut, which has to have been as narrow.
     _ = trellis.range(delay, core, 1.0, edit spread)
-    in_full = [0.9, 0.99].map(certain => spread.narrowest(core, certain))
+    in_full = [0.9, 0.99].map(certain => spread.narrowest(least_range, certain))
     expect found.map(width_of) == in_full.map(width_of)
 
     blocks = spread.blocks[..spread.size]

@@ -1,6 +1,7 @@
 // The forward-and-backward search over the last few readings, also known as fixed-lag smoothing.
 // Each reading is stepped forward as it comes, and each estimate steps back from the newest one.
 
+import ./bearings { Bearings }
 import ./column { Column, Weights }
 import ./format { Format }
 import ./model { Model }
@@ -42,6 +43,7 @@ pub type Trellis {
   any_value: F64,
   search: Search,
   survey: Survey,
+  bearings: Bearings = Bearings.new(),
   // Three rings that have the readings in the window, and the one before them.
   columns: List<Column>,
   sources: List<Source>,
@@ -117,6 +119,10 @@ fn Trellis.add(edit self, source: Source) {
 
   // A lost reading is no reason to think again about the earlier ones.
   if source.is_lost() { return }
+  match source {
+    :noisy(reading) => @bearings.add(@search.format(), @model, reading, @columns[@newest])
+    else => @bearings = Bearings.new()
+  }
 
   // The first reading had no neighbor to be searched around until now.
   is_second = @sources[@position(2)] is :before_start
@@ -138,7 +144,9 @@ fn Trellis.add(edit self, source: Source) {
 // When every word is damaged, the true level may not be among any one reading's candidates.
 fn Trellis.overlooked_level(self) -> i32? {
   // Spans have the chance of such a level already, and a vote among weak readings is mostly noise.
-  if @column(0).has_spans() { return none }
+  // But a trellis that's adrift goes by its longer vote.
+  adrift = @bearings.level(@format())
+  if @column(0).has_spans() and adrift is none { return none }
 
   var voters = 0
   while voters < most_voters and @is_open(voters) { voters += 1 }
@@ -149,7 +157,7 @@ fn Trellis.overlooked_level(self) -> i32? {
     if @sources[@position(age)] is :noisy(reading) { vote.add(reading) }
   }
 
-  level = @format().value_of(vote.word())
+  level = adrift else @format().value_of(vote.word())
   leader = try @column(0).leader()
   if not @model.is_jump(Int(level) - leader.value) { return none }
   for age in 0..voters {
@@ -289,16 +297,18 @@ pub fn Trellis.range(self, age: Size, core: Range, certain: F64, edit spread: Sp
   at = @position(age)
   :noisy(reading) = @sources[at] else return core
   (column, previous) = (@column(age), @column(age + 1))
+  allowed = if column.weak_run > 0 { @bearings.allowed(@format()) } else { none }
+  least = core.joined(allowed else core)
   chances = column.chances(previous, @backward)
-  if spread.narrowest_by_candidates(column, @backward, chances, core, certain) is some(range) {
+  if spread.narrowest_by_candidates(column, @backward, chances, least, certain) is some(range) {
     return range
   }
 
   // Whenever a column is filled again, so are all the later ones. So this is the plan that it had.
   plan = plan_after(@model, previous, @hindsights[at])
   spread.weigh(@model, @any_value, reading, plan, column, @backward, chances)
-  if column.has_spans() { spread.add_spans(column, @backward, chances, core.lowest) }
-  spread.narrowest(core, certain)
+  if column.has_spans() { spread.add_spans(column, @backward, chances, least.lowest) }
+  spread.narrowest(least, certain)
 }
 
 inline fn Trellis.start_backward(edit self, age: Size) {

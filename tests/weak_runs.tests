@@ -103,3 +103,11 @@ test "they seldom miss when a recording starts in heavy noise, with no level to 
 
   expect missed <= 20 * 50 * 2 / 100
 }
+
+test "ranges narrow once such a recording's readings have shown the level between them" {
+  wire = rig.Wire { noise: 1.5, burst_noise: 1.5 }
+  var rng = random.new(each(1..4))
+  readings = wire.carry(edit rng, twelve_bits, List.filled(60, i32(1234)))
+  results = cellmend.decode(twelve_bits, untrained(), readings)
+  expect results[40..].count(one => one.range.highest - one.range.lowest < 64) >= 15
+}
