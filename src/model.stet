@@ -3,8 +3,6 @@
 // What a log shows is blended with some common sense, since a log of a healthy cell has none of the
 // events that matter most. Any jump can happen, and a fast change may well go on or spring back.
 
-import hint
-
 import ./grid { Grid }
 import ./steps { Bucket, Step, bucket_count, bucket_of, sizes_in, still }
 
@@ -113,7 +111,6 @@ internal inline fn Model.peak(self, after: Trend, low: Step, high: Step) -> F64 
   proved require low <= high
 
   if @grid.stride == 1 { return @peak_in_strides(after, low, high) }
-  hint.cold_path()
   @peak_on_grid(after, low, high)
 }
 
