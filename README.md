@@ -14,7 +14,7 @@ In this output of demo/main.stet, one parity bit guards twelve data bits. A fals
 
 It also shows each cell's outcome against limits of 15 and 50 degrees, which the cell with the real jump goes on to fail. Build and run the demo with `stet build demo/main.stet -o tmp/demo && tmp/demo`.
 
-## Using it
+## Decoding a cell's readings
 
 Add the package to your project with `stet add DIR lab/cellmend`, where DIR is this folder.
 
@@ -44,6 +44,8 @@ fn show(decoded: Decoded) { Console.print("{decoded.value} {decoded.mark}") }
 ```
 
 This prints the six true values. The third is `repaired`, and the rest are `received`.
+
+Each cell needs its own decoder. Cells never inform each other, since one cell heating alone is what a test must not miss. They can share a model, which decoding never changes, so a fault can't teach it to expect faults. You can go on pushing after a drain, and the decoder still remembers the earlier readings.
 
 | To | Call |
 |-|-|
@@ -176,7 +178,7 @@ This prints:
 - **The report's `outcome` is the cell's, and a new phase doesn't clear it of a breach or a concern.** After a breach in any phase it stays `failed`, and after a concern it's never `passed`, even though `first_breach` and `first_concern` are none again. `decoder.phase_outcome()` judges the phase under way alone. Neither is `passed` until that phase has a result.
 - Results from different phases are never in a row, so an excursion that spans a change of phase gets each phase's allowance. With an allowance of 2 in both, four results running can be over the limit in a cell that passes.
 - Decoding carries on as after any drain, with all that the decoder remembers of the cell.
-- A phase may have no readings, and there can be any number of phases. Until you start one, the decoder's options apply. A whole recording is one phase.
+- There can be any number of phases. One with no readings doesn't keep a later one from passing. Until you start a phase, the decoder's options apply. A whole recording is one phase.
 
 ### What a pass can still miss
 
