@@ -1,14 +1,4 @@
-const twelve_bits = Format.even_parity(12)
-
-// A value as it arrives with the `flipped` bits wrong. The `weak` bits have little confidence.
-fn sent(value: Int, flipped: u32 = 0, weak: u32 = 0) -> Reading {
-  word = twelve_bits.encode(value) else panic("the value is in range")
-  Reading.new(word ^ flipped, List.filled_by(13, bit => if (weak >> bit) & 1 == 1 {
-    u8(5)
-  } else {
-    40
-  }))
-}
+import ./tests/cases { lost, sent, twelve_bits, with_confidence }
 
 fn calm_model() -> Frozen<Model> {
   wobble: [i32; 9] = [0, 0, 1, 1, 0, 1, 2, 1, 0]
@@ -24,32 +14,33 @@ test "a confident spike is never changed" {
 }
 
 test "one parity bit is enough to repair a wild value" {
-  damaged = sent(400, flipped: 1 << 11, weak: each(0, 1 << 11))
+  damaged = with_confidence(sent(400, flipped: 1 << 11), 5, bits: each(0, 1 << 11))
   expect decoded([sent(400), damaged, sent(400)])[1] == (400, :repaired)
 }
 
 test "two weak errors that slip past parity are repaired" {
-  damaged = sent(400, flipped: 0xc00, weak: 0xc00)
+  damaged = with_confidence(sent(400, flipped: 0xc00), 5, bits: 0xc00)
   expect decoded([sent(400), damaged, sent(401)])[1] == (400, :repaired)
 }
 
 test "later readings show that a weakly received jump is real" {
-  jump = [sent(400), sent(912, weak: (1 << 10) | 1), sent(912), sent(912)]
+  jump = [sent(400), with_confidence(sent(912), 5, bits: (1 << 10) | 1), sent(912), sent(912)]
   expect decoded(jump)[1].0 == 912
   expect decoded(jump, delay: 0)[1] == (400, :repaired)
 }
 
 test "a reading that was lost during a jump is doubtful" {
-  expect decoded([sent(400), Reading.lost(13), sent(912), sent(912)])[1].1 == :doubtful
+  expect decoded([sent(400), lost, sent(912), sent(912)])[1].1 == :doubtful
 }
 
 test "a lost first reading is guessed from the ones after it" {
-  (value, mark) = decoded([Reading.lost(13), sent(912), sent(912)])[0]
+  (value, mark) = decoded([lost, sent(912), sent(912)])[0]
   expect 911 <= value <= 913 and mark is :doubtful
 }
 
 test "a dead wire gives only doubtful results, and the decoder recovers after it" {
-  results = decoded([sent(400)] + List.filled(600, Reading.lost(13)) + [sent(2000, weak: 2)])
+  recovery = with_confidence(sent(2000), 5, bits: 2)
+  results = decoded([sent(400)] + List.filled(600, lost) + [recovery])
   expect results[1..601].all(one => one.1 is :doubtful)
   expect results[601] == (2000, :received)
 }

@@ -4,7 +4,8 @@
 import parallel
 import random { Rng }
 
-import cellmend { CandidateLimit, DataBits, Format, Model, Options, Reading }
+import cellmend { CandidateLimit, DataBits, Format, Model, Options }
+import ../demo/rig
 
 // The receiver can't tell which bits were hit. Odds of 14 dB are 25 to 1.
 const flip_chance = 0.04
@@ -56,12 +57,6 @@ fn sensed(edit rng: Rng, format: Format, level: Int, count: Size) -> List<i32> {
   })
 }
 
-fn carried(edit rng: Rng, format: Format, value: i32) -> Reading {
-  var word = format.encode(value) else panic("the sensor's values fit the format")
-  for bit in 0..format.word_bits() { word ^= u32(rng.chance(flip_chance)) << bit }
-  Reading.uniform(word, format.word_bits(), confidence)
-}
-
 data Trial {
   data_bits: DataBits,
   heights: Heights,
@@ -82,7 +77,7 @@ fn Trial.misleading(self, delay: u8, is_learned: Bool) -> Int {
   for _ in 0..@jumps {
     (before, after) = @heights.draw(edit rng, format.max_value())
     truth = [before, after].flat_map(level => sensed(edit rng, format, level, readings_per_level))
-    readings = truth.map(value => carried(edit rng, format, value))
+    readings = rig.flip_bits(edit rng, format, truth, flip_chance, confidence)
 
     // The result is out before any later reading could change it.
     heard = readings.first_items(@at + 1 + delay)

@@ -1,11 +1,12 @@
+import /tests/cases { sent, twelve_bits }
+
 fn steady_at(value: i32) -> Anchor { Anchor { value, trend: :steady } }
 
 fn Search.values(self) -> List<i32> { @found().map(candidate => candidate.value) }
 
 test "the wire's favorite is listed, however far it is from the anchors" {
-  format = Format.even_parity(12)
-  var search = Search.new(format, 4)
-  reading = Reading.uniform(format.encode(3000) else panic("it fits"), 13, 12)
+  var search = Search.new(twelve_bits, 4)
+  reading = sent(3000, 12)
   search.run(Model.untrained(2), reading, steady_at(400), [steady_at(100), steady_at(900)])
   expect search.values()[0] == 3000
 }
@@ -13,7 +14,7 @@ test "the wire's favorite is listed, however far it is from the anchors" {
 test "a clear reading that fits its anchor needs one candidate" {
   format = Format.crc(12, 0b1011)
   var search = Search.new(format, 8)
-  reading = Reading.uniform(format.encode(400) else panic("it fits"), 15, 25)
+  reading = sent(400, 25, format: format)
   search.run(Model.untrained(2), reading, steady_at(400), [none, none])
   expect search.values() == [400]
 }
@@ -28,7 +29,7 @@ test "in a learned rise, it looks above an earlier reading and below a later one
   rise = Model.learn([List.filled_by(1000, i => i32(3 * i))])
   (is_later, expected) = each((false, 503), (true, 497))
   anchor = Anchor { value: 500, trend: :unknown, is_later }
-  var search = Search.new(Format.even_parity(12), 4)
+  var search = Search.new(twelve_bits, 4)
   search.run(rise, Reading.lost(13), none, [anchor, none])
   expect search.values().has(i32(expected))
 }

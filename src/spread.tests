@@ -1,3 +1,4 @@
+import /tests/cases { sent }
 import ./trellis { Trellis }
 
 fn width_of(range: Range) -> Int { range.highest - range.lowest }
@@ -15,7 +16,7 @@ test "each value is in one block, and the blocks' chances agree with the estimat
   for at, one in arrivals {
     trellis.add_noisy(
       if one.is_clear {
-        Reading.uniform(format.encode(400) else panic("it fits"), 13, 40)
+        sent(400)
       } else {
         Reading.new(one.bits % 8192, one.confidence.map(level => least + level % 32))
       }

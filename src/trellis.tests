@@ -1,16 +1,12 @@
 import random { Rng }
 
+import /tests/cases { blurred, sent, with_confidence, word_of }
 import ./habits { Habit }
 import ./plain
 import ./range
 
-fn intact(format: Format, value: Int, confidence: u8) -> Reading {
-  word = format.encode(value) else panic("the value is in range")
-  Reading.uniform(word, format.word_bits(), confidence)
-}
-
 fn through_noise(edit rng: Rng, format: Format, value: Int) -> Reading {
-  word = format.encode(value) else panic("the value is in range")
+  word = word_of(value, format)
   noise = 0.3 + 0.5 * rng.float()
   Reading.from_llrs(List.filled_by(format.word_bits(), bit => {
     voltage = 1.0 - 2.0 * F64((word >> bit) & 1) + noise * rng.normal()
@@ -92,7 +88,7 @@ test "a short jump's spelled value has about the chance that the full search giv
   format = Format.even_parity(7)
   model = Model.untrained(1)
   confidence = each(6..=29)
-  readings = [10, 10, 10, 74, 74, 10, 10].map(value => intact(format, value, u8(confidence)))
+  readings = [10, 10, 10, 74, 74, 10, 10].map(value => sent(value, u8(confidence), format: format))
   var trellis = Trellis.new(format, model, 3, 12)
   for reading in readings { trellis.add_noisy(reading) }
   estimate = trellis.estimate(3, spelled: 74)
@@ -119,7 +115,7 @@ test "a kept value's chance is near the full search's as a ratio, however small 
     flips = i32((1 << rng.between(3, 5)) | (1 << rng.between(6, 7)))
     for edit value in truth[3..5] { value ^= flips }
     confidence = u8(rng.between(15, 24))
-    readings = truth.map(value => intact(format, value, confidence))
+    readings = truth.map(value => sent(value, confidence, format: format))
     var trellis = Trellis.new(format, model, 3, 12)
     for reading in readings { trellis.add_noisy(reading) }
     estimate = trellis.estimate(3, spelled: truth[3])
@@ -163,10 +159,8 @@ test "the look back goes against a learned trend, to where the new level came fr
 }
 
 // A reading that can't tell two values apart.
-fn either(format: Format, one: Int, other: Int) -> Reading {
-  word = intact(format, one, 0).bits
-  differences = word ^ intact(format, other, 0).bits
-  Reading.new(word, List.filled_by(format.word_bits(), bit => u8(60 * (~(differences >> bit) & 1))))
+fn either(one: Int, other: Int) -> Reading {
+  with_confidence(sent(one, 60), 0, bits: word_of(one) ^ word_of(other))
 }
 
 test "the trend after a known value tells which side the readings before it were on" {
@@ -174,8 +168,8 @@ test "the trend after a known value tells which side the readings before it were
   up_and_down = List.filled_by(3000, i => i32(3 * (i % 60 - 30).abs()))
   slope = each(3, -3)
   var trellis = Trellis.new(format, Model.learn([up_and_down]), 3, 12)
-  trellis.add_noisy(either(format, 494, 506))
-  trellis.add_noisy(either(format, 497, 503))
+  trellis.add_noisy(either(494, 506))
+  trellis.add_noisy(either(497, 503))
   trellis.add_known(500)
   trellis.add_known(i32(500 + slope))
   estimate = trellis.estimate(3, spelled: 494)
@@ -232,7 +226,7 @@ test "a range has about the chance that was asked for in the full search, and is
 type Weakness = low_bits | any_bits | noise | gaps
 
 fn weakened(edit rng: Rng, format: Format, value: Int, weakness: Weakness, bits: u32) -> Reading {
-  (word, size) = (intact(format, value, 0).bits, format.word_bits())
+  (word, size) = (word_of(value, format), format.word_bits())
   unknown: u32 = match weakness {
     :low_bits => 0x7f
     :any_bits => bits | 0x17
@@ -244,7 +238,7 @@ fn weakened(edit rng: Rng, format: Format, value: Int, weakness: Weakness, bits:
     }
   }
 
-  Reading.new(word, List.filled_by(size, bit => u8(40 * (~(unknown >> bit) & 1))))
+  blurred(value, unknown, format)
 }
 
 test "through any run of weak readings, the decoder is no surer than the full search" {
@@ -258,7 +252,7 @@ test "through any run of weak readings, the decoder is no surer than the full se
       model = if good == 0 { Model.untrained(1) } else { habit.model() }
       bits = u32(rng.below(256))
       readings = List.filled_by(truth.size, at => {
-        if at < good { return intact(format, truth[at], 40) }
+        if at < good { return sent(truth[at], format: format) }
         weakened(edit rng, format, truth[at], weakness, bits)
       })
 

@@ -1,41 +1,52 @@
-// Readings and helpers for tests of ranges and limits, with twelve data bits and one even parity
-// bit.
+// Readings and helpers that all the tests share. Unless a format is given, a word has twelve data
+// bits and one even parity bit, which is bit 0.
 
-import cellmend { Decoder, Format, Limits, Model, Options, Outcome, Reading, Report }
+import cellmend { Decoded, Decoder, Format, Limits, Mark, Model, Options, Outcome, Reading, Report }
 
 pub const twelve_bits = Format.even_parity(12)
 pub const lost = Reading.lost(13)
 
 pub fn untrained() -> Frozen<Model> { Model.untrained(1) }
 
-fn word_of(value: Int) -> u32 {
-  twelve_bits.encode(value) else panic("the value is in range")
+pub fn word_of(value: Int, format: Format = twelve_bits) -> u32 {
+  format.encode(value) else panic("the value is in range")
 }
 
-pub fn intact(values: [Int], confidence: u8 = 40) -> List<Reading> {
-  values.map(value => Reading.uniform(word_of(value), 13, confidence))
+// A value as it arrives with this confidence in every bit, and the `flipped` bits wrong.
+pub fn sent(
+  value: Int,
+  confidence: u8 = 40,
+  flipped: u32 = 0,
+  format: Format = twelve_bits,
+) -> Reading {
+  Reading.uniform(word_of(value, format) ^ flipped, format.word_bits(), confidence)
+}
+
+// The right word for each value.
+pub fn intact(values: [Int], confidence: u8 = 40, format: Format = twelve_bits) -> List<Reading> {
+  values.map(value => sent(value, confidence, format: format))
+}
+
+// The same word, with this confidence in some of its bits.
+pub fn with_confidence(reading: Reading, confidence: u8, bits: u32) -> Reading {
+  Reading.new(reading.bits, List.filled_by(reading.size, bit => {
+    if (bits >> bit) & 1 == 1 { confidence } else { reading.confidence()[bit] }
+  }))
 }
 
 // The right word for a value, with no confidence in the `unknown` bits and 40 dB in the rest.
-pub fn blurred(value: Int, unknown: u32) -> Reading {
-  Reading.new(word_of(value), List.filled_by(13, bit => u8(40 * (~(unknown >> bit) & 1))))
+pub fn blurred(value: Int, unknown: u32, format: Format = twelve_bits) -> Reading {
+  with_confidence(sent(value, format: format), 0, bits: unknown)
 }
-
-// The event, with five readings of 400 before it and five after.
-pub fn amid_calm(event: [Reading]) -> List<Reading> { intact([400; 5]) + event + intact([400; 5]) }
 
 // The word for 400, with one weak bit flipped so that it spells 912.
 pub fn false_spike() -> Reading {
-  var confidence = [u8(40); 13]
-  confidence[10] = 3
-  Reading.new(word_of(400) ^ (1 << 10), confidence)
+  with_confidence(sent(400, flipped: 1 << 10), 3, bits: 1 << 10)
 }
 
-// The word for 400, which might as well be the one for 401.
-pub fn either_400_or_401() -> Reading {
-  var confidence = [u8(40); 13]
-  confidence[..2].fill(0)
-  Reading.new(word_of(400), confidence)
+// The event, with five calm readings before it and five after.
+pub fn amid_calm(event: [Reading], calm: Reading = sent(400)) -> List<Reading> {
+  List.filled(5, calm) + event + List.filled(5, calm)
 }
 
 pub fn up_to(upper: Int, allowance: Size = 0) -> Options {

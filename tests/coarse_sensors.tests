@@ -2,26 +2,19 @@
 
 import random
 
-import cellmend { Decoded, Format, Model, Reading }
+import cellmend { Format, Model }
 import /demo/rig
-import ./cases { findings, up_to }
+import ./cases { amid_calm, findings, intact, sent, up_to }
 
 const sixteen_bits = Format.even_parity(16)
-
-fn intact(value: Int, confidence: u8 = 40) -> Reading {
-  Reading.uniform(sixteen_bits.encode(value) else panic("the value is in range"), 17, confidence)
-}
+const calm = sent(15_360, format: sixteen_bits)
 
 fn blipping_model() -> Frozen<Model> {
   Model.learn([List.filled_by(30_000, at => i32(if at % 10 == 9 { 15_616 } else { 15_360 }))])
 }
 
-fn amid_calm(reading: Reading) -> List<Reading> {
-  List.filled(5, intact(15_360)) + [reading] + List.filled(5, intact(15_360))
-}
-
 test "a step that the log shows is received, and fails the cell" {
-  recording = amid_calm(intact(15_616, 20))
+  recording = amid_calm(intact([15_616], 20, sixteen_bits), calm)
   (results, report) =
     cellmend.decode_and_report(sixteen_bits, blipping_model(), recording, up_to(15_360))
   expect (results[5].value, results[5].mark) == (15_616, :received)
@@ -29,7 +22,8 @@ test "a step that the log shows is received, and fails the cell" {
 }
 
 test "a confident value that's off the sensor's steps is kept" {
-  result = cellmend.decode(sixteen_bits, blipping_model(), amid_calm(intact(15_361)))[5]
+  recording = amid_calm(intact([15_361], 40, sixteen_bits), calm)
+  result = cellmend.decode(sixteen_bits, blipping_model(), recording)[5]
   expect (result.value, result.mark) == (15_361, :received)
 }
 
@@ -67,7 +61,7 @@ test "any other size of step, from any offset, decodes about as well as steps of
 
 test "a lasting jump that's off the sensor's steps still shows" {
   level = each(15_361, 15_617, 16_360)
-  recording = List.filled(5, intact(15_360)) + List.filled(10, intact(level, 20))
+  recording = List.filled(5, calm) + intact([level; 10], 20, sixteen_bits)
   results = cellmend.decode(sixteen_bits, blipping_model(), recording)
   expect results[5..].all(one => one.value == level)
 }

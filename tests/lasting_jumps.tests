@@ -3,10 +3,10 @@
 
 import random { Rng }
 
-import cellmend { Format, Model, Options, Reading }
+import cellmend { Model, Options, Reading }
 import /demo/rig { Wire }
+import ./cases { twelve_bits }
 
-const twelve_bits = Format.even_parity(12)
 const jumps = 200
 const length = 20
 
@@ -18,11 +18,7 @@ fn Noise.carry(self, edit rng: Rng, truth: [i32]) -> List<Reading> {
     :gaussian => Wire { noise: 0.6, burst_noise: 1.2 }.carry(edit rng, twelve_bits, truth)
       .map(reading => Reading.new(reading.bits, reading.confidence().map(level => min(level, 14))))
     // The receiver can't tell which bits were hit. Odds of 14 dB are 25 to 1.
-    :flips => truth.map(value => {
-      var word = twelve_bits.encode(value) else panic("the value is in range")
-      for bit in 0..13 { word ^= u32(rng.chance(1.0 / 26.0)) << bit }
-      Reading.uniform(word, 13, 14)
-    })
+    :flips => rig.flip_bits(edit rng, twelve_bits, truth, 1.0 / 26.0, 14)
   }
 }
 

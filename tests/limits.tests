@@ -1,5 +1,5 @@
 import cellmend { CrossedLimits, Limits, Options, Reading, Standing }
-import ./cases { amid_calm, either_400_or_401, false_spike, intact, lost, twelve_bits, untrained }
+import ./cases { amid_calm, blurred, false_spike, intact, lost, twelve_bits, untrained }
 
 fn standings(recording: [Reading], limits: Limits) -> List<Standing> {
   cellmend.decode(twelve_bits, untrained(), recording, Options { limits }).map(one => one.standing)
@@ -15,7 +15,8 @@ test "a repaired spike is within" {
 }
 
 test "a doubtful result is unsure only if a limit cuts its range" {
-  recording = amid_calm([either_400_or_401()])
+  // This word might as well be the one for 401.
+  recording = amid_calm([blurred(400, unknown: 0b11)])
   expect standings(recording, Limits.new(upper: 401))[5] is :within
   expect standings(recording, Limits.new(upper: 400))[5] is :unsure
   expect standings(recording, Limits.new(upper: 399)) == List.filled(11, :above)

@@ -4,7 +4,7 @@ import cellmend {
   Decoded, Decoder, Limits, Options, Outcome, Reading, ReadingsWaiting, Standing, WrongWordSize,
 }
 import /demo/rig { Wire }
-import ./cases { counts, findings, intact, lost, push_all, twelve_bits, untrained, up_to }
+import ./cases { counts, findings, intact, lost, push_all, sent, twelve_bits, untrained, up_to }
 
 // Pushes the readings, drains the decoder, and returns what came out.
 fn run(edit decoder: Decoder, readings: [Reading]) -> List<Decoded> {
@@ -69,7 +69,7 @@ test "a phase is refused while any reading waits" {
 }
 
 test "a new phase remembers the cell's temperature" {
-  damaged = Reading.uniform(intact([400])[0].bits ^ (1 << 10), 13, 20)
+  damaged = sent(400, 20, flipped: 1 << 10)
   var decoder = decoder_after(intact([400; 5]), up_to(500))
   decoder.start_phase(Limits.new(upper: 450))
   mended = run(edit decoder, [damaged])[0]
@@ -85,7 +85,7 @@ test "a phase may have no readings, and needs no drain if there's no delay" {
   var decoder = Decoder.new(twelve_bits, untrained(), Options { ..up_to(500), delay: 0 })
   decoder.start_phase(Limits.new(upper: 300))
   decoder.start_phase(Limits.new(upper: 700))
-  expect decoder.push(intact([600])[0])?.standing == :within
+  expect decoder.push(sent(600))?.standing == :within
   expect decoder.report().outcome is :passed
   decoder.start_phase()
   expect decoder.push(Reading.lost(12)) fails WrongWordSize { expected: 13, found: 12 }
@@ -118,7 +118,7 @@ test "a cell with a concern passes in no later phase, and can still fail" {
 }
 
 test "a phase's own outcome takes no account of the phases before it" {
-  var decoder = decoder_after([each(intact([400])[0], intact([600])[0], lost)], up_to(500))
+  var decoder = decoder_after([each(sent(400), sent(600), lost)], up_to(500))
   expect decoder.phase_outcome() == decoder.report().outcome
   decoder.start_phase(Limits.new(upper: 700))
   expect decoder.phase_outcome() is :undecided
@@ -201,7 +201,7 @@ test "phases agree with a plain model after every step" (delay: Few, steps: Step
           if value is none { :unsure } else if is_above { :above } else { :within }
         )
         pushed += 1
-        reading = if value is some(level) { intact([level])[0] } else { lost }
+        reading = if value is some(level) { sent(level) } else { lost }
         if decoder.push(reading) is some(one) { results.push(one) }
       }
       :drain => if decoder.drain() is some(one) { results.push(one) }

@@ -4,10 +4,10 @@ import random
 
 import cellmend { Decoded, Format, Model, Options }
 import /demo/rig { Wire }
+import ./cases { twelve_bits }
 
 const count = 4000
 const noisy = Wire { noise: 0.4, burst_noise: 0.8 }
-const one_parity_bit = Format.even_parity(12)
 
 data Trial { format: Format, truth: List<i32>, results: List<Decoded> }
 
@@ -64,14 +64,14 @@ test "nineteen damaged readings in twenty are mended exactly, with few left doub
 }
 
 test "learning helps, and so does the delay" {
-  best = run(one_parity_bit, learned(), healthy(2)).wrong()
-  expect best < run(one_parity_bit, Model.untrained(16), healthy(2)).wrong()
-  expect best < run(one_parity_bit, learned(), healthy(2), Options { delay: 0 }).wrong()
+  best = run(twelve_bits, learned(), healthy(2)).wrong()
+  expect best < run(twelve_bits, Model.untrained(16), healthy(2)).wrong()
+  expect best < run(twelve_bits, learned(), healthy(2), Options { delay: 0 }).wrong()
 }
 
 test "real jumps show at the very reading where they happen" {
   height = each(24, 256, 1000)
-  trial = run(one_parity_bit, learned(), with_event(at => at / 20 % 2 * height))
+  trial = run(twelve_bits, learned(), with_event(at => at / 20 % 2 * height))
   var shown = 0
   for at in 20..count by 20 {
     shown += Int((trial.results[at].value - trial.truth[at]).abs() <= 2)
@@ -82,13 +82,13 @@ test "real jumps show at the very reading where they happen" {
 }
 
 test "an accelerating rise is followed all the way" {
-  trial = run(one_parity_bit, learned(), with_event(at => (at % 100).pow(2) / 4))
+  trial = run(twelve_bits, learned(), with_event(at => (at % 100).pow(2) / 4))
   expect trial.wrong() < trial.wrong_on_arrival() / 4
   expect trial.badly_wrong_without_doubt() <= count / 2000
 }
 
 test "certainties predict how many results are wrong" {
-  trial = run(one_parity_bit, learned(), with_event(at => at / 20 % 2 * 300), Options {
+  trial = run(twelve_bits, learned(), with_event(at => at / 20 % 2 * 300), Options {
     candidates: each(4, 12),
   })
 

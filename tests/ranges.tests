@@ -1,5 +1,7 @@
 import cellmend { Format, Mark, Options, Range, Reading, Thresholds }
-import ./cases { amid_calm, either_400_or_401, false_spike, intact, lost, twelve_bits, untrained }
+import ./cases {
+  amid_calm, blurred, false_spike, intact, lost, sent, twelve_bits, untrained, with_confidence,
+}
 
 // The value, mark and range of each of the event's results.
 fn ranged(event: [Reading], options: Options = Options {}) -> List<(i32, Mark, i32, i32)> {
@@ -23,7 +25,7 @@ test "a lost reading's range is the format's whole range" {
 }
 
 test "a reading that could be either of two values has both in its range, and no more" {
-  expect ranged([either_400_or_401()]) == [(400, :doubtful, 400, 401)]
+  expect ranged([blurred(400, unknown: 0b11)]) == [(400, :doubtful, 400, 401)]
 }
 
 test "a short jump's range reaches the search's best guess, even if no certainty is asked for" {
@@ -34,15 +36,13 @@ test "a short jump's range reaches the search's best guess, even if no certainty
 
 test "only the whole range is completely certain" {
   options = Options { thresholds: Thresholds { certain: 1.0 } }
-  expect ranged([either_400_or_401()], options) == [(400, :doubtful, 0, 4095)]
+  expect ranged([blurred(400, unknown: 0b11)], options) == [(400, :doubtful, 0, 4095)]
 }
 
 test "full certainty leaves out no value, however high the confidences" {
   options = Options { thresholds: Thresholds { certain: 1.0 } }
-  var confidence = [u8(each(100, 160, 255)); 13]
-  confidence[..2].fill(0)
-  four = intact([4])[0]
-  recording = List.filled(5, four) + [Reading.new(four.bits, confidence)] + List.filled(5, four)
+  weak = with_confidence(sent(4, each(100, 160, 255)), 0, bits: 0b11)
+  recording = amid_calm([weak], calm: sent(4))
   result = cellmend.decode(twelve_bits, untrained(), recording, options)[5]
   expect (result.value, result.mark) == (4, :doubtful)
   expect result.range == Range { lowest: 0, highest: 4095 }
@@ -50,19 +50,15 @@ test "full certainty leaves out no value, however high the confidences" {
 
 test "a reading that isn't confidently received is never completely certain" {
   options = Options { thresholds: Thresholds { certain: 1.0 } }
-  var confidence = [u8(255); 13]
-  confidence[0] = 29
-  expect ranged([Reading.new(intact([400])[0].bits, confidence)], options)
+  expect ranged([with_confidence(sent(400, 255), 29, bits: 1)], options)
     == [(400, :doubtful, 0, 4095)]
 }
 
 test "values that weren't listed count once they're known to lie inside" {
   // The low five data bits are unknown, and four candidates can't cover that.
-  var confidence = [u8(40); 13]
-  confidence[..6].fill(0)
-  blurred = Reading.new(intact([400])[0].bits, confidence)
+  weak = blurred(400, unknown: 0x3f)
   [(value, mark, lowest, highest)] =
-    ranged([blurred], Options { candidates: 4 }) else panic("one reading has one result")
+    ranged([weak], Options { candidates: 4 }) else panic("one reading has one result")
   expect (value, mark, lowest, highest) == (400, :doubtful, 399, 401)
 }
 

@@ -3,8 +3,8 @@ import random
 import cellmend { Decoded, Decoder, Limits, Options, Reading, Report, WrongWordSize }
 import /demo/rig { Wire }
 import ./cases {
-  amid_calm, counts, drain_all, either_400_or_401, false_spike, findings, intact, lost, push_all,
-  twelve_bits, untrained, up_to,
+  amid_calm, blurred, counts, drain_all, false_spike, findings, intact, lost, push_all, twelve_bits,
+  untrained, up_to,
 }
 
 // A live decoder's report after draining, which has to be the whole recording's too.
@@ -30,7 +30,8 @@ test "a cell passes with a repaired spike" {
 }
 
 test "a doubtful result matters only if a limit cuts its range" {
-  recording = amid_calm([either_400_or_401()])
+  // This word might as well be the one for 401.
+  recording = amid_calm([blurred(400, unknown: 0b11)])
   expect findings(report_on(recording, up_to(401))) == (:passed, none, none)
   expect findings(report_on(recording, up_to(400))) == (:undecided, none, 5)
   expect counts(report_on(recording, up_to(399))) == (0, 11, 0, 0)

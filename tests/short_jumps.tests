@@ -2,17 +2,9 @@
 
 import random
 
-import cellmend { Decoded, Decoder, Format, Mark, Model, Options, Reading }
-
-const twelve_bits = Format.even_parity(12)
-
-fn word_of(value: Int) -> u32 {
-  twelve_bits.encode(value) else panic("the value is in range")
-}
-
-fn intact(value: Int, confidence: u8 = 20) -> Reading {
-  Reading.uniform(word_of(value), 13, confidence)
-}
+import cellmend { Decoded, Decoder, Mark, Options, Reading }
+import /demo/rig
+import ./cases { amid_calm, intact, sent, twelve_bits, untrained, with_confidence, word_of }
 
 // The event's results, when five readings of 400 come before it and five after. Those ten have to
 // come out as received. Everything is drained after the event's first reading if `is_drained`.
@@ -21,9 +13,8 @@ fn results_of(
   options: Options = Options {},
   is_drained: Bool = false,
 ) -> List<Decoded> {
-  calm = List.filled(5, intact(400))
-  var decoder = Decoder.new(twelve_bits, Model.untrained(1), options), results = List<Decoded>()
-  for at, reading in calm + event + calm {
+  var decoder = Decoder.new(twelve_bits, untrained(), options), results = List<Decoded>()
+  for at, reading in amid_calm(event, calm: sent(400, 20)) {
     if decoder.push(reading) is some(one) { results.push(one) }
     if is_drained and at == 5 {
       while decoder.drain() is some(one) { results.push(one) }
@@ -38,9 +29,7 @@ fn results_of(
 
 fn shown(results: [Decoded]) -> List<(i32, Mark)> { results.map(one => (one.value, one.mark)) }
 
-fn intact_event(values: [Int]) -> List<(i32, Mark)> {
-  shown(results_of(values.map(value => intact(value))))
-}
+fn intact_event(values: [Int]) -> List<(i32, Mark)> { shown(results_of(intact(values, 20))) }
 
 test intact_event {
   [656, 656, 656] => [(656, :doubtful), (656, :doubtful), (656, :doubtful)]
@@ -54,35 +43,32 @@ test "readings more than twice the usual step apart don't bear each other out" {
 }
 
 test "15 dB on every bit is sound" {
-  expect shown(results_of([intact(656, 15), intact(656, 15)]))
-    == [(656, :doubtful), (656, :doubtful)]
+  expect shown(results_of(intact([656, 656], 15))) == [(656, :doubtful), (656, :doubtful)]
 }
 
 test "14 dB on one bit isn't sound" {
-  var confidence = [u8(15); 13]
-  confidence[0] = 14
-  event = [intact(656, 15), Reading.new(word_of(656), confidence)]
+  event = [sent(656, 15), with_confidence(sent(656, 15), 14, bits: 1)]
   expect shown(results_of(event)) == [(400, :repaired), (400, :repaired)]
 }
 
 test "a lone spike is repaired, and so is one whose neighbor fails parity" {
   expect intact_event([656]) == [(400, :repaired)]
-  event = [intact(656), Reading.uniform(word_of(656) ^ 1, 13, 20)]
+  event = [sent(656, 20), sent(656, 20, flipped: 1)]
   expect shown(results_of(event)) == [(400, :repaired), (400, :doubtful)]
 }
 
 test "with no delay, only the reading before counts" {
-  results = results_of([intact(656, 15), intact(656, 15)], Options { delay: 0 })
+  results = results_of(intact([656, 656], 15), Options { delay: 0 })
   expect shown(results) == [(400, :repaired), (656, :doubtful)]
 }
 
 test "the reading before counts even after a drain" {
-  results = results_of([intact(656, 15), intact(656, 15)], is_drained: true)
+  results = results_of(intact([656, 656], 15), is_drained: true)
   expect shown(results) == [(400, :repaired), (656, :doubtful)]
 }
 
 test "a jump that the search believes keeps the search's marks and certainties" {
-  results = results_of(List.filled(4, intact(656)))
+  results = results_of(intact([656; 4], 20))
   expect shown(results) == [(656, :received), (656, :doubtful), (656, :doubtful), (656, :doubtful)]
   for at, certainty in [0.999762618456, 0.954361969679, 0.943754262721, 0.942379002955] {
     expect results[at].certainty.is_near(certainty, 1.0e-12)
@@ -91,14 +77,9 @@ test "a jump that the search believes keeps the search's marks and certainties" 
 
 test "on a wire that flips 1% of bits, no two-reading event that arrived intact vanishes" {
   var rng = random.new(1)
-  truth = List.filled_by(2000 * 12, at => if at % 12 is 5 | 6 { 656 } else { 400 })
-  readings = truth.map(value => {
-    var word = word_of(value)
-    for bit in 0..13 { word ^= u32(rng.chance(0.01)) << bit }
-    Reading.uniform(word, 13, 20)
-  })
-
-  results = cellmend.decode(twelve_bits, Model.untrained(1), readings)
+  truth = List.filled_by(2000 * 12, at => i32(if at % 12 is 5 | 6 { 656 } else { 400 }))
+  readings = rig.flip_bits(edit rng, twelve_bits, truth, 0.01, 20)
+  results = cellmend.decode(twelve_bits, untrained(), readings)
   var intact_events = 0
   for at in 5..truth.size by 12 {
     event = results[at..at + 2]

@@ -3,24 +3,16 @@
 
 import random
 
-import cellmend { Format, Mark, Model, Options, Reading }
+import cellmend { Format, Mark, Model, Options }
 import /demo/rig
-
-const twelve_bits = Format.even_parity(12)
-
-fn sent(format: Format, value: Int, confidence: u8, flipped: u32 = 0) -> Reading {
-  word = format.encode(value) else panic("the value is in range")
-  Reading.uniform(word ^ flipped, format.word_bits(), confidence)
-}
+import ./cases { intact, sent, twelve_bits, untrained }
 
 test "a second jump within the delay doesn't undo the repair at the first" {
-  recording = List.filled(3, sent(twelve_bits, 400, 40))
-    + [sent(twelve_bits, 1000, 14, flipped: 1 << 5)]
-    + List.filled(4, sent(twelve_bits, 1000, 14))
-    + List.filled(2, sent(twelve_bits, 3000, 40))
+  recording =
+    intact([400; 3]) + [sent(1000, 14, flipped: 1 << 5)] + intact([1000; 4], 14) + intact([3000; 2])
 
   options = Options { delay: each(4, 12) }
-  expect cellmend.decode(twelve_bits, Model.untrained(1), recording, options)[3].value == 1000
+  expect cellmend.decode(twelve_bits, untrained(), recording, options)[3].value == 1000
 }
 
 // A result's distance from the truth, in counts, and its mark.
@@ -46,12 +38,7 @@ fn outcomes(
     var truth = rig.healthy_cell(edit rng, 30)
     height = i32(rng.between(24, 1500))
     for edit value in truth[9..] { value += height }
-    readings = truth.map(value => {
-      var flipped: u32 = 0
-      for bit in 0..format.word_bits() { flipped |= u32(rng.chance(flip_chance)) << bit }
-      sent(format, value, confidence, flipped)
-    })
-
+    readings = rig.flip_bits(edit rng, format, truth, flip_chance, confidence)
     results = cellmend.decode(format, model, readings, options)
     List.filled_by(truth.size, at => {
       Outcome { error: (Int(results[at].value) - truth[at]).abs(), mark: results[at].mark }
@@ -74,10 +61,10 @@ test "a longer delay leaves no more results wrong" {
 
 // The values that come out after a jump from 400, when each of its twenty words has one bad bit.
 fn after_damaged_jump(level: Int, delay: u8) -> List<Int> {
-  recording = List.filled(3, sent(twelve_bits, 400, 40))
-    + List.filled_by(20, at => sent(twelve_bits, level, 14, flipped: u32(1) << (at % 7)))
+  recording =
+    intact([400; 3]) + List.filled_by(20, at => sent(level, 14, flipped: u32(1) << (at % 7)))
 
-  results = cellmend.decode(twelve_bits, Model.untrained(1), recording, Options { delay })
+  results = cellmend.decode(twelve_bits, untrained(), recording, Options { delay })
   results[3..].map(one => Int(one.value))
 }
 
@@ -114,8 +101,8 @@ test "whatever the delay, it has nearly always found a level ten readings after 
 test "a first reading that two values explain equally well is doubtful" {
   // One flipped bit would make this word either 400 or 402, and the readings after it are 401.
   format = Format.even_parity(each(12, 16, 24))
-  recording = [sent(format, 400, 20, flipped: 1 << 2)] + List.filled(4, sent(format, 401, 40))
-  expect cellmend.decode(format, Model.untrained(1), recording)[0].mark is :doubtful
+  recording = [sent(400, 20, flipped: 1 << 2, format: format)] + intact([401; 4], 40, format)
+  expect cellmend.decode(format, untrained(), recording)[0].mark is :doubtful
 }
 
 test "a result that isn't doubtful is seldom wrong, wherever it comes in a recording" {
