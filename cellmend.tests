@@ -1,4 +1,4 @@
-import ./tests/cases { lost, sent, twelve_bits, with_confidence }
+import ./tests/cases { lost, sent, shown, twelve_bits, with_confidence }
 
 fn calm_model() -> Frozen<Model> {
   wobble: [i32; 9] = [0, 0, 1, 1, 0, 1, 2, 1, 0]
@@ -6,7 +6,7 @@ fn calm_model() -> Frozen<Model> {
 }
 
 fn decoded(recording: [Reading], delay: u8 = 4) -> List<(i32, Mark)> {
-  decode(twelve_bits, calm_model(), recording, Options { delay }).map(one => (one.value, one.mark))
+  shown(decode(twelve_bits, calm_model(), recording, Options { delay }))
 }
 
 test "a confident spike is never changed" {

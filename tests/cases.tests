@@ -1,7 +1,9 @@
 // Readings and helpers that all the tests share. Unless a format is given, a word has twelve data
 // bits and one even parity bit, which is bit 0.
 
-import cellmend { Decoded, Decoder, Format, Limits, Mark, Model, Options, Outcome, Reading, Report }
+import cellmend {
+  Decoded, Decoder, Format, Limits, Mark, Model, Options, Outcome, Reading, Report, Standing,
+}
 
 pub const twelve_bits = Format.even_parity(12)
 pub const lost = Reading.lost(13)
@@ -53,12 +55,40 @@ pub fn up_to(upper: Int, allowance: Size = 0) -> Options {
   Options { limits: Limits.new(upper: upper), allowance }
 }
 
-pub fn push_all(edit decoder: Decoder, readings: [Reading]) {
-  for reading in readings { _ = decoder.push(reading) }
+// Each of these three returns the results that came out.
+pub fn push_all(edit decoder: Decoder, readings: [Reading]) -> List<Decoded> {
+  var results = List<Decoded>()
+  for reading in readings {
+    if decoder.push(reading) is some(one) { results.push(one) }
+  }
+
+  results
 }
 
-pub fn drain_all(edit decoder: Decoder) {
-  while decoder.drain() is not none {}
+pub fn drain_all(edit decoder: Decoder) -> List<Decoded> {
+  var results = List<Decoded>()
+  while decoder.drain() is some(one) { results.push(one) }
+  results
+}
+
+pub fn push_and_drain(edit decoder: Decoder, readings: [Reading]) -> List<Decoded> {
+  pushed_out = push_all(edit decoder, readings)
+  pushed_out + drain_all(edit decoder)
+}
+
+pub fn shown(results: [Decoded]) -> List<(i32, Mark)> { results.map(one => (one.value, one.mark)) }
+
+pub fn standings(results: [Decoded]) -> List<Standing> { results.map(one => one.standing) }
+
+pub fn without_standing(outcome: Decoded?) -> Decoded? {
+  outcome.map(one => Decoded { ..one, standing: :unsure })
+}
+
+// The event's results, from those of `amid_calm`. The ten calm ones have to be 400, and received.
+pub fn event_results(results: [Decoded]) -> List<Decoded> {
+  calm = List.filled(5, (i32(400), Mark.received))
+  expect shown(results.first_items(5)) == calm and shown(results.last_items(5)) == calm
+  results[5..results.size - 5]
 }
 
 pub fn counts(report: Report) -> (Int, Int, Int, Int) {

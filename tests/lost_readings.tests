@@ -1,15 +1,20 @@
-// Readings that never arrived, from a sensor so quiet that the search is sure what they were.
+// Readings that never arrived. Their results are doubtful, and they're no evidence for any other.
+
+import random
 
 import cellmend { Decoded, Decoder, Mark, Model, Options, Reading, Thresholds }
-import ./cases { amid_calm, intact, lost, sent, twelve_bits, untrained, with_confidence, word_of }
+import /demo/rig
+import ./cases {
+  amid_calm, blurred, event_results, findings, intact, lost, push_and_drain, sent, shown,
+  twelve_bits, untrained, up_to, with_confidence, word_of,
+}
 
 const doubtful_400 = (i32(400), Mark.doubtful)
 
+// This sensor is so quiet that the search is sure what a lost reading was.
 fn quiet_model() -> Frozen<Model> {
   Model.learn([List.filled(1000, i32(400)) + List.filled(1000, i32(401))])
 }
-
-fn shown(results: [Decoded]) -> List<(i32, Mark)> { results.map(one => (one.value, one.mark)) }
 
 fn received(count: Size) -> List<(i32, Mark)> { List.filled(count, (i32(400), Mark.received)) }
 
@@ -19,10 +24,7 @@ fn between_good(
   model: Frozen<Model> = quiet_model(),
   options: Options = Options {},
 ) -> List<Decoded> {
-  results = cellmend.decode(twelve_bits, model, amid_calm(readings), options)
-  expect shown(results.first_items(5)) == received(5)
-  expect shown(results.last_items(5)) == received(5)
-  results[5..results.size - 5]
+  event_results(cellmend.decode(twelve_bits, model, amid_calm(readings), options))
 }
 
 test "a dead wire's readings are doubtful from the first, which keeps its certainty" {
@@ -70,19 +72,33 @@ test "with no delay, a lost reading is doubtful at its own push" {
 }
 
 test "lost readings are doubtful on both sides of a drain" {
-  var decoder = Decoder.new(twelve_bits, quiet_model()), results = List<Decoded>()
-  for burst in [intact([400; 5]) + [lost], [lost] + intact([400])] {
-    for reading in burst {
-      if decoder.push(reading) is some(one) { results.push(one) }
-    }
-
-    while decoder.drain() is some(one) { results.push(one) }
-  }
-
-  expect shown(results) == received(5) + [doubtful_400, doubtful_400] + received(1)
+  var decoder = Decoder.new(twelve_bits, quiet_model())
+  before = push_and_drain(edit decoder, intact([400; 5]) + [lost])
+  after = push_and_drain(edit decoder, [lost, sent(400)])
+  expect shown(before + after) == received(5) + [doubtful_400, doubtful_400] + received(1)
 }
 
 test "a lone spike that did arrive is still repaired, just short of being confidently received" {
   spike = sent(656, 29)
   expect shown(between_good([spike], untrained())) == [(400, :repaired)]
+}
+
+test "a doubtful result stays so when lost readings follow it, and the cell is undecided" {
+  weak = blurred(435, unknown: 0b1_0101_0010)
+  recording = intact([419; 5]) + [weak] + List.filled(4, lost) + intact([419; 5])
+  options = up_to(430, allowance: 4)
+  (results, report) = cellmend.decode_and_report(twelve_bits, untrained(), recording, options)
+  expect (results[5].mark, results[5].standing) == (:doubtful, :unsure)
+  expect results[5].certainty.is_near(0.83, 0.01)
+  expect results[5].range.has(411) and results[5].range.has(435)
+  expect findings(report) == (:undecided, none, 5)
+}
+
+test "a lost reading doesn't settle a coin toss" {
+  var rng = random.new(each(1..5))
+  model = Model.learn([rig.wandering_cell(edit rng, 100_000, step: 8.0, home: 0.0, pull: 0.0)])
+  recording = intact([418; 5]) + [blurred(436, unknown: 0b100_1000), lost]
+  result = cellmend.decode(twelve_bits, model, recording)[5]
+  expect result.mark is :doubtful and result.certainty.is_near(0.5, 0.05)
+  expect result.range.has(400) and result.range.has(436)
 }

@@ -4,26 +4,16 @@ import cellmend {
   Decoded, Decoder, Limits, Options, Outcome, Reading, ReadingsWaiting, Standing, WrongWordSize,
 }
 import /demo/rig { Wire }
-import ./cases { counts, findings, intact, lost, push_all, sent, twelve_bits, untrained, up_to }
-
-// Pushes the readings, drains the decoder, and returns what came out.
-fn run(edit decoder: Decoder, readings: [Reading]) -> List<Decoded> {
-  var results = List<Decoded>()
-  for reading in readings {
-    if decoder.push(reading) is some(one) { results.push(one) }
-  }
-
-  while decoder.drain() is some(one) { results.push(one) }
-  results
+import ./cases {
+  counts, drain_all, findings, intact, lost, push_all, push_and_drain, sent, standings, twelve_bits,
+  untrained, up_to, without_standing,
 }
 
 fn decoder_after(readings: [Reading], options: Options) -> Decoder {
   var decoder = Decoder.new(twelve_bits, untrained(), options)
-  _ = run(edit decoder, readings)
+  _ = push_and_drain(edit decoder, readings)
   decoder
 }
-
-fn standings(results: [Decoded]) -> List<Standing> { results.map(one => one.standing) }
 
 test "a new phase has its own limits and counts" {
   var decoder = decoder_after(intact([400, 450, 500]), up_to(500))
@@ -31,21 +21,21 @@ test "a new phase has its own limits and counts" {
   decoder.start_phase(Limits.new(upper: 700))
   expect counts(decoder.report()) == (0, 0, 0, 0)
   expect findings(decoder.report()) == (:undecided, none, none)
-  _ = run(edit decoder, intact([600, 700]))
+  _ = push_and_drain(edit decoder, intact([600, 700]))
   expect counts(decoder.report()) == (2, 0, 0, 0) and decoder.report().outcome is :passed
 }
 
 test "positions count from the decoder's first reading" {
   var decoder = decoder_after(intact([600, 600]), up_to(700))
   decoder.start_phase(Limits.new(upper: 500))
-  expect standings(run(edit decoder, intact([500, 600]))) == [:within, :above]
+  expect standings(push_and_drain(edit decoder, intact([500, 600]))) == [:within, :above]
   expect counts(decoder.report()) == (1, 1, 0, 0) and findings(decoder.report()) == (:failed, 3, 3)
 }
 
 test "a limit that's left out is absent, and an allowance that's left out is 0" {
   var decoder = decoder_after(intact([400]), Options { limits: Limits.new(300, 500), allowance: 2 })
   decoder.start_phase(Limits.new(upper: 500))
-  expect standings(run(edit decoder, intact([200, 600]))) == [:within, :above]
+  expect standings(push_and_drain(edit decoder, intact([200, 600]))) == [:within, :above]
   expect counts(decoder.report()) == (1, 1, 0, 0) and findings(decoder.report()) == (:failed, 2, 2)
 }
 
@@ -53,14 +43,14 @@ test "an excursion that spans a change of phase gets each phase's allowance" {
   var decoder = decoder_after(intact([400, 600, 600]), up_to(500, allowance: 2))
   expect decoder.report().outcome is :passed
   decoder.start_phase(Limits.new(upper: 500), allowance: 2)
-  _ = run(edit decoder, intact([600, 400]))
+  _ = push_and_drain(edit decoder, intact([600, 400]))
   expect counts(decoder.report()) == (1, 1, 0, 0)
   expect findings(decoder.report()) == (:passed, none, none)
 }
 
 test "a phase is refused while any reading waits" {
   var decoder = Decoder.new(twelve_bits, untrained(), up_to(500))
-  push_all(edit decoder, intact([400, 600]))
+  _ = push_all(edit decoder, intact([400, 600]))
   expect decoder.start_phase(Limits.new(upper: 700)) fails ReadingsWaiting { count: 2 }
   expect decoder.drain()?.value == 400
   expect decoder.start_phase(Limits.new(upper: 700)) fails ReadingsWaiting { count: 1 }
@@ -72,7 +62,7 @@ test "a new phase remembers the cell's temperature" {
   damaged = sent(400, 20, flipped: 1 << 10)
   var decoder = decoder_after(intact([400; 5]), up_to(500))
   decoder.start_phase(Limits.new(upper: 450))
-  mended = run(edit decoder, [damaged])[0]
+  mended = push_and_drain(edit decoder, [damaged])[0]
   expect (mended.value, mended.mark, mended.standing) == (400, :repaired, :within)
   expect (mended.range.lowest, mended.range.highest) == (400, 400)
   expect decoder.report().outcome is :passed
@@ -99,7 +89,7 @@ test "a failed cell stays failed in every later phase" {
   for _ in 0..3 {
     decoder.start_phase(Limits.new(upper: 700), allowance: 5)
     expect findings(decoder.report()) == (:failed, none, none)
-    _ = run(edit decoder, intact([600]))
+    _ = push_and_drain(edit decoder, intact([600]))
     expect counts(decoder.report()) == (1, 0, 0, 0)
     expect findings(decoder.report()) == (:failed, none, none)
   }
@@ -109,11 +99,11 @@ test "a cell with a concern passes in no later phase, and can still fail" {
   var decoder = decoder_after([lost], up_to(500))
   for _ in 0..3 {
     decoder.start_phase(Limits.new(upper: 500), allowance: 1)
-    _ = run(edit decoder, intact([400]))
+    _ = push_and_drain(edit decoder, intact([400]))
     expect findings(decoder.report()) == (:undecided, none, none)
   }
 
-  _ = run(edit decoder, intact([600, 600]))
+  _ = push_and_drain(edit decoder, intact([600, 600]))
   expect findings(decoder.report()) == (:failed, 4, 4)
 }
 
@@ -122,9 +112,9 @@ test "a phase's own outcome takes no account of the phases before it" {
   expect decoder.phase_outcome() == decoder.report().outcome
   decoder.start_phase(Limits.new(upper: 700))
   expect decoder.phase_outcome() is :undecided
-  _ = run(edit decoder, intact([600]))
+  _ = push_and_drain(edit decoder, intact([600]))
   expect decoder.phase_outcome() is :passed
-  push_all(edit decoder, intact([800]))
+  _ = push_all(edit decoder, intact([800]))
   expect decoder.phase_outcome() is :undecided
   _ = decoder.drain()
   expect decoder.phase_outcome() is :failed
@@ -147,10 +137,6 @@ test "on a noisy wire, phases change nothing about a result but its standing, no
       ) catch ReadingsWaiting(_) {}
     }
   }
-}
-
-fn without_standing(outcome: Decoded?) -> Decoded? {
-  outcome.map(one => Decoded { ..one, standing: :unsure })
 }
 
 // With so few values, readings often meet the limits and runs often meet the allowance.
@@ -205,7 +191,7 @@ test "phases agree with a plain model after every step" (delay: Few, steps: Step
         if decoder.push(reading) is some(one) { results.push(one) }
       }
       :drain => if decoder.drain() is some(one) { results.push(one) }
-      :drain_all => results += run(edit decoder, [])
+      :drain_all => results += drain_all(edit decoder)
       :start_phase(upper, allowance) => if pushed > results.size {
         expect decoder.start_phase(Limits.new(upper: upper), allowance) fails ReadingsWaiting { .. }
       } else {

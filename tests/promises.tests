@@ -7,6 +7,7 @@ import cellmend {
   Check, CheckBits, DataBits, Decoded, Decoder, Format, Limits, Model, Options, Reading, Standing,
 }
 import /src/trellis { Trellis }
+import ./cases { drain_all, without_standing }
 
 type Action = soft(u32, [u8; 32]) | uniform(u32, u8) | valid(u32, u8) | lost(u32) | drain
 
@@ -98,7 +99,7 @@ test "the promises hold whatever arrives" (
     expect pushed.size - results.size <= options.delay
   }
 
-  while decoder.drain() is some(one) { results.push(one) }
+  results += drain_all(edit decoder)
   expect results.map(one => one.original) == pushed
   for one in results {
     word = one.original.bits
@@ -239,7 +240,6 @@ test "limits change nothing about a result but its standing, nor when it comes o
       (limited.drain(), free.drain())
     }
 
-    expect one.map(decoded => Decoded { ..decoded, standing: :unsure })
-      == other.map(decoded => Decoded { ..decoded, standing: :unsure })
+    expect without_standing(one) == without_standing(other)
   }
 }

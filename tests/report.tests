@@ -3,15 +3,14 @@ import random
 import cellmend { Decoded, Decoder, Limits, Options, Reading, Report, WrongWordSize }
 import /demo/rig { Wire }
 import ./cases {
-  amid_calm, blurred, counts, drain_all, false_spike, findings, intact, lost, push_all, twelve_bits,
-  untrained, up_to,
+  amid_calm, blurred, counts, drain_all, false_spike, findings, intact, lost, push_all,
+  push_and_drain, twelve_bits, untrained, up_to,
 }
 
 // A live decoder's report after draining, which has to be the whole recording's too.
 fn report_on(recording: [Reading], options: Options) -> Report {
   var decoder = Decoder.new(twelve_bits, untrained(), options)
-  push_all(edit decoder, recording)
-  drain_all(edit decoder)
+  _ = push_and_drain(edit decoder, recording)
   (_, report) = cellmend.decode_and_report(twelve_bits, untrained(), recording, options)
   expect report == decoder.report()
   report
@@ -54,20 +53,20 @@ test "a lost reading interrupts a breach, but not a concern" {
 
 test "a live cell passes only while nothing waits, and a drain doesn't interrupt a breach" {
   var decoder = Decoder.new(twelve_bits, untrained(), up_to(500, allowance: 2))
-  push_all(edit decoder, intact([400, 600, 600]))
+  _ = push_all(edit decoder, intact([400, 600, 600]))
   expect counts(decoder.report()) == (0, 0, 0, 0) and decoder.report().outcome is :undecided
-  drain_all(edit decoder)
+  _ = drain_all(edit decoder)
   expect decoder.report().outcome is :passed
-  push_all(edit decoder, intact([600]))
+  _ = push_all(edit decoder, intact([600]))
   expect decoder.report().outcome is :undecided
-  drain_all(edit decoder)
+  _ = drain_all(edit decoder)
   expect findings(decoder.report()) == (:failed, 1, 1)
   for reading in intact([400; 100]) {
     _ = decoder.push(reading)
     expect findings(decoder.report()) == (:failed, 1, 1)
   }
 
-  drain_all(edit decoder)
+  _ = drain_all(edit decoder)
   expect counts(decoder.report()) == (101, 3, 0, 0) and decoder.report().outcome is :failed
 }
 
@@ -83,7 +82,7 @@ test "a refused reading has no position, and doesn't interrupt a breach" {
     _ = decoder.push(reading)
   }
 
-  drain_all(edit decoder)
+  _ = drain_all(edit decoder)
   expect counts(decoder.report()) == (1, 2, 0, 0) and findings(decoder.report()) == (:failed, 1, 1)
 }
 
@@ -105,7 +104,7 @@ test "a noisy recording gives the results and the report of a live decoder, howe
     expect options.delay == 0 or report.outcome is not :passed
   }
 
-  while decoder.drain() is some(one) { results.push(one) }
+  results += drain_all(edit decoder)
   expect cellmend.decode_and_report(twelve_bits, untrained(), recording, options)
     == (results, decoder.report())
 }

@@ -4,30 +4,17 @@ import random
 
 import cellmend { Decoded, Decoder, Mark, Options, Reading }
 import /demo/rig
-import ./cases { amid_calm, intact, sent, twelve_bits, untrained, with_confidence, word_of }
-
-// The event's results, when five readings of 400 come before it and five after. Those ten have to
-// come out as received. Everything is drained after the event's first reading if `is_drained`.
-fn results_of(
-  event: [Reading],
-  options: Options = Options {},
-  is_drained: Bool = false,
-) -> List<Decoded> {
-  var decoder = Decoder.new(twelve_bits, untrained(), options), results = List<Decoded>()
-  for at, reading in amid_calm(event, calm: sent(400, 20)) {
-    if decoder.push(reading) is some(one) { results.push(one) }
-    if is_drained and at == 5 {
-      while decoder.drain() is some(one) { results.push(one) }
-    }
-  }
-
-  while decoder.drain() is some(one) { results.push(one) }
-  expect shown(results.first_items(5)) == List.filled(5, (i32(400), Mark.received))
-  expect shown(results.last_items(5)) == shown(results.first_items(5))
-  results[5..results.size - 5]
+import ./cases {
+  amid_calm, event_results, intact, push_and_drain, sent, shown, twelve_bits, untrained,
+  with_confidence, word_of,
 }
 
-fn shown(results: [Decoded]) -> List<(i32, Mark)> { results.map(one => (one.value, one.mark)) }
+// The event's results, with 20 dB on the calm readings around it.
+fn results_of(event: [Reading], options: Options = Options {}) -> List<Decoded> {
+  recording = amid_calm(event, calm: sent(400, 20))
+  var decoder = Decoder.new(twelve_bits, untrained(), options)
+  event_results(push_and_drain(edit decoder, recording))
+}
 
 fn intact_event(values: [Int]) -> List<(i32, Mark)> { shown(results_of(intact(values, 20))) }
 
@@ -63,8 +50,11 @@ test "with no delay, only the reading before counts" {
 }
 
 test "the reading before counts even after a drain" {
-  results = results_of(intact([656, 656], 15), is_drained: true)
-  expect shown(results) == [(400, :repaired), (656, :doubtful)]
+  recording = amid_calm(intact([656, 656], 15), calm: sent(400, 20))
+  var decoder = Decoder.new(twelve_bits, untrained())
+  before = push_and_drain(edit decoder, recording[..6])
+  after = push_and_drain(edit decoder, recording[6..])
+  expect shown(event_results(before + after)) == [(400, :repaired), (656, :doubtful)]
 }
 
 test "a jump that the search believes keeps the search's marks and certainties" {
