@@ -2,9 +2,9 @@
 
 import random
 
-import cellmend { Format, Model }
+import cellmend { Decoded, Format, Model, Range }
 import /demo/rig
-import ./cases { amid_calm, findings, intact, sent, up_to }
+import ./cases { amid_calm, findings, intact, sent, shown, up_to }
 
 const sixteen_bits = Format.even_parity(16)
 const calm = sent(15_360, format: sixteen_bits)
@@ -25,6 +25,24 @@ test "a confident value that's off the sensor's steps is kept" {
   recording = amid_calm(intact([15_361], 40, sixteen_bits), calm)
   result = cellmend.decode(sixteen_bits, blipping_model(), recording)[5]
   expect (result.value, result.mark) == (15_361, :received)
+}
+
+test "a stride takes eight moves to learn" {
+  (readings, usual_step) = each((9, 16), (8, 19))
+  log = List.filled_by(readings, at => i32(400 + at % 2 * 16))
+  expect Model.learn([log]).usual_step == usual_step
+}
+
+fn event_of(values: [Int]) -> List<Decoded> {
+  recording = amid_calm(intact(values, 20, sixteen_bits), calm)
+  cellmend.decode(sixteen_bits, blipping_model(), recording)[5..5 + values.size]
+}
+
+test "readings two strides apart bear each other out, and those three apart don't" {
+  kept = event_of([48_128, 48_640])
+  expect shown(kept) == [(48_128, :doubtful), (48_640, :doubtful)]
+  expect kept.all(one => one.range == Range { lowest: 15_360, highest: one.value })
+  expect shown(event_of([48_128, 48_896])) == [(15_360, :repaired), (15_616, :repaired)]
 }
 
 // For a slow cell whose readings are scaled and then moved, on a wire that flips 3.8% of bits: how

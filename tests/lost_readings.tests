@@ -2,7 +2,7 @@
 
 import random
 
-import cellmend { Decoded, Decoder, Mark, Model, Options, Reading, Thresholds }
+import cellmend { Decoded, Decoder, Mark, Model, Options, Reading, Standing, Thresholds }
 import /demo/rig
 import ./cases {
   amid_calm, blurred, event_results, findings, intact, lost, push_and_drain, sent, shown,
@@ -51,6 +51,16 @@ test "a reading with no confidence is lost, however it was made and whatever it 
 test "a reading with 1 dB in any one bit isn't lost" {
   faint = with_confidence(sent(400, 0), 1, bits: u32(1) << each(0..13))
   expect shown(between_good([faint])) == [(400, :repaired)]
+}
+
+test "1 dB in the check bit is enough to stand within, and to let the cell pass" {
+  (confidence, standing) = each((1, Standing.within), (0, Standing.unsure))
+  recording = amid_calm(List.filled(5, with_confidence(sent(0, 0), u8(confidence), bits: 1)))
+  (results, report) = cellmend.decode_and_report(twelve_bits, untrained(), recording, up_to(500))
+  expect shown(results[5..10]) == List.filled(5, doubtful_400)
+  expect results[5..10].all(one => one.standing == standing)
+  expect findings(report)
+    == if confidence == 1 { (:passed, none, none) } else { (:undecided, none, 5) }
 }
 
 test "a lost reading is doubtful even when no certainty is asked for" {

@@ -5,8 +5,8 @@ import cellmend {
 }
 import /demo/rig { Wire }
 import ./cases {
-  counts, drain_all, findings, intact, lost, push_all, push_and_drain, sent, standings, twelve_bits,
-  untrained, up_to, without_standing,
+  counts, drain_all, findings, intact, lost, push_all, push_and_drain, sent, shown, standings,
+  twelve_bits, untrained, up_to, without_standing,
 }
 
 fn decoder_after(readings: [Reading], options: Options) -> Decoder {
@@ -69,6 +69,18 @@ test "a new phase remembers the cell's temperature" {
 
   alone = cellmend.decode(twelve_bits, untrained(), [damaged], up_to(450))[0]
   expect (alone.value, alone.mark, alone.standing) == (912, :doubtful, :unsure)
+}
+
+test "the drain before a new phase can repair away a jump's first reading" {
+  recording = intact([400; 5]) + intact([656; 6], 20)
+  (results, report) = cellmend.decode_and_report(twelve_bits, untrained(), recording, up_to(500))
+  expect shown(results)[5] == (656, :received) and report.first_breach == 5
+
+  var decoder = Decoder.new(twelve_bits, untrained(), up_to(500))
+  expect shown(push_and_drain(edit decoder, recording[..6]))[5] == (400, :repaired)
+  decoder.start_phase(Limits.new(upper: 500))
+  _ = push_and_drain(edit decoder, recording[6..])
+  expect decoder.report().first_breach == 6
 }
 
 test "a phase may have no readings, and needs no drain if there's no delay" {

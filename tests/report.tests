@@ -1,10 +1,10 @@
 import random
 
-import cellmend { Decoded, Decoder, Limits, Options, Reading, Report, WrongWordSize }
+import cellmend { Decoded, Decoder, Format, Limits, Options, Reading, Report, WrongWordSize }
 import /demo/rig { Wire }
 import ./cases {
   amid_calm, blurred, counts, drain_all, false_spike, findings, intact, lost, push_all,
-  push_and_drain, twelve_bits, untrained, up_to,
+  push_and_drain, standings, twelve_bits, untrained, up_to,
 }
 
 // A live decoder's report after draining, which has to be the whole recording's too.
@@ -22,6 +22,15 @@ test "results above and below make one breach, unless the allowance covers them"
   report = report_on(intact([300, 500, 501, 299, 400]), options)
   expect counts(report) == (3, 1, 1, 0)
   expect findings(report) == if allowance < 2 { (:failed, 2, 2) } else { (:passed, none, none) }
+}
+
+test "signed readings stand against a limit that's below zero" {
+  signed = Format.even_parity(12, is_signed: true)
+  recording = intact([-40, -41, 0, -41, -2048, 2047], format: signed)
+  options = Options { limits: Limits.new(-40, 100), allowance: 1 }
+  (results, report) = cellmend.decode_and_report(signed, untrained(), recording, options)
+  expect standings(results) == [:within, :below, :within, :below, :below, :above]
+  expect findings(report) == (:failed, 3, 3)
 }
 
 test "a cell passes with a repaired spike" {

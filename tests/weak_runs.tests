@@ -2,9 +2,11 @@
 
 import random { Rng }
 
-import cellmend { Format, Limits, Model, Options, Reading }
+import cellmend { CandidateLimit, Decoded, Decoder, Format, Limits, Model, Options, Range, Reading }
 import /demo/rig
-import ./cases { amid_calm, blurred, intact, twelve_bits, untrained, up_to }
+import ./cases {
+  amid_calm, blurred, counts, findings, intact, push_and_drain, twelve_bits, untrained, up_to,
+}
 
 test "a cell that may have risen past its limit is undecided" {
   set_time_limit(120s)
@@ -23,6 +25,34 @@ test "a cell that may have stayed within its limits is undecided, whatever unkno
   recording = amid_calm(List.filled(100, weak))
   (_, report) = cellmend.decode_and_report(twelve_bits, model, recording, options)
   expect (report.above, report.below, report.outcome) == (0, 0, :undecided)
+}
+
+fn long_blur() -> List<Reading> {
+  intact([400; 5]) + List.filled(40, blurred(400, unknown: 0xff))
+}
+
+fn long_blur_with(candidates: CandidateLimit) -> List<Decoded> {
+  cellmend.decode(twelve_bits, untrained(), long_blur(), Options { candidates })
+}
+
+test "a long run ends in the same range with 12 candidates or more" {
+  last = long_blur_with(each(12, 32, 33, 255))[44]
+  expect (last.value, last.mark) == (400, :doubtful)
+  expect last.range == Range { lowest: 384, highest: 464 }
+}
+
+test "more than 32 candidates change nothing about a weak reading's result" {
+  expect long_blur_with(each(33, 255)) == long_blur_with(32)
+}
+
+test "a run goes on through a new phase" {
+  var decoder = Decoder.new(twelve_bits, untrained(), up_to(410))
+  _ = push_and_drain(edit decoder, long_blur()[..25])
+  decoder.start_phase(Limits.new(upper: 410))
+  results = push_and_drain(edit decoder, long_blur()[25..])
+  expect results[19].range == Range { lowest: 384, highest: 464 }
+  expect counts(decoder.report()) == (0, 0, 0, 20)
+  expect findings(decoder.report()) == (:undecided, none, 25)
 }
 
 fn wandering(edit rng: Rng, count: Size) -> List<i32> {
