@@ -51,6 +51,8 @@ pub data Chances {
 }
 
 pub type Column {
+  // The chance of each value after "elsewhere".
+  uniform_chance: F64,
   // The candidates, each as a span of one value, and then any spans for the values around them.
   spans: List<Span>,
   pub readonly candidate_count: Size = 0,
@@ -80,20 +82,18 @@ pub spec fn Column.fits(self, format: Format) -> Bool {
 }
 
 // A column that knows nothing, as before the first reading.
-pub fn Column.new(limit: CandidateLimit) -> Column {
+pub fn Column.new(format: Format, limit: CandidateLimit) -> Column {
   claim result.limit() == limit
-  claim every format: Format { result.fits(format) }
+  claim result.fits(format)
 
   spans = List.filled(Int(limit) + most_spans, Span.only(0, 0.0))
-  Column { spans, forward: Weights.new(limit) }
+  Column { uniform_chance: format.uniform_chance(), spans, forward: Weights.new(limit) }
 }
 
-// Makes this the column that follows `previous`. `any_value` is the chance of each value after
-// "elsewhere".
+// Makes this the column that follows `previous`.
 pub fn Column.step_forward(
   edit self,
   model: Model,
-  any_value: F64,
   previous: Column,
   found: [Candidate],
   unlisted: Unlisted,
@@ -113,13 +113,13 @@ pub fn Column.step_forward(
   @spans[found.size..@size].copy_from(spans)
   was_listed = previous.listed_chance()
   @stray = unlisted.far
-  @stay_astray = unlisted.wire_chance * any_value
+  @stay_astray = unlisted.wire_chance * @uniform_chance
   @forward.elsewhere = was_listed * @stray + previous.forward.elsewhere * @stay_astray
   var total = @forward.elsewhere
   for j, to in @spans[..@size] {
     var weights = no_weight
     weights[Int(Trend.unknown)] =
-      previous.forward.elsewhere * any_value * model.grid.odds_of(to.value)
+      previous.forward.elsewhere * @uniform_chance * model.grid.odds_of(to.value)
     previous.each_step(model, previous.forward, to, is_later: true, (_, before, bucket, share) => {
       chance = dot(before, model.chances_of(bucket))
       weights[Int(model.trend_of(bucket))] += share * chance
@@ -156,7 +156,6 @@ pub fn Column.start_backward(self, edit backward: Weights) {
 pub fn Column.step_backward(
   self,
   model: Model,
-  any_value: F64,
   next: Column,
   later: Weights,
   edit backward: Weights,
@@ -178,7 +177,7 @@ pub fn Column.step_backward(
   backward.elsewhere = later.elsewhere * next.stay_astray * next.scale
   for j, to in next.listed() {
     factor = to.wire_chance * next.scale * model.grid.odds_of(to.value)
-    backward.elsewhere += any_value * factor * later.listed[j][Int(Trend.unknown)]
+    backward.elsewhere += @uniform_chance * factor * later.listed[j][Int(Trend.unknown)]
   }
 
   // Nothing else bounds the backward weight of a state that is ruled out, and it could overflow.

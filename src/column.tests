@@ -1,16 +1,19 @@
+import /tests/cases { twelve_bits }
 import ./habits { Habit }
 import ./plain
 import ./reading { Reading }
 
 const untrained = Model.untrained(2).into_owned()
-const any_value = 1.0 / 4096.0
+
+// The column before the first reading.
+fn blank() -> Column { Column.new(twelve_bits, 4) }
 
 // The column after this one, for a reading whose wire evidence is split evenly between the values.
 fn Column.then(self, values: [i32], unlisted: Unlisted = Unlisted {}) -> Column {
   wire_chance = (1.0 - unlisted.wire_chance) / F64(values.size)
   found = values.map(value => Candidate { value, wire_chance })
-  var next = Column.new(4)
-  next.step_forward(untrained, any_value, self, found, unlisted)
+  var next = blank()
+  next.step_forward(untrained, self, found, unlisted)
   next
 }
 
@@ -21,31 +24,31 @@ fn Column.estimate_so_far(self) -> Estimate {
 }
 
 test "the reading before breaks a tie" {
-  estimate = Column.new(4).then([400]).then([912, 400]).estimate_so_far()
+  estimate = blank().then([400]).then([912, 400]).estimate_so_far()
   expect estimate.value == 400 and estimate.certainty > 0.999
 }
 
 test "the reading after breaks a tie" {
-  tied = Column.new(4).then([912, 400])
+  tied = blank().then([912, 400])
   expect tied.estimate_so_far().certainty == 0.5
 
   next = tied.then([401])
   var later = Weights.new(4), backward = Weights.new(4)
   next.start_backward(edit later)
-  tied.step_backward(untrained, any_value, next, later, edit backward)
+  tied.step_backward(untrained, next, later, edit backward)
   expect tied.estimate(backward, spelled: 0).value == 400
     and tied.estimate(backward, spelled: 0).certainty > 0.999
 }
 
 test "a lone candidate isn't certain if the search left others out" {
   unlisted = Unlisted { wire_chance: 0.75 }
-  expect Column.new(4).then([400], unlisted).estimate_so_far().certainty == 0.25
+  expect blank().then([400], unlisted).estimate_so_far().certainty == 0.25
 }
 
 test "close values that were left out count against the spelled value's chance too" {
   no_step = untrained.peak(:unknown, 0, 0)
   unlisted = Unlisted { wire_chance: 0.75, near: 0.75 * no_step }
-  column = Column.new(4).then([400]).then([400], unlisted)
+  column = blank().then([400]).then([400], unlisted)
   var backward = Weights.new(4)
   column.start_backward(edit backward)
   estimate = column.estimate(backward, spelled: 400)
@@ -54,14 +57,14 @@ test "close values that were left out count against the spelled value's chance t
 }
 
 test "a possible jump stays as a rival anchor" {
-  expect Column.new(4).anchors(untrained) is (none, none)
-  (leader, rival) = Column.new(4).then([400]).then([912, 401, 400]).anchors(untrained)
+  expect blank().anchors(untrained) is (none, none)
+  (leader, rival) = blank().then([400]).then([912, 401, 400]).anchors(untrained)
   expect leader == Anchor { value: 400, trend: :steady }
   expect rival == Anchor { value: 912, trend: :leaping }
 }
 
 test "a long backward pass doesn't overflow in a state that was ruled out" {
-  var columns: List<Column> = [Column.new(4).then([400])]
+  var columns: List<Column> = [blank().then([400])]
   for at in 0..255 {
     columns.push(columns[at].then([400], Unlisted { wire_chance: 1.0 - 1.0e-9 }))
   }
@@ -70,7 +73,7 @@ test "a long backward pass doesn't overflow in a state that was ruled out" {
   columns[255].start_backward(edit backward)
   for at in reverse 0..255 {
     swap(edit later, edit backward)
-    columns[at].step_backward(untrained, any_value, columns[at + 1], later, edit backward)
+    columns[at].step_backward(untrained, columns[at + 1], later, edit backward)
   }
 
   expect columns[0].estimate(backward, spelled: 0).certainty == 1.0
@@ -81,15 +84,15 @@ test "a span stands for its values, if they're all as likely" {
   (lowest, highest) = (i32(sides.0), i32(sides.1))
   count = Int(highest) - lowest + 1
   span = Span { ..Span.of(1, lowest, highest), wire_chance: 0.5 }
-  var column = Column.new(4)
+  var column = blank()
   found = [Candidate { value: 300, wire_chance: 0.5 }]
-  column.step_forward(untrained, any_value, Column.new(4), found, Unlisted {}, [span])
+  column.step_forward(untrained, blank(), found, Unlisted {}, [span])
 
   // The reading after it is 402.
   next = column.then([402])
   var later = Weights.new(4), backward = Weights.new(4)
   next.start_backward(edit later)
-  column.step_backward(untrained, any_value, next, later, edit backward)
+  column.step_backward(untrained, next, later, edit backward)
   steps = List.filled_by(count, at => 402 - lowest - at)
   from_span = steps.sum(step => untrained.peak(:unknown, step, step)) / F64(count)
   from_candidate = untrained.peak(:unknown, 102, 102)
@@ -107,12 +110,12 @@ test "with every value listed, each one's chance is the full search's, however s
   (format, model) = (Format.even_parity(6), habit.model())
   readings =
     arrivals.map(one => Reading.new(one.bits & 127, one.confidence.map(level => level % 64)))
-  var columns: List<Column> = [Column.new(64)]
+  var columns: List<Column> = [Column.new(format, 64)]
   for at, reading in readings {
     wire = plain.wire_chances(format, reading)
     found = List.filled_by(64, value => Candidate { value: i32(value), wire_chance: wire[value] })
-    var next = Column.new(64)
-    next.step_forward(model, 1.0 / 64.0, columns[at], found, Unlisted {})
+    var next = Column.new(format, 64)
+    next.step_forward(model, columns[at], found, Unlisted {})
     columns.push(next)
   }
 
@@ -125,6 +128,6 @@ test "with every value listed, each one's chance is the full search's, however s
     }
 
     swap(edit later, edit backward)
-    columns[at].step_backward(model, 1.0 / 64.0, columns[at + 1], later, edit backward)
+    columns[at].step_backward(model, columns[at + 1], later, edit backward)
   }
 }

@@ -93,6 +93,9 @@ pub fn Format.min_value(self) -> Int {
 
 pub fn Format.max_value(self) -> Int { @min_value() + (1 << @data_bits) - 1 }
 
+// The chance of each value, when nothing is known.
+internal inline fn Format.uniform_chance(self) -> F64 { 1.0 / F64(1 << @data_bits) }
+
 // Whether the data bits can spell this value.
 pub spec fn Format.can_spell(self, value: Int) -> Bool {
   half = 1 << (@data_bits - 1)

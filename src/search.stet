@@ -31,8 +31,14 @@ pub data Candidate { value: i32 = 0, wire_chance: F64 = 0.0 }
 // A likely value of a neighboring reading, to search around.
 pub data Anchor { value: i32, trend: Trend, is_later: Bool = false }
 
-// What a search is given besides the reading. See `Search.run`.
-pub data Plan { leader: Anchor?, others: [Anchor?; 2], best_so_far: i32? }
+// Where a search looks, besides where the wire points.
+pub data Plan {
+  // The main anchor. It gets the places that the wire and the others leave.
+  leader: Anchor?,
+  others: [Anchor?; 2] = [none, none],
+  // This value is listed whatever the anchors are.
+  best_so_far: i32? = none,
+}
 
 // The values that weren't listed.
 pub data Unlisted {
@@ -91,36 +97,21 @@ pub inline fn Search.found(self) -> [Candidate] {
   @candidates[..@candidate_count]
 }
 
-// Lists from one candidate up to the limit. `leader` is the main anchor, and gets the places that
-// the wire and the `others` leave. `best_so_far` is listed whatever the anchors are.
-pub fn Search.run(
-  edit self,
-  model: Model,
-  reading: Reading,
-  leader: Anchor?,
-  others: [Anchor?; 2],
-  best_so_far: i32? = none,
-) {
+// Lists at least one candidate, and as many as there's room for at most.
+pub fn Search.run(edit self, model: Model, reading: Reading, plan: Plan) {
   require reading.size == @format().word_bits()
   claim (@format(), @limit()) == old (@format(), @limit())
 
-  has_only_leader = others is [none, none] and best_so_far is none
-  if has_only_leader and leader is some(anchor) and @take_if_clear(model, reading, anchor) {
+  has_only_leader = plan.others is [none, none] and plan.best_so_far is none
+  if has_only_leader and plan.leader is some(anchor) and @take_if_clear(model, reading, anchor) {
     return
   }
 
-  @run_in_full(model, reading, leader, others, best_so_far)
+  @run_in_full(model, reading, plan)
 }
 
 // The same, with no shortcut for a clear reading.
-pub fn Search.run_in_full(
-  edit self,
-  model: Model,
-  reading: Reading,
-  leader: Anchor?,
-  others: [Anchor?; 2],
-  best_so_far: i32?,
-) {
+pub fn Search.run_in_full(edit self, model: Model, reading: Reading, plan: Plan) {
   require reading.size == @format().word_bits()
   claim (@format(), @limit()) == old (@format(), @limit())
 
@@ -133,8 +124,8 @@ pub fn Search.run_in_full(
 
   _ = @descend(0.0, is_scored: false, block => block.chance)
   @add_by_wire(limit / 4)
-  if best_so_far is some(value) { @add_again(model, value, leader, limit) }
-  for at, other in others {
+  if plan.best_so_far is some(value) { @add_again(model, value, plan.leader, limit) }
+  for at, other in plan.others {
     invariant @spare_blocks()
       >= (max_misses - 3 - (at + 1) * misses_per_anchor) * @format().data_bits
 
@@ -142,7 +133,7 @@ pub fn Search.run_in_full(
     @add_near(model, anchor, min(@candidate_count + limit / 4, limit - 1))
   }
 
-  if leader is some(anchor) { @add_near(model, anchor, limit) }
+  if plan.leader is some(anchor) { @add_near(model, anchor, limit) }
   @add_by_wire(limit)
 }
 
@@ -174,26 +165,21 @@ pub fn Search.copy_pieces(self, edit pieces: [Block]) -> Size {
   count
 }
 
-pub fn Search.unlisted(self, model: Model, leader: Anchor?, near_chance: F64) -> Unlisted {
+pub fn Search.unlisted(self, model: Model, leader: Anchor?) -> Unlisted {
   var unlisted = Unlisted {}
-  for block in @blocks[..@block_count] { unlisted.add(model, leader, near_chance, block) }
+  for block in @blocks[..@block_count] { unlisted.add(@format(), model, leader, block) }
   unlisted
 }
 
-// A block is near the leader if a step into it may have a chance of `near_chance` or more.
-pub inline fn Unlisted.add(
-  edit self,
-  model: Model,
-  leader: Anchor?,
-  near_chance: F64,
-  block: Block,
-) {
+// A block is near the leader if a step into it may be as likely as a value picked at random.
+pub inline fn Unlisted.add(edit self, format: Format, model: Model, leader: Anchor?, block: Block) {
   proved require block.high() < 1 << 31
 
   @wire_chance += block.chance
   anchor = leader else return
   peak = anchor.peak(model, block.low, block.high())
-  if peak >= near_chance { @near += block.chance * peak } else { @far += block.chance * peak }
+  is_near = peak >= format.uniform_chance()
+  if is_near { @near += block.chance * peak } else { @far += block.chance * peak }
 }
 
 inline fn Anchor.peak(self, model: Model, low: Int, high: Int) -> F64 {

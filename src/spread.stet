@@ -65,7 +65,6 @@ pub fn Spread.narrowest_by_candidates(
 pub fn Spread.weigh(
   edit self,
   model: Model,
-  any_value: F64,
   reading: Reading,
   plan: Plan,
   column: Column,
@@ -78,17 +77,17 @@ pub fn Spread.weigh(
 
   // This finds the column's candidates again, in order. If the column took the shortcut for a clear
   // reading, it goes on to find where the other values lie.
-  @search.run_in_full(model, reading, plan.leader, plan.others, plan.best_so_far)
+  @search.run_in_full(model, reading, plan)
   @size = @search.copy_pieces(edit @blocks[..@search.most_pieces()])
 
   var all = Unlisted {}
-  for at in column.candidate_count..@size { all.add(model, plan.leader, any_value, @blocks[at]) }
+  for at in column.candidate_count..@size { all.add(@format(), model, plan.leader, @blocks[at]) }
   for at in 0..@size {
     @blocks[at].chance = if at < column.candidate_count {
       chances.per_weight * column.weight_of(at, backward)
     } else {
       var one = Unlisted {}
-      one.add(model, plan.leader, any_value, @blocks[at])
+      one.add(@format(), model, plan.leader, @blocks[at])
       by_wire = share(one.wire_chance, all.wire_chance)
       chances.near * (if all.near > 0.0 { one.near / all.near } else { by_wire })
         + chances.far * (if all.far > 0.0 { one.far / all.far } else { by_wire })

@@ -94,7 +94,6 @@ pub fn Survey.new(format: Format, limit: CandidateLimit) -> Survey {
 pub fn Survey.widen(
   edit self,
   model: Model,
-  any_value: F64,
   reading: Reading,
   search: Search,
   previous: Column,
@@ -112,18 +111,11 @@ pub fn Survey.widen(
     // What's dropped adds up over a run, so less may be dropped the longer it is.
     worth_a_span = most_dropped / F64(max(previous.weak_run, 1))
     @find_origins(previous)
-    scales = scales_for(model.grid, any_value, search, previous, column)
+    scales = scales_for(model.grid, search, previous, column)
     piece_count = @cut_up(model, search, scales, whole, worth_a_span)
-    unlisted = @choose_spans(model.grid, any_value, search, piece_count, worth_a_span)
+    unlisted = @choose_spans(model.grid, search, piece_count, worth_a_span)
     if @span_count > 0 or previous.has_spans() {
-      column.step_forward(
-        model,
-        any_value,
-        previous,
-        search.found(),
-        unlisted,
-        @spans[..@span_count],
-      )
+      column.step_forward(model, previous, search.found(), unlisted, @spans[..@span_count])
     }
   }
 
@@ -152,13 +144,7 @@ fn Survey.find_origins(edit self, previous: Column) {
   }
 }
 
-fn scales_for(
-  grid: Grid,
-  any_value: F64,
-  search: Search,
-  previous: Column,
-  column: Column,
-) -> Scales {
+fn scales_for(grid: Grid, search: Search, previous: Column, column: Column) -> Scales {
   low_bits = grid.stride.trailing_zeros()
   leader = column.leader()?.value else grid.origin
   for_leader = search.evidence.chance_of_low_bits(leader, low_bits)
@@ -167,7 +153,7 @@ fn scales_for(
   // With no earlier reading to go by, the leader may be off the grid by mere chance.
   is_by_log = previous.elsewhere() > 0.5 and for_log > for_leader * grid.odds_of(leader)
   Scales {
-    astray: previous.elsewhere() * any_value,
+    astray: previous.elsewhere() * search.format().uniform_chance(),
     per_weight: column.scale,
     on_grid: if is_by_log { grid.origin } else { leader },
     low_chance: if is_by_log { for_log } else { for_leader },
@@ -211,7 +197,6 @@ fn Survey.cut_up(
 fn Survey.choose_spans(
   edit self,
   grid: Grid,
-  any_value: F64,
   search: Search,
   piece_count: Size,
   worth_a_span: F64,
@@ -227,7 +212,8 @@ fn Survey.choose_spans(
     left_out = if is_added { 0.0 } else { piece.span.wire_chance }
     unlisted.wire_chance += left_out + piece.off_grid
     score = piece.density * (left_out + grid.off_share * piece.off_grid)
-    if piece.density >= any_value { unlisted.near += score } else { unlisted.far += score }
+    is_near = piece.density >= @format.uniform_chance()
+    if is_near { unlisted.near += score } else { unlisted.far += score }
   }
 
   unlisted

@@ -39,8 +39,6 @@ data Hindsight { level: i32, best_so_far: i32 }
 pub type Trellis {
   pub readonly model: Frozen<Model>,
   pub readonly delay: u8,
-  // The chance of each value, when nothing is known.
-  any_value: F64,
   search: Search,
   survey: Survey,
   bearings: Bearings = Bearings.new(),
@@ -82,10 +80,9 @@ pub fn Trellis.new(
   Trellis {
     model,
     delay,
-    any_value: 1.0 / F64(1 << format.data_bits),
     search: Search.new(format, limit),
     survey: Survey.new(format, limit),
-    columns: List.filled(window + 1, Column.new(limit)),
+    columns: List.filled(window + 1, Column.new(format, limit)),
     sources: List.filled(window + 1, Source.before_start),
     hindsights: List.filled(window + 1, none),
     backward: Weights.new(limit),
@@ -215,20 +212,11 @@ fn Trellis.fill_column(edit self, age: Size, hindsight: Hindsight?) {
       :before_start => never
       :known(value) => {
         found = [Candidate { value, wire_chance: 1.0 }]
-        column.step_forward(@model, @any_value, previous, found, Unlisted {})
+        column.step_forward(@model, previous, found, Unlisted {})
       }
       :noisy(reading) => {
         plan = plan_after(@model, previous, hindsight)
-        fill_noisy(
-          @model,
-          @any_value,
-          reading,
-          plan,
-          edit @search,
-          edit @survey,
-          previous,
-          edit column,
-        )
+        fill_noisy(@model, reading, plan, edit @search, edit @survey, previous, edit column)
       }
     }
   })
@@ -236,7 +224,6 @@ fn Trellis.fill_column(edit self, age: Size, hindsight: Hindsight?) {
 
 fn fill_noisy(
   model: Model,
-  any_value: F64,
   reading: Reading,
   plan: Plan,
   edit search: Search,
@@ -254,10 +241,10 @@ fn fill_noisy(
   claim (survey.format, survey.limit()) == (format, limit)
   claim column.limit() == limit and column.fits(format)
 
-  search.run(model, reading, plan.leader, plan.others, plan.best_so_far)
-  unlisted = search.unlisted(model, plan.leader, any_value)
-  column.step_forward(model, any_value, previous, search.found(), unlisted)
-  survey.widen(model, any_value, reading, search, previous, edit column)
+  search.run(model, reading, plan)
+  unlisted = search.unlisted(model, plan.leader)
+  column.step_forward(model, previous, search.found(), unlisted)
+  survey.widen(model, reading, search, previous, edit column)
 }
 
 inline fn plan_after(model: Model, previous: Column, hindsight: Hindsight?) -> Plan {
@@ -306,7 +293,7 @@ pub fn Trellis.range(self, age: Size, core: Range, certain: F64, edit spread: Sp
 
   // Whenever a column is filled again, so are all the later ones. So this is the plan that it had.
   plan = plan_after(@model, previous, @hindsights[at])
-  spread.weigh(@model, @any_value, reading, plan, column, @backward, chances)
+  spread.weigh(@model, reading, plan, column, @backward, chances)
   if column.has_spans() { spread.add_spans(column, @backward, chances, least.lowest) }
   spread.narrowest(least, certain)
 }
@@ -323,7 +310,7 @@ inline fn Trellis.step_backward(edit self, age: Size) {
 
   swap(edit @backward, edit @later)
   next = @columns[@position(age - 1)]
-  @columns[@position(age)].step_backward(@model, @any_value, next, @later, edit @backward)
+  @columns[@position(age)].step_backward(@model, next, @later, edit @backward)
 }
 
 // The age at which a backward pass can start. A settled reading needs none, and two in a row fix
