@@ -31,7 +31,7 @@ pub fn Bearings.new() -> Bearings { Bearings {} }
 
 // Takes in the newest reading, which isn't lost, and its column.
 pub fn Bearings.add(edit self, format: Format, model: Model, reading: Reading, column: Column) {
-  if column.weak_run == 0 {
+  if not column.weak_run.has_begun() {
     @vote = none
     return
   }

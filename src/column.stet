@@ -11,6 +11,7 @@ import ./search { Anchor, Candidate, CandidateLimit, Unlisted }
 import ./span { Span, each_bucket, most_spans }
 import ./steps { Bucket, bucket_of }
 import ./verdict { Estimate }
+import ./weak_run { WeakRun, no_run }
 
 const no_weight: ByTrend = [0.0; trend_count]
 
@@ -22,11 +23,6 @@ const hopeless = 1.0e-3
 const plausible = 1.0e-3
 
 const settled_chance = 0.999
-
-// A burst of noise seldom makes more weak readings in a row than the first of these. They're
-// counted up to the second.
-const short_run = 4
-pub const long_run = 10
 
 // A number for each state of a column.
 pub type Weights { listed: List<ByTrend>, elsewhere: F64 }
@@ -50,6 +46,14 @@ pub data Chances {
   astray: F64,
 }
 
+// What a column is told of its own reading.
+pub data Listing {
+  candidates: [Candidate],
+  spans: [Span] = [],
+  unlisted: Unlisted = Unlisted {},
+  is_weak: Bool = false,
+}
+
 pub type Column {
   // The chance of each value after "elsewhere".
   uniform_chance: F64,
@@ -57,8 +61,8 @@ pub type Column {
   spans: List<Span>,
   pub readonly candidate_count: Size = 0,
   pub readonly size: Size = 0,
-  // How many weak readings in a row end with this one.
-  pub readonly weak_run: u8 = 0,
+  // The weak readings in a row that end with this one.
+  pub readonly weak_run: WeakRun = no_run,
   // The chance of each state, given this reading and the earlier ones.
   forward: Weights,
   // The weights of the steps into "elsewhere", from any candidate and from "elsewhere".
@@ -90,27 +94,22 @@ pub fn Column.new(format: Format, limit: CandidateLimit) -> Column {
   Column { uniform_chance: format.uniform_chance(), spans, forward: Weights.new(limit) }
 }
 
-// Makes this the column that follows `previous`.
-pub fn Column.step_forward(
-  edit self,
-  model: Model,
-  previous: Column,
-  found: [Candidate],
-  unlisted: Unlisted,
-  spans: [Span] = [],
-) {
-  proved require found.size <= @limit() and spans.size <= most_spans
+// Makes this the column that follows `previous`, whatever it held before.
+pub fn Column.step_forward(edit self, model: Model, previous: Column, listing: Listing) {
+  proved require listing.candidates.size <= @limit() and listing.spans.size <= most_spans
   claim @limit() == old @limit()
   claim identical(
     @spans,
-    found.map(one => Span.only(one.value, one.wire_chance))
-      + spans
-      + (old @spans)[found.size + spans.size..],
+    listing.candidates.map(one => Span.only(one.value, one.wire_chance))
+      + listing.spans
+      + (old @spans)[listing.candidates.size + listing.spans.size..],
   )
 
-  (@candidate_count, @size, @weak_run) = (found.size, found.size + spans.size, 0)
-  for at, one in found { @spans[at] = Span.only(one.value, one.wire_chance) }
-  @spans[found.size..@size].copy_from(spans)
+  Listing { candidates, spans, unlisted, is_weak } = listing
+  @weak_run = previous.weak_run.next(is_weak)
+  (@candidate_count, @size) = (candidates.size, candidates.size + spans.size)
+  for at, one in candidates { @spans[at] = Span.only(one.value, one.wire_chance) }
+  @spans[candidates.size..@size].copy_from(spans)
   was_listed = previous.listed_chance()
   @stray = unlisted.far
   @stay_astray = unlisted.wire_chance * @uniform_chance
@@ -136,11 +135,6 @@ pub fn Column.step_forward(
     factor = to.wire_chance * @scale
     for edit weight in @forward.listed[j] { weight *= factor }
   }
-}
-
-// Counts its reading as weak. Call it after `step_forward`.
-pub fn Column.mark_weak(edit self, previous: Column) {
-  @weak_run = u8(min(Int(previous.weak_run) + 1, long_run))
 }
 
 // Sets the backward weights for a column with no later readings to go by.
@@ -284,8 +278,7 @@ pub fn Column.chances(self, previous: Column, backward: Weights) -> Chances {
     astray: astray * backward.elsewhere * per_weight,
   }
 
-  // Well into a run of weak readings, the last leader is no guide to what was left out.
-  if @weak_run <= short_run { return chances }
+  if not @weak_run.has_outlasted_burst() { return chances }
   Chances { per_weight, near: 0.0, far: 0.0, astray: chances.near + chances.far + chances.astray }
 }
 
@@ -329,8 +322,8 @@ pub fn Column.new_level(self, model: Model, previous: Column) -> i32? {
     (value, chance) => chance > plausible and model.is_jump(Int(value) - before.value)
   )?.value
 
-  // In a run of weak readings, many values are plausible all along.
-  if @weak_run > short_run and previous.covers(level, plausible / 10.0) { none } else { level }
+  was_allowed_for = @weak_run.has_outlasted_burst() and previous.covers(level, plausible / 10.0)
+  if was_allowed_for { none } else { level }
 }
 
 inline fn Column.likeliest(self, is_eligible: fn(i32, F64) -> Bool) -> Anchor? {

@@ -11,9 +11,9 @@ fn blank() -> Column { Column.new(twelve_bits, 4) }
 // The column after this one, for a reading whose wire evidence is split evenly between the values.
 fn Column.then(self, values: [i32], unlisted: Unlisted = Unlisted {}) -> Column {
   wire_chance = (1.0 - unlisted.wire_chance) / F64(values.size)
-  found = values.map(value => Candidate { value, wire_chance })
+  candidates = values.map(value => Candidate { value, wire_chance })
   var next = blank()
-  next.step_forward(untrained, self, found, unlisted)
+  next.step_forward(untrained, self, Listing { candidates, unlisted })
   next
 }
 
@@ -83,10 +83,10 @@ test "a span stands for its values, if they're all as likely" {
   sides = each((384, 415), (401, 401), (500, 1011))
   (lowest, highest) = (i32(sides.0), i32(sides.1))
   count = Int(highest) - lowest + 1
-  span = Span { ..Span.of(1, lowest, highest), wire_chance: 0.5 }
+  spans = [Span { ..Span.of(1, lowest, highest), wire_chance: 0.5 }]
   var column = blank()
-  found = [Candidate { value: 300, wire_chance: 0.5 }]
-  column.step_forward(untrained, blank(), found, Unlisted {}, [span])
+  candidates = [Candidate { value: 300, wire_chance: 0.5 }]
+  column.step_forward(untrained, blank(), Listing { candidates, spans })
 
   // The reading after it is 402.
   next = column.then([402])
@@ -113,9 +113,10 @@ test "with every value listed, each one's chance is the full search's, however s
   var columns: List<Column> = [Column.new(format, 64)]
   for at, reading in readings {
     wire = plain.wire_chances(format, reading)
-    found = List.filled_by(64, value => Candidate { value: i32(value), wire_chance: wire[value] })
+    candidates =
+      List.filled_by(64, value => Candidate { value: i32(value), wire_chance: wire[value] })
     var next = Column.new(format, 64)
-    next.step_forward(model, columns[at], found, Unlisted {})
+    next.step_forward(model, columns[at], Listing { candidates })
     columns.push(next)
   }
 

@@ -4,12 +4,11 @@
 // weak readings would never spread out as it should. So it's cut into spans, which are finest where
 // the most chance is, and the trellis follows those too.
 
-import ./column { Column, long_run }
+import ./column { Column }
 import ./evidence { Block }
 import ./format { Format }
 import ./grid { Grid }
 import ./model { Model, Trend }
-import ./reading { Reading }
 import ./search { Candidate, CandidateLimit, Search, Unlisted }
 import ./span { Span, most_spans }
 
@@ -90,44 +89,45 @@ pub fn Survey.new(format: Format, limit: CandidateLimit) -> Survey {
   }
 }
 
-// Adds spans to a column that has just been made from the search's candidates, if it needs them.
-pub fn Survey.widen(
-  edit self,
-  model: Model,
-  reading: Reading,
-  search: Search,
-  previous: Column,
-  edit column: Column,
-) {
-  proved require (search.format(), search.limit()) == (@format, @limit())
-  proved require column.limit() == @limit() and previous.limit() == @limit()
-  proved require column.fits(@format)
-  claim (@format, @limit()) == old (@format, @limit())
-  claim column.limit() == @limit() and column.fits(@format)
-
-  whole = search.whole else return
-  is_weak = reading.is_weak()
-  if previous.span_chance() > most_dropped or (is_weak and may_drop_much(previous, column)) {
-    // What's dropped adds up over a run, so less may be dropped the longer it is.
-    worth_a_span = most_dropped / F64(max(previous.weak_run, 1))
-    @find_origins(previous)
-    scales = scales_for(model.grid, search, previous, column)
-    piece_count = @cut_up(model, search, scales, whole, worth_a_span)
-    unlisted = @choose_spans(model.grid, search, piece_count, worth_a_span)
-    if @span_count > 0 or previous.has_spans() {
-      column.step_forward(model, previous, search.found(), unlisted, @spans[..@span_count])
-    }
-  }
-
-  if is_weak { column.mark_weak(previous) }
+// Whether a column that was made from the candidates alone may need spans too.
+pub inline fn is_needed(previous: Column, draft: Column) -> Bool {
+  previous.span_chance() > most_dropped
+    or (draft.weak_run.has_begun()
+      and (previous.weak_run.is_long() or may_drop_much(previous, draft)))
 }
 
 // A column's coverage supposes that every step starts from the previous column's leader.
-fn may_drop_much(previous: Column, column: Column) -> Bool {
-  column.coverage < 1.0 - most_dropped
-    or column.elsewhere() > most_elsewhere
-    or previous.weak_run >= long_run
+fn may_drop_much(previous: Column, draft: Column) -> Bool {
+  draft.coverage < 1.0 - most_dropped
+    or draft.elsewhere() > most_elsewhere
     or not (previous.leader() is some(leader) and previous.covers(leader.value, leading_chance))
+}
+
+// Finds the spans that such a draft needs, among the `whole` block of values that its search
+// weighed. Returns what's still left out.
+pub fn Survey.run(
+  edit self,
+  model: Model,
+  search: Search,
+  whole: Block,
+  previous: Column,
+  draft: Column,
+) -> Unlisted {
+  proved require search.format() == @format and whole.is_within(@format)
+  proved require previous.limit() == @limit()
+  claim (@format, @limit()) == old (@format, @limit())
+
+  worth_a_span = previous.weak_run.share_of(most_dropped)
+  @find_origins(previous)
+  scales = scales_for(model.grid, search, previous, draft)
+  piece_count = @cut_up(model, search, scales, whole, worth_a_span)
+  @choose_spans(model.grid, search, piece_count, worth_a_span)
+}
+
+pub inline fn Survey.found(self) -> [Span] {
+  claim result.size <= most_spans and every span in result { span.fits(@format) }
+
+  @spans[..@span_count]
 }
 
 fn Survey.find_origins(edit self, previous: Column) {
@@ -144,9 +144,9 @@ fn Survey.find_origins(edit self, previous: Column) {
   }
 }
 
-fn scales_for(grid: Grid, search: Search, previous: Column, column: Column) -> Scales {
+fn scales_for(grid: Grid, search: Search, previous: Column, draft: Column) -> Scales {
   low_bits = grid.stride.trailing_zeros()
-  leader = column.leader()?.value else grid.origin
+  leader = draft.leader()?.value else grid.origin
   for_leader = search.evidence.chance_of_low_bits(leader, low_bits)
   for_log = search.evidence.chance_of_low_bits(grid.origin, low_bits)
 
@@ -154,7 +154,7 @@ fn scales_for(grid: Grid, search: Search, previous: Column, column: Column) -> S
   is_by_log = previous.elsewhere() > 0.5 and for_log > for_leader * grid.odds_of(leader)
   Scales {
     astray: previous.elsewhere() * search.format().uniform_chance(),
-    per_weight: column.scale,
+    per_weight: draft.scale,
     on_grid: if is_by_log { grid.origin } else { leader },
     low_chance: if is_by_log { for_log } else { for_leader },
   }

@@ -2,14 +2,14 @@
 // Each reading is stepped forward as it comes, and each estimate steps back from the newest one.
 
 import ./bearings { Bearings }
-import ./column { Column, Weights }
+import ./column { Column, Listing, Weights }
+import ./filler { Filler }
 import ./format { Format }
 import ./model { Model }
 import ./range { Range }
 import ./reading { Reading }
-import ./search { Anchor, Candidate, CandidateLimit, Plan, Search, Unlisted }
+import ./search { Anchor, Candidate, CandidateLimit, Plan }
 import ./spread { Spread }
-import ./survey { Survey }
 import ./verdict { Estimate }
 import ./vote { Vote }
 
@@ -39,8 +39,7 @@ data Hindsight { level: i32, best_so_far: i32 }
 pub type Trellis {
   pub readonly model: Frozen<Model>,
   pub readonly delay: u8,
-  search: Search,
-  survey: Survey,
+  filler: Filler,
   bearings: Bearings = Bearings.new(),
   // Three rings that have the readings in the window, and the one before them.
   columns: List<Column>,
@@ -53,14 +52,13 @@ pub type Trellis {
 }
   claim @delay < @window() <= 256 and @sources.size == @columns.size and @newest < @columns.size
   claim @hindsights.size == @columns.size
-  claim @survey.format == @format() and @survey.limit() == @search.limit()
-  claim @backward.limit() == @search.limit() and @later.limit() == @search.limit()
-  claim every column in @columns { column.limit() == @search.limit() and column.fits(@format()) }
+  claim @backward.limit() == @filler.limit() and @later.limit() == @filler.limit()
+  claim every column in @columns { column.limit() == @filler.limit() and column.fits(@format()) }
   claim every source in @sources { source.fits(@format()) }
 
-pub fn Trellis.format(self) -> read Format { @search.format() }
+pub fn Trellis.format(self) -> read Format { @filler.format() }
 
-pub spec fn Trellis.limit(self) -> Int { @search.limit() }
+pub spec fn Trellis.limit(self) -> Int { @filler.limit() }
 
 // How many readings can be searched again. It covers the delay, and a vote however short that is.
 fn Trellis.window(self) -> Int { @columns.size - 1 }
@@ -80,8 +78,7 @@ pub fn Trellis.new(
   Trellis {
     model,
     delay,
-    search: Search.new(format, limit),
-    survey: Survey.new(format, limit),
+    filler: Filler.new(format, limit),
     columns: List.filled(window + 1, Column.new(format, limit)),
     sources: List.filled(window + 1, Source.before_start),
     hindsights: List.filled(window + 1, none),
@@ -117,7 +114,7 @@ fn Trellis.add(edit self, source: Source) {
   // A lost reading is no reason to think again about the earlier ones.
   if source.is_lost() { return }
   match source {
-    :noisy(reading) => @bearings.add(@search.format(), @model, reading, @columns[@newest])
+    :noisy(reading) => @bearings.add(@filler.format(), @model, reading, @columns[@newest])
     else => @bearings = Bearings.new()
   }
 
@@ -140,21 +137,12 @@ fn Trellis.add(edit self, source: Source) {
 // The level that the last few readings vote for, if it's a jump away from the one being followed.
 // When every word is damaged, the true level may not be among any one reading's candidates.
 fn Trellis.overlooked_level(self) -> i32? {
-  // Spans have the chance of such a level already, and a vote among weak readings is mostly noise.
-  // But a trellis that's adrift goes by its longer vote.
-  adrift = @bearings.level(@format())
-  if @column(0).has_spans() and adrift is none { return none }
-
   var voters = 0
   while voters < most_voters and @is_open(voters) { voters += 1 }
   if voters < 2 { return none }
 
-  var vote = Vote.new()
-  for age in reverse 0..voters {
-    if @sources[@position(age)] is :noisy(reading) { vote.add(reading) }
-  }
-
-  level = adrift else @format().value_of(vote.word())
+  // A trellis that's adrift goes by its longer vote.
+  level = try (@bearings.level(@format()) else @voted_level(voters))
   leader = try @column(0).leader()
   if not @model.is_jump(Int(level) - leader.value) { return none }
   for age in 0..voters {
@@ -162,6 +150,20 @@ fn Trellis.overlooked_level(self) -> i32? {
   }
 
   none
+}
+
+// The value that a vote among the newest readings spells. There's none if the newest has spans,
+// since they have the chance of any level already, and a vote among weak readings is mostly noise.
+fn Trellis.voted_level(self, voters: Size) -> i32? {
+  proved require voters <= @window()
+
+  if @column(0).has_spans() { return none }
+  var vote = Vote.new()
+  for age in reverse 0..voters {
+    if @sources[@position(age)] is :noisy(reading) { vote.add(reading) }
+  }
+
+  @format().value_of(vote.word())
 }
 
 // Searches the open readings again, around a level that only later readings have shown. After a
@@ -211,40 +213,15 @@ fn Trellis.fill_column(edit self, age: Size, hindsight: Hindsight?) {
     match @sources[at] {
       :before_start => never
       :known(value) => {
-        found = [Candidate { value, wire_chance: 1.0 }]
-        column.step_forward(@model, previous, found, Unlisted {})
+        candidates = [Candidate { value, wire_chance: 1.0 }]
+        column.step_forward(@model, previous, Listing { candidates })
       }
       :noisy(reading) => {
         plan = plan_after(@model, previous, hindsight)
-        fill_noisy(@model, reading, plan, edit @search, edit @survey, previous, edit column)
+        @filler.fill(@model, reading, plan, previous, edit column)
       }
     }
   })
-}
-
-fn fill_noisy(
-  model: Model,
-  reading: Reading,
-  plan: Plan,
-  edit search: Search,
-  edit survey: Survey,
-  previous: Column,
-  edit column: Column,
-) {
-  spec format = old search.format()
-  spec limit = old search.limit()
-
-  proved require reading.size == search.format().word_bits() and column.fits(search.format())
-  proved require (survey.format, survey.limit()) == (search.format(), search.limit())
-  proved require column.limit() == search.limit() and previous.limit() == search.limit()
-  claim (search.format(), search.limit()) == (format, limit)
-  claim (survey.format, survey.limit()) == (format, limit)
-  claim column.limit() == limit and column.fits(format)
-
-  search.run(model, reading, plan)
-  unlisted = search.unlisted(model, plan.leader)
-  column.step_forward(model, previous, search.found(), unlisted)
-  survey.widen(model, reading, search, previous, edit column)
 }
 
 inline fn plan_after(model: Model, previous: Column, hindsight: Hindsight?) -> Plan {
@@ -284,7 +261,7 @@ pub fn Trellis.range(self, age: Size, core: Range, certain: F64, edit spread: Sp
   at = @position(age)
   :noisy(reading) = @sources[at] else return core
   (column, previous) = (@column(age), @column(age + 1))
-  allowed = if column.weak_run > 0 { @bearings.allowed(@format()) } else { none }
+  allowed = if column.weak_run.has_begun() { @bearings.allowed(@format()) } else { none }
   least = core.joined(allowed else core)
   chances = column.chances(previous, @backward)
   if spread.narrowest_by_candidates(column, @backward, chances, least, certain) is some(range) {

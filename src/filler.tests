@@ -1,5 +1,3 @@
-import ./search { Plan }
-
 data Arrival { bits: u16, confidence: [u8; 11] }
 
 test "no value is followed twice, and none of the wire's chance is counted twice" (
@@ -9,16 +7,11 @@ test "no value is followed twice, and none of the wire's chance is counted twice
   format = Format.even_parity(10, is_signed: true)
   stride = each(1, 4, 3)
   model = Model.learn([List.filled_by(200, at => i32(stride * (at * at % 7)))])
-  var search = Search.new(format, limit), survey = Survey.new(format, limit)
-  var previous = Column.new(format, limit)
+  var filler = Filler.new(format, limit), previous = Column.new(format, limit)
   for one in arrivals {
     reading = Reading.new(one.bits % 2048, one.confidence.map(level => level % 16))
-    leader = previous.leader()
-    search.run_in_full(model, reading, Plan { leader })
     var column = Column.new(format, limit)
-    unlisted = search.unlisted(model, leader)
-    column.step_forward(model, previous, search.found(), unlisted)
-    survey.widen(model, reading, search, previous, edit column)
+    filler.fill(model, reading, Plan { leader: previous.leader() }, previous, edit column)
 
     values = column.listed().flat_map(span => {
       List.filled_by(Int(span.count), at => span.lowest + at * stride)
