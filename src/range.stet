@@ -1,6 +1,5 @@
 // The values that a result may really have had.
 
-import ./evidence { Block }
 import ./format { Format }
 
 type Gap = Size where it >= 1
@@ -9,6 +8,17 @@ const shell_gaps: [Gap; 8] = [701, 301, 132, 57, 23, 10, 4, 1]
 
 // Both ends are included.
 pub data Range { lowest: i32, highest: i32 }
+
+// A part of a reading's chance, which lies somewhere from `lowest` to `highest`.
+pub data Portion { lowest: i32, highest: i32, chance: F64 }
+
+pub spec fn Portion.fits(self, format: Format) -> Bool {
+  format.can_spell(@lowest) and format.can_spell(@highest)
+}
+
+pub inline fn Portion.only(value: i32, chance: F64) -> Portion {
+  Portion { lowest: value, highest: value, chance }
+}
 
 pub inline fn Range.has(self, value: Int) -> Bool { @lowest <= value <= @highest }
 
@@ -34,45 +44,45 @@ pub inline fn Range.joined(self, other: Range) -> Range {
   Range { lowest: min(@lowest, other.lowest), highest: max(@highest, other.highest) }
 }
 
-// The narrowest range that holds `core`, and has a chance of at least `certain`. The blocks mustn't
-// overlap, unless each is one value. One counts only if it's wholly inside, and any chance that
-// none of them has never does.
-pub fn narrowest(format: Format, edit blocks: [Block], core: Range, certain: F64) -> Range {
+// The narrowest range that holds `core`, and has a chance of at least `certain`. The portions
+// mustn't overlap, unless each is one value. One counts only if it's wholly inside, and any chance
+// that none of them has never does.
+pub fn narrowest(format: Format, edit portions: [Portion], core: Range, certain: F64) -> Range {
   proved require format.can_spell(core.lowest) and format.can_spell(core.highest)
-  proved require every block in blocks { block.is_within(format) }
+  proved require every portion in portions { portion.fits(format) }
   claim result.surrounds(core, format)
-  claim every block in blocks { block.is_within(format) }
+  claim every portion in portions { portion.fits(format) }
 
-  sort_by_low(edit blocks)
+  sort_by_lowest(edit portions)
 
   // Adding up what's outside keeps the tiny chances that rounding would lose from a sum near 1.
-  total = blocks.sum(block => block.chance)
+  total = portions.sum(portion => portion.chance)
   allowed = (if total > 1.0 { 1.0 } else { total }) - certain
-  var end = blocks.size, outside = 0.0
-  while end > 0 and blocks[end - 1].high() > core.highest {
-    if outside + blocks[end - 1].chance > allowed { break }
+  var end = portions.size, outside = 0.0
+  while end > 0 and portions[end - 1].highest > core.highest {
+    if outside + portions[end - 1].chance > allowed { break }
     end -= 1
-    outside += blocks[end].chance
+    outside += portions[end].chance
   }
 
-  // Each block that's given up at the bottom may have to be made up for at the top.
+  // Each portion that's given up at the bottom may have to be made up for at the top.
   var best = whole(format), best_outside = 0.0
-  for first in blocks {
+  for first in portions {
     invariant best.surrounds(core, format)
 
-    while outside > allowed and end < blocks.size {
-      outside -= blocks[end].chance
+    while outside > allowed and end < portions.size {
+      outside -= portions[end].chance
       end += 1
     }
 
     if not (outside <= allowed) { break }
-    top = if end > 0 { i32(blocks[end - 1].high()) } else { core.highest }
-    range = Range { lowest: min(first.low, core.lowest), highest: max(top, core.highest) }
+    top = if end > 0 { portions[end - 1].highest } else { core.highest }
+    range = Range { lowest: min(first.lowest, core.lowest), highest: max(top, core.highest) }
     if width(range) < width(best) or (width(range) == width(best) and outside < best_outside) {
       (best, best_outside) = (range, outside)
     }
 
-    if first.low >= core.lowest { break }
+    if first.lowest >= core.lowest { break }
     outside += first.chance
   }
 
@@ -83,16 +93,16 @@ inline fn width(range: Range) -> Int { Int(range.highest) - range.lowest }
 
 // A Shell sort. `sort` allocates, and `sorted.sort_unstable` can't be proved for a record that has
 // a float in it.
-fn sort_by_low(edit blocks: [Block]) {
-  claim is_permutation(blocks, old blocks)
+fn sort_by_lowest(edit portions: [Portion]) {
+  claim is_permutation(portions, old portions)
 
   for gap in shell_gaps {
-    for next in gap..blocks.size {
+    for next in gap..portions.size {
       var at = next
-      while at >= gap and blocks[at - gap].low > blocks[at].low {
+      while at >= gap and portions[at - gap].lowest > portions[at].lowest {
         decreases at
 
-        blocks.swap(at - gap, at)
+        portions.swap(at - gap, at)
         at -= gap
       }
     }

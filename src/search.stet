@@ -148,21 +148,22 @@ pub fn Search.chance_left_in(self, block: Block) -> F64 {
   if chance > 1.0e-12 * block.chance { chance } else { 0.0 }
 }
 
-pub fn Search.most_pieces(self) -> Int { @candidates.size + @blocks.size }
+// The candidates and the blocks that were left out make a partition of the values.
+pub inline fn Search.partition_size(self) -> Size {
+  claim result <= @max_partition_size()
 
-// Copies out each candidate as a block of its own, and then the other blocks. Returns their count.
-pub fn Search.copy_pieces(self, edit pieces: [Block]) -> Size {
-  proved require pieces.size == @most_pieces()
-  proved require every piece in pieces { piece.is_within(@format()) }
-  claim result <= pieces.size and every piece in pieces { piece.is_within(@format()) }
+  @candidate_count + @block_count
+}
 
-  for at, found in @found() {
-    pieces[at] = Block { low: found.value, chance: found.wire_chance }
-  }
+pub fn Search.max_partition_size(self) -> Size { @candidates.size + @blocks.size }
 
-  count = @candidate_count + @block_count
-  pieces[@candidate_count..count].copy_from(@blocks[..@block_count])
-  count
+// The candidates come first, each as a block of one value.
+pub inline fn Search.partition_at(self, at: Size) -> Block {
+  proved require at < @partition_size()
+  claim result.is_within(@format())
+
+  if at >= @candidate_count { return @blocks[at - @candidate_count] }
+  Block { low: @candidates[at].value, chance: @candidates[at].wire_chance }
 }
 
 pub fn Search.unlisted(self, model: Model, leader: Anchor?) -> Unlisted {

@@ -4,22 +4,27 @@
 // values lie, so the search is run again for them, here, where it can't disturb the trellis.
 
 import ./column { Chances, Column, Weights }
-import ./evidence { Block }
 import ./format { Format }
 import ./model { Model }
-import ./range as ranges { Range }
+import ./range as ranges { Portion, Range }
 import ./reading { Reading }
 import ./search { CandidateLimit, Plan, Search, Unlisted }
 import ./span { most_spans }
 
+// Its chances are given the readings on both sides.
 pub type Spread {
   search: Search,
-  // Each has its chance given the readings on both sides.
-  blocks: List<Block>,
-  size: Size = 0,
+  // It has each value once, and all the chance but that of a column's spans.
+  partition: List<Portion>,
+  partition_size: Size = 0,
+  // Room for single values, which a range is measured against where the partition won't do.
+  points: List<Portion>,
+  point_count: Size = 0,
 }
-  claim @size <= @blocks.size and @blocks.size == 2 * (@search.most_pieces() + most_spans)
-  claim every block in @blocks { block.is_within(@format()) }
+  claim @partition_size <= @partition.size and @partition.size == @search.max_partition_size()
+  claim @point_count <= @points.size and @points.size == 2 * (@partition.size + most_spans)
+  claim every portion in @partition { portion.fits(@format()) }
+  claim every point in @points { point.fits(@format()) }
 
 pub fn Spread.format(self) -> read Format { @search.format() }
 
@@ -29,7 +34,12 @@ pub fn Spread.new(format: Format, limit: CandidateLimit) -> Spread {
   claim result.format() == format and result.limit() == limit
 
   search = Search.new(format, limit)
-  Spread { blocks: List.filled(2 * (search.most_pieces() + most_spans), Block {}), search }
+  (size, blank) = (search.max_partition_size(), Portion.only(0, 0.0))
+  Spread {
+    search,
+    partition: List.filled(size, blank),
+    points: List.filled(2 * (size + most_spans), blank),
+  }
 }
 
 // The narrowest range, if it's the same whether the values that were left out lie inside it or
@@ -52,16 +62,15 @@ pub fn Spread.narrowest_by_candidates(
   if column.has_spans() or not (left_out < 1.0 - certain) { return none }
   for at, candidate in column.listed() {
     chance = chances.per_weight * column.weight_of(at, backward)
-    @blocks[at] = Block { low: candidate.value, chance }
+    @points[at] = Portion.only(candidate.value, chance)
   }
 
-  @size = column.size
-  range = @narrowest(core, certain)
-  if range == @narrowest(core, certain - left_out) { range } else { none }
+  @point_count = column.size
+  range = @narrowest_by_points(core, certain)
+  if range == @narrowest_by_points(core, certain - left_out) { range } else { none }
 }
 
-// Puts every value in a block, for the column that this reading and plan led to. That leaves out
-// the chance of any spans besides its candidates.
+// Makes the partition for the column that this reading and plan led to.
 pub fn Spread.weigh(
   edit self,
   model: Model,
@@ -73,75 +82,86 @@ pub fn Spread.weigh(
 ) {
   proved require reading.size == @format().word_bits()
   proved require column.limit() == @limit() and backward.limit() == @limit()
-  claim (@format(), @limit()) == old (@format(), @limit()) and @has_room_for_spans()
+  claim (@format(), @limit()) == old (@format(), @limit())
 
   // This finds the column's candidates again, in order. If the column took the shortcut for a clear
   // reading, it goes on to find where the other values lie.
   @search.run_in_full(model, reading, plan)
-  @size = @search.copy_pieces(edit @blocks[..@search.most_pieces()])
+  @partition_size = @search.partition_size()
 
   var all = Unlisted {}
-  for at in column.candidate_count..@size { all.add(@format(), model, plan.leader, @blocks[at]) }
-  for at in 0..@size {
-    @blocks[at].chance = if at < column.candidate_count {
+  for at in column.candidate_count..@partition_size {
+    all.add(@search.format(), model, plan.leader, @search.partition_at(at))
+  }
+
+  for at in 0..@partition_size {
+    block = @search.partition_at(at)
+    chance = if at < column.candidate_count {
       chances.per_weight * column.weight_of(at, backward)
     } else {
       var one = Unlisted {}
-      one.add(@format(), model, plan.leader, @blocks[at])
+      one.add(@search.format(), model, plan.leader, block)
       by_wire = share(one.wire_chance, all.wire_chance)
       chances.near * (if all.near > 0.0 { one.near / all.near } else { by_wire })
         + chances.far * (if all.far > 0.0 { one.far / all.far } else { by_wire })
         + chances.astray * by_wire
     }
+
+    @partition[at] = Portion { lowest: block.low, highest: i32(block.high()), chance }
   }
 }
 
-pub spec fn Spread.has_room_for_spans(self) -> Bool { @size <= @search.most_pieces() }
-
-// Adds the chance of a column's spans, after `weigh`. They overlap the blocks, so all the chance is
-// moved to single values, as far out from `middle` as it could be.
-pub fn Spread.add_spans(
+// The narrowest range that holds `core`, and has a chance of at least `certain`, for the column
+// that has just been weighed.
+pub fn Spread.narrowest(
   edit self,
   column: Column,
   backward: Weights,
   chances: Chances,
-  middle: i32,
-) {
-  proved require @has_room_for_spans() and column.fits(@format())
+  core: Range,
+  certain: F64,
+) -> Range {
   proved require column.limit() == @limit() and backward.limit() == @limit()
-  claim (@format(), @limit()) == old (@format(), @limit())
-
-  count = @size
-  for at in 0..count {
-    block = @blocks[at]
-    (@blocks[at], @blocks[count + at]) = ends_of(block.low, i32(block.high()), block.chance, middle)
-  }
-
-  for index, span in column.listed()[column.candidate_count..] {
-    chance = chances.per_weight * column.weight_of(column.candidate_count + index, backward)
-    at = 2 * (count + index)
-    (@blocks[at], @blocks[at + 1]) = ends_of(span.lowest, span.highest, chance, middle)
-  }
-
-  @size = 2 * (count + column.size - column.candidate_count)
-}
-
-// Shares out a chance between the lowest and highest values, by how many are below `middle`.
-inline fn ends_of(lowest: i32, highest: i32, chance: F64, middle: i32) -> (Block, Block) {
-  below = share(F64(Int(min(middle, highest)) - lowest), F64(Int(highest) - lowest))
-  (
-    Block { low: lowest, chance: below * chance },
-    Block { low: highest, chance: (1.0 - below) * chance },
-  )
-}
-
-// The narrowest range that holds `core`, and has a chance of at least `certain`.
-pub fn Spread.narrowest(edit self, core: Range, certain: F64) -> Range {
+  proved require column.fits(@format())
   proved require @format().can_spell(core.lowest) and @format().can_spell(core.highest)
   claim (@format(), @limit()) == old (@format(), @limit())
   claim result.surrounds(core, @format())
 
-  ranges.narrowest(@search.format(), edit @blocks[..@size], core, certain)
+  if not column.has_spans() {
+    return ranges.narrowest(@search.format(), edit @partition[..@partition_size], core, certain)
+  }
+
+  // Spans overlap the partition, so all the chance is moved to end points, as far out from the core
+  // as it could be.
+  count = @partition_size
+  for at, portion in @partition[..count] {
+    (@points[at], @points[count + at]) = ends_of(portion, core.lowest)
+  }
+
+  for index, span in column.listed()[column.candidate_count..] {
+    chance = chances.per_weight * column.weight_of(column.candidate_count + index, backward)
+    portion = Portion { lowest: span.lowest, highest: span.highest, chance }
+    at = 2 * (count + index)
+    (@points[at], @points[at + 1]) = ends_of(portion, core.lowest)
+  }
+
+  @point_count = 2 * (count + column.size - column.candidate_count)
+  @narrowest_by_points(core, certain)
+}
+
+// Shares out a portion between its lowest and highest values, by how many are below `middle`.
+inline fn ends_of(portion: Portion, middle: i32) -> (Portion, Portion) {
+  Portion { lowest, highest, chance } = portion
+  below = share(F64(Int(min(middle, highest)) - lowest), F64(Int(highest) - lowest))
+  (Portion.only(lowest, below * chance), Portion.only(highest, (1.0 - below) * chance))
+}
+
+fn Spread.narrowest_by_points(edit self, core: Range, certain: F64) -> Range {
+  proved require @format().can_spell(core.lowest) and @format().can_spell(core.highest)
+  claim (@format(), @limit()) == old (@format(), @limit())
+  claim result.surrounds(core, @format())
+
+  ranges.narrowest(@search.format(), edit @points[..@point_count], core, certain)
 }
 
 inline fn share(part: F64, total: F64) -> F64 {

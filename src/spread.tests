@@ -1,17 +1,24 @@
-import /tests/cases { sent }
+import /tests/cases { sent, twelve_bits, untrained }
 import ./trellis { Trellis }
+import ./verdict { Estimate }
 
 fn width_of(range: Range) -> Int { range.highest - range.lowest }
 
+fn has_estimate(portions: [Portion], estimate: Estimate) -> Bool {
+  portions.any(portion => {
+    portion.lowest == estimate.value and portion.chance.is_near(estimate.certainty, 1.0e-12)
+  })
+}
+
 data Arrival { bits: u16, confidence: [u8; 13], is_clear: Bool }
 
-test "each value is in one block, and the blocks' chances agree with the estimate" (
+test "each value is in one portion, and the portions' chances agree with the estimate" (
   arrivals: [Arrival; 12],
   limit: CandidateLimit,
 ) {
   // With 10 dB or more on every bit, no reading is weak, and no column has spans.
-  (format, delay, least) = (Format.even_parity(12), each(0, 3), u8(each(0, 10)))
-  var trellis = Trellis.new(format, Model.untrained(1), u8(delay), limit)
+  (format, delay, least) = (twelve_bits, each(0, 3), u8(each(0, 10)))
+  var trellis = Trellis.new(format, untrained(), u8(delay), limit)
   var spread = Spread.new(format, limit)
   for at, one in arrivals {
     trellis.add_noisy(
@@ -33,24 +40,34 @@ test "each value is in one block, and the blocks' chances agree with the estimat
 
     // Asking for full certainty rules out the shortcut, which has to have been as narrow.
     _ = trellis.range(delay, core, 1.0, edit spread)
-    in_full = [0.9, 0.99].map(certain => spread.narrowest(least_range, certain))
+    column = trellis.column(delay)
+    expect least == 0 or not column.has_spans()
+    partition = spread.partition[..spread.partition_size]
+    var measured = if column.has_spans() {
+      copy spread.points[..spread.point_count]
+    } else {
+      copy partition
+    }
+
+    in_full =
+      [0.9, 0.99].map(certain => ranges.narrowest(format, edit measured, least_range, certain))
     expect found.map(width_of) == in_full.map(width_of)
+    expect measured.all(portion => portion.chance >= 0.0)
+    expect measured.sum(portion => portion.chance).is_near(1.0, 1.0e-9)
 
-    blocks = spread.blocks[..spread.size]
-    expect blocks.all(block => block.chance >= 0.0)
-    expect blocks.sum(block => block.chance).is_near(1.0, 1.0e-9)
-
-    // Where there are spans, all the chance has been moved to single values.
-    if least == 0 and blocks.all(block => block.level == 0) { continue }
     var next = 0
-    for block in blocks {
-      expect block.low == next
-      next = block.high() + 1
+    for portion in partition.sorted_by(portion => portion.lowest) {
+      expect portion.lowest == next
+      next = portion.highest + 1
     }
 
     expect next == 4096
-    expect blocks.any(block => {
-      block.low == estimate.value and block.chance.is_near(estimate.certainty, 1.0e-12)
-    })
+
+    // The estimate can also be a span's middle value, which has no portion to itself.
+    if column.listed()[column.candidate_count..].any(span => span.value == estimate.value) {
+      continue
+    }
+
+    expect has_estimate(partition, estimate) and has_estimate(measured, estimate)
   }
 }

@@ -271,8 +271,7 @@ pub fn Trellis.range(self, age: Size, core: Range, certain: F64, edit spread: Sp
   // Whenever a column is filled again, so are all the later ones. So this is the plan that it had.
   plan = plan_after(@model, previous, @hindsights[at])
   spread.weigh(@model, reading, plan, column, @backward, chances)
-  if column.has_spans() { spread.add_spans(column, @backward, chances, least.lowest) }
-  spread.narrowest(least, certain)
+  spread.narrowest(column, @backward, chances, least, certain)
 }
 
 inline fn Trellis.start_backward(edit self, age: Size) {
@@ -307,7 +306,8 @@ fn Trellis.newest_that_matters(self, age: Size) -> Size {
   newest
 }
 
-inline fn Trellis.column(self, age: Size) -> read Column { @columns[@position(age)] }
+// The column of the reading that has `age` readings after it.
+pub inline fn Trellis.column(self, age: Size) -> read Column { @columns[@position(age)] }
 
 inline fn Trellis.position(self, age: Size) -> Size {
   if age <= @newest { @newest - age } else { @newest + @columns.size - age }
