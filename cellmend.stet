@@ -95,7 +95,7 @@ pub type Decoder {
   // No reading waits longer than the delay.
   claim @queue.size <= @options.delay < @queue.capacity()
   claim @trellis.format() == @format and @trellis.delay == @options.delay
-  claim @spread.format() == @format and @spread.limit() == @trellis.limit()
+  claim @spread.format() == @format and @spread.max_candidates() == @trellis.max_candidates()
   claim @tally.allowance == @options.allowance
 
 // The readings that have gone in and have no result yet, oldest first.
@@ -117,7 +117,7 @@ pub fn Decoder.new(format: Format, model: Frozen<Model>, options: Options = Opti
   claim result.waiting() == [] and result.last_out() is none and result.standings() == []
   claim result.past_phases() == []
   claim identical((result.format, result.model(), result.options), (format, model, options))
-  claim identical(result.search(), new_search(format, model, options))
+  claim identical(result.trellis_now(), new_trellis(format, model, options))
 
   trellis = Trellis.new(format, model, options.delay, options.candidates)
   spread = Spread.new(format, options.candidates)
@@ -160,8 +160,8 @@ pub fn Decoder.push(edit self, reading: Reading) -> Decoded? fails WrongWordSize
 
   // The result is the search's best guess, or else it's kept against that guess and is doubtful.
   claim if succeeds {
-    search = replay.after_reading((old self).search(), @options.thresholds, reading)
-    @follows(search, (old self).last_out(), result)
+    heard = replay.after_reading((old self).trellis_now(), @options.thresholds, reading)
+    @follows(heard, (old self).last_out(), result)
   }
 
   if reading.size != @format.word_bits() {
@@ -200,7 +200,7 @@ pub fn Decoder.drain(edit self) -> Decoded? {
   claim if (old self).report().outcome is :failed { @report().outcome is :failed }
   claim @last_out() == (result?.original else (old self).last_out())
   claim if result is some(decoded) { @keeps_events((old self).last_out(), decoded) }
-  claim @follows((old self).search(), (old self).last_out(), result)
+  claim @follows((old self).trellis_now(), (old self).last_out(), result)
 
   release(@format, @options, edit @queue, edit @trellis, edit @spread, edit @tally)
 }
@@ -296,11 +296,11 @@ pub fn decode(
 
   // Each result is the search's best guess, or else it's kept against that guess and is doubtful.
   claim if succeeds {
-    follows_search_in(new_search(format, model, options), recording, options, result)
+    follows_guesses_in(new_trellis(format, model, options), recording, options, result)
   }
 
   var decoder = Decoder.new(format, model, options), results = List<Decoded>()
-  spec start = decoder.search()
+  spec start = decoder.trellis_now()
   results.reserve(recording.size)
 
   // The prover can find some of these invariants itself, but only by a long search.
@@ -311,10 +311,10 @@ pub fn decode(
     invariant keeps_events_in(format, model, recording, options, results)
     invariant results.size == max(at - options.delay, 0)
     invariant identical(
-      decoder.search(),
-      replay.search_at(start, options.thresholds, recording, at, results.size),
+      decoder.trellis_now(),
+      replay.trellis_at(start, options.thresholds, recording, at, results.size),
     )
-    invariant follows_search_in(start, recording, options, results)
+    invariant follows_guesses_in(start, recording, options, results)
     invariant every decoded in results {
       keeps_promises(format, options.thresholds, verdict_of(decoded))
         and format.can_spell(decoded.value)
@@ -322,10 +322,10 @@ pub fn decode(
         and decoded.has_fair_standing(options.limits)
     }
 
-    spec searched = decoder.search()
+    spec before = decoder.trellis_now()
     outcome = decoder.push(reading)
-    spec heard = replay.search_at(start, options.thresholds, recording, at + 1, results.size)
-    prove identical(heard, replay.after_reading(searched, options.thresholds, reading))
+    spec heard = replay.trellis_at(start, options.thresholds, recording, at + 1, results.size)
+    prove identical(heard, replay.after_reading(before, options.thresholds, reading))
     if outcome is some(decoded) {
       proof follows_one_more(start, recording, options, results, heard, decoder, decoded)
       results.push(decoded)
@@ -336,11 +336,11 @@ pub fn decode(
     invariant results.map(decoded => decoded.original) + decoder.waiting() == recording
     invariant decoder.last_out() == recording.get(results.size - 1)
     invariant identical(
-      decoder.search(),
-      replay.search_at(start, options.thresholds, recording, recording.size, results.size),
+      decoder.trellis_now(),
+      replay.trellis_at(start, options.thresholds, recording, recording.size, results.size),
     )
     invariant keeps_events_in(format, model, recording, options, results)
-    invariant follows_search_in(start, recording, options, results)
+    invariant follows_guesses_in(start, recording, options, results)
     invariant every decoded in results {
       keeps_promises(format, options.thresholds, verdict_of(decoded))
         and format.can_spell(decoded.value)
@@ -350,9 +350,9 @@ pub fn decode(
 
     decreases decoder.queue.size
 
-    spec searched = decoder.search()
+    spec before = decoder.trellis_now()
     last = decoder.drain() else break
-    proof follows_one_more(start, recording, options, results, searched, decoder, last)
+    proof follows_one_more(start, recording, options, results, before, decoder, last)
     results.push(last)
   }
 
@@ -398,7 +398,7 @@ fn release(
   edit tally: Tally,
 ) -> Decoded? {
   proved require queue.size <= trellis.delay + 1 and trellis.format() == format
-  proved require spread.format() == format and spread.limit() == trellis.limit()
+  proved require spread.format() == format and spread.max_candidates() == trellis.max_candidates()
 
   (thresholds, before) = (options.thresholds, queue.last_popped)
   original = try queue.pop()
@@ -460,37 +460,37 @@ spec fn neighbors_in(recording: [Reading], options: Options, at: Size) -> Neighb
   Neighbors { before: recording.get(at - 1), after }
 }
 
-spec fn Decoder.search(self) -> Trellis { @trellis }
+spec fn Decoder.trellis_now(self) -> Trellis { @trellis }
 
-spec fn new_search(format: Format, model: Frozen<Model>, options: Options) -> Trellis {
+spec fn new_trellis(format: Format, model: Frozen<Model>, options: Options) -> Trellis {
   Trellis.new(format, model, options.delay, options.candidates)
 }
 
-// Whether what has just come out follows this search's guess, and the verdict has left no trace in
-// the search that the decoder goes on with.
-spec fn Decoder.follows(self, search: Trellis, before: Reading?, outcome: Decoded?) -> Bool {
+// Whether what has just come out follows this trellis's guess, and the verdict has left no trace in
+// the trellis that the decoder goes on with.
+spec fn Decoder.follows(self, heard: Trellis, before: Reading?, outcome: Decoded?) -> Bool {
   opaque
 
-  decoded = outcome else return identical(@search(), search)
-  (guess, asked) = replay.ask(search, decoded.original, @waiting().size)
+  decoded = outcome else return identical(@trellis_now(), heard)
+  (guess, asked) = replay.ask(heard, decoded.original, @waiting().size)
   neighbors = Neighbors { before, after: @waiting().first() }
   follows_guess(@format, @options.thresholds, @model(), neighbors, guess, verdict_of(decoded))
     and allows_for_guess(decoded, guess)
-    and identical(@search(), asked)
+    and identical(@trellis_now(), asked)
 }
 
-// The same for a recording's first results, beside a search that has seen no verdict at all.
-spec fn follows_search_in(
+// The same for a recording's first results, beside a trellis that has seen no verdict at all.
+spec fn follows_guesses_in(
   start: Trellis,
   recording: [Reading],
   options: Options,
   results: [Decoded],
 ) -> Bool {
   results.size <= recording.size
-    and every at, decoded in results { follows_search_at(start, recording, options, at, decoded) }
+    and every at, decoded in results { follows_guess_at(start, recording, options, at, decoded) }
 }
 
-spec fn follows_search_at(
+spec fn follows_guess_at(
   start: Trellis,
   recording: [Reading],
   options: Options,
@@ -527,17 +527,17 @@ proof fn follows_one_more(
   spec at = results.size
   spec seen = min(at + 1 + options.delay, recording.size)
 
-  require at < recording.size and follows_search_in(start, recording, options, results)
+  require at < recording.size and follows_guesses_in(start, recording, options, results)
   require identical((decoder.format, decoder.model()), (start.format(), start.model))
   require identical(decoder.options, options) and start.delay == options.delay
   require next.original == recording[at] and decoder.waiting() == recording[at + 1..seen]
-  require identical(heard, replay.search_at(start, options.thresholds, recording, seen, at))
+  require identical(heard, replay.trellis_at(start, options.thresholds, recording, seen, at))
   require decoder.follows(heard, recording.get(at - 1), next)
 
-  claim follows_search_in(start, recording, options, results + [next])
+  claim follows_guesses_in(start, recording, options, results + [next])
   claim identical(
-    decoder.search(),
-    replay.search_at(start, options.thresholds, recording, seen, at + 1),
+    decoder.trellis_now(),
+    replay.trellis_at(start, options.thresholds, recording, seen, at + 1),
   )
 
   prove decoder.waiting().first() == neighbors_in(recording, options, at).after

@@ -27,12 +27,12 @@ const settled_chance = 0.999
 // A number for each state of a column.
 pub type Weights { listed: List<ByTrend>, elsewhere: F64 }
 
-pub spec fn Weights.limit(self) -> Int { @listed.size - most_spans }
+pub spec fn Weights.max_candidates(self) -> Int { @listed.size - most_spans }
 
-pub fn Weights.new(limit: CandidateLimit) -> Weights {
-  claim result.limit() == limit
+pub fn Weights.new(max_candidates: CandidateLimit) -> Weights {
+  claim result.max_candidates() == max_candidates
 
-  Weights { listed: List.filled(Int(limit) + most_spans, no_weight), elsewhere: 1.0 }
+  Weights { listed: List.filled(Int(max_candidates) + most_spans, no_weight), elsewhere: 1.0 }
 }
 
 // Where a column's chance is, given the readings on both sides.
@@ -73,11 +73,13 @@ pub type Column {
   // The states' share of the chance. The rest is on close values that the list had no room for.
   pub readonly coverage: F64 = 1.0,
 }
-  claim 0 < @limit() and @candidate_count <= @limit() and @forward.limit() == @limit()
+  claim 0 < @max_candidates()
+    and @candidate_count <= @max_candidates()
+    and @forward.max_candidates() == @max_candidates()
   claim @candidate_count <= @size <= @candidate_count + most_spans
 
 // The most candidates that it has room for.
-pub spec fn Column.limit(self) -> Int { @spans.size - most_spans }
+pub spec fn Column.max_candidates(self) -> Int { @spans.size - most_spans }
 
 // Whether the format can spell each span. Those that aren't in use count too, since a column
 // with none gives the first as its estimate.
@@ -86,18 +88,18 @@ pub spec fn Column.fits(self, format: Format) -> Bool {
 }
 
 // A column that knows nothing, as before the first reading.
-pub fn Column.new(format: Format, limit: CandidateLimit) -> Column {
-  claim result.limit() == limit
+pub fn Column.new(format: Format, max_candidates: CandidateLimit) -> Column {
+  claim result.max_candidates() == max_candidates
   claim result.fits(format)
 
-  spans = List.filled(Int(limit) + most_spans, Span.only(0, 0.0))
-  Column { uniform_chance: format.uniform_chance(), spans, forward: Weights.new(limit) }
+  spans = List.filled(Int(max_candidates) + most_spans, Span.only(0, 0.0))
+  Column { uniform_chance: format.uniform_chance(), spans, forward: Weights.new(max_candidates) }
 }
 
 // Makes this the column that follows `previous`, whatever it held before.
 pub fn Column.step_forward(edit self, model: Model, previous: Column, listing: Listing) {
-  proved require listing.candidates.size <= @limit() and listing.spans.size <= most_spans
-  claim @limit() == old @limit()
+  proved require listing.candidates.size <= @max_candidates() and listing.spans.size <= most_spans
+  claim @max_candidates() == old @max_candidates()
   claim identical(
     @spans,
     listing.candidates.map(one => Span.only(one.value, one.wire_chance))
@@ -139,8 +141,8 @@ pub fn Column.step_forward(edit self, model: Model, previous: Column, listing: L
 
 // Sets the backward weights for a column with no later readings to go by.
 pub fn Column.start_backward(self, edit backward: Weights) {
-  proved require backward.limit() == @limit()
-  claim backward.limit() == @limit()
+  proved require backward.max_candidates() == @max_candidates()
+  claim backward.max_candidates() == @max_candidates()
 
   backward.listed[..@size].fill([1.0; trend_count])
   backward.elsewhere = 1.0
@@ -154,8 +156,9 @@ pub fn Column.step_backward(
   later: Weights,
   edit backward: Weights,
 ) {
-  proved require backward.limit() == @limit() and later.limit() == next.limit()
-  claim backward.limit() == @limit()
+  proved require backward.max_candidates() == @max_candidates()
+    and later.max_candidates() == next.max_candidates()
+  claim backward.max_candidates() == @max_candidates()
 
   for i, from in @listed() {
     var weights = [later.elsewhere * next.stray * next.scale; trend_count]
@@ -188,7 +191,7 @@ inline fn Column.each_step(
   is_later: Bool,
   visit: fn(Span, ByTrend, Bucket, F64),
 ) {
-  proved require weights.limit() == @limit()
+  proved require weights.max_candidates() == @max_candidates()
 
   // Most steps are from one value to one value, in counts, and need far less work.
   simple = if model.grid.stride == 1 and other.count == 1 { @candidate_count } else { 0 }
@@ -206,7 +209,7 @@ inline fn Column.each_step(
 
 // The likeliest value and the chance of the `spelled` value, given the readings on both sides.
 pub fn Column.estimate(self, backward: Weights, spelled: i32) -> Estimate {
-  proved require backward.limit() == @limit()
+  proved require backward.max_candidates() == @max_candidates()
   claim any span in @spans { span.value == result.value }
 
   var best = 0, best_weight = 0.0, spelled_weight = 0.0
@@ -226,7 +229,7 @@ pub fn Column.estimate(self, backward: Weights, spelled: i32) -> Estimate {
 }
 
 pub inline fn Column.weight_of(self, at: Size, backward: Weights) -> F64 {
-  proved require at < @size and backward.limit() == @limit()
+  proved require at < @size and backward.max_candidates() == @max_candidates()
 
   dot(@forward.listed[at], backward.listed[at])
 }
@@ -264,7 +267,7 @@ pub fn Column.chance_wider_than(self, width: Int) -> F64 {
 }
 
 pub fn Column.chances(self, previous: Column, backward: Weights) -> Chances {
-  proved require backward.limit() == @limit()
+  proved require backward.max_candidates() == @max_candidates()
 
   var total = @forward.elsewhere * backward.elsewhere
   for i in 0..@size { total += @weight_of(i, backward) }

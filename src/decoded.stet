@@ -31,10 +31,11 @@ pub fn range_of(
   edit spread: Spread,
 ) -> Range {
   proved require age <= trellis.delay
-  proved require (spread.format(), spread.limit()) == (trellis.format(), trellis.limit())
+  proved require (spread.format(), spread.max_candidates())
+    == (trellis.format(), trellis.max_candidates())
   proved require trellis.format().can_spell(judged.value)
     and trellis.format().can_spell(guess.value)
-  claim (spread.format(), spread.limit()) == (trellis.format(), trellis.limit())
+  claim (spread.format(), spread.max_candidates()) == (trellis.format(), trellis.max_candidates())
 
   if judged.mark is not :doubtful { return ranges.only(judged.value) }
 

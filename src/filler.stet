@@ -9,16 +9,16 @@ import ./survey as surveys { Survey }
 
 // It keeps nothing from one reading to the next, and is only room to work in.
 pub type Filler { search: Search, survey: Survey }
-  claim @survey.format == @format() and @survey.limit() == @limit()
+  claim @survey.format == @format() and @survey.max_candidates() == @max_candidates()
 
 pub fn Filler.format(self) -> read Format { @search.format() }
 
-pub spec fn Filler.limit(self) -> Int { @search.limit() }
+pub spec fn Filler.max_candidates(self) -> Int { @search.max_candidates() }
 
-pub fn Filler.new(format: Format, limit: CandidateLimit) -> Filler {
-  claim result.format() == format and result.limit() == limit
+pub fn Filler.new(format: Format, max_candidates: CandidateLimit) -> Filler {
+  claim result.format() == format and result.max_candidates() == max_candidates
 
-  Filler { search: Search.new(format, limit), survey: Survey.new(format, limit) }
+  Filler { search: Search.new(format, max_candidates), survey: Survey.new(format, max_candidates) }
 }
 
 pub fn Filler.fill(
@@ -30,9 +30,10 @@ pub fn Filler.fill(
   edit column: Column,
 ) {
   proved require reading.size == @format().word_bits() and column.fits(@format())
-  proved require column.limit() == @limit() and previous.limit() == @limit()
-  claim (@format(), @limit()) == old (@format(), @limit())
-  claim column.limit() == @limit() and column.fits(@format())
+  proved require column.max_candidates() == @max_candidates()
+    and previous.max_candidates() == @max_candidates()
+  claim (@format(), @max_candidates()) == old (@format(), @max_candidates())
+  claim column.max_candidates() == @max_candidates() and column.fits(@format())
 
   @search.run(model, reading, plan)
   draft = Listing {

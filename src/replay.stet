@@ -1,34 +1,34 @@
-// What the search alone makes of the readings, with no verdict on top. It's how the claims say that
-// a value was kept against the search's best guess, and only claims call it.
+// What the trellis alone makes of the readings, with no verdict on top. It's how the claims say
+// that a value was kept against the trellis's best guess, and only claims call it.
 
 import ./reading { Reading }
 import ./trellis { Trellis }
 import ./verdict { Estimate, Thresholds, is_trusted }
 
-// The search once it has seen one more reading. One of the wrong size never reaches it.
-pub fn after_reading(take search: Trellis, thresholds: Thresholds, reading: Reading) -> Trellis {
+// The trellis once it has seen one more reading. One of the wrong size never reaches it.
+pub fn after_reading(take trellis: Trellis, thresholds: Thresholds, reading: Reading) -> Trellis {
   claim never panics
   claim terminates
 
-  if reading.size != search.format().word_bits() { return search }
-  if is_trusted(search.format(), thresholds, reading) {
-    search.add_known(search.format().value_of(reading.bits))
+  if reading.size != trellis.format().word_bits() { return trellis }
+  if is_trusted(trellis.format(), thresholds, reading) {
+    trellis.add_known(trellis.format().value_of(reading.bits))
   } else {
-    search.add_noisy(reading)
+    trellis.add_noisy(reading)
   }
 
-  search
+  trellis
 }
 
-// The best guess at a reading that has `age` readings after it, and the search once it's answered.
-pub fn ask(take search: Trellis, reading: Reading, age: Size) -> (Estimate, Trellis) {
-  guess = search.estimate(min(age, search.delay), search.format().value_of(reading.bits))
-  (guess, search)
+// The best guess at a reading that has `age` readings after it, and the trellis once it's answered.
+pub fn ask(take trellis: Trellis, reading: Reading, age: Size) -> (Estimate, Trellis) {
+  guess = trellis.estimate(min(age, trellis.delay), trellis.format().value_of(reading.bits))
+  (guess, trellis)
 }
 
-// The search once it has seen a recording's first `seen` readings, and been asked about the first
+// The trellis once it has seen a recording's first `seen` readings, and been asked about the first
 // `asked`. It's asked about each as soon as the delay is up, or the recording has ended.
-pub spec fn search_at(
+pub spec fn trellis_at(
   start: Trellis,
   thresholds: Thresholds,
   recording: [Reading],
@@ -40,10 +40,10 @@ pub spec fn search_at(
 
   if seen == 0 { return start }
   if asked > 0 and asked + start.delay >= seen {
-    before = search_at(start, thresholds, recording, seen, asked - 1)
+    before = trellis_at(start, thresholds, recording, seen, asked - 1)
     ask(before, recording[asked - 1], seen - asked).1
   } else {
-    before = search_at(start, thresholds, recording, seen - 1, asked)
+    before = trellis_at(start, thresholds, recording, seen - 1, asked)
     after_reading(before, thresholds, recording[seen - 1])
   }
 }
@@ -58,5 +58,5 @@ pub spec fn guess_at(
   require 0 <= at < recording.size
 
   seen = min(at + 1 + start.delay, recording.size)
-  ask(search_at(start, thresholds, recording, seen, at), recording[at], seen - at - 1).0
+  ask(trellis_at(start, thresholds, recording, seen, at), recording[at], seen - at - 1).0
 }

@@ -70,28 +70,28 @@ pub type Search {
 
 pub fn Search.format(self) -> read Format { @evidence.format }
 
-pub spec fn Search.limit(self) -> Int { @candidates.size }
+pub spec fn Search.max_candidates(self) -> Int { @candidates.size }
 
 // A descent uses up to a block for each data bit. This many are left for descents that miss, once
 // there are enough for all the candidates to come.
 spec fn Search.spare_blocks(self) -> Int {
-  @blocks.size - @block_count - (@limit() - @candidate_count) * @format().data_bits
+  @blocks.size - @block_count - (@max_candidates() - @candidate_count) * @format().data_bits
 }
 
-pub fn Search.new(format: Format, limit: CandidateLimit) -> Search {
-  claim result.format() == format and result.limit() == limit
+pub fn Search.new(format: Format, max_candidates: CandidateLimit) -> Search {
+  claim result.format() == format and result.max_candidates() == max_candidates
 
-  most_blocks = 1 + (Int(limit) + max_misses) * format.data_bits
+  most_blocks = 1 + (Int(max_candidates) + max_misses) * format.data_bits
   Search {
     evidence: Evidence.new(format),
-    candidates: List.filled(limit, Candidate {}),
+    candidates: List.filled(max_candidates, Candidate {}),
     blocks: List.filled(most_blocks, Block {}),
     scores: List.filled(most_blocks, 0.0),
   }
 }
 
 pub inline fn Search.found(self) -> [Candidate] {
-  claim result.size <= @limit()
+  claim result.size <= @max_candidates()
   claim every candidate in result { @format().can_spell(candidate.value) }
 
   @candidates[..@candidate_count]
@@ -100,7 +100,7 @@ pub inline fn Search.found(self) -> [Candidate] {
 // Lists at least one candidate, and as many as there's room for at most.
 pub fn Search.run(edit self, model: Model, reading: Reading, plan: Plan) {
   require reading.size == @format().word_bits()
-  claim (@format(), @limit()) == old (@format(), @limit())
+  claim (@format(), @max_candidates()) == old (@format(), @max_candidates())
 
   has_only_leader = plan.others is [none, none] and plan.best_so_far is none
   if has_only_leader and plan.leader is some(anchor) and @take_if_clear(model, reading, anchor) {
@@ -113,28 +113,28 @@ pub fn Search.run(edit self, model: Model, reading: Reading, plan: Plan) {
 // The same, with no shortcut for a clear reading.
 pub fn Search.run_in_full(edit self, model: Model, reading: Reading, plan: Plan) {
   require reading.size == @format().word_bits()
-  claim (@format(), @limit()) == old (@format(), @limit())
+  claim (@format(), @max_candidates()) == old (@format(), @max_candidates())
 
   is_capped = @candidates.size > most_for_weak and reading.is_weak()
-  limit = if is_capped { most_for_weak } else { @candidates.size }
+  places = if is_capped { most_for_weak } else { @candidates.size }
   @blocks[0] = @evidence.weigh(reading)
   @whole = @blocks[0]
   @block_count = 1
   @candidate_count = 0
 
   _ = @descend(0.0, is_scored: false, block => block.chance)
-  @add_by_wire(limit / 4)
-  if plan.best_so_far is some(value) { @add_again(model, value, plan.leader, limit) }
+  @add_by_wire(places / 4)
+  if plan.best_so_far is some(value) { @add_again(model, value, plan.leader, places) }
   for at, other in plan.others {
     invariant @spare_blocks()
       >= (max_misses - 3 - (at + 1) * misses_per_anchor) * @format().data_bits
 
     anchor = other else continue
-    @add_near(model, anchor, min(@candidate_count + limit / 4, limit - 1))
+    @add_near(model, anchor, min(@candidate_count + places / 4, places - 1))
   }
 
-  if plan.leader is some(anchor) { @add_near(model, anchor, limit) }
-  @add_by_wire(limit)
+  if plan.leader is some(anchor) { @add_near(model, anchor, places) }
+  @add_by_wire(places)
 }
 
 // The wire's chance for the values in a block that aren't candidates.
@@ -192,7 +192,7 @@ inline fn Anchor.peak(self, model: Model, low: Int, high: Int) -> F64 {
 // Most readings pass parity, fit the anchor and leave no other value a chance, so they need no
 // search. The other values then stay as one block, with only a bound on its chance.
 fn Search.take_if_clear(edit self, model: Model, reading: Reading, anchor: Anchor) -> Bool {
-  claim (@format(), @limit()) == old (@format(), @limit())
+  claim (@format(), @max_candidates()) == old (@format(), @max_candidates())
 
   (value, rest) = @evidence.glance(reading) else return false
   rest_score = rest.chance * anchor.peak(model, rest.low, rest.high())
@@ -206,8 +206,8 @@ fn Search.take_if_clear(edit self, model: Model, reading: Reading, anchor: Ancho
 }
 
 fn Search.add_by_wire(edit self, until: Int) {
-  proved require until <= @limit() and @spare_blocks() >= 0
-  claim (@format(), @limit()) == old (@format(), @limit())
+  proved require until <= @max_candidates() and @spare_blocks() >= 0
+  claim (@format(), @max_candidates()) == old (@format(), @max_candidates())
   claim @candidate_count <= max(until, old @candidate_count)
   claim @spare_blocks() >= (old self).spare_blocks() - @format().data_bits
 
@@ -222,10 +222,10 @@ fn Search.add_by_wire(edit self, until: Int) {
 
 // Lists a value from an earlier search. Alone at its level it would look surer than it is, so the
 // values close to it are searched too, unless they'll be searched for the leader.
-fn Search.add_again(edit self, model: Model, value: i32, leader: Anchor?, limit: Size) {
-  proved require @candidate_count < limit <= @limit()
+fn Search.add_again(edit self, model: Model, value: i32, leader: Anchor?, places: Size) {
+  proved require @candidate_count < places <= @max_candidates()
   proved require @spare_blocks() >= (1 + misses_per_anchor) * @format().data_bits
-  claim (@format(), @limit()) == old (@format(), @limit())
+  claim (@format(), @max_candidates()) == old (@format(), @max_candidates())
   claim @spare_blocks() >= (old self).spare_blocks() - (1 + misses_per_anchor) * @format().data_bits
 
   _ = @descend(1.0, is_scored: false, block => if block.low <= value <= block.high() {
@@ -235,12 +235,17 @@ fn Search.add_again(edit self, model: Model, value: i32, leader: Anchor?, limit:
   })
 
   if leader is some(anchor) and not model.is_jump(Int(value) - anchor.value) { return }
-  @add_near(model, Anchor { value, trend: :unknown }, min(@candidate_count + limit / 4, limit - 2))
+  @add_near(
+    model,
+    Anchor { value, trend: :unknown },
+    min(@candidate_count + places / 4, places - 2),
+  )
 }
 
 fn Search.add_near(edit self, model: Model, anchor: Anchor, until: Int) {
-  proved require until <= @limit() and @spare_blocks() >= misses_per_anchor * @format().data_bits
-  claim (@format(), @limit()) == old (@format(), @limit())
+  proved require until <= @max_candidates()
+    and @spare_blocks() >= misses_per_anchor * @format().data_bits
+  claim (@format(), @max_candidates()) == old (@format(), @max_candidates())
   claim @candidate_count <= max(until, old @candidate_count)
   claim @spare_blocks() >= (old self).spare_blocks() - misses_per_anchor * @format().data_bits
 
@@ -277,8 +282,8 @@ inline fn Search.descend(
   is_scored: Bool,
   score_of: fn(Block) -> F64,
 ) -> Descent {
-  proved require @candidate_count < @limit() and @spare_blocks() >= 0
-  claim (@format(), @limit()) == old (@format(), @limit())
+  proved require @candidate_count < @max_candidates() and @spare_blocks() >= 0
+  claim (@format(), @max_candidates()) == old (@format(), @max_candidates())
   claim @candidate_count == old @candidate_count + Int(result is :added(_))
   claim @block_count <= old @block_count + @format().data_bits
 

@@ -39,15 +39,15 @@ test "in a learned rise, it looks above an earlier reading and below a later one
 test "candidates are few and distinct, and nothing goes uncounted" (
   bits: u16,
   confidence: [u8; 16],
-  limit: CandidateLimit,
+  max_candidates: CandidateLimit,
   anchors: [i8?; 3],
 ) {
   model = Model.untrained(2)
-  var search = Search.new(Format.crc(14, 0b111, is_signed: true), limit)
+  var search = Search.new(Format.crc(14, 0b111, is_signed: true), max_candidates)
   others = [anchors[1].map(value => steady_at(value)), anchors[2].map(value => steady_at(value))]
   leader = anchors[0].map(value => steady_at(value))
   search.run(model, Reading.new(bits, confidence), Plan { leader, others })
-  expect 1 <= search.values().size <= limit
+  expect 1 <= search.values().size <= max_candidates
   expect Set.of(search.values()).size == search.values().size
 
   listed = search.found().sum(candidate => candidate.wire_chance)

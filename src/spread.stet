@@ -28,12 +28,12 @@ pub type Spread {
 
 pub fn Spread.format(self) -> read Format { @search.format() }
 
-pub spec fn Spread.limit(self) -> Int { @search.limit() }
+pub spec fn Spread.max_candidates(self) -> Int { @search.max_candidates() }
 
-pub fn Spread.new(format: Format, limit: CandidateLimit) -> Spread {
-  claim result.format() == format and result.limit() == limit
+pub fn Spread.new(format: Format, max_candidates: CandidateLimit) -> Spread {
+  claim result.format() == format and result.max_candidates() == max_candidates
 
-  search = Search.new(format, limit)
+  search = Search.new(format, max_candidates)
   (size, blank) = (search.max_partition_size(), Portion.only(0, 0.0))
   Spread {
     search,
@@ -52,10 +52,11 @@ pub fn Spread.narrowest_by_candidates(
   core: Range,
   certain: F64,
 ) -> Range? {
-  proved require column.limit() == @limit() and backward.limit() == @limit()
+  proved require column.max_candidates() == @max_candidates()
+    and backward.max_candidates() == @max_candidates()
   proved require column.fits(@format())
   proved require @format().can_spell(core.lowest) and @format().can_spell(core.highest)
-  claim (@format(), @limit()) == old (@format(), @limit())
+  claim (@format(), @max_candidates()) == old (@format(), @max_candidates())
   claim if result is some(range) { range.surrounds(core, @format()) }
 
   left_out = chances.near + chances.far + chances.astray
@@ -81,8 +82,9 @@ pub fn Spread.weigh(
   chances: Chances,
 ) {
   proved require reading.size == @format().word_bits()
-  proved require column.limit() == @limit() and backward.limit() == @limit()
-  claim (@format(), @limit()) == old (@format(), @limit())
+  proved require column.max_candidates() == @max_candidates()
+    and backward.max_candidates() == @max_candidates()
+  claim (@format(), @max_candidates()) == old (@format(), @max_candidates())
 
   // This finds the column's candidates again, in order. If the column took the shortcut for a clear
   // reading, it goes on to find where the other values lie.
@@ -121,10 +123,11 @@ pub fn Spread.narrowest(
   core: Range,
   certain: F64,
 ) -> Range {
-  proved require column.limit() == @limit() and backward.limit() == @limit()
+  proved require column.max_candidates() == @max_candidates()
+    and backward.max_candidates() == @max_candidates()
   proved require column.fits(@format())
   proved require @format().can_spell(core.lowest) and @format().can_spell(core.highest)
-  claim (@format(), @limit()) == old (@format(), @limit())
+  claim (@format(), @max_candidates()) == old (@format(), @max_candidates())
   claim result.surrounds(core, @format())
 
   if not column.has_spans() {
@@ -158,7 +161,7 @@ inline fn ends_of(portion: Portion, middle: i32) -> (Portion, Portion) {
 
 fn Spread.narrowest_by_points(edit self, core: Range, certain: F64) -> Range {
   proved require @format().can_spell(core.lowest) and @format().can_spell(core.highest)
-  claim (@format(), @limit()) == old (@format(), @limit())
+  claim (@format(), @max_candidates()) == old (@format(), @max_candidates())
   claim result.surrounds(core, @format())
 
   ranges.narrowest(@search.format(), edit @points[..@point_count], core, certain)

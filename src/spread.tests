@@ -14,12 +14,12 @@ data Arrival { bits: u16, confidence: [u8; 13], is_clear: Bool }
 
 test "each value is in one portion, and the portions' chances agree with the estimate" (
   arrivals: [Arrival; 12],
-  limit: CandidateLimit,
+  max_candidates: CandidateLimit,
 ) {
   // With 10 dB or more on every bit, no reading is weak, and no column has spans.
   (format, delay, least) = (twelve_bits, each(0, 3), u8(each(0, 10)))
-  var trellis = Trellis.new(format, untrained(), u8(delay), limit)
-  var spread = Spread.new(format, limit)
+  var trellis = Trellis.new(format, untrained(), u8(delay), max_candidates)
+  var spread = Spread.new(format, max_candidates)
   for at, one in arrivals {
     trellis.add_noisy(
       if one.is_clear {

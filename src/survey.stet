@@ -76,14 +76,14 @@ pub type Survey {
   claim every piece in @pieces { piece.block.is_within(@format) and piece.span.fits(@format) }
   claim every span in @spans { span.fits(@format) }
 
-pub spec fn Survey.limit(self) -> Int { @origins.size - most_spans }
+pub spec fn Survey.max_candidates(self) -> Int { @origins.size - most_spans }
 
-pub fn Survey.new(format: Format, limit: CandidateLimit) -> Survey {
-  claim result.format == format and result.limit() == limit
+pub fn Survey.new(format: Format, max_candidates: CandidateLimit) -> Survey {
+  claim result.format == format and result.max_candidates() == max_candidates
 
   Survey {
     format,
-    origins: List.filled(Int(limit) + most_spans, Origin {}),
+    origins: List.filled(Int(max_candidates) + most_spans, Origin {}),
     pieces: List.filled(1 + most_splits, Piece {}),
     spans: List.filled(most_spans, Span.only(0, 0.0)),
   }
@@ -114,8 +114,8 @@ pub fn Survey.run(
   draft: Column,
 ) -> Unlisted {
   proved require search.format() == @format and whole.is_within(@format)
-  proved require previous.limit() == @limit()
-  claim (@format, @limit()) == old (@format, @limit())
+  proved require previous.max_candidates() == @max_candidates()
+  claim (@format, @max_candidates()) == old (@format, @max_candidates())
 
   worth_a_span = previous.weak_run.share_of(most_dropped)
   @find_origins(previous)
@@ -131,8 +131,8 @@ pub inline fn Survey.found(self) -> [Span] {
 }
 
 fn Survey.find_origins(edit self, previous: Column) {
-  proved require previous.limit() == @limit()
-  claim (@format, @limit()) == old (@format, @limit())
+  proved require previous.max_candidates() == @max_candidates()
+  claim (@format, @max_candidates()) == old (@format, @max_candidates())
 
   @origin_count = 0
   for at, span in previous.listed() {
@@ -170,7 +170,7 @@ fn Survey.cut_up(
   worth_a_span: F64,
 ) -> Size {
   proved require search.format() == @format and whole.is_within(@format)
-  claim (@format, @limit()) == old (@format, @limit()) and result <= @pieces.size
+  claim (@format, @max_candidates()) == old (@format, @max_candidates()) and result <= @pieces.size
 
   @pieces[0] = @piece_of(model, search, scales, whole)
   for count in 1..@pieces.size {
@@ -202,7 +202,7 @@ fn Survey.choose_spans(
   worth_a_span: F64,
 ) -> Unlisted {
   proved require piece_count <= @pieces.size
-  claim (@format, @limit()) == old (@format, @limit())
+  claim (@format, @max_candidates()) == old (@format, @max_candidates())
 
   var unlisted = Unlisted {}
   @span_count = 0
@@ -223,7 +223,7 @@ fn Survey.choose_spans(
 // Returns false, and adds none, if there's no room for them.
 fn Survey.add_around(edit self, grid: Grid, found: [Candidate], span: Span) -> Bool {
   proved require span.fits(@format)
-  claim (@format, @limit()) == old (@format, @limit())
+  claim (@format, @max_candidates()) == old (@format, @max_candidates())
 
   first = @span_count
   var lowest = Int(span.lowest), values = 0.0

@@ -52,13 +52,16 @@ pub type Trellis {
 }
   claim @delay < @window() <= 256 and @sources.size == @columns.size and @newest < @columns.size
   claim @hindsights.size == @columns.size
-  claim @backward.limit() == @filler.limit() and @later.limit() == @filler.limit()
-  claim every column in @columns { column.limit() == @filler.limit() and column.fits(@format()) }
+  claim @backward.max_candidates() == @filler.max_candidates()
+    and @later.max_candidates() == @filler.max_candidates()
+  claim every column in @columns {
+    column.max_candidates() == @filler.max_candidates() and column.fits(@format())
+  }
   claim every source in @sources { source.fits(@format()) }
 
 pub fn Trellis.format(self) -> read Format { @filler.format() }
 
-pub spec fn Trellis.limit(self) -> Int { @filler.limit() }
+pub spec fn Trellis.max_candidates(self) -> Int { @filler.max_candidates() }
 
 // How many readings can be searched again. It covers the delay, and a vote however short that is.
 fn Trellis.window(self) -> Int { @columns.size - 1 }
@@ -67,30 +70,30 @@ pub fn Trellis.new(
   format: Format,
   take model: Frozen<Model>,
   delay: u8,
-  limit: CandidateLimit,
+  max_candidates: CandidateLimit,
 ) -> Trellis {
   claim never panics
   claim terminates
   claim result.format() == format and result.delay == delay and identical(result.model, model)
-  claim result.limit() == limit
+  claim result.max_candidates() == max_candidates
 
   window = max(Int(delay) + 1, most_voters)
   Trellis {
     model,
     delay,
-    filler: Filler.new(format, limit),
-    columns: List.filled(window + 1, Column.new(format, limit)),
+    filler: Filler.new(format, max_candidates),
+    columns: List.filled(window + 1, Column.new(format, max_candidates)),
     sources: List.filled(window + 1, Source.before_start),
     hindsights: List.filled(window + 1, none),
-    backward: Weights.new(limit),
-    later: Weights.new(limit),
+    backward: Weights.new(max_candidates),
+    later: Weights.new(max_candidates),
   }
 }
 
 // Adds a reading whose value is beyond question.
 pub fn Trellis.add_known(edit self, value: i32) {
   proved require @format().can_spell(value)
-  claim (@format(), @delay, @limit()) == old (@format(), @delay, @limit())
+  claim (@format(), @delay, @max_candidates()) == old (@format(), @delay, @max_candidates())
 
   @add(:known(value))
 }
@@ -98,14 +101,14 @@ pub fn Trellis.add_known(edit self, value: i32) {
 // Adds a reading that may be damaged.
 pub fn Trellis.add_noisy(edit self, reading: Reading) {
   proved require reading.size == @format().word_bits()
-  claim (@format(), @delay, @limit()) == old (@format(), @delay, @limit())
+  claim (@format(), @delay, @max_candidates()) == old (@format(), @delay, @max_candidates())
 
   @add(:noisy(reading))
 }
 
 fn Trellis.add(edit self, source: Source) {
   proved require source is not :before_start and source.fits(@format())
-  claim (@format(), @delay, @limit()) == old (@format(), @delay, @limit())
+  claim (@format(), @delay, @max_candidates()) == old (@format(), @delay, @max_candidates())
 
   @newest = @position(@columns.size - 1)
   @sources[@newest] = source
@@ -170,7 +173,7 @@ fn Trellis.voted_level(self, voters: Size) -> i32? {
 // jump in a burst of noise, they'd otherwise all keep to the old level.
 fn Trellis.look_back(edit self, level: i32, max_age: Size) {
   proved require @has_reading(0) and @has_reading(1)
-  claim (@format(), @delay, @limit()) == old (@format(), @delay, @limit())
+  claim (@format(), @delay, @max_candidates()) == old (@format(), @delay, @max_candidates())
 
   var oldest = 1
   while oldest < max_age and @is_open(oldest + 1) {
@@ -205,7 +208,7 @@ spec fn Trellis.has_reading(self, age: Size) -> Bool {
 
 fn Trellis.fill_column(edit self, age: Size, hindsight: Hindsight?) {
   proved require @has_reading(age)
-  claim (@format(), @delay, @limit()) == old (@format(), @delay, @limit())
+  claim (@format(), @delay, @max_candidates()) == old (@format(), @delay, @max_candidates())
 
   at = @position(age)
   @hindsights[at] = hindsight
@@ -235,7 +238,7 @@ inline fn plan_after(model: Model, previous: Column, hindsight: Hindsight?) -> P
 pub fn Trellis.estimate(edit self, age: Size, spelled: i32) -> Estimate {
   proved require age <= @delay
   claim @format().can_spell(result.value) and result.certainty != 1.0
-  claim (@format(), @delay, @limit()) == old (@format(), @delay, @limit())
+  claim (@format(), @delay, @max_candidates()) == old (@format(), @delay, @max_candidates())
 
   start = @newest_that_matters(age)
   @start_backward(start)
@@ -253,9 +256,10 @@ pub fn Trellis.estimate(edit self, age: Size, spelled: i32) -> Estimate {
 // The narrowest range around `core` that has this chance of holding the same reading's value. Call
 // it right after `estimate`, since it goes by that call's backward pass.
 pub fn Trellis.range(self, age: Size, core: Range, certain: F64, edit spread: Spread) -> Range {
-  proved require age <= @delay and (spread.format(), spread.limit()) == (@format(), @limit())
+  proved require age <= @delay
+    and (spread.format(), spread.max_candidates()) == (@format(), @max_candidates())
   proved require @format().can_spell(core.lowest) and @format().can_spell(core.highest)
-  claim (spread.format(), spread.limit()) == (@format(), @limit())
+  claim (spread.format(), spread.max_candidates()) == (@format(), @max_candidates())
   claim result.surrounds(core, @format())
 
   at = @position(age)

@@ -174,13 +174,13 @@ test "a reading that its neighbor bears out is never moved far, and the search d
   var rng = random.new(seed), decoder = Decoder.new(format, model, options)
   readings = short_events(edit rng, format, reach, options.thresholds.confident)
 
-  // This search sees the same readings, and knows nothing of the rule.
-  var search = Trellis.new(format, model, options.delay, options.candidates), at = 0
+  // This trellis sees the same readings, and knows nothing of the rule.
+  var trellis = Trellis.new(format, model, options.delay, options.candidates), at = 0
   for newest, reading in readings {
     if is_trusted(format, options, reading) {
-      search.add_known(i32(spelled(format, reading.bits)))
+      trellis.add_known(i32(spelled(format, reading.bits)))
     } else {
-      search.add_noisy(reading)
+      trellis.add_noisy(reading)
     }
 
     var results = List<Decoded>()
@@ -191,7 +191,7 @@ test "a reading that its neighbor bears out is never moved far, and the search d
 
     for one in results {
       value = i32(spelled(format, readings[at].bits))
-      guess = search.estimate(newest - at, value)
+      guess = trellis.estimate(newest - at, value)
       if is_trusted(format, options, readings[at]) {
         expect (one.value, one.mark, one.certainty) == (value, :received, 1.0)
       } else if is_borne_out(format, options, reach, readings[..newest + 1], at)
