@@ -55,7 +55,8 @@ pub type Standing = cell_limits.Standing
 pub data Options {
   // How many later readings each result waits for. They're what tells a real jump from noise.
   delay: u8 = 4,
-  // The most values that are considered for one reading.
+  // The most values that are considered one by one for a reading. A weak reading has at most 32,
+  // and its other values are followed in spans.
   candidates: CandidateLimit = 12,
   thresholds: Thresholds = Thresholds {},
   // They decide each result's standing, and nothing else about it.

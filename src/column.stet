@@ -37,10 +37,10 @@ pub fn Weights.new(max_candidates: CandidateLimit) -> Weights {
 
 // Where a column's chance is, given the readings on both sides.
 pub data Chances {
-  // A candidate's chance is its weight times this.
+  // A candidate's or a span's chance is its weight times this.
   per_weight: F64,
-  // The rest is on values that were left out: close to the last leader, a jump away from it, or
-  // wherever the wire allows, as when the reading before was "elsewhere" too.
+  // The rest is on values that were left out of both: close to the last leader, a jump away from
+  // it, or wherever the wire allows, as when the reading before was "elsewhere" too.
   near: F64,
   far: F64,
   astray: F64,
@@ -60,17 +60,18 @@ pub type Column {
   // The candidates, each as a span of one value, and then any spans for the values around them.
   spans: List<Span>,
   pub readonly candidate_count: Size = 0,
+  // How many candidates and spans there are in all.
   pub readonly size: Size = 0,
   // The weak readings in a row that end with this one.
   pub readonly weak_run: WeakRun = no_run,
   // The chance of each state, given this reading and the earlier ones.
   forward: Weights,
-  // The weights of the steps into "elsewhere", from any candidate and from "elsewhere".
+  // The weights of the steps into "elsewhere", from any candidate or span, and from "elsewhere".
   stray: F64 = 0.0,
   stay_astray: F64 = 0.0,
   // What the forward weights were multiplied by to add up to 1. Going back, it prevents underflow.
   pub readonly scale: F64 = 1.0,
-  // The states' share of the chance. The rest is on close values that the list had no room for.
+  // The states' share of the chance. The rest is on close values that no candidate or span has.
   pub readonly coverage: F64 = 1.0,
 }
   claim 0 < @max_candidates()
@@ -207,7 +208,8 @@ inline fn Column.each_step(
   }
 }
 
-// The likeliest value and the chance of the `spelled` value, given the readings on both sides.
+// The likeliest value and the chance of the `spelled` value, given the readings on both sides. A
+// span offers only its middle value, and the spelled one has a chance only if it's a candidate.
 pub fn Column.estimate(self, backward: Weights, spelled: i32) -> Estimate {
   proved require backward.max_candidates() == @max_candidates()
   claim any span in @spans { span.value == result.value }
@@ -290,6 +292,7 @@ pub inline fn Column.is_settled(self) -> Bool {
   @size == 1 and @spans[0].wire_chance * @coverage - @forward.elsewhere >= settled_chance
 }
 
+// Whether this value is a candidate, or the middle of a span.
 pub fn Column.has(self, value: i32) -> Bool { @listed().any(span => span.value == value) }
 
 // Whether one of its spans has this value, and gives it a chance of more than `least`.

@@ -1,8 +1,10 @@
-// Chooses the few values of one reading that are worth a place in the trellis.
+// Chooses a reading's candidates, the few values that are each worth their own place in the
+// trellis.
 //
 // Some places always go to the values that the wire itself favors, so that a real jump is among the
 // candidates. The others go to values that fit both the wire and a neighboring reading. The search
-// also says how much it left out, so that a short list doesn't pass for a sure answer.
+// also says how much it left out, so that a short list doesn't pass for a sure answer. For a
+// weak reading, src/survey.stet goes on to make spans of that.
 
 import ./evidence { Block, Evidence }
 import ./format { Format }
@@ -40,11 +42,12 @@ pub data Plan {
   best_so_far: i32? = none,
 }
 
-// The values that weren't listed.
+// The values that are neither candidates nor in a span.
 pub data Unlisted {
   // Their chance on the wire's word alone.
   wire_chance: F64 = 0.0,
-  // Upper bounds on their total score for the leader, split by whether they're close to it.
+  // Their total score, split by whether they're close to where the cell was. A search gives upper
+  // bounds for steps from the leader, and a survey gives estimates for the whole previous column.
   near: F64 = 0.0,
   far: F64 = 0.0,
 }
@@ -97,7 +100,7 @@ pub inline fn Search.found(self) -> [Candidate] {
   @candidates[..@candidate_count]
 }
 
-// Lists at least one candidate, and as many as there's room for at most.
+// Lists at least one candidate, and no more than there's room for.
 pub fn Search.run(edit self, model: Model, reading: Reading, plan: Plan) {
   require reading.size == @format().word_bits()
   claim (@format(), @max_candidates()) == old (@format(), @max_candidates())

@@ -1,7 +1,8 @@
 // How one reading's chance is spread over all the values, including those that weren't listed.
 //
-// A column only keeps totals for what its search left out. Few results need to know where those
-// values lie, so the search is run again for them, here, where it can't disturb the trellis.
+// A column only keeps totals for what's in none of its candidates and spans. Few results need to
+// know where those values lie, so the search is run again for them, here, where it can't disturb
+// the trellis.
 
 import ./column { Chances, Column, Weights }
 import ./format { Format }
