@@ -10,7 +10,7 @@ pub module
 // A panic would stop a battery test. This covers every module in src/, and all that they call.
 must not panic
 
-import ./src/decoded as outputs { allows_for_guess, verdict_of }
+import ./src/decoded as outputs { allows_for_guess }
 import ./src/format as formats
 import ./src/limits as cell_limits
 import ./src/model as models
@@ -22,7 +22,7 @@ import ./src/report as reports { Tally }
 import ./src/search
 import ./src/spread { Spread }
 import ./src/trellis { Trellis }
-import ./src/verdict { Neighbors, follows_guess, hides_event, is_trusted, judge, keeps_promises }
+import ./src/verdict { Neighbors, follows_guess, has_fair_verdict, hides_event, is_trusted, judge }
 
 pub type Check = formats.Check
 pub type CheckBits = formats.CheckBits
@@ -143,16 +143,7 @@ pub fn Decoder.push(edit self, reading: Reading) -> Decoded? fails WrongWordSize
     (old self).waiting() + [reading] == original_of(result) + @waiting()
   }
 
-  claim if succeeds and result is some(decoded) {
-    keeps_promises(@format, @options.thresholds, verdict_of(decoded))
-      and @format.can_spell(decoded.value)
-  }
-
-  claim if succeeds and result is some(decoded) {
-    decoded.has_fair_range(@format, @options.thresholds)
-  }
-
-  claim if succeeds and result is some(decoded) { decoded.has_fair_standing(@options.limits) }
+  claim if succeeds and result is some(decoded) { keeps_promises(@format, @options, decoded) }
   claim if succeeds { @standings() == (old self).standings() + standing_of(result) }
   claim @past_phases() == (old self).past_phases()
   claim if (old self).report().outcome is :failed { @report().outcome is :failed }
@@ -189,13 +180,7 @@ pub fn Decoder.drain(edit self) -> Decoded? {
   claim identical((@format, @model(), @options), old (@format, @model(), @options))
   claim (result is none) == ((old self).waiting().size == 0)
   claim (old self).waiting() == original_of(result) + @waiting()
-  claim if result is some(decoded) {
-    keeps_promises(@format, @options.thresholds, verdict_of(decoded))
-  }
-
-  claim if result is some(decoded) { @format.can_spell(decoded.value) }
-  claim if result is some(decoded) { decoded.has_fair_range(@format, @options.thresholds) }
-  claim if result is some(decoded) { decoded.has_fair_standing(@options.limits) }
+  claim if result is some(decoded) { keeps_promises(@format, @options, decoded) }
   claim @standings() == (old self).standings() + standing_of(result)
   claim @past_phases() == (old self).past_phases()
   claim if (old self).report().outcome is :failed { @report().outcome is :failed }
@@ -276,20 +261,7 @@ pub fn decode(
   claim fails == any reading in recording { reading.size != format.word_bits() }
   claim if succeeds { result.map(decoded => decoded.original) == recording }
   claim if succeeds {
-    every decoded in result {
-      keeps_promises(format, options.thresholds, verdict_of(decoded))
-    }
-  }
-
-  claim if succeeds {
-    every decoded in result { format.can_spell(decoded.value) }
-  }
-
-  claim if succeeds {
-    every decoded in result {
-      decoded.has_fair_range(format, options.thresholds)
-        and decoded.has_fair_standing(options.limits)
-    }
+    every decoded in result { keeps_promises(format, options, decoded) }
   }
 
   // A reading that its neighbor bears out is never moved far.
@@ -316,12 +288,7 @@ pub fn decode(
       replay.trellis_at(start, options.thresholds, recording, at, results.size),
     )
     invariant follows_guesses_in(start, recording, options, results)
-    invariant every decoded in results {
-      keeps_promises(format, options.thresholds, verdict_of(decoded))
-        and format.can_spell(decoded.value)
-        and decoded.has_fair_range(format, options.thresholds)
-        and decoded.has_fair_standing(options.limits)
-    }
+    invariant every decoded in results { keeps_promises(format, options, decoded) }
 
     spec before = decoder.trellis_now()
     outcome = decoder.push(reading)
@@ -342,12 +309,7 @@ pub fn decode(
     )
     invariant keeps_events_in(format, model, recording, options, results)
     invariant follows_guesses_in(start, recording, options, results)
-    invariant every decoded in results {
-      keeps_promises(format, options.thresholds, verdict_of(decoded))
-        and format.can_spell(decoded.value)
-        and decoded.has_fair_range(format, options.thresholds)
-        and decoded.has_fair_standing(options.limits)
-    }
+    invariant every decoded in results { keeps_promises(format, options, decoded) }
 
     decreases decoder.queue.size
 
@@ -405,11 +367,20 @@ fn release(
   original = try queue.pop()
   neighbors = Neighbors { before, after: queue.first() }
   estimate = trellis.estimate(queue.size, format.value_of(original.bits))
-  judged = judge(format, thresholds, trellis.model, original, neighbors, estimate)
-  range = outputs.range_of(judged, estimate, thresholds.certain, trellis, queue.size, edit spread)
-  decoded = outputs.result_of(judged, range, options.limits)
+  var decoded = judge(format, thresholds, trellis.model, original, neighbors, estimate)
+  decoded.range =
+    outputs.range_of(decoded, estimate, thresholds.certain, trellis, queue.size, edit spread)
+  decoded.standing = outputs.standing_of(decoded, options.limits)
   tally.add(decoded.standing)
   decoded
+}
+
+// What holds of every result, whichever call gave it out.
+spec fn keeps_promises(format: Format, options: Options, decoded: Decoded) -> Bool {
+  has_fair_verdict(format, options.thresholds, decoded)
+    and format.can_spell(decoded.value)
+    and decoded.has_fair_range(format, options.thresholds)
+    and decoded.has_fair_standing(options.limits)
 }
 
 spec fn original_of(outcome: Decoded?) -> [Reading] {
@@ -475,7 +446,7 @@ spec fn Decoder.follows(self, heard: Trellis, before: Reading?, outcome: Decoded
   decoded = outcome else return identical(@trellis_now(), heard)
   (guess, asked) = replay.ask(heard, decoded.original, @waiting().size)
   neighbors = Neighbors { before, after: @waiting().first() }
-  follows_guess(@format, @options.thresholds, @model(), neighbors, guess, verdict_of(decoded))
+  follows_guess(@format, @options.thresholds, @model(), neighbors, guess, decoded)
     and allows_for_guess(decoded, guess)
     and identical(@trellis_now(), asked)
 }
@@ -504,14 +475,8 @@ spec fn follows_guess_at(
 
   guess = replay.guess_at(start, options.thresholds, recording, at)
   neighbors = neighbors_in(recording, options, at)
-  follows_guess(
-    start.format(),
-    options.thresholds,
-    start.model,
-    neighbors,
-    guess,
-    verdict_of(decoded),
-  ) and allows_for_guess(decoded, guess)
+  follows_guess(start.format(), options.thresholds, start.model, neighbors, guess, decoded)
+    and allows_for_guess(decoded, guess)
 }
 
 // One step of `decode`, where `decoder` has just given out `next`. Inside those loops this takes a

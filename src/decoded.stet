@@ -7,7 +7,7 @@ import ./range as ranges { Range }
 import ./reading { Reading }
 import ./spread { Spread }
 import ./trellis { Trellis }
-import ./verdict { Chance, Estimate, Mark, Thresholds, Verdict, has_any_bit, is_trusted }
+import ./verdict { Chance, Estimate, Mark, Thresholds, has_any_bit, is_trusted }
 
 pub data Decoded {
   // The temperature, in the sensor's own counts.
@@ -23,7 +23,7 @@ pub data Decoded {
 
 // The range for a verdict on the estimate that the trellis has just given, for this age.
 pub fn range_of(
-  judged: Verdict,
+  judged: Decoded,
   guess: Estimate,
   certain: Chance,
   trellis: Trellis,
@@ -36,6 +36,16 @@ pub fn range_of(
   proved require trellis.format().can_spell(judged.value)
     and trellis.format().can_spell(guess.value)
   claim (spread.format(), spread.max_candidates()) == (trellis.format(), trellis.max_candidates())
+  claim result.surrounds(ranges.only(judged.value), trellis.format())
+  claim if judged.mark is :doubtful {
+    result.has(guess.value)
+  } else {
+    result.lowest == result.highest
+  }
+
+  claim if judged.mark is :doubtful and (certain == 1.0 or not has_any_bit(judged.original)) {
+    result == ranges.whole(trellis.format())
+  }
 
   if judged.mark is not :doubtful { return ranges.only(judged.value) }
 
@@ -46,17 +56,13 @@ pub fn range_of(
   trellis.range(age, ranges.between(judged.value, guess.value), certain, edit spread)
 }
 
-pub inline fn result_of(judged: Verdict, range: Range, limits: Limits) -> Decoded {
-  Verdict { value, mark, certainty, original } = judged
+pub inline fn standing_of(decoded: Decoded, limits: Limits) -> Standing {
+  claim if decoded.range.lowest <= decoded.range.highest {
+    Decoded { ..decoded, standing: result }.has_fair_standing(limits)
+  }
 
   // A sensor that has gone silent mustn't pass a test, however wide the limits are.
-  standing: Standing = if original.is_lost() { :unsure } else { limits.standing_of(range) }
-  Decoded { value, mark, certainty, original, range, standing }
-}
-
-pub spec fn verdict_of(decoded: Decoded) -> Verdict {
-  Decoded { value, mark, certainty, original, .. } = decoded
-  Verdict { value, mark, certainty, original }
+  if decoded.original.is_lost() { :unsure } else { limits.standing_of(decoded.range) }
 }
 
 pub spec fn Decoded.has_fair_range(self, format: Format, thresholds: Thresholds) -> Bool {

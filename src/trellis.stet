@@ -311,8 +311,14 @@ fn Trellis.newest_that_matters(self, age: Size) -> Size {
 }
 
 // The column of the reading that has `age` readings after it.
-pub inline fn Trellis.column(self, age: Size) -> read Column { @columns[@position(age)] }
+pub inline fn Trellis.column(self, age: Size) -> read Column {
+  proved require age <= @window()
+
+  @columns[@position(age)]
+}
 
 inline fn Trellis.position(self, age: Size) -> Size {
+  proved require age <= @columns.size
+
   if age <= @newest { @newest - age } else { @newest + @columns.size - age }
 }

@@ -1,8 +1,10 @@
 // The last word on each reading. The search only proposes a value, so the promises about what is
 // changed and how it's marked hold whatever the search does.
 
+import ./decoded { Decoded }
 import ./format { Format }
 import ./model { Model }
+import ./range as ranges
 import ./reading { Confidence, Reading }
 
 pub type Mark =
@@ -15,9 +17,6 @@ pub type Mark =
   // spell, kept against the best guess because a neighboring reading bears it out. A lost reading
   // is always doubtful, however certain the guess.
   | doubtful
-
-// The part of a result that neither its range nor the cell's limits have any say in.
-pub data Verdict { value: i32, mark: Mark, certainty: F64, original: Reading }
 
 // What the search thinks was sent.
 pub data Estimate {
@@ -74,29 +73,30 @@ fn is_borne_out(
   })
 }
 
-pub spec fn keeps_promises(format: Format, thresholds: Thresholds, verdict: Verdict) -> Bool {
-  arrived = verdict.original
-  is_unchanged = verdict.value == format.value_of(arrived.bits)
+// Whether a result's value, mark and certainty tell the truth about the word that arrived.
+pub spec fn has_fair_verdict(format: Format, thresholds: Thresholds, decoded: Decoded) -> Bool {
+  arrived = decoded.original
+  is_unchanged = decoded.value == format.value_of(arrived.bits)
   passes = format.passes_parity(arrived.bits)
   is_confident = every bit in 0..arrived.size { arrived.confidence()[bit] >= thresholds.confident }
 
-  (if is_confident and passes { is_unchanged and verdict.mark is :received })
-    and (if is_confident and passes { verdict.certainty == 1.0 })
-    and (if not is_unchanged { verdict.mark is :repaired | :doubtful })
-    and (if verdict.mark is :received { passes })
-    and (if verdict.mark is :repaired { not (is_unchanged and passes and arrived.is_confident(1)) })
-    and 0.0 <= verdict.certainty <= 1.0
-    and admits_guessing(thresholds, verdict)
+  (if is_confident and passes { is_unchanged and decoded.mark is :received })
+    and (if is_confident and passes { decoded.certainty == 1.0 })
+    and (if not is_unchanged { decoded.mark is :repaired | :doubtful })
+    and (if decoded.mark is :received { passes })
+    and (if decoded.mark is :repaired { not (is_unchanged and passes and arrived.is_confident(1)) })
+    and 0.0 <= decoded.certainty <= 1.0
+    and admits_guessing(thresholds, decoded)
 }
 
 // Nobody takes a guess for a measurement.
-spec fn admits_guessing(thresholds: Thresholds, verdict: Verdict) -> Bool {
-  arrived = verdict.original
+spec fn admits_guessing(thresholds: Thresholds, decoded: Decoded) -> Bool {
+  arrived = decoded.original
   has_every_bit = every bit in 0..arrived.size { arrived.confidence()[bit] > 0 }
 
-  (if verdict.mark is not :doubtful { verdict.certainty >= thresholds.certain })
-    and (if verdict.mark is :received { has_every_bit })
-    and (if verdict.mark is :received | :repaired { has_any_bit(arrived) })
+  (if decoded.mark is not :doubtful { decoded.certainty >= thresholds.certain })
+    and (if decoded.mark is :received { has_every_bit })
+    and (if decoded.mark is :received | :repaired { has_any_bit(arrived) })
 }
 
 // Whether anything at all was measured.
@@ -146,34 +146,36 @@ pub spec fn follows_guess(
   model: Model,
   neighbors: Neighbors,
   guess: Estimate,
-  verdict: Verdict,
+  decoded: Decoded,
 ) -> Bool {
   opaque
 
-  if is_trusted(format, thresholds, verdict.original) { return true }
-  if hides_event(format, thresholds, model, verdict.original, neighbors, guess.value) {
-    verdict.value == format.value_of(verdict.original.bits)
-      and verdict.mark is :doubtful
-      and has_certainty(verdict, guess.spelled_certainty)
+  if is_trusted(format, thresholds, decoded.original) { return true }
+  if hides_event(format, thresholds, model, decoded.original, neighbors, guess.value) {
+    decoded.value == format.value_of(decoded.original.bits)
+      and decoded.mark is :doubtful
+      and has_certainty(decoded, guess.spelled_certainty)
   } else {
-    verdict.value == guess.value
-      and has_certainty(verdict, guess.certainty)
-      and (if has_any_bit(verdict.original) and thresholds.certain <= guess.certainty <= 1.0 {
-        verdict.mark is not :doubtful
+    decoded.value == guess.value
+      and has_certainty(decoded, guess.certainty)
+      and (if has_any_bit(decoded.original) and thresholds.certain <= guess.certainty <= 1.0 {
+        decoded.mark is not :doubtful
       })
   }
 }
 
 // The search's figure is passed on untouched. If it isn't a chance at all, the search has broken
 // down, and nothing is vouched for.
-spec fn has_certainty(verdict: Verdict, figure: F64) -> Bool {
+spec fn has_certainty(decoded: Decoded, figure: F64) -> Bool {
   if 0.0 <= figure <= 1.0 {
-    identical(verdict.certainty, figure)
+    identical(decoded.certainty, figure)
   } else {
-    verdict.certainty == 0.0 and verdict.mark is :doubtful
+    decoded.certainty == 0.0 and decoded.mark is :doubtful
   }
 }
 
+// Decides a result's value, mark and certainty. Neither its range nor the cell's limits have any
+// say in those, so the caller adds the range and the standing afterward.
 pub fn judge(
   format: Format,
   thresholds: Thresholds,
@@ -181,9 +183,9 @@ pub fn judge(
   original: Reading,
   neighbors: Neighbors,
   estimate: Estimate,
-) -> Verdict {
+) -> Decoded {
   claim result.original == original
-  claim keeps_promises(format, thresholds, result)
+  claim has_fair_verdict(format, thresholds, result)
   claim if format.can_spell(estimate.value) { format.can_spell(result.value) }
   claim not hides_event(format, thresholds, model, original, neighbors, result.value)
   claim follows_guess(format, thresholds, model, neighbors, estimate, result)
@@ -193,24 +195,19 @@ pub fn judge(
 
   spelled = format.value_of(original.bits)
   if is_trusted(format, thresholds, original) {
-    return Verdict { value: spelled, mark: :received, certainty: 1.0, original }
+    return bare_result(original, spelled, :received, certainty: 1.0)
   }
 
   // The search can take a short event for the same damage twice running. The bits can't settle
   // which it was, so it stays in the record for someone to look at.
   if model.is_jump(Int(estimate.value) - spelled)
       and is_borne_out(format, thresholds, model, original, neighbors) {
-    return Verdict {
-      value: spelled,
-      mark: :doubtful,
-      certainty: Chance.of(estimate.spelled_certainty) else 0.0,
-      original,
-    }
+    return bare_result(original, spelled, :doubtful, Chance.of(estimate.spelled_certainty) else 0.0)
   }
 
   // No input is known to get here with a NaN, but no proof follows the search's rounding.
   certainty = Chance.of(estimate.certainty)
-    else return Verdict { value: estimate.value, mark: :doubtful, certainty: 0.0, original }
+    else return bare_result(original, estimate.value, :doubtful, certainty: 0.0)
 
   // However well the model predicts a lost reading, nothing was measured.
   mark: Mark = if certainty < thresholds.certain or original.is_lost() {
@@ -223,5 +220,9 @@ pub fn judge(
     :repaired
   }
 
-  Verdict { value: estimate.value, mark, certainty, original }
+  bare_result(original, estimate.value, mark, certainty)
+}
+
+inline fn bare_result(original: Reading, value: i32, mark: Mark, certainty: F64) -> Decoded {
+  Decoded { value, mark, certainty, original, range: ranges.only(value), standing: :unsure }
 }
