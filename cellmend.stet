@@ -4,13 +4,18 @@
 // cell. Push that cell's Readings in order, and take each Decoded result as it comes out. The
 // Decoder's Report says whether the cell has stayed within its Limits, which can differ from one
 // phase of a test to the next.
+//
+// Each `claim` is a promise that's proved, and src/promises.stet defines the terms that they use.
 
 pub module
 
 // A panic would stop a battery test. This covers every module in src/, and all that they call.
 must not panic
 
-import ./src/decoded as outputs { allows_for_guess }
+// This file has the calls and their promises. These have the rest of the module.
+part src/promises, src/results, src/laws
+
+import ./src/decoded as outputs
 import ./src/format as formats
 import ./src/limits as cell_limits
 import ./src/model as models
@@ -22,7 +27,7 @@ import ./src/report as reports { Tally }
 import ./src/search
 import ./src/spread { Spread }
 import ./src/trellis { Trellis }
-import ./src/verdict { Neighbors, follows_guess, has_fair_verdict, hides_event, is_trusted, judge }
+import ./src/verdict { is_trusted }
 
 pub type Check = formats.Check
 pub type CheckBits = formats.CheckBits
@@ -132,9 +137,13 @@ pub fn Decoder.push(edit self, reading: Reading) -> Decoded? fails WrongWordSize
   claim never allocates
   claim never panics
   claim terminates
+  claim identical((@format, @model(), @options), old (@format, @model(), @options))
+
+  // Only a reading of the wrong size is refused, and that changes nothing.
   claim fails == (reading.size != @format.word_bits())
   claim if fails { identical(self, old self) }
-  claim identical((@format, @model(), @options), old (@format, @model(), @options))
+
+  // Each reading gets one result, in order, as soon as the delay is up.
   claim if succeeds {
     (result is none) == ((old self).waiting().size < @options.delay)
   }
@@ -143,18 +152,22 @@ pub fn Decoder.push(edit self, reading: Reading) -> Decoded? fails WrongWordSize
     (old self).waiting() + [reading] == original_of(result) + @waiting()
   }
 
-  claim if succeeds and result is some(decoded) { keeps_promises(@format, @options, decoded) }
-  claim if succeeds { @standings() == (old self).standings() + standing_of(result) }
-  claim @past_phases() == (old self).past_phases()
-  claim if (old self).report().outcome is :failed { @report().outcome is :failed }
   claim if succeeds { @last_out() == (result?.original else (old self).last_out()) }
+
+  // The result is truthful, and a reading that its neighbor bears out is never moved far.
+  claim if succeeds and result is some(decoded) { keeps_promises(@format, @options, decoded) }
   claim if succeeds and result is some(decoded) { @keeps_events((old self).last_out(), decoded) }
 
-  // The result is the search's best guess, or else it's kept against that guess and is doubtful.
+  // It's the search's best guess, or else it's kept against that guess and is doubtful.
   claim if succeeds {
     heard = replay.after_reading((old self).trellis_now(), @options.thresholds, reading)
     @follows(heard, (old self).last_out(), result)
   }
+
+  // It goes into the report, and a failed cell stays failed.
+  claim if succeeds { @standings() == (old self).standings() + standing_of(result) }
+  claim @past_phases() == (old self).past_phases()
+  claim if (old self).report().outcome is :failed { @report().outcome is :failed }
 
   if reading.size != @format.word_bits() {
     fail WrongWordSize { expected: @format.word_bits(), found: reading.size }
@@ -178,15 +191,17 @@ pub fn Decoder.drain(edit self) -> Decoded? {
   claim never panics
   claim terminates
   claim identical((@format, @model(), @options), old (@format, @model(), @options))
+
+  // These are the promises of `push`, for a result that doesn't wait for the delay.
   claim (result is none) == ((old self).waiting().size == 0)
   claim (old self).waiting() == original_of(result) + @waiting()
+  claim @last_out() == (result?.original else (old self).last_out())
   claim if result is some(decoded) { keeps_promises(@format, @options, decoded) }
+  claim if result is some(decoded) { @keeps_events((old self).last_out(), decoded) }
+  claim @follows((old self).trellis_now(), (old self).last_out(), result)
   claim @standings() == (old self).standings() + standing_of(result)
   claim @past_phases() == (old self).past_phases()
   claim if (old self).report().outcome is :failed { @report().outcome is :failed }
-  claim @last_out() == (result?.original else (old self).last_out())
-  claim if result is some(decoded) { @keeps_events((old self).last_out(), decoded) }
-  claim @follows((old self).trellis_now(), (old self).last_out(), result)
 
   release(@format, @options, edit @queue, edit @trellis, edit @spread, edit @tally)
 }
@@ -272,54 +287,7 @@ pub fn decode(
     follows_guesses_in(new_trellis(format, model, options), recording, options, result)
   }
 
-  var decoder = Decoder.new(format, model, options), results = List<Decoded>()
-  spec start = decoder.trellis_now()
-  results.reserve(recording.size)
-
-  // The prover can find some of these invariants itself, but only by a long search.
-  for at, reading in recording {
-    invariant results.map(decoded => decoded.original) + decoder.waiting() == recording[..at]
-    invariant every i in 0..at { recording[i].size == format.word_bits() }
-    invariant decoder.last_out() == recording.get(results.size - 1)
-    invariant keeps_events_in(format, model, recording, options, results)
-    invariant results.size == max(at - options.delay, 0)
-    invariant identical(
-      decoder.trellis_now(),
-      replay.trellis_at(start, options.thresholds, recording, at, results.size),
-    )
-    invariant follows_guesses_in(start, recording, options, results)
-    invariant every decoded in results { keeps_promises(format, options, decoded) }
-
-    spec before = decoder.trellis_now()
-    outcome = decoder.push(reading)
-    spec heard = replay.trellis_at(start, options.thresholds, recording, at + 1, results.size)
-    prove identical(heard, replay.after_reading(before, options.thresholds, reading))
-    if outcome is some(decoded) {
-      proof follows_one_more(start, recording, options, results, heard, decoder, decoded)
-      results.push(decoded)
-    }
-  }
-
-  loop {
-    invariant results.map(decoded => decoded.original) + decoder.waiting() == recording
-    invariant decoder.last_out() == recording.get(results.size - 1)
-    invariant identical(
-      decoder.trellis_now(),
-      replay.trellis_at(start, options.thresholds, recording, recording.size, results.size),
-    )
-    invariant keeps_events_in(format, model, recording, options, results)
-    invariant follows_guesses_in(start, recording, options, results)
-    invariant every decoded in results { keeps_promises(format, options, decoded) }
-
-    decreases decoder.queue.size
-
-    spec before = decoder.trellis_now()
-    last = decoder.drain() else break
-    proof follows_one_more(start, recording, options, results, before, decoder, last)
-    results.push(last)
-  }
-
-  results
+  play_back(format, model, recording, options)
 }
 
 // The same, with the report that the Decoder would have given after draining.
@@ -350,209 +318,4 @@ pub fn decode_and_report(
   }
 
   (results, tally.report(has_waiting: false))
-}
-
-fn release(
-  format: Format,
-  options: Options,
-  edit queue: Queue,
-  edit trellis: Trellis,
-  edit spread: Spread,
-  edit tally: Tally,
-) -> Decoded? {
-  proved require queue.size <= trellis.delay + 1 and trellis.format() == format
-  proved require spread.format() == format and spread.max_candidates() == trellis.max_candidates()
-
-  (thresholds, before) = (options.thresholds, queue.last_popped)
-  original = try queue.pop()
-  neighbors = Neighbors { before, after: queue.first() }
-  estimate = trellis.estimate(queue.size, format.value_of(original.bits))
-  var decoded = judge(format, thresholds, trellis.model, original, neighbors, estimate)
-  decoded.range =
-    outputs.range_of(decoded, estimate, thresholds.certain, trellis, queue.size, edit spread)
-  decoded.standing = outputs.standing_of(decoded, options.limits)
-  tally.add(decoded.standing)
-  decoded
-}
-
-// What holds of every result, whichever call gave it out.
-spec fn keeps_promises(format: Format, options: Options, decoded: Decoded) -> Bool {
-  has_fair_verdict(format, options.thresholds, decoded)
-    and format.can_spell(decoded.value)
-    and decoded.has_fair_range(format, options.thresholds)
-    and decoded.has_fair_standing(options.limits)
-}
-
-spec fn original_of(outcome: Decoded?) -> [Reading] {
-  if outcome is some(decoded) { [decoded.original] } else { [] }
-}
-
-spec fn standing_of(outcome: Decoded?) -> [Standing] {
-  if outcome is some(decoded) { [decoded.standing] } else { [] }
-}
-
-// Whether each stretch that's longer than the allowance has a result that's within.
-spec fn keeps_within(standings: [Standing], allowance: Size) -> Bool {
-  every start in 0..standings.size - allowance {
-    any at in start..start + allowance + 1 { standings[at] is :within }
-  }
-}
-
-// Whether the result that has just come out hides no event. The reading after it is now the oldest
-// that's waiting, if it has arrived.
-spec fn Decoder.keeps_events(self, before: Reading?, decoded: Decoded) -> Bool {
-  neighbors = Neighbors { before, after: @waiting().first() }
-  not hides_event(
-    @format,
-    @options.thresholds,
-    @model(),
-    decoded.original,
-    neighbors,
-    decoded.value,
-  )
-}
-
-// The same for a recording's first results.
-spec fn keeps_events_in(
-  format: Format,
-  model: Model,
-  recording: [Reading],
-  options: Options,
-  results: [Decoded],
-) -> Bool {
-  every at, decoded in results {
-    neighbors = neighbors_in(recording, options, at)
-    not hides_event(format, options.thresholds, model, decoded.original, neighbors, decoded.value)
-  }
-}
-
-// With no delay, each result is out before the next reading.
-spec fn neighbors_in(recording: [Reading], options: Options, at: Size) -> Neighbors {
-  after = if options.delay > 0 { recording.get(at + 1) } else { none }
-  Neighbors { before: recording.get(at - 1), after }
-}
-
-spec fn Decoder.trellis_now(self) -> Trellis { @trellis }
-
-spec fn new_trellis(format: Format, model: Frozen<Model>, options: Options) -> Trellis {
-  Trellis.new(format, model, options.delay, options.candidates)
-}
-
-// Whether what has just come out follows this trellis's guess, and the verdict has left no trace in
-// the trellis that the decoder goes on with.
-spec fn Decoder.follows(self, heard: Trellis, before: Reading?, outcome: Decoded?) -> Bool {
-  opaque
-
-  decoded = outcome else return identical(@trellis_now(), heard)
-  (guess, asked) = replay.ask(heard, decoded.original, @waiting().size)
-  neighbors = Neighbors { before, after: @waiting().first() }
-  follows_guess(@format, @options.thresholds, @model(), neighbors, guess, decoded)
-    and allows_for_guess(decoded, guess)
-    and identical(@trellis_now(), asked)
-}
-
-// The same for a recording's first results, beside a trellis that has seen no verdict at all.
-spec fn follows_guesses_in(
-  start: Trellis,
-  recording: [Reading],
-  options: Options,
-  results: [Decoded],
-) -> Bool {
-  results.size <= recording.size
-    and every at, decoded in results { follows_guess_at(start, recording, options, at, decoded) }
-}
-
-spec fn follows_guess_at(
-  start: Trellis,
-  recording: [Reading],
-  options: Options,
-  at: Size,
-  decoded: Decoded,
-) -> Bool {
-  opaque
-
-  require at < recording.size
-
-  guess = replay.guess_at(start, options.thresholds, recording, at)
-  neighbors = neighbors_in(recording, options, at)
-  follows_guess(start.format(), options.thresholds, start.model, neighbors, guess, decoded)
-    and allows_for_guess(decoded, guess)
-}
-
-// One step of `decode`, where `decoder` has just given out `next`. Inside those loops this takes a
-// long search, which `stet add` gives up on. slow/add_package.sh checks for that.
-proof fn follows_one_more(
-  start: Trellis,
-  recording: [Reading],
-  options: Options,
-  results: [Decoded],
-  heard: Trellis,
-  decoder: Decoder,
-  next: Decoded,
-) {
-  spec at = results.size
-  spec seen = min(at + 1 + options.delay, recording.size)
-
-  require at < recording.size and follows_guesses_in(start, recording, options, results)
-  require identical((decoder.format, decoder.model()), (start.format(), start.model))
-  require identical(decoder.options, options) and start.delay == options.delay
-  require next.original == recording[at] and decoder.waiting() == recording[at + 1..seen]
-  require identical(heard, replay.trellis_at(start, options.thresholds, recording, seen, at))
-  require decoder.follows(heard, recording.get(at - 1), next)
-
-  claim follows_guesses_in(start, recording, options, results + [next])
-  claim identical(
-    decoder.trellis_now(),
-    replay.trellis_at(start, options.thresholds, recording, seen, at + 1),
-  )
-
-  prove decoder.waiting().first() == neighbors_in(recording, options, at).after
-}
-
-// Whether two decoders differ in nothing but their limits, allowances and reports.
-spec fn Decoder.decodes_like(self, other: Decoder) -> Bool {
-  identical(
-    (@format, @queue, @trellis, @spread),
-    (other.format, other.queue, other.trellis, other.spread),
-  )
-    and identical(@options, Options {
-      ..other.options,
-      limits: @options.limits,
-      allowance: @options.allowance,
-    })
-}
-
-// Limits and phases change nothing about a result but its standing, since decoders start alike
-// whatever their limits, and stay alike through each call. These three are only there to be proved.
-fn start_alike(format: Format, model: Frozen<Model>, options: Options) -> ProofOnly<Bool> {
-  claim result
-
-  one = Decoder.new(format, model, options)
-  other =
-    Decoder.new(format, model, Options { ..options, limits: cell_limits.no_limits, allowance: 0 })
-  proof_only(one.decodes_like(other))
-}
-
-fn push_alike(take one: Decoder, take other: Decoder, reading: Reading) -> ProofOnly<Bool> {
-  proved require one.decodes_like(other) and reading.size == one.format.word_bits()
-  claim succeeds and result
-
-  (first, second) = (one.push(reading), other.push(reading))
-  proof_only(
-    one.decodes_like(other) and identical(without_standing(first), without_standing(second))
-  )
-}
-
-fn drain_alike(take one: Decoder, take other: Decoder) -> ProofOnly<Bool> {
-  proved require one.decodes_like(other)
-  claim result
-
-  (first, second) = (one.drain(), other.drain())
-  proof_only(
-    one.decodes_like(other) and identical(without_standing(first), without_standing(second))
-  )
-}
-
-spec fn without_standing(outcome: Decoded?) -> Decoded? {
-  outcome.map(decoded => Decoded { ..decoded, standing: :unsure })
 }
