@@ -54,6 +54,8 @@ pub data Unlisted {
 
 pub type Search {
   pub readonly evidence: Evidence,
+  // The format's, which is too slow to work out for each block.
+  uniform_chance: F64,
   // The block of all values, unless the reading was too clear to be weighed.
   pub readonly whole: Block? = none,
   // Between them, the candidates and the blocks in use hold every value once.
@@ -87,6 +89,7 @@ pub fn Search.new(format: Format, max_candidates: CandidateLimit) -> Search {
   most_blocks = 1 + (Int(max_candidates) + max_misses) * format.data_bits
   Search {
     evidence: Evidence.new(format),
+    uniform_chance: format.uniform_chance(),
     candidates: List.filled(max_candidates, Candidate {}),
     blocks: List.filled(most_blocks, Block {}),
     scores: List.filled(most_blocks, 0.0),
@@ -171,19 +174,26 @@ pub inline fn Search.partition_at(self, at: Size) -> Block {
 
 pub fn Search.unlisted(self, model: Model, leader: Anchor?) -> Unlisted {
   var unlisted = Unlisted {}
-  for block in @blocks[..@block_count] { unlisted.add(@format(), model, leader, block) }
+  for block in @blocks[..@block_count] { @add_unlisted(edit unlisted, model, leader, block) }
   unlisted
 }
 
-// A block is near the leader if a step into it may be as likely as a value picked at random.
-pub inline fn Unlisted.add(edit self, format: Format, model: Model, leader: Anchor?, block: Block) {
+// Counts one block as left out. It's near the leader if a step into it may be as likely as a value
+// picked at random.
+pub inline fn Search.add_unlisted(
+  self,
+  edit unlisted: Unlisted,
+  model: Model,
+  leader: Anchor?,
+  block: Block,
+) {
   proved require block.high() < 1 << 31
 
-  @wire_chance += block.chance
+  unlisted.wire_chance += block.chance
   anchor = leader else return
   peak = anchor.peak(model, block.low, block.high())
-  is_near = peak >= format.uniform_chance()
-  if is_near { @near += block.chance * peak } else { @far += block.chance * peak }
+  is_near = peak >= @uniform_chance
+  if is_near { unlisted.near += block.chance * peak } else { unlisted.far += block.chance * peak }
 }
 
 inline fn Anchor.peak(self, model: Model, low: Int, high: Int) -> F64 {

@@ -94,7 +94,7 @@ pub fn Spread.weigh(
 
   var all = Unlisted {}
   for at in column.candidate_count..@partition_size {
-    all.add(@search.format(), model, plan.leader, @search.partition_at(at))
+    @search.add_unlisted(edit all, model, plan.leader, @search.partition_at(at))
   }
 
   for at in 0..@partition_size {
@@ -103,7 +103,7 @@ pub fn Spread.weigh(
       chances.per_weight * column.weight_of(at, backward)
     } else {
       var one = Unlisted {}
-      one.add(@search.format(), model, plan.leader, block)
+      @search.add_unlisted(edit one, model, plan.leader, block)
       by_wire = share(one.wire_chance, all.wire_chance)
       chances.near * (if all.near > 0.0 { one.near / all.near } else { by_wire })
         + chances.far * (if all.far > 0.0 { one.far / all.far } else { by_wire })
