@@ -1,5 +1,5 @@
 // Measures how often a jump's first result misleads, which is to be wrong and not doubtful. It
-// prints the rows of README.md's tables, in about twenty minutes on four cores.
+// prints the rows of MEASUREMENTS.md's tables, in about twenty minutes on four cores.
 
 import parallel
 import random { Rng }

@@ -1,4 +1,5 @@
-// Small samples of README.md's rates. Each range is about three standard deviations either way.
+// Small samples of MEASUREMENTS.md's rates. Each range is about three standard deviations either
+// way.
 
 test "on 24 data bits, 1 or 2 large rises in 100 begin with a misleading result" {
   set_time_limit(120s)

@@ -1,5 +1,6 @@
 // Measures how often a range misses the true value, and how often a result is unsure, on the cells
-// and the model of bench/main.stet. It prints the rows of README.md's table, in about two minutes.
+// and the model of bench/main.stet. It prints the rows of MEASUREMENTS.md's table, in about two
+// minutes.
 
 import parallel
 import random

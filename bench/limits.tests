@@ -1,4 +1,4 @@
-// The first few cells of README.md's measurement.
+// The first few cells of MEASUREMENTS.md's measurement.
 
 test "a healthy cell is seldom unsure, and a doubtful result's range seldom misses" {
   set_time_limit(120s)

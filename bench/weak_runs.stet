@@ -1,5 +1,5 @@
 // Measures how often a doubtful range misses the true value in runs of weak readings, and how wide
-// it is. It prints the rows of README.md's table, in about two minutes.
+// it is. It prints the rows of MEASUREMENTS.md's table, in about two minutes.
 
 import parallel
 import random
