@@ -17,7 +17,7 @@ bench/main.stet decodes an hour of a simulated 96-cell pack at ten samples a sec
 | 1 | 0.6 | 10 µs | 47% | 2.1% | 15% | 0.061% |
 | 3 | 0.6 | 7.4 µs | 47% | 0.75% | 5.4% | 0.022% |
 
-These figures were measured once, by hand. A sensor with coarse steps takes two or three times as long on a noisy wire. In heavy noise, the work grows with the delay times the square of the candidates. With both at 255 and nothing but noise on the wire, a reading takes about 0.1 s, and the program 9 MB.
+The rest of these figures were measured once, by hand. A sensor with coarse steps takes two or three times as long on a noisy wire. In heavy noise, the work grows with the delay times the square of the candidates. With both at 255 and nothing but noise on the wire, a reading takes about 0.1 s, and the program 9 MB.
 
 ## Ranges and limits
 
@@ -31,7 +31,9 @@ bench/limits.stet measured these. Each row is 3.5 million readings of the benchm
 | 0.4 | jumps | 27 | 0.16 | 2.1 | 0.48 | 2.1 | 11 of 1,220,506 |
 | 0.6 | jumps | 171 | 1.1 | 3.0 | 4.2 | 14 | 242 of 1,220,506 |
 
-With no allowance, one unsure result leaves a cell undecided, so a long test on a noisy wire needs some.
+## Fast rises
+
+tests/fast_rises.tests sends 12,000 readings that each rise by 16, on a wire that flips 4% of bits. About 4,600 arrive wrong, and at most about 3,000 come out so, whether the log is of one healthy cell or 96. The test allows 3,500.
 
 ## Runs of weak readings
 
@@ -55,6 +57,7 @@ bench/weak_runs.stet measured these rates. Each row is 100,000 readings of a cel
 These limits remain. Their figures were measured once, by hand, and no script checks them.
 
 - A jump that the log doesn't lead the decoder to expect can go unseen for many readings if its high bits are weak too. When a jump of any height came just as noise of 2 began, 7 ranges in 100 missed over the next 60 readings, on 12 data bits. With noise of 3 it was 13 in 100.
+- A steady rise that the log doesn't show is followed late in the same way. README.md has an example, under What a pass can miss.
 - Readings that are poor but not weak get no spans of their own. With 10 dB on every bit and steps of about 100 counts, 14 doubtful ranges in 1,000 missed. With 9 dB, steps of about 8 and only 4 candidates, 21 did.
 - A span takes its values to be equally likely, so a long run's ranges can be wider than they need be, and its certainties are rough.
 - A reading in such a run takes up to about 150 times as long as one on the benchmark's noisiest wire.
@@ -71,7 +74,7 @@ bench/jumps.stet measured these rates.
 - *Any* height was drawn evenly from 1 count to the whole range. A *large rise* went up from the lower half of the range, by 32 counts to a third of the range. All other jumps went up or down, anywhere in the range.
 - Each figure is from 30,000 recordings, except that *worst power of two* is the highest rate among those heights, with 3,000 jumps of each. Such a jump can look just like flipped bits.
 
-Misleading first results, in 1,000:
+This table counts the misleading first results in 1,000:
 
 | Data bits | Height, in counts | Delay 4, untrained | Delay 4, learned | No delay, untrained | No delay, learned |
 |-:|-|-:|-:|-:|-:|

@@ -1,8 +1,10 @@
 # cellmend
 
-A Stet package that mends battery cell temperatures that came over a noisy wire. It combines a few parity bits, the receiver's confidence in each bit, and what it has learned about how readings change. Each reading comes out marked as received, repaired or doubtful, with its original bits. Given a cell's temperature limits, it also says whether the cell stayed within them.
+cellmend is a Stet package for engineers who test battery packs. It mends cell temperatures that came over a noisy wire, and keeps real jumps visible. To do that, it combines a few parity bits, the receiver's confidence in each bit, and what it has learned about how readings change. Given a cell's temperature limits, it also says whether the cell stayed within them.
 
-In this output of demo/main.stet, one parity bit guards twelve data bits. A false jump of 16 degrees is repaired, and a real one is kept:
+It's [proved](#whats-proved) that each reading gets one result, that a confidently received reading which passes parity is never changed, and that every changed value is marked. That the repairs are right is [only tested](#whats-only-tested), on simulated wires. Before you rely on a cell's pass, read [what a pass can miss](#what-a-pass-can-miss). [MEASUREMENTS.md](MEASUREMENTS.md) has the speed and the error rates.
+
+In this output of the demo, one parity bit guards twelve data bits. A false jump of 16 degrees is repaired, and a real one is kept:
 
     sample     true  arrived  decoded  mark
       2996    27.56    11.56    27.56  repaired
@@ -12,7 +14,7 @@ In this output of demo/main.stet, one parity bit guards twelve data bits. A fals
       3000    43.63    43.63    43.63  received
       3001    43.69    43.69    43.69  received
 
-It also shows each cell's outcome against limits of 15 and 50 degrees, which the cell with the real jump goes on to fail. Build and run the demo with `stet build demo/main.stet -o tmp/demo && tmp/demo`.
+To see the rest, run `stet build demo/main.stet -o tmp/demo && tmp/demo`.
 
 ## Decoding a cell's readings
 
@@ -43,46 +45,44 @@ fn main() {
 fn show(decoded: Decoded) { Console.print("{decoded.value} {decoded.mark}") }
 ```
 
-This prints the six true values. The third is `repaired`, and the rest are `received`.
+This prints the six true values:
 
-Each cell needs its own decoder. Cells never inform each other, since one cell heating alone is what a test must not miss. They can share a model, which decoding never changes, so a fault can't teach it to expect faults. You can go on pushing after a drain, and the decoder still remembers the earlier readings.
+```text
+400 received
+401 received
+401 repaired
+401 received
+900 received
+901 received
+```
 
-| To | Call |
-|-|-|
-| Describe the wire | `Format.even_parity`, `Format.crc`, or `Format.new` for any parity checks. A word has up to 32 bits: signed or unsigned data, above 1 to 8 check bits. |
-| Learn how readings change | `Model.learn`, with runs of good readings at the same resolution and sample rate. With no log yet, `Model.untrained(usual_step)`. |
-| Hold a word that arrived | `Reading.new`, `Reading.from_llrs` for a soft demodulator, `Reading.uniform` for one confidence per word, or `Reading.lost` for a word that never came. |
-| Decode live | `push` each reading. When the wire stops or pauses, `drain` until it returns none. |
-| Decode a recording | `cellmend.decode(format, model, readings)` |
-| Check a cell's limits | `Limits.new` for the options, and then `report` on a live decoder, or `cellmend.decode_and_report` for a recording. |
-| Give a test's next phase its own limits | `drain`, read the `report`, and then `start_phase` (see Phases). |
+1. **Describe the wire** with `Format.even_parity`, `Format.crc`, or `Format.new` for any parity checks. A word has up to 32 bits, with signed or unsigned data above 1 to 8 check bits. Values are in the sensor's own counts.
+2. **Learn how readings change** with `Model.learn`, from runs of good readings at the same resolution and sample rate. If you have no log yet, use `Model.untrained(usual_step)`. Cells can share a model. Decoding never changes it, so a fault can't teach it to expect faults.
+3. **Make a reading of each word** with `Reading.new`. Use `Reading.from_llrs` for a soft demodulator, `Reading.uniform` for one confidence per word, and `Reading.lost` for a word that never came. A confidence is the odds that a bit is right, in decibels: 0 is a coin toss, and 30 is a thousand to one. Item i goes with bit i, counted from the least significant.
+4. **Push each reading** to its cell's own decoder. Cells never inform each other, since one cell heating alone is what a test must not miss. When the wire stops or pauses, call `drain` until it returns none. You can then go on pushing, and the decoder still remembers the earlier readings. For a whole recording, call `cellmend.decode(format, model, readings)` instead.
 
-Values are in the sensor's own counts. A confidence is the odds that a bit is right, in decibels: 0 is a coin toss, and 30 is a thousand to one. Item i goes with bit i, counted from the least significant.
+Each result has a `value`, the `certainty` that the value is right, the `original` reading, and a `mark`:
 
 | Mark | Meaning |
 |-|-|
 | `received` | The word passed parity, and the value is what its bits spell. |
 | `repaired` | The word was damaged, and the decoder is sure enough of the value. If only check bits were hit, the value is unchanged. |
-| `doubtful` | The value is a best guess, or was kept only because a neighbor bears it out (see Short jumps). The result's `certainty` says how likely it is. |
+| `doubtful` | The value is a best guess, or was kept only because a neighbor bears it out (see [Short jumps](#short-jumps)). |
 
-A reading is *lost* if every bit of its word has zero confidence, however it was made and whatever its bits spell. Nothing was measured, so its result is always doubtful, even if `thresholds.certain` is 0. It still has the best guess as its value, and that guess's certainty, which can be close to 1 for a quiet sensor. So go by the mark, and not by the certainty alone. Nor is it evidence for any other reading: a result that only lost readings have followed is just what a drain would have given.
+A reading is *lost* if every bit of its word has zero confidence, however it was made and whatever its bits spell. Nothing was measured, so its result is always doubtful, and it's no evidence for any other reading. It still gets the best guess and that guess's certainty, which can be close to 1 for a quiet sensor. So go by the mark, and not by the certainty alone.
 
-| Field of `Options` | Default | Meaning |
+A decoder or a recording can also be given `Options`:
+
+| Option | Default | Meaning |
 |-|-|-|
-| `delay` | 4 | How many later readings each result waits for, from 0 to 255. They tell a real jump from noise, so 0 hides more jumps (see MEASUREMENTS.md). |
-| `candidates` | 12 | The most values considered one by one for a reading, from 4 to 255. A weak reading has at most 32, and its other values are followed in spans (see Weak readings). |
-| `thresholds.confident` | 30 | A reading is confidently received if every bit has this confidence. |
-| `thresholds.certain` | 0.99 | Any other result with less certainty than this is doubtful. It's also the chance that a doubtful result's range has to have. |
-| `limits` | none | The cell's lower and upper limits, in counts (see Checking limits). |
-| `allowance` | 0 | How many results in a row may be outside the limits, or unsure, in a cell that passes. |
+| `delay` | 4 | Each result waits for this many later readings, from 0 to 255. They tell a real jump from noise, so 0 hides more jumps. |
+| `candidates` | 12 | At most this many values are considered one by one for a reading, from 4 to 255. A [weak reading](#weak-readings) has at most 32. |
+| `thresholds.confident` | 30 | A reading is *confidently received* if every bit has this confidence. |
+| `thresholds.certain` | 0.99 | A result with less certainty than this is doubtful. It's also the chance that a doubtful result's range has to have. |
+| `limits` | none | These are the cell's lower and upper limits, in counts. |
+| `allowance` | 0 | This many results in a row may be outside the limits, or unsure, in a cell that passes. |
 
-### Sensors with coarse steps
-
-If a sensor only moves by multiples of some number, as when it keeps its value in the word's high bits, `Model.learn` finds that *stride* in the log. The sensor then decodes about as well as one with steps of 1, and the model's `usual_step` is a whole number of strides. A step that's off the stride is taken to be rare, and a confidently received one is still kept.
-
-The log needs at least 8 moves, of which 98% are multiples of the stride. `Model.untrained` knows no stride. A log whose only moves are a few equal spikes looks like a coarse sensor's, and its model will repair a real cell's small steps away.
-
-## Checking limits
+## Checking a cell's limits
 
 ```stet
 import lab/cellmend { Format, Limits, Model, Options, Reading }
@@ -106,33 +106,36 @@ fn main() {
 
 This prints:
 
-    failed, with 3 above
-    reading 3 was 600 to 600: above
+```text
+failed, with 3 above
+reading 3 was 600 to 600: above
+```
 
 `Limits.new` takes `lower`, `upper`, both or neither, and fails if the lower is above the upper. A value equal to a limit is inside. A live decoder takes the same options, and you can call `decoder.report()` at any time.
 
-Every result has a `range`, from `lowest` to `highest` with both included. It fits the format and holds the result's value, and limits never affect it.
+Every result has a `range` for its true value, from `lowest` to `highest` with both included. Limits never affect it.
 
 - A result that isn't doubtful has its value alone, and a lost reading has the format's whole range.
-- Any other has the narrowest range that holds the true value with a chance of `thresholds.certain`, by the decoder's estimate. The search leaves values out in blocks, and a block counts toward that chance only if all of it is inside. If nothing narrower will do, it's the format's whole range. It's wider while the decoder is unsure of the cell's level (see Weak readings).
+- Any other has the narrowest range that holds its value, holds the best guess, and has a chance of `thresholds.certain` by the decoder's estimate. Values that weren't considered one by one are counted in blocks, and a block adds to that chance only if all of it is inside. The range is wider while the decoder is unsure of the cell's level.
 - Every value has some chance. So if `thresholds.certain` is 1, each result is doubtful and has the whole range, unless it was confidently received and passed parity.
-- The range of a value kept by the rule for short jumps also holds the search's best guess.
 
-| `standing` | Meaning |
+The range decides the result's `standing`:
+
+| Standing | Meaning |
 |-|-|
 | `within` | The whole range is inside the limits. |
 | `above`, `below` | The whole range is past that limit. |
-| `unsure` | Anything else. A lost reading is always unsure, even with no limits. |
+| `unsure` | None of those holds. A lost reading is always unsure, even with no limits. |
 
-A *breach* is more results in a row than the allowance, each above or below, in any mix. A *concern* is more results in a row than the allowance, none of them within. A drain interrupts neither.
+A *breach* is more results in a row than the allowance, each above or below, in any mix. A *concern* is more results in a row than the allowance, none of them within. A drain interrupts neither. With no allowance, one unsure result is a concern, so a long test on a noisy wire needs some.
 
-A report covers every result that has come out, unless you start a new phase (see Phases). It has the counts `within`, `above`, `below` and `unsure`, and `first_breach` and `first_concern`, which say where those begin, if there are any. Positions count the accepted readings from 0.
+A report counts the results that are `within`, `above`, `below` and `unsure`. Its `first_breach` and `first_concern` say where those begin, if there are any, counting the accepted readings from 0. It also has the cell's `outcome`:
 
-| `outcome` | Meaning |
+| Outcome | Meaning |
 |-|-|
 | `failed` | There's a breach. A failed cell stays failed. |
 | `passed` | There's at least one result, no concern, and no reading waiting. So drain a live decoder first. |
-| `undecided` | Anything else. |
+| `undecided` | The cell has neither failed nor passed. |
 
 ### Phases
 
@@ -168,9 +171,11 @@ fn run_phase(edit decoder: Decoder, name: Str, values: [Int]) {
 
 This prints:
 
-    charging: passed, 3 within, 0 above
-    discharging: passed, 3 within, 1 above
-    the cell: passed
+```text
+charging: passed, 3 within, 0 above
+discharging: passed, 3 within, 1 above
+the cell: passed
+```
 
 - `start_phase` replaces the limits and the allowance entirely. A limit that you leave out is absent, and an allowance that you leave out is 0.
 - The phase begins with the next reading that you push. While any reading is waiting, the call fails with `ReadingsWaiting` and changes nothing.
@@ -180,25 +185,81 @@ This prints:
 - Decoding carries on as after any drain, with all that the decoder remembers of the cell.
 - There can be any number of phases. One with no readings doesn't keep a later one from passing. Until you start a phase, the decoder's options apply. A whole recording is one phase.
 
-### What a pass can still miss
+## What a pass can miss
 
-- A real lone spike that wasn't confidently received can be repaired, and its range is then the repaired value alone. So can a longer event whose readings don't bear each other out (see Short jumps).
-- The drain before a new phase can repair away a real jump's first reading, since no later reading has arrived to bear it out.
-- A word with next to no confidence isn't lost, so it can stand within on the word of its neighbors. One bit of 1 dB is enough.
-- Any other result that's wrong and not doubtful has the wrong value as its range. That's likeliest at a jump's first result, whose rates are in MEASUREMENTS.md.
-- A doubtful result's range can miss too. At the default certainty it may do so 1 time in 100, and more often if the log or the confidences don't fit the cell and its wire. MEASUREMENTS.md has the rates in a run of those, and the limits that remain.
-- The allowance covers any run that's no longer than itself, however far outside, however often it comes back, and even if its readings were lost. So a recording or a phase that's no longer than its allowance passes whatever it holds. The report's counts show these, until the next phase starts.
-- Nothing is known of the time between readings, or of a dropout that wasn't pushed as `Reading.lost`.
+- **A short event can be repaired away.** A real lone spike that wasn't confidently received can be repaired, and its range is then the repaired value alone. So can a longer event whose readings don't bear each other out (see [Short jumps](#short-jumps)).
+- **In heavy noise, a jump or a steady rise is followed late** if the log doesn't show its like. With a model from an hour of one healthy cell, a rise of 4 a reading from 416 to 572 was sent through [the benchmark's](MEASUREMENTS.md#speed-and-accuracy) kind of noise at 2.0. Of 300 such cells, 31 failed a limit of 531, 267 were undecided, and 2 passed.
+- **The drain before a new phase can repair away a real jump's first reading,** since no later reading has arrived to bear it out.
+- **A word with next to no confidence isn't lost,** so it can stand within on the word of its neighbors. One bit of 1 dB is enough.
+- **A result can be wrong and not doubtful.** It then has the wrong value as its range. That's likeliest at [a jump's first result](MEASUREMENTS.md#a-jumps-first-result).
+- **A doubtful result's range can miss too.** At the default certainty it may do so 1 time in 100. It does so more often if the log or the confidences don't fit the cell and its wire, and in [some runs of poor readings](MEASUREMENTS.md#runs-of-weak-readings).
+- **The allowance covers any run that's no longer than itself,** however far outside, however often it comes back, and even if its readings were lost. So a recording or a phase that's no longer than its allowance passes whatever it holds. The report's counts show these, until the next phase starts.
+- **Nothing is known of the time between readings,** or of a dropout that wasn't pushed as `Reading.lost`.
 
-## Weak readings
+## What's proved
 
-A reading is *weak* if its bits fall short of 10 dB by more than 20 dB in all, as when three of them are unknown. In a run of those, the cell may be at far more values than there are candidates. So the decoder follows the other values too, in *spans* of neighbors, and ranges widen as the run goes on. Lost readings are followed the same way.
+These hold for every format, model and option. Each rule about results is proved of a live decoder's `push` and `drain`, and of a recording's `decode` and `decode_and_report`. The *best guess* is the value that the search finds likeliest.
 
-If most of the chance gets spread widely, as when a recording starts in heavy noise, the search may settle on a wrong level. So until a bit-by-bit vote among the readings bears its level out, a range holds every value that the vote allows.
+**A pass or a failure is proved to follow from the results' ranges, and not from the cell's true temperature.** That the best guess is good, that its certainty is about right, and that a doubtful result's range is wide enough are only tested.
 
-[MEASUREMENTS.md](MEASUREMENTS.md#runs-of-weak-readings) has the rates in such runs, and the limits that remain.
+### Readings and results
 
-## Short jumps
+- Each reading gets exactly one result, in order, with its original bits and confidences. No more than `delay` readings are ever left waiting, and `drain` gives out those.
+- A reading is refused only if its word size isn't the format's, and that changes nothing.
+- Nothing in the package panics. Decoding and `start_phase` never loop forever. `push`, `drain`, `start_phase`, `report` and `phase_outcome` never allocate memory.
+
+### Values and marks
+
+- A confidently received reading that passes parity keeps its value, and is marked received, with a certainty of 1.
+- A reading that its neighbor [bears out](#short-jumps) is never moved by more than twice the usual step. A value kept only by this rule is marked doubtful, and keeping it changes no other result's value, mark or certainty.
+- Every other reading, even a lost one, gets the best guess and that guess's certainty.
+- A result is marked repaired or doubtful if its value was altered, its word fails parity, or a bit has zero confidence. No other result is marked repaired.
+- A result is doubtful if its reading is lost, or its certainty is less than `thresholds.certain`. Otherwise, one that gets the best guess isn't doubtful, unless it fails the check in the next section.
+
+### Ranges and standings
+
+- A result's range fits the format and holds its value. It's the value alone if the result isn't doubtful, and the whole format if the reading is lost. A doubtful result's range holds the best guess too.
+- If `thresholds.certain` is 1, the range is the whole format, unless the reading was confidently received and passes parity.
+- A lost reading is unsure. Any other result is within, above or below exactly when every value in its range is.
+
+### Reports and phases
+
+- A report and `phase_outcome` are as defined under Checking a cell's limits, through any number of phases. Counts and positions are exact for the first 2^63 - 1 results, and the outcome always is.
+- A report never says that a cell passed with a concern in any phase, or with a reading still waiting. Once it says failed, no push, drain or new phase changes that.
+- A phase is refused exactly when a reading is waiting, and that changes nothing. Otherwise it gets the limits and the allowance that were asked for. So each standing goes by the limits of the phase in which its reading was pushed.
+- In a live decoder, limits, the allowance and `start_phase` change no value, mark, certainty or range, nor when a result comes out. The drain before a new phase can change them, since its results have fewer later readings to go by.
+
+### What you build
+
+- A Reading holds the bits that it was made from. `Reading.new` and `Reading.uniform` keep the confidences too.
+- A Format has the data bits and sign that it was given, and a word that it encodes spells the value that was given. One from `Format.new` or `Format.even_parity` has the checks that were asked for.
+- `Model.untrained` keeps the usual step that it's given, with 1 in place of 0.
+- `Limits.new` keeps the limits that it's given, and fails only if the lower is above the upper.
+
+The proofs suppose that memory doesn't run out. They start where your call does, so a number outside its type's range, such as 3 for `candidates`, can still panic in your own code.
+
+## What's checked on every call
+
+A result's certainty is from 0 to 1. That's proved, but only because each figure from the search is checked: a NaN or one out of range would give a doubtful result with a certainty of exactly 0. Any other is proved to be passed on untouched.
+
+## What's only tested
+
+The tests use simulated sensors and wires, and not a real pack. Certainties are only as good as the confidences and the log that you give.
+
+- **The best guesses are good.** They're compared with a search that leaves no value out, on 5 to 8 data bits, with untrained and learned models. On wider words, of up to 31 data bits, the decoder finds the cell's level through heavy noise, and a longer delay leaves no more results wrong. The weak places are the first readings of a recording or a jump.
+- **Certainties are about right.** They're within 0.01 of that full search's on average, and none has failed the check above. They can be too high beside a jump, where later readings may favor a value that was already left out, and more so if the receiver can't tell which bits were hit.
+- **A doubtful result's range has about the chance that was asked for, and is about as narrow as it can be.** Ranges are compared with the full search's, and with the true values through long runs of weak readings.
+- **A lasting jump and a fast rise stay visible on a noisy wire,** even where no reading is [sound](#short-jumps), and however long the healthy log is. That's likely, and not guaranteed.
+- **A value kept by the rule for short jumps has its own chance as its certainty,** which is at most one half. At least 98% of those tried are within a factor of two of the full search's, and a few are far too high.
+- **Lost readings make no earlier result surer.** A result that only lost readings have followed is just what a drain would have given.
+- **A sensor with coarse steps decodes about as well as one with steps of 1,** for strides of 2 to 512.
+- **A recording's ranges, and so its report, are exactly a live decoder's.**
+
+These jobs are only tested too: learning, deciding which formats are accepted, working out a word's check bits and a CRC's checks, and turning log-likelihood ratios into confidences.
+
+## Special cases
+
+### Short jumps
 
 The bits can't always settle whether a jump is real, so one rule holds for every format, model and option:
 
@@ -212,76 +273,14 @@ So with a usual step of 1 and 20 dB a bit, two readings of 656 in a run of 400 c
 - With a delay of 0, or a drain right after it, an event's first reading can still be changed.
 - The same damage twice running can show as a doubtful false jump.
 
-## How it works
+### Weak readings
 
-1. src/model.stet learns the chance of each step, given the trend before it, in the strides that src/grid.stet finds. It always leaves room for a jump, and for a fast rise to go on, even if the log has neither. After a fast step, about a third of the chance or more stays on another, however long the log.
-2. src/evidence.stet weighs whole blocks of values by parity and confidence.
-3. src/search.stet picks a few candidates: those that the wire favors, and those that also fit the neighboring readings. It counts what it left out against the certainty.
-4. src/trellis.stet and src/column.stet run forward and backward over the candidates. When a new level appears, they search the waiting readings again around it. src/vote.stet finds a level that shows only in several readings together.
-5. src/survey.stet cuts the rest of a weak reading's values into the spans of src/span.stet, and src/bearings.stet notices when the search may have lost the level.
-6. src/verdict.stet has the last word on each value and mark, and applies the rule for short jumps.
-7. src/spread.stet works out where a doubtful reading's chance lies, and src/range.stet finds the narrowest range with enough of it.
-8. src/limits.stet gives each range its standing, and src/report.stet keeps the report in fixed memory.
+A reading is *weak* if its bits fall short of 10 dB by more than 20 dB in all, as when three of them are unknown. In a run of those, the cell may be at far more values than there are candidates. So the decoder follows the other values too, in *spans* of neighbors, and ranges widen as the run goes on. Lost readings are followed the same way.
 
-## What's proved
+If most of the chance gets spread widely, as when a recording starts in heavy noise, the search may settle on a wrong level. So until a bit-by-bit vote among the readings bears its level out, a range holds every value that the vote allows.
 
-These hold for every format, model and option. Each rule about results is proved of a live decoder's `push` and `drain`, and of a recording's `decode` and `decode_and_report`. The *best guess* is the value that the search finds likeliest (see How it works).
+### Sensors with coarse steps
 
-**A pass or a failure is proved to follow from the results' ranges, and not from the cell's true temperature.** That the best guess is good, that its certainty is about right, and that a doubtful result's range is wide enough are only tested.
+If a sensor only moves by multiples of some number, as when it keeps its value in the word's high bits, `Model.learn` finds that *stride* in the log. The sensor then decodes about as well as one with steps of 1, and the model's `usual_step` is a whole number of strides. A step that's off the stride is taken to be rare, and a confidently received one is still kept.
 
-Readings and results:
-
-- Each reading gets exactly one result, in order, with its original bits and confidences. No more than `delay` readings are ever left waiting, and `drain` gives out those.
-- A reading is refused only if its word size isn't the format's, and that changes nothing.
-- Nothing in the package panics. Decoding and `start_phase` never loop forever. `push`, `drain`, `start_phase`, `report` and `phase_outcome` never allocate memory.
-
-Values and marks:
-
-- A confidently received reading that passes parity keeps its value, and is marked received, with a certainty of 1.
-- A reading that its neighbor bears out is never moved by more than twice the usual step. A value kept only by this rule is marked doubtful, and keeping it changes no other result's value, mark or certainty.
-- Every other reading, even a lost one, gets the best guess and that guess's certainty.
-- A result is marked repaired or doubtful if its value was altered, its word fails parity, or a bit has zero confidence. No other result is marked repaired.
-- A result is doubtful if its reading is lost, or its certainty is less than `thresholds.certain`. Otherwise, one that gets the best guess isn't doubtful, unless it fails the check in the next section.
-
-Ranges and standings:
-
-- A result's range fits the format and holds its value. It's the value alone if the result isn't doubtful, and the whole format if the reading is lost. A doubtful result's range holds the best guess too.
-- If `thresholds.certain` is 1, the range is the whole format, unless the reading was confidently received and passes parity.
-- A lost reading is unsure. Any other result is within, above or below exactly when every value in its range is.
-
-Reports and phases:
-
-- A report and `phase_outcome` are as defined under Checking limits, through any number of phases. Counts and positions are exact for the first 2^63 - 1 results, and the outcome always is.
-- A report never says that a cell passed with a concern in any phase, or with a reading still waiting. Once it says failed, no push, drain or new phase changes that.
-- A phase is refused exactly when a reading is waiting, and that changes nothing. Otherwise it gets the limits and the allowance that were asked for. So each standing goes by the limits of the phase in which its reading was pushed.
-- In a live decoder, limits, the allowance and `start_phase` change no value, mark, certainty or range, nor when a result comes out. The drain before a new phase can change them, since its results have fewer later readings to go by.
-
-What you build:
-
-- A Reading holds the bits that it was made from. `Reading.new` and `Reading.uniform` keep the confidences too.
-- A Format has the data bits and sign that it was given, and a word that it encodes spells the value that was given. One from `Format.new` or `Format.even_parity` has the checks that were asked for.
-- `Model.untrained` keeps the usual step that it's given, with 1 in place of 0.
-- `Limits.new` keeps the limits that it's given, and fails only if the lower is above the upper.
-
-The proofs suppose that memory doesn't run out. They start where your call does, so a number outside its type's range, such as 3 for `candidates`, can still panic in your own code.
-
-## What's checked on every call
-
-- A result's certainty is from 0 to 1. That's proved, but only because each figure from the search is checked: a NaN or one out of range would give a doubtful result with a certainty of exactly 0. Any other is proved to be passed on untouched.
-
-## What's only tested
-
-- That the search never gives such a figure, on generated formats, logs and readings.
-- That its answers are good. They're compared with an unpruned forward-backward search, on 5 to 8 data bits, with the untrained model and with four learned trends. With every value listed, the chances agree to one part in a billion. With a few candidates, certainties are within 0.01 on average.
-- That certainties are about right. Beside a jump, later readings can favor a value that the search has already left out. With 12 data bits, heavy noise and a jump in every thirty readings, about 1 in 1,400 results with a certainty of 0.99 had less than 0.98 in the unpruned search. With 9% of bits flipped and no hint of which, it was 1 in 100, and 1 in 6,000 had less than one half.
-- That the decoder finds the cell's level on such wires, with 12 to 31 data bits, and that a longer delay leaves no more results wrong. The weak places are the first readings of a recording or a jump. Their rates are in MEASUREMENTS.md.
-- That a value kept by the rule for short jumps has its own chance as its certainty, and that this is at most one half. At least 98% are within a factor of two of the unpruned search's, even below one in a million. Under the worst of the four trends, about 1 in 1,200 was more than a hundred times too high.
-- That a lasting jump stays visible where no reading is sound, and that an accelerating rise does on a noisy wire. This is likely and not guaranteed. With 12 data bits, one parity bit, the default options and 4% of bits flipped, about nine jumps in ten show at their first reading, and nearly all by their fourth. With 9% flipped, about 1 jump in 1,000 was still over a degree off in ten of its first twenty readings.
-- That a doubtful result's range has the chance that was asked for, and is as narrow as it can be. Given the chances, it's compared with every other range on 5 data bits. Against the unpruned search on 7, the chance outside is on average less than was allowed. At most 1 range in 20 falls short by more than 0.01, and at most 1 in 10 is over twice as wide as it need be. Those recordings have only ten readings. After twenty weak ones of four kinds, the ranges tried have a chance of at least 0.98 in the unpruned search. The rates in longer runs are in MEASUREMENTS.md.
-- That a long healthy log hides no fast rise or fall, for slopes of 3 to 40 counts a reading. With 4% of bits flipped and a rise of 16, about 4,600 readings in 12,000 arrive wrong, and at most about 3,000 come out so, whether the log is of one cell or 96.
-- That a result which only lost readings have followed is what a drain would have given, on generated formats, options and readings.
-- That a sensor with coarse steps decodes about as well as one with steps of 1, for strides of 2 to 512.
-- That a recording's ranges, and so its report, are exactly a live decoder's.
-- Learning, which formats are accepted, an encoded word's check bits, building a CRC's checks, and turning log-likelihood ratios into confidences.
-
-All of this was on simulated sensors and wires, such as those in demo/rig.stet, and not on a real pack. Certainties are only as good as the confidences and the log that you give.
+The log needs at least 8 moves, of which 98% are multiples of the stride. `Model.untrained` knows no stride. A log whose only moves are a few equal spikes looks like a coarse sensor's, and its model will repair a real cell's small steps away.

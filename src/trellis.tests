@@ -79,8 +79,7 @@ test "with a learned trend, twelve candidates of 256 give nearly the answers of 
 
   expect total_error / F64(count) < 0.01
 
-  // Beside a jump, later readings can favor a value that has already been left out. In a run of
-  // 30,000 results, each of these happened to at most 1 in 200, for any one habit.
+  // Beside a jump, later readings can favor a value that has already been left out.
   expect not_best <= count / 100 and too_sure <= count / 100
 }
 

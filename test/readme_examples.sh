@@ -1,34 +1,19 @@
 #!/bin/sh
-# Checks that README.md's programs print what it says.
+# Checks that each of README.md's programs prints the text that's shown after it.
 set -eu
 
 mkdir -p tmp/readme
 trap 'rm -rf tmp/readme' EXIT
 
-# Runs the nth program, and compares what it prints with the standard input.
-run_example() {
-  awk -v n="$1" '/^```/ { is_in = /stet/ && ++count == n; next } is_in' README.md |
-    sed 's|^import lab/|import |' > tmp/readme/main.stet
-  stet run tmp/readme/main.stet > tmp/readme/printed < /dev/null
-  diff - tmp/readme/printed
+# Prints the nth block of a language.
+block() {
+  awk -v fence="\`\`\`$1" -v n="$2" '/^```/ { is_in = $0 == fence && ++count == n; next } is_in' README.md
 }
 
-run_example 1 <<END
-400 received
-401 received
-401 repaired
-401 received
-900 received
-901 received
-END
-
-run_example 2 <<END
-failed, with 3 above
-reading 3 was 600 to 600: above
-END
-
-run_example 3 <<END
-charging: passed, 3 within, 0 above
-discharging: passed, 3 within, 1 above
-the cell: passed
-END
+count=$(grep -c '^```stet$' README.md)
+for n in $(seq "$count"); do
+  block stet "$n" | sed 's|^import lab/|import |' > tmp/readme/main.stet
+  stet run tmp/readme/main.stet > tmp/readme/printed < /dev/null
+  test -s tmp/readme/printed
+  block text "$n" | diff - tmp/readme/printed
+done
