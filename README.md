@@ -284,3 +284,7 @@ If most of the chance gets spread widely, as when a recording starts in heavy no
 If a sensor only moves by multiples of some number, as when it keeps its value in the word's high bits, `Model.learn` finds that *stride* in the log. The sensor then decodes about as well as one with steps of 1, and the model's `usual_step` is a whole number of strides. A step that's off the stride is taken to be rare, and a confidently received one is still kept.
 
 The log needs at least 8 moves, of which 98% are multiples of the stride. `Model.untrained` knows no stride. A log whose only moves are a few equal spikes looks like a coarse sensor's, and its model will repair a real cell's small steps away.
+
+## Working on the package
+
+[AGENTS.md](AGENTS.md) says how the decoder works, and what each folder is for. [NOTES.md](NOTES.md) has the rules that must always hold.
