@@ -91,7 +91,7 @@ pub spec fn Column.fits(self, format: Format) -> Bool {
 // A column that knows nothing, as before the first reading.
 pub fn Column.new(format: Format, max_candidates: CandidateLimit) -> Column {
   claim result.max_candidates() == max_candidates
-  claim result.fits(format)
+  claim every any_format: Format { result.fits(any_format) }
 
   spans = List.filled(Int(max_candidates) + most_spans, Span.only(0, 0.0))
   Column { uniform_chance: format.uniform_chance(), spans, forward: Weights.new(max_candidates) }
