@@ -149,7 +149,7 @@ pub fn Decoder.push(edit self, reading: Reading) -> Decoded? fails WrongWordSize
   }
 
   claim if succeeds {
-    (old self).waiting() + [reading] == original_of(result) + @waiting()
+    (old self).waiting() + [reading] == originals_in(result) + @waiting()
   }
 
   claim if succeeds { @last_out() == (result?.original else (old self).last_out()) }
@@ -165,7 +165,10 @@ pub fn Decoder.push(edit self, reading: Reading) -> Decoded? fails WrongWordSize
   }
 
   // It goes into the report, and a failed cell stays failed.
-  claim if succeeds { @standings() == (old self).standings() + standing_of(result) }
+  claim if succeeds {
+    @standings() == (old self).standings() + standings_in(result)
+  }
+
   claim @past_phases() == (old self).past_phases()
   claim if (old self).report().outcome is :failed { @report().outcome is :failed }
 
@@ -194,12 +197,12 @@ pub fn Decoder.drain(edit self) -> Decoded? {
 
   // These are the promises of `push`, for a result that doesn't wait for the delay.
   claim (result is none) == ((old self).waiting().size == 0)
-  claim (old self).waiting() == original_of(result) + @waiting()
+  claim (old self).waiting() == originals_in(result) + @waiting()
   claim @last_out() == (result?.original else (old self).last_out())
   claim if result is some(decoded) { keeps_promises(@format, @options, decoded) }
   claim if result is some(decoded) { @keeps_events((old self).last_out(), decoded) }
   claim @follows((old self).trellis_now(), (old self).last_out(), result)
-  claim @standings() == (old self).standings() + standing_of(result)
+  claim @standings() == (old self).standings() + standings_in(result)
   claim @past_phases() == (old self).past_phases()
   claim if (old self).report().outcome is :failed { @report().outcome is :failed }
 

@@ -5,7 +5,9 @@ part of cellmend
 import ./decoded { allows_for_guess }
 import ./verdict { follows_guess, has_fair_verdict, hides_event }
 
-// What holds of every result, whichever call gave it out.
+// What holds of every result, whichever call gave it out. Its mark and certainty tell the truth
+// (src/verdict.stet), its value and range fit the format, and its standing goes by its whole range
+// (src/decoded.stet).
 spec fn keeps_promises(format: Format, options: Options, decoded: Decoded) -> Bool {
   has_fair_verdict(format, options.thresholds, decoded)
     and format.can_spell(decoded.value)
@@ -13,11 +15,12 @@ spec fn keeps_promises(format: Format, options: Options, decoded: Decoded) -> Bo
     and decoded.has_fair_standing(options.limits)
 }
 
-spec fn original_of(outcome: Decoded?) -> [Reading] {
+// These two are empty if no result came out.
+spec fn originals_in(outcome: Decoded?) -> [Reading] {
   if outcome is some(decoded) { [decoded.original] } else { [] }
 }
 
-spec fn standing_of(outcome: Decoded?) -> [Standing] {
+spec fn standings_in(outcome: Decoded?) -> [Standing] {
   if outcome is some(decoded) { [decoded.standing] } else { [] }
 }
 
