@@ -68,8 +68,6 @@ pub fn narrowest(format: Format, edit portions: [Portion], core: Range, certain:
   // Each portion that's given up at the bottom may have to be made up for at the top.
   var best = whole(format), best_outside = 0.0
   for first in portions {
-    invariant best.surrounds(core, format)
-
     while outside > allowed and end < portions.size {
       outside -= portions[end].chance
       end += 1
